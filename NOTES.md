@@ -1,0 +1,58 @@
+# Notes
+
+## Open questions
+- **May the foreman tap for a missing operator?** Here they may not, since a load's two marks are
+  meant to come from the two ends of the road. They can move someone else to that station, or settle
+  the load with a reason.
+- **Does a load that the foreman settles as delivered count, though it has only one mark?** Here it
+  does. The shift's report lists those loads apart from the ones that were marked at both ends.
+- **Whose is a load that's on the road at handover?** Here it counts for the shift that loaded it, so
+  that each shift's two tallies can be reconciled.
+
+## Rules that must always hold
+
+| Who | Sees | Does |
+|-|-|-|
+| A visitor | Only the sign-in form | Nothing. Nobody joins without a foreman's invitation |
+| A viewer, such as the office or a wall screen | The board, the reports and every load's history | Nothing |
+| The loader | The same | Marks trucks leaving the face |
+| The crusher or stockpile operator | The same | Marks trucks arriving at their own tipping point |
+| A foreman | The same, and the crew's email addresses | Settles and voids loads, runs shifts, and keeps the fleet and the crew |
+
+1. Each load is in exactly one state: on the road, delivered, queried or voided.
+2. A load counts only once the loader and a tipping point have both marked it, or a foreman has
+   settled it as delivered.
+3. Two people marking the same arrival count it once.
+4. A truck has at most one load on the road. If it's loaded again with no arrival marked, its earlier
+   trip becomes a query.
+5. Operators mark only their own station.
+6. Only a foreman settles or voids a load, and always with a reason that everyone can read.
+7. Nothing is rubbed out. A load is never deleted, its truck, tonnes and shift never change, and its
+   history only grows, with each line in the name of whoever did it.
+8. A new load belongs to the running shift, and weighs its truck's payload at that moment.
+9. Only a foreman changes the fleet, the shifts or the crew.
+10. At most one shift runs at a time, and a shift that has ended is never reopened or replanned.
+
+## Other rules
+- Payloads and targets are whole tonnes. No two trucks share a name, whatever its case.
+- A truck is parked, and never deleted. A parked truck takes no new loads, but stays on the board
+  while it has one on the road.
+- Trucks keep their places on the board, in the order of their names, so that none moves under a
+  thumb.
+- A shift starts when the foreman starts it, and runs until they end it, even past its planned hours.
+- The target is spread evenly over the planned hours, by the whole minute. Once those hours are up or
+  the shift has ended, the whole target is due.
+- A truck is overdue once it has been on the road for more whole minutes than its shift's haul time.
+  Its line is at its boldest at twice that time. All times are by the server's clock.
+- Two people marking the same departure count it once. Loading a truck that's still on the road asks
+  first.
+- An arrival that the loader never marked becomes a query. Within two minutes of that truck's last
+  arrival, it's taken to be the same arrival.
+- An arrival can't be marked on a load that's queried or voided. That's the foreman's to settle.
+- An operator can't undo a wrong tap, but can send it to the queries, as long as it's the last thing
+  that happened to that truck.
+- A foreman can settle or void a load in any state, even after its shift has ended, and can correct
+  an earlier ruling with a new one.
+- Between shifts nothing new is loaded, but trucks that are on the road can still be marked in.
+- Queries stay on the board until they're settled, whichever shift they're from. The tonnes on the
+  haul road include an earlier shift's too.
