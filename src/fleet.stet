@@ -1,0 +1,64 @@
+// The foreman's list of trucks and their payloads.
+import calls { Edit }
+import fields
+import unicode
+import extra/text_order
+import server/backend { Staff, Tx }
+import ./access
+import ./state { State }
+import ./truck { Payload, Truck, TruckName }
+
+pub data TruckDetails { name: TruckName, payload: Payload }
+pub data FleetTruck { key id: Text, details: TruckDetails, is_parked: Bool }
+
+pub TruckDetails is fields.Fields
+pub FleetTruck is fields.Fields
+
+// Every truck and its id, in the order of their names, with T2 before T10.
+pub fn in_order(db: State) -> List<(Text, Truck)> {
+  var trucks = db.trucks.all().to_list()
+  text_order.sort_by(edit trucks, ((_, truck)) => truck.name)
+  trucks
+}
+
+export query list(_: Staff, db: State) -> List<FleetTruck> {
+  in_order(db).map(((id, truck)) => {
+    FleetTruck { id, details: details_of(truck), is_parked: truck.is_parked }
+  })
+}
+
+export mutation add(_: Staff, edit db: State, edit tx: Tx, details: TruckDetails) -> Text {
+  id = tx.new_id()
+  check_name_is_free(db, id, details.name)
+  db.trucks.insert(id, Truck { name: details.name, payload: details.payload })
+  id
+}
+
+// Each load keeps the tonnes that it was marked with, so a new payload changes no tally.
+export mutation update(
+  _: Staff,
+  edit db: State,
+  id: Text,
+  change: Edit<TruckDetails>,
+) -> TruckDetails {
+  saved = access.find_truck(db, id)
+  details = change.over(details_of(saved))
+  check_name_is_free(db, id, details.name)
+  db.trucks.put(id, Truck { ..saved, name: details.name, payload: details.payload })
+  details
+}
+
+export mutation set_parked(_: Staff, edit db: State, id: Text, is_parked: Bool) {
+  db.trucks.put(id, Truck { ..access.find_truck(db, id), is_parked })
+}
+
+fn details_of(truck: Truck) -> TruckDetails {
+  TruckDetails { name: truck.name, payload: truck.payload }
+}
+
+fn check_name_is_free(db: State, id: Str, name: Str) {
+  (holder_id, holder) = db.trucks.find(it => it.name, unicode.name_key(name)) else return
+  if holder_id != id {
+    fail calls.invalid("There's already a truck called {holder.name}.", field: "name")
+  }
+}
