@@ -5,6 +5,8 @@
 
 :root { --radius: 0.375rem }
 
+main.reading { max-width: 58rem }
+
 .field-row { display: grid; grid-template-columns: repeat(auto-fit, minmax(9rem, 1fr)); gap: 1rem }
 
 /* The screens that a visitor can reach. */
@@ -14,6 +16,7 @@
 .signed-out { visibility: hidden }
 .sign-in-again { width: 26rem; border: 0; background: none; box-shadow: none }
 .sign-in-again[open] { display: grid; gap: 1rem }
-.sign-in-again > .row { order: -1 }
+.sign-in-again > p { order: -1 }
 .sign-in-again::backdrop { background: var(--background) }
-fieldset[name=code] { display: contents }
+.sign-in h1 { font-size: 2.75rem; font-weight: 900; line-height: 1; letter-spacing: -0.03em }
+.sign-in hgroup p { margin-top: 0.75rem }

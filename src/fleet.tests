@@ -1,6 +1,6 @@
 import test_tabs { BrowserTab, css }
 import server/scenarios { TestClient }
-import ./account { signed_in }
+import ./account { as_foreman }
 import ./main { play }
 
 pub fn add_truck(foreman: TestClient, name: TruckName, payload: Payload) -> Text {
@@ -15,7 +15,7 @@ fn add_by_form(tab: BrowserTab, name: Str, payload: Str) {
 
 test "the foreman adds, edits and parks trucks" with scenarios, test_tabs {
   play(() => {
-    tab = signed_in("admin").open_tab("/fleet")
+    tab = as_foreman().open_tab("/fleet")
     expect tab.is_visible("No trucks yet. Add the first one below.")
     add_by_form(tab, "T10", "40")
     add_by_form(tab, "T2", "25")
@@ -32,7 +32,7 @@ test "the foreman adds, edits and parks trucks" with scenarios, test_tabs {
 
 test "a truck needs a name of its own and a likely payload" with scenarios, test_tabs {
   play(() => {
-    foreman = signed_in("admin")
+    foreman = as_foreman()
     (_, second) = (add_truck(foreman, "Volvo", 40), add_truck(foreman, "Bell", 30))
     tab = foreman.open_tab("/fleet")
     add_by_form(tab, "volvo ", "40")

@@ -3,7 +3,7 @@
 import server/members
 import server/saved_state
 import server/store
-import ./roles { Role }
+import ../share/roles { Role }
 import ./truck { Truck, TruckIndexes }
 
 // A form shows the message that follows each `where`.
@@ -26,29 +26,28 @@ pub const store_options: saved_state.Options = saved_state.Options {
   members: members.Options {
     token_transport: :cookie,
     names: :confirmed_emails,
-    // So that an admin who leaves can be removed by another. Any admin can then demote or disable
-    // the rest, so say that in your README.
-    top_role: Role.admin.rank(),
+    // So that a foreman who leaves can be removed by another.
+    top_role: Role.foreman.rank(),
   },
 }
 
 pub State is saved_state.Stored {
   keeps_members = true
   keeps_jobs = true
-  staff_role = Role.staff.rank()  // The lowest rank for an export that takes `Staff`.
+  staff_role = Role.foreman.rank()  // The lowest rank for an export that takes `Staff`.
 
   // This runs after every change, whichever mutation made it. If a rule is broken, nothing is
   // saved. Each `proved require` has `stet prove` show that no mutation can break that rule.
   fn rules(before: State, after: State, edit tx: saved_state.Tx) {
     State { names, trucks } = after
-    is_staff = tx.role >= Role.staff.rank()
+    is_foreman = tx.role >= Role.foreman.rank()
 
     only_own_name = names.all_changes(before.names, (member_id, _, _) => member_id == tx.user_id)
-    tx.guard_rule("only staff can set someone else's name", only_own_name or is_staff)
+    tx.guard_rule("only a foreman can set someone else's name", only_own_name or is_foreman)
 
     is_fleet_kept =
-      trucks.all_changes(before.trucks, (_, _, truck) => is_staff and truck is not none)
-    kept_fleet = tx.keeps_rule("only staff change a truck, and none is deleted", is_fleet_kept)
+      trucks.all_changes(before.trucks, (_, _, truck) => is_foreman and truck is not none)
+    kept_fleet = tx.keeps_rule("only a foreman changes a truck, and none is deleted", is_fleet_kept)
     proved require kept_fleet
   }
 }

@@ -16,15 +16,15 @@ fn is_allowed(role: Role, make_edit: fn(edit State)) -> Bool {
   tx.broken_rule is none
 }
 
-test "only staff can set someone else's name" {
-  expect is_allowed(:member, db => db.names.put("ann", "Ann"))
-  expect not is_allowed(:member, db => db.names.put("bo", "Bo"))
-  expect is_allowed(:staff, db => db.names.put("bo", "Bo"))
+test "only a foreman can set someone else's name" {
+  expect is_allowed(:loader, db => db.names.put("ann", "Ann"))
+  expect not is_allowed(:loader, db => db.names.put("bo", "Bo"))
+  expect is_allowed(:foreman, db => db.names.put("bo", "Bo"))
 }
 
-test "only staff change a truck, and none is deleted" {
+test "only a foreman changes a truck, and none is deleted" {
   heavier = Truck { name: "T1", payload: 60 }
-  expect is_allowed(:staff, db => db.trucks.put("t1", heavier))
-  expect not is_allowed(:member, db => db.trucks.put("t1", heavier))
-  expect not is_allowed(:staff, db => db.trucks.remove("t1"))
+  expect is_allowed(:foreman, db => db.trucks.put("t1", heavier))
+  expect not is_allowed(:loader, db => db.trucks.put("t1", heavier))
+  expect not is_allowed(:foreman, db => db.trucks.remove("t1"))
 }

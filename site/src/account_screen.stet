@@ -3,16 +3,17 @@ import ../../src/account
 import ./layout { Field, Shell }
 
 view AccountScreen() at "/account" in Shell {
-  live is_staff = await Server.account.is_staff()
+  live me = await Server.account.me()
   var is_changed = false
 
   <title>"Your account"</title>
   <main class="flow narrow">
-    <nav class="row">
-      <a href="/">"Back"</a>
-      if @is_staff { <a href="/people">"People"</a> }
-    </nav>
-    <h1>"Your account"</h1>
+    <header>
+      <hgroup>
+        <h1>{@me.name}</h1>
+        <p>"{@me.role.label}. {@me.role.duty}."</p>
+      </hgroup>
+    </header>
     <form
       class="card"
       on.submit={

@@ -1,6 +1,7 @@
 // What the screens share.
 import icons { Icon }
 import router
+import widgets/dialog
 import ../../src/account
 import ./sign_in { SignInAgain }
 
@@ -19,7 +20,7 @@ pub view Layout(children: view()) {
 
 // Goes around the screens that need an account.
 pub view Shell(children: view()) in Layout {
-  live name = await Server.account.my_name()
+  live me = await Server.account.me()
 
   task live { await Server.follow_changes() }
 
@@ -27,14 +28,19 @@ pub view Shell(children: view()) in Layout {
     <header>
       <a class="brand" href="/"><Icon name={icons.mountain}/>"Face to Crusher"</a>
       <nav>
-        <NavLink section="fleet"><Icon name={icons.truck}/>"Fleet"</NavLink>
+        <NavLink section=""><Icon name={icons.gauge}/>"Board"</NavLink>
+        if @me.role is :foreman {
+          <NavLink section="fleet"><Icon name={icons.truck}/>"Fleet"</NavLink>
+          <NavLink section="crew"><Icon name={icons.hard_hat}/>"Crew"</NavLink>
+        }
       </nav>
       <div class="row">
-        <a href="/account">{@name}</a>
+        <a href="/account">{@me.name}</a>
         <button class="ghost" on.click={Server.sign_out("/")}>"Sign out"</button>
       </div>
     </header>
     children()
+    <dialog.ConfirmDialog/>
   </div>
 }
 
