@@ -42,7 +42,7 @@ fn set_up_crew(name: Str) -> Customer {
   Customer {
     people: [copy loader, copy viewer],
     staff: [foreman],
-    staff_only: ["/_calls/people/*", "/_calls/fleet/*"],
+    staff_only: ["/_calls/people/*", "/_calls/fleet/*", "/_calls/shifts/*"],
     refused: [
       (viewer, beyond_a_viewer),
       (

@@ -1,10 +1,22 @@
 // These tests break each rule in `State.rules` on purpose. The mutations never do, so nothing else
 // would notice if a rule were weakened or removed.
+import ./shift { Ending }
+import ./shifts { day_plan }
 
 fn sample_state() -> State {
   var sample = State {}
   sample.trucks.insert("t1", Truck { name: "T1", payload: 40 })
+  sample.shifts.insert("ended", Shift {
+    ..running_shift(),
+    ending: Ending { by: "fran", at: Moment.epoch(), note: "" },
+  })
+
+  sample.shifts.insert("running", running_shift())
   sample
+}
+
+fn running_shift() -> Shift {
+  Shift { plan: day_plan, started_by: "fran", started_at: Moment.epoch() }
 }
 
 // Whether the rules let Ann, in this role, make this edit to the sample.
@@ -27,4 +39,13 @@ test "only a foreman changes a truck, and none is deleted" {
   expect is_allowed(:foreman, db => db.trucks.put("t1", heavier))
   expect not is_allowed(:loader, db => db.trucks.put("t1", heavier))
   expect not is_allowed(:foreman, db => db.trucks.remove("t1"))
+}
+
+test "only a foreman changes a shift, and only until it ends" {
+  var easier = running_shift()
+  easier.plan.target = 1
+  expect is_allowed(:foreman, db => db.shifts.put("running", easier))
+  expect not is_allowed(:loader, db => db.shifts.put("running", easier))
+  expect not is_allowed(:foreman, db => db.shifts.remove("running"))
+  expect not is_allowed(:foreman, db => _ = db.shifts.update("ended", it => it.plan.target = 1))
 }

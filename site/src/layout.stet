@@ -2,6 +2,7 @@
 import icons { Icon }
 import router
 import widgets/dialog
+import widgets/toasts
 import ../../src/account
 import ./sign_in { SignInAgain }
 
@@ -30,6 +31,7 @@ pub view Shell(children: view()) in Layout {
       <nav>
         <NavLink section=""><Icon name={icons.gauge}/>"Board"</NavLink>
         if @me.role is :foreman {
+          <NavLink section="shift"><Icon name={icons.clock}/>"Shift"</NavLink>
           <NavLink section="fleet"><Icon name={icons.truck}/>"Fleet"</NavLink>
           <NavLink section="crew"><Icon name={icons.hard_hat}/>"Crew"</NavLink>
         }
@@ -41,6 +43,7 @@ pub view Shell(children: view()) in Layout {
     </header>
     children()
     <dialog.ConfirmDialog/>
+    <toasts.ToastList/>
   </div>
 }
 
