@@ -4,6 +4,8 @@ import server/members
 import server/saved_state
 import server/store
 import ../share/roles { Role }
+import ./load { Load, LoadIndexes }
+import ./load_rules
 import ./shift { Shift, ShiftIndexes }
 import ./truck { Truck, TruckIndexes }
 
@@ -18,6 +20,7 @@ pub type State {
   pub trucks: store.Table<Text, Truck, store.InMemory, TruckIndexes> = store.Table(),
   // Ids come from `tx.new_id`, so rows are in the order that they were added.
   pub shifts: store.Table<Text, Shift, store.InMemory, ShiftIndexes> = store.Table(),
+  pub loads: store.Table<Text, Load, store.InMemory, LoadIndexes> = store.Table(),
 }
 
 pub State is store.Tables
@@ -26,6 +29,14 @@ pub fn State.running_shift(self) -> (Text, Shift)? { @shifts.find(it => it.is_ru
 
 pub fn State.latest_shift(self) -> (Text, Shift)? {
   @shifts.all().reversed().limit(1).to_list().first()
+}
+
+pub fn State.load_on_road(self, truck_id: Str) -> (Text, Load)? {
+  @loads.find(it => it.on_road, truck_id)
+}
+
+pub fn State.latest_load(self, truck_id: Str) -> (Text, Load)? {
+  @loads.all_with_key(it => it.truck, truck_id).reversed().limit(1).to_list().first()
 }
 
 pub const database = saved_state.Database<State>.new()
@@ -48,8 +59,9 @@ pub State is saved_state.Stored {
   // This runs after every change, whichever mutation made it. If a rule is broken, nothing is
   // saved. Each `proved require` has `stet prove` show that no mutation can break that rule.
   fn rules(before: State, after: State, edit tx: saved_state.Tx) {
-    State { names, trucks, shifts } = after
-    is_foreman = tx.role >= Role.foreman.rank()
+    State { names, trucks, shifts, loads } = after
+    role = roles.with_rank(tx.role)
+    is_foreman = role is :foreman
 
     only_own_name = names.all_changes(before.names, (member_id, _, _) => member_id == tx.user_id)
     tx.guard_rule("only a foreman can set someone else's name", only_own_name or is_foreman)
@@ -66,5 +78,44 @@ pub State is saved_state.Stored {
     kept_shifts =
       tx.keeps_rule("only a foreman changes a shift, and only until it ends", are_shifts_kept)
     proved require kept_shifts
+
+    only_grows = loads.all_changes(before.loads, (_, was, now) => {
+      load_rules.only_adds_a_line(was, now, tx.user_id, tx.now)
+    })
+
+    kept_history = tx.keeps_rule("nothing about a load is rubbed out", only_grows)
+    proved require kept_history
+
+    is_in_order = loads.all_changes(before.loads, (_, was, now) => load_rules.is_in_order(was, now))
+    kept_order = tx.keeps_rule("a load's steps come in order, so it arrives only once", is_in_order)
+    proved require kept_order
+
+    is_own_station = loads.all_changes(before.loads, (_, _, now) => {
+      now is some(load) and load_rules.is_own_station(role, load.latest.step)
+    })
+
+    kept_stations = tx.keeps_rule("operators mark only their own station", is_own_station)
+    proved require kept_stations
+
+    is_vouched_for = loads.all_changes(before.loads, (_, was, now) => {
+      load_rules.has_two_marks_or_a_foreman(was, now, role)
+    })
+
+    kept_vouching = tx.keeps_rule("a load is closed by two marks or by a foreman", is_vouched_for)
+    proved require kept_vouching
+
+    starts_right = loads.all_changes(before.loads, (_, was, now) => {
+      was is not none or (now is some(load) and after.is_fit_to_start(load))
+    })
+
+    kept_starts =
+      tx.keeps_rule("a new load is a working truck's payload, in the running shift", starts_right)
+    proved require kept_starts
   }
+}
+
+fn State.is_fit_to_start(self, load: Load) -> Bool {
+  truck = @trucks.get(load.truck_id) else return false
+  shift = @shifts.get(load.shift_id) else return false
+  load.tonnes == truck.payload and not truck.is_parked and shift.ending is none
 }

@@ -1,5 +1,7 @@
 // These tests break each rule in `State.rules` on purpose. The mutations never do, so nothing else
 // would notice if a rule were weakened or removed.
+import ../share/steps { Step }
+import ./load { Entry }
 import ./shift { Ending }
 import ./shifts { day_plan }
 
@@ -12,11 +14,23 @@ fn sample_state() -> State {
   })
 
   sample.shifts.insert("running", running_shift())
+  sample.trucks.insert("parked", Truck { name: "T2", payload: 40, is_parked: true })
+  on_road = Load { ..new_load(:loaded), latest: Entry { ..by_ann(:loaded), by: "lou" } }
+  sample.loads.insert("on road", on_road)
+  sample.loads.insert("delivered", on_road.followed_by(by_ann(:tipped(:crusher))))
+  sample.loads.insert("queried", on_road.followed_by(by_ann(:loaded_again)))
+  sample.loads.insert("voided", on_road.followed_by(by_ann(:voided("Spilled"))))
   sample
 }
 
 fn running_shift() -> Shift {
   Shift { plan: day_plan, started_by: "fran", started_at: Moment.epoch() }
+}
+
+fn by_ann(step: Step) -> Entry { Entry { step, by: "ann", at: Moment.epoch() } }
+
+fn new_load(step: Step) -> Load {
+  Load { truck_id: "t1", shift_id: "running", tonnes: 40, latest: by_ann(step) }
 }
 
 // Whether the rules let Ann, in this role, make this edit to the sample.
@@ -48,4 +62,70 @@ test "only a foreman changes a shift, and only until it ends" {
   expect not is_allowed(:loader, db => db.shifts.put("running", easier))
   expect not is_allowed(:foreman, db => db.shifts.remove("running"))
   expect not is_allowed(:foreman, db => _ = db.shifts.update("ended", it => it.plan.target = 1))
+}
+
+fn add_step(edit db: State, id: Str, step: Step) {
+  _ = db.loads.update(id, load => load = load.followed_by(by_ann(step)))
+}
+
+// The roles in which Ann may add this step to one of the sample's loads.
+fn who_may(id: Str, step: Step) -> List<Role> {
+  Role.all.filter(role => is_allowed(role, db => add_step(edit db, id, step)))
+}
+
+fn who_may_start(load: Load) -> List<Role> {
+  Role.all.filter(role => is_allowed(role, db => db.loads.insert("new", load)))
+}
+
+test "operators mark only their own station" {
+  expect who_may_start(new_load(:loaded)) == [:loader]
+  expect who_may_start(new_load(:tipped_unloaded(:stockpile))) == [:stockpile]
+  expect who_may("on road", :loaded_again) == [:loader]
+  expect who_may("on road", :tipped(:crusher)) == [:crusher]
+  expect who_may("on road", :tipped(:stockpile)) == [:stockpile]
+}
+
+test "only a foreman settles or voids a load, whatever its state" {
+  id = each("on road", "delivered", "queried", "voided")
+  expect who_may(id, :settled(:crusher, "Seen")) == [:foreman]
+  expect who_may(id, :voided("Spilled")) == [:foreman]
+}
+
+test "only a load that's on the road can arrive" {
+  expect who_may(each("delivered", "queried", "voided"), :tipped(:crusher)).is_empty()
+  expect who_may(each("delivered", "queried", "voided"), :loaded).is_empty()
+  expect who_may_start(new_load(:tipped(:crusher))).is_empty()
+  expect who_may_start(new_load(:settled(:crusher, "Seen"))).is_empty()
+}
+
+test "only whoever made a mark can say that it was a wrong tap" {
+  expect who_may("delivered", :mistapped).has(:crusher)
+  expect who_may(each("on road", "queried", "voided"), :mistapped).is_empty()
+}
+
+test "not even a foreman can rub anything out, or sign for someone else" {
+  expect not is_allowed(:foreman, db => db.loads.remove("voided"))
+  expect not is_allowed(:foreman, db => {
+    add_step(edit db, "queried", :voided("Spilled"))
+    _ = db.loads.update("queried", load => match each(0..6) {
+      0 => load.tonnes = 41
+      1 => load.truck_id = "parked"
+      2 => load.shift_id = "ended"
+      3 => load.earlier.truncate(1)
+      4 => load.latest.by = "gus"
+      else => load.latest.at += 1h
+    })
+  })
+}
+
+test "a new load is a working truck's payload, in the running shift" {
+  expect who_may_start(Load { ..new_load(:loaded), tonnes: 41 }).is_empty()
+  expect who_may_start(Load { ..new_load(:loaded), truck_id: each("parked", "t9") }).is_empty()
+  expect who_may_start(Load { ..new_load(:loaded), shift_id: each("ended", "other") }).is_empty()
+}
+
+test "a truck can't have two loads on the road, and two shifts can't run" {
+  db = sample_state()
+  expect db.loads.has_conflict("new", new_load(:loaded))
+  expect db.shifts.has_conflict("new", running_shift())
 }

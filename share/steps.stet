@@ -1,0 +1,48 @@
+// The things that can happen to a load, and the state that each leaves it in.
+
+pub table TipPoint | label: Str {
+  crusher          | "Crusher"
+  stockpile        | "Stockpile"
+}
+
+pub table Status | label: Str {
+  on_road        | "On the road"
+  delivered      | "Delivered"
+  queried        | "Queried"
+  voided         | "Voided"
+}
+
+pub type Reason = Text
+  where not it.is_blank() and it.char_count() <= 200, "Give a reason, in up to 200 characters."
+
+pub type Step =
+  | loaded
+  | tipped(TipPoint)
+  | tipped_unloaded(TipPoint)  // It arrived, but the loader hadn't marked it.
+  | loaded_again               // The truck left the face again, with no arrival marked.
+  | mistapped                  // Whoever made the last mark says that it was the wrong truck.
+  | settled(TipPoint, Reason)
+  | voided(Reason)
+
+pub table Step.status(self) -> Status {
+  :loaded                      => :on_road
+  :tipped(_) or :settled(_, _) => :delivered
+  :tipped_unloaded(_) or :loaded_again or :mistapped => :queried
+  :voided(_)                   => :voided
+}
+
+// Where this step says that the load went.
+pub fn Step.tip_point(self) -> TipPoint? {
+  match self {
+    :tipped(point) | :tipped_unloaded(point) | :settled(point, _) => point
+    else => none
+  }
+}
+
+// Only a foreman's ruling has one.
+pub fn Step.reason(self) -> Text? {
+  match self {
+    :settled(_, reason) | :voided(reason) => reason
+    else => none
+  }
+}

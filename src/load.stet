@@ -1,0 +1,47 @@
+// A load, as it's saved: one trip by one truck, and all that has happened to it.
+import server/store
+import ../share/steps { Status, Step }
+import ./truck { Payload }
+
+// One line of a load's history.
+pub data Entry { step: Step, by: Text, at: Moment }
+
+// A load has no field for its state, which follows from its latest entry. So it's always in exactly
+// one, and can't change to another without a line in its history.
+pub data Load {
+  truck_id: Text,
+  shift_id: Text,
+  tonnes: Payload,
+  earlier: List<Entry> = [],
+  latest: Entry,
+}
+
+pub fn Load.status(self) -> Status { @latest.step.status() }
+
+pub fn Load.first(self) -> Entry { @earlier.first() else @latest }
+
+pub fn Load.history(self) -> List<Entry> { @earlier + [@latest] }
+
+pub fn Load.followed_by(self, entry: Entry) -> Load {
+  Load { ..self, earlier: @history(), latest: entry }
+}
+
+pub data LoadIndexes {
+  shift: store.Index<Text>,
+  truck: store.Index<Text>,
+  on_road: store.Index<Text>,  // by truck
+  queried: store.Index<Moment>,
+  ruled: store.Index<Moment>,
+}
+
+pub LoadIndexes is store.Indexes<Text, Load> {
+  fn add_keys(edit self, _id: Text, load: Load) {
+    @shift.add(load.shift_id)
+    @truck.add(load.truck_id)
+
+    // The key is unique, so the store refuses a second load on the road for one truck.
+    if load.status() is :on_road { @on_road.add_unique(load.truck_id) }
+    if load.status() is :queried { @queried.add(load.latest.at) }
+    if load.latest.step is :settled(_, _) | :voided(_) { @ruled.add(load.latest.at) }
+  }
+}
