@@ -1,9 +1,43 @@
 // Who may do what. Only invited crew have accounts, and all of them may read the whole tally. An
 // export that takes `Staff` is for a foreman alone.
 import calls
+import server/backend { Tx }
+import ../share/roles { Role }
+import ../share/steps { TipPoint }
+import ./load { Load }
 import ./shift { Shift }
 import ./state { State }
 import ./truck { Truck }
+
+pub table operator_of(point: TipPoint) -> Role {
+  :crusher   => :crusher
+  :stockpile => :stockpile
+}
+
+pub fn check_station(tx: Tx, station: Role) {
+  role = roles.with_rank(tx.role)
+  if role == station { return }
+  operator = station.label.lower_ascii()
+  fail calls.forbidden("That mark is for the {operator} operator, and your job is “{role.label}”.")
+}
+
+// Returns the load if the last thing that happened to it was the caller's own mark.
+pub fn load_with_own_mark(db: State, tx: Tx, id: Str) -> Load {
+  if roles.with_rank(tx.role) is not :loader | :crusher | :stockpile {
+    fail calls.forbidden("Only an operator can say that they tapped the wrong truck.")
+  }
+
+  load = find_load(db, id)
+  if load.latest.by != tx.user_id or load.latest.step is not :loaded | :tipped(_) {
+    fail calls.forbidden("Your mark isn't the last on that load. Ask the foreman to put it right.")
+  }
+
+  load
+}
+
+pub fn find_load(db: State, id: Str) -> Load {
+  db.loads.get(id) else fail calls.not_found("There's no such load.")
+}
 
 pub fn find_truck(db: State, id: Str) -> Truck {
   db.trucks.get(id) else fail calls.not_found("There's no such truck.")

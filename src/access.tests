@@ -1,15 +1,19 @@
+import calls { Edit }
 import server/access_test { Customer }
-import server/scenarios { anonymous }
+import server/scenarios { TestClient, anonymous }
 import server/two_worlds
 import ./account { as_foreman }
+import ./fleet { add_truck }
 import ./main { play }
 import ./people { invited }
+import ./shifts { day_plan }
+import ./marks
 
 // This finds each export by itself, and fails if a role can use one that isn't listed for it below.
 // The whole crew works on the same tally, so nothing is kept apart by user.
 test "each role can use only its own exports" with scenarios {
   set_time_limit(5m)
-  access_test.run(play, set_up_crew, [:shared("/*")])
+  access_test.run(play_in_a_shift, set_up_crew, [:shared("/*")])
 }
 
 // This plays a scene twice, changing only an address, and fails if any route then sends an outsider
@@ -17,13 +21,20 @@ test "each role can use only its own exports" with scenarios {
 test "only a foreman can tell what someone's email address is" with scenarios {
   set_time_limit(5m)
   two_worlds.run(play, worlds => {
-    (foreman, (bo, _)) = (as_foreman(), invited("bo", :crusher))
+    (foreman, bo, loader) = (as_foreman(), invited("bo", :crusher).0, invited("lou", :loader).0)
+    (truck, shift) = (add_truck(foreman, "T1", 40), foreman.send(Server.shifts.start(day_plan)))
     _ = worlds.secretly_either(
       owner: foreman,
       outsiders: [bo, anonymous()],
       () => foreman.post_call(Server.people.invite("Ann", "ann@example.com", :loader)),
       () => foreman.post_call(Server.people.invite("Ann", "amy@example.com", :loader)),
     )
+
+    // The test can't make up the arguments for these.
+    query = bo.send(Server.marks.arrived_unloaded(truck, none, :crusher)).load_id
+    load_id = loader.send(Server.marks.loaded(truck, query)).load_id
+    _ = bo.send(Server.marks.arrived(load_id, :crusher))
+    _ = bo.post_call(Server.shifts.replan(shift, Edit.of(day_plan, day_plan)))
   })
 }
 
@@ -31,7 +42,23 @@ test "only a foreman can tell what someone's email address is" with scenarios {
 // too.
 const beyond_a_viewer = """
   /_calls/* except /_calls/account/* /_calls/reset/* /_calls/session /_calls/sign_out
+  /_calls/loads/one
   """
+
+const beyond_a_loader = "{beyond_a_viewer} /_calls/marks/loaded /_calls/marks/wrong_truck"
+
+const beyond_a_tipping_point =
+  "{beyond_a_viewer} /_calls/marks/arrived /_calls/marks/arrived_unloaded /_calls/marks/wrong_truck"
+
+const beyond_a_visitor =
+  "/_calls/* except /_calls/account/sign_in /_calls/reset/* /_calls/session /_calls/sign_out"
+
+fn play_in_a_shift(scene: fn()) {
+  play(() => {
+    _ = as_foreman().send(Server.shifts.start(day_plan))
+    scene()
+  })
+}
 
 fn set_up_crew(name: Str) -> Customer {
   foreman = as_foreman()
@@ -39,16 +66,29 @@ fn set_up_crew(name: Str) -> Customer {
   (loader, _) = invited("loader-{name}", :loader)
   (leaver, leaver_id) = invited("left-{name}", :foreman)
   foreman.send(Server.people.set_disabled(leaver_id, true))
+  crusher = tipping_operator(name, :crusher, loader)
+  stockpile = tipping_operator(name, :stockpile, loader)
   Customer {
-    people: [copy loader, copy viewer],
+    people: [copy loader, copy crusher, copy stockpile, copy viewer],
     staff: [foreman],
     staff_only: ["/_calls/people/*", "/_calls/fleet/*", "/_calls/shifts/*"],
     refused: [
       (viewer, beyond_a_viewer),
-      (
-        leaver,
-        "/_calls/* except /_calls/account/sign_in /_calls/reset/* /_calls/session /_calls/sign_out",
-      ),
+      (loader, beyond_a_loader),
+      (crusher, beyond_a_tipping_point),
+      (stockpile, beyond_a_tipping_point),
+      (leaver, beyond_a_visitor),
     ],
   }
+}
+
+// They make each of their marks once, so that the test has working requests to copy.
+fn tipping_operator(name: Str, point: TipPoint, loader: TestClient) -> TestClient {
+  (foreman, (operator, _)) = (as_foreman(), invited("{point.name}-{name}", operator_of(point)))
+  marked = add_truck(foreman, "{name} {Int(point)}a", 40)
+  unmarked = add_truck(foreman, "{name} {Int(point)}b", 40)
+  load_id = loader.send(Server.marks.loaded(marked, none)).load_id
+  _ = operator.send(Server.marks.arrived(load_id, point))
+  _ = operator.send(Server.marks.arrived_unloaded(unmarked, none, point))
+  operator
 }

@@ -22,6 +22,13 @@ pub fn Load.first(self) -> Entry { @earlier.first() else @latest }
 
 pub fn Load.history(self) -> List<Entry> { @earlier + [@latest] }
 
+// No truck gets to the face and back this fast, so a second arrival within it is the same one.
+const shortest_round_trip = 2m
+
+pub fn Load.has_just_tipped(self, now: Moment) -> Bool {
+  @latest.step is :tipped(_) | :tipped_unloaded(_) and now - @latest.at < shortest_round_trip
+}
+
 pub fn Load.followed_by(self, entry: Entry) -> Load {
   Load { ..self, earlier: @history(), latest: entry }
 }

@@ -4,6 +4,8 @@ import server/http
 import ./account
 import ./account_mail
 import ./fleet
+import ./loads
+import ./marks
 import ./people
 import ./reset
 import ./shifts
@@ -20,6 +22,8 @@ pub fn config() -> http.Config {
 pub fn add(edit router: backend.Router) {
   account.add_routes(edit router)
   fleet.add_routes(edit router)
+  loads.add_routes(edit router)
+  marks.add_routes(edit router)
   people.add_routes(edit router)
   reset.add_routes(edit router)
   shifts.add_routes(edit router)
