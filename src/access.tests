@@ -71,7 +71,7 @@ fn set_up_crew(name: Str) -> Customer {
   Customer {
     people: [copy loader, copy crusher, copy stockpile, copy viewer],
     staff: [foreman],
-    staff_only: ["/_calls/people/*", "/_calls/fleet/*", "/_calls/shifts/*"],
+    staff_only: ["/_calls/people/*", "/_calls/fleet/*", "/_calls/shifts/*", "/_calls/rulings/*"],
     refused: [
       (viewer, beyond_a_viewer),
       (loader, beyond_a_loader),
