@@ -32,7 +32,7 @@ view ShiftScreen() at "/shift" in Shell {
 }
 
 view StartForm(usual: Plan) {
-  var draft = Draft.of(usual)
+  var draft = Draft<Plan>.blank().preset((edit plan) => plan.set(usual))
 
   <form class="card" edits={edit @draft} key={1} on.submit={_ = await Server.shifts.start(form)}>
     <PlanFields plan={edit @draft}/>
@@ -61,7 +61,7 @@ view PlanEditor(shift: ShownShift) {
 data Handover { note: HandoverNote, starts_next: Bool, next: Plan }
 
 view HandoverForm(shift: ShownShift) {
-  var draft = Draft.of(Handover { note: "", starts_next: false, next: shift.plan })
+  var draft = Draft<Handover>.blank().preset((edit handover) => handover.next.set(shift.plan))
   live starts_next = @draft.starts_next.value() == true
 
   fn end_shift(handover: Handover) {
