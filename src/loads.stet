@@ -37,6 +37,6 @@ pub fn shown(db: State, id: Str, load: Load) -> ShownLoad {
   }
 }
 
-fn shown_entry(db: State, entry: Entry) -> ShownEntry {
+pub fn shown_entry(db: State, entry: Entry) -> ShownEntry {
   ShownEntry { step: entry.step, by: account.name_of(db, entry.by), at: entry.at }
 }

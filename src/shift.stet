@@ -47,6 +47,24 @@ pub fn Plan.tonnes_due_after(self, minutes: Int) -> Int {
   @target * minutes.clamp(0, @minutes()) / @minutes()
 }
 
+// How overdue a truck is after this long on the road, from 0 to 100 at twice the haul time.
+pub fn Plan.lateness(self, minutes: Int) -> Int {
+  claim 0 <= result <= 100
+  claim (result > 0) == (minutes > @haul_minutes)
+  claim if minutes >= 2 * @haul_minutes { result == 100 }
+
+  minutes_late = minutes.clamp(@haul_minutes, 2 * @haul_minutes) - @haul_minutes
+  (100 * minutes_late).ceil_div(@haul_minutes)
+}
+
+// As time passes, a truck never looks less overdue, and the shift never owes less.
+pub proof fn waiting_never_helps(plan: Plan, sooner: Int, later: Int) {
+  claim if sooner <= later { plan.lateness(sooner) <= plan.lateness(later) }
+  claim if sooner <= later {
+    plan.tonnes_due_after(sooner) <= plan.tonnes_due_after(later)
+  }
+}
+
 // Whole minutes, and never fewer than none, even if the server's clock has been set back.
 pub fn minutes_between(from: Moment, to: Moment) -> Int {
   claim result >= 0

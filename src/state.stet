@@ -31,6 +31,10 @@ pub fn State.latest_shift(self) -> (Text, Shift)? {
   @shifts.all().reversed().limit(1).to_list().first()
 }
 
+pub fn State.loads_of_shift(self, shift_id: Str) -> List<Load> {
+  @loads.all_with_key(it => it.shift, shift_id).values()
+}
+
 pub fn State.load_on_road(self, truck_id: Str) -> (Text, Load)? {
   @loads.find(it => it.on_road, truck_id)
 }

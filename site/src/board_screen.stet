@@ -1,6 +1,56 @@
 // The scoreboard, which is everyone's first screen.
+import ../../src/board { Board }
+import ./figures { BigFigures }
 import ./layout { Shell }
+import ./truck_lines { TruckLines }
+import ./wording
+import ../../src/account
 
 view BoardScreen() at "/" in Shell {
-  <main class="flow"><p class="empty">"No shift has been started yet."</p></main>
+  live board = await Server.board.current()
+  live me = await Server.account.me()
+
+  <main class="board">
+    if @board is some(board) {
+      <ShiftHeading board={board} is_foreman={@me.role is :foreman}/>
+      <BigFigures figures={board.figures} target={board.shift.plan.target}/>
+      <div class="below">
+        <TruckLines trucks={board.trucks} role={@me.role}/>
+      </div>
+    } else if @me.role is :foreman {
+      <FirstSteps/>
+    } else {
+      <p class="empty">"The board will appear here when the foreman starts the first shift."</p>
+    }
+  </main>
+}
+
+view ShiftHeading(board: Board, is_foreman: Bool) {
+  <header>
+    <h1>{board.shift.plan.name}</h1>
+    <p class="times">{wording.shift_times(board.shift)}</p>
+    if board.shift.ending is not none {
+      <span class="badge warning">"Shift ended"</span>
+      if is_foreman { <a href="/shift">"Start the next"</a> }
+    } else if board.figures.is_overtime {
+      <span class="badge warning">"Past its planned end"</span>
+      if is_foreman { <a href="/shift">"Hand over"</a> }
+    }
+    if board.handover is some(handover) and not handover.note.is_blank() {
+      <p class="handover"><strong>"Handover from {handover.foreman}: "</strong> {handover.note}</p>
+    }
+  </header>
+}
+
+view FirstSteps() {
+  <div class="first-steps">
+    <h1>"Three things before the first load"</h1>
+    <ol>
+      <li><a href="/fleet">"Add your trucks"</a> ", each with its payload."</li>
+      <li>
+        <a href="/crew">"Invite the crew"</a> ", and put each at the loader or a tipping point."
+      </li>
+      <li><a href="/shift">"Start a shift"</a> ", with its target."</li>
+    </ol>
+  </div>
 }

@@ -1,0 +1,21 @@
+.board {
+  display: grid;
+  grid-template-columns: minmax(0, 1fr);
+  align-content: start;
+  gap: clamp(1rem, 2vw, 2rem);
+  width: 100%;
+  max-width: 120rem;
+  margin-inline: auto;
+  padding: clamp(1rem, 2vw, 2rem) clamp(1rem, 3vw, 3rem) 3rem;
+}
+
+header { display: flex; flex-wrap: wrap; align-items: baseline; gap: 0.25rem 0.75rem }
+header h1 { font-size: 1.25rem; font-weight: 800 }
+.times { color: var(--muted-foreground) }
+.handover { flex-basis: 100%; overflow-wrap: anywhere }
+
+.below { display: grid; grid-template-columns: minmax(0, 1fr); gap: 2rem 3.5rem; align-items: start }
+
+.first-steps { margin: 10vh auto }
+.first-steps h1 { font-size: 2rem; font-weight: 900 }
+.first-steps ol { margin-top: 1.5rem; font-size: 1.25rem; line-height: 2 }

@@ -1,0 +1,32 @@
+section { container-type: inline-size }
+
+/* The lines share their columns, so that the words start in one place however bold a name is. */
+.trucks {
+  display: grid;
+  grid-template-columns: fit-content(35%) minmax(0, 1fr) auto auto;
+  margin: 0;
+  padding: 0;
+  font-size: clamp(1.125rem, 3.3cqw, 2.75rem);
+  font-variant-numeric: tabular-nums;
+}
+
+li {
+  position: relative;
+  display: grid;
+  grid-column: 1 / -1;
+  grid-template-columns: subgrid;
+  align-items: center;
+  min-height: 2em;
+  margin: 0;
+  border-bottom: 1px solid var(--border);
+  color: #000;
+  white-space: nowrap;
+
+  /* Many fonts have only two weights, so an outline supplies the steps between and beyond them. */
+  -webkit-text-stroke-width: calc(var(--lateness) * 0.0005em);
+}
+
+li.idle { color: #6b6b6b }
+.name, .trip { overflow: hidden; text-overflow: ellipsis }
+.name { min-width: 2.4em; padding-right: 0.6em; color: #000 }
+.tonnes { padding-left: 0.6em; text-align: right }

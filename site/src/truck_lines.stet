@@ -1,0 +1,66 @@
+// One line of type for each truck, which grows bolder as the truck becomes overdue.
+import locale
+import ../../share/roles { Role }
+import ../../src/board { Trip, TruckLine }
+import ../../src/loads { ShownEntry }
+
+pub view TruckLines(trucks: List<TruckLine>, role: Role) {
+  <section aria-label="Trucks">
+    if trucks.is_empty() {
+      <p class="empty">
+        "No trucks are working. "
+        if role is :foreman { <a href="/fleet">"Add or unpark one."</a> }
+      </p>
+    }
+    <ul class="trucks">
+      for truck in trucks { <Line truck={truck}/> }
+    </ul>
+  </section>
+}
+
+view Line(truck: TruckLine) {
+  live lateness = if truck.trip is :on_road(haul) { haul.lateness } else { 0 }
+
+  <li
+    class.idle={truck.trip is not :on_road(_)}
+    style.font-weight="{font_weight(@lateness)}"
+    style.--lateness="{@lateness}"
+  >
+    <span class="name">{truck.name}</span>
+    <span class="trip"><TripWords trip={truck.trip}/></span>
+    <span class="tonnes wide-only">"{truck.tonnes} t"</span>
+  </li>
+}
+
+// From regular to black, with a jump at the first overdue minute so that it's noticed.
+fn font_weight(lateness: Int) -> Int {
+  if lateness == 0 { 400 } else { 500 + 4 * lateness }
+}
+
+view TripWords(trip: Trip) {
+  match trip {
+    :none_this_shift => "No loads yet"
+    :on_road(haul) => {
+      if haul.minutes_late > 0 {
+        "Overdue by {minutes(haul.minutes_late)}"
+      } else {
+        "On the road {minutes(haul.minutes)}"
+      }
+      <span class="wide-only">", left {locale.moment_time(haul.left_at)}"</span>
+    }
+    :just_tipped(entry) | :over(entry) => <LastTrip entry={entry}/>
+  }
+}
+
+view LastTrip(entry: ShownEntry) {
+  if entry.step is :tipped(point) {
+    "Tipped {locale.moment_time(entry.at)}"
+    <span class="wide-only">" at the {point.name}"</span>
+  } else {
+    "Last load {entry.step.status().name}"
+  }
+}
+
+fn minutes(count: Int) -> Text {
+  if count < 100 { "{count} min" } else { "{count / 60} h {count % 60} min" }
+}

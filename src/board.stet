@@ -1,0 +1,106 @@
+// What the scoreboard shows. Its minutes are worked out here, so a cab's wrong clock can't hide an
+// overdue truck.
+import server/backend { Now, User }
+import ./access
+import ./fleet
+import ./load { Load }
+import ./loads { ShownEntry }
+import ./shift { Shift, minutes_between }
+import ./shifts { ShownEnding, ShownShift }
+import ./state { State }
+import ./tally { Count }
+
+// `shift` is the one that's running, or else the last. `handover` is from the last one that ended.
+pub data Board {
+  shift: ShownShift,
+  handover: ShownEnding?,
+  figures: Figures,
+  trucks: List<TruckLine>,
+}
+
+// `on_road` has every shift's loads, and `carried_over` is the tonnes of it from earlier ones.
+pub data Figures {
+  delivered: Count,
+  on_road: Count,
+  carried_over: Int,
+  due: Int,
+  is_overtime: Bool,
+}
+
+pub data TruckLine { key id: Text, name: Text, tonnes: Int, latest_load: Text?, trip: Trip }
+
+pub type Trip = none_this_shift | on_road(Haul) | just_tipped(ShownEntry) | over(ShownEntry)
+
+pub data Haul { left_at: Moment, minutes: Int, minutes_late: Int, lateness: Int }
+
+// This is none until the first shift has been started.
+export query current(_: User, db: State, now: Now) -> Board? {
+  (shift_id, shift) = try db.latest_shift()
+  Board {
+    shift: shifts.shown(db, shift_id, shift),
+    handover: last_ending(db),
+    figures: figures(db, shift_id, shift, now),
+    trucks: truck_lines(db, shift_id, now),
+  }
+}
+
+fn last_ending(db: State) -> ShownEnding? {
+  for row in db.shifts.all().reversed().limit(2) {
+    if shifts.shown(db, row.key(), row.value()).ending is some(ending) { return ending }
+  }
+
+  none
+}
+
+fn figures(db: State, shift_id: Str, shift: Shift, now: Moment) -> Figures {
+  this_shift = tally.by_status(db.loads_of_shift(shift_id))
+  on_road = tally.count(db.loads.all_by(it => it.on_road).values())
+  Figures {
+    delivered: this_shift.delivered,
+    on_road,
+    carried_over: on_road.tonnes - this_shift.on_road.tonnes,
+    due: shift.tonnes_due(now),
+    is_overtime: shift.ending is none and now > shift.planned_end(),
+  }
+}
+
+fn truck_lines(db: State, shift_id: Str, now: Moment) -> List<TruckLine> {
+  var lines = List<TruckLine>()
+  for (id, truck) in fleet.in_order(db) {
+    var line = TruckLine {
+      id,
+      name: truck.name,
+      tonnes: truck.payload,
+      latest_load: none,
+      trip: :none_this_shift,
+    }
+
+    if db.latest_load(id) is some((load_id, load)) {
+      line.latest_load = load_id
+      line.trip = trip(db, load, shift_id, now)
+      if line.trip is :on_road(_) { line.tonnes = load.tonnes }
+    }
+
+    if not truck.is_parked or line.trip is :on_road(_) { lines.push(line) }
+  }
+
+  lines
+}
+
+fn trip(db: State, load: Load, shift_id: Str, now: Moment) -> Trip {
+  if load.status() is :on_road { return :on_road(haul(db, load, now)) }
+  entry = loads.shown_entry(db, load.latest)
+  if load.has_just_tipped(now) { return :just_tipped(entry) }
+  if load.shift_id == shift_id { :over(entry) } else { :none_this_shift }
+}
+
+fn haul(db: State, load: Load, now: Moment) -> Haul {
+  plan = access.find_shift(db, load.shift_id).plan
+  minutes = minutes_between(load.latest.at, now)
+  Haul {
+    left_at: load.latest.at,
+    minutes,
+    minutes_late: max(0, minutes - plan.haul_minutes),
+    lateness: plan.lateness(minutes),
+  }
+}

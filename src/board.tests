@@ -1,0 +1,114 @@
+// Scenes that read the board back. In `open_quarry`, T1 carries 40 tonnes, T2 25 and T3 7, the
+// target is 2 tonnes a minute, and a truck is overdue after 10 minutes.
+import test_tabs { BrowserTab, css }
+import server/scenarios { becomes_true, wait }
+import ./account { as_foreman }
+import ./main { play }
+import ./people { invited }
+import ./quarry { open_quarry }
+import ./rulings { ruling }
+import ./shifts { night_plan }
+
+pub fn big_figures(tab: BrowserTab) -> List<Text> { tab.texts(css(".figure")) }
+pub fn trips(tab: BrowserTab) -> List<Text> { tab.texts(css(".trip")) }
+
+test "before the first shift, the board says what to do" with scenarios, test_tabs {
+  play(() => {
+    expect as_foreman().open_tab("/").is_visible("Add your trucks")
+    operator = invited("Lou", :loader).0.open_tab("/")
+    expect operator.has_text(css("main"), "when the foreman starts the first shift")
+  })
+}
+
+test "the figures leave out queried and voided loads, and follow other people's taps"
+    with scenarios, test_tabs {
+  play(() => {
+    quarry = open_quarry()
+    tab = invited("Vi", :viewer).0.open_tab("/")
+    expect big_figures(tab) == ["0t", "0t", "0t"] and tab.is_visible("On target")
+
+    quarry.crush(quarry.load(quarry.t1))
+    _ = quarry.load(quarry.t2, after: quarry.load(quarry.t2))
+    quarry.fran.send(ruling(quarry, quarry.load(quarry.t3), :void, "Broke down"))
+    wait(5m + 5s)
+    expect tab.texts(css(".figures > div")) == [
+      "Delivered 40t 1 load",
+      "On the road 25t 1 truck",
+      "Ahead of target +30t 10 t due by now, of 960 t",
+    ]
+    expect trips(tab)
+      == ["Tipped 9:00 AM at the crusher", "On the road 5 min, left 9:00 AM", "Last load voided"]
+
+    wait(25m)
+    expect big_figures(tab) == ["40t", "25t", "−20t"] and tab.is_visible("Behind target")
+    expect tab.attribute(css(".bar .due"), "style") == "left: 6.25%;"
+  })
+}
+
+test "a truck's line grows bolder from its first overdue minute to twice the haul time"
+    with scenarios, test_tabs {
+  play(() => {
+    quarry = open_quarry()
+    _ = quarry.load(quarry.t1)
+    tab = quarry.fran.open_tab("/")
+    wait(5s)
+    for (pause, words, weight) in [
+      (10m, "On the road 10 min", 400),
+      (1m, "Overdue by 1 min", 540),
+      (4m, "Overdue by 5 min", 700),
+      (5m, "Overdue by 10 min", 900),
+      (2h, "Overdue by 2 h 10 min", 900),
+    ] {
+      wait(pause)
+      expect trips(tab)[0] == "{words}, left 9:00 AM"
+      expect (tab.attribute(css(".trucks li:first-child"), "style") else "").contains(
+        "font-weight: {weight}"
+      )
+    }
+  })
+}
+
+test "a load on the road at handover stays in sight, and counts for the shift that loaded it"
+    with scenarios, test_tabs {
+  play(() => {
+    quarry = open_quarry()
+    quarry.crush(quarry.load(quarry.t3))
+    carried = quarry.load(quarry.t1)
+    wait(12m)
+    quarry.fran.send(Server.shifts.end(quarry.day, "Ramp is greasy", night_plan))
+    _ = quarry.load(quarry.t2)
+    tab = quarry.fran.open_tab("/")
+    expect tab.is_visible("Handover from Fran: Ramp is greasy")
+    expect big_figures(tab) == ["0t", "65t", "0t"] and tab.is_visible("2 trucks, 40 t from before")
+    expect trips(tab)[0].starts_with("Overdue by 2 min") and trips(tab)[2] == "No loads yet"
+
+    quarry.crush(carried)
+    expect becomes_true(3s, () => big_figures(tab) == ["0t", "25t", "0t"])
+  })
+}
+
+test "past its planned end or once it has ended, a shift owes just its whole target"
+    with scenarios, test_tabs {
+  play(() => {
+    quarry = open_quarry()
+    quarry.crush(quarry.load(quarry.t1))
+    is_ended = each(true, false)
+    if is_ended { quarry.fran.send(Server.shifts.end(quarry.day, "", none)) } else { wait(30h) }
+    tab = quarry.cy.open_tab("/")
+    expect big_figures(tab) == ["40t", "0t", "−920t"]
+    expect tab.texts(css(".badge"))
+      == [if is_ended { "Shift ended" } else { "Past its planned end" }]
+  })
+}
+
+test "a parked truck leaves the board once its load is in" with scenarios, test_tabs {
+  play(() => {
+    quarry = open_quarry()
+    load = quarry.load(quarry.t1)
+    for truck in [quarry.t1, quarry.t2] { quarry.fran.send(Server.fleet.set_parked(truck, true)) }
+    tab = quarry.fran.open_tab("/")
+    expect tab.texts(css(".trucks .name")) == ["T1", "T3"]
+    quarry.crush(load)
+    expect becomes_true(3s, () => tab.texts(css(".trucks .name")) == ["T3"])
+  })
+}
