@@ -30,3 +30,22 @@ li.idle { color: #6b6b6b }
 .name, .trip { overflow: hidden; text-overflow: ellipsis }
 .name { min-width: 2.4em; padding-right: 0.6em; color: #000 }
 .tonnes { padding-left: 0.6em; text-align: right }
+
+/* A line is tall enough for a gloved thumb, and all of it presses its button. */
+li:has(.mark) { min-height: max(2em, 4rem) }
+.mark::after { content: ""; position: absolute; inset: 0 }
+
+.mark {
+  position: static;
+  width: 5.2em;
+  min-height: 3rem;
+  margin-left: 0.9em;
+  padding-inline: 0;
+  font-size: max(1rem, 0.65em);
+  font-weight: 700;
+  -webkit-text-stroke-width: 0;
+}
+
+/* Scaling a pressed button would shrink its cover from under the thumb. */
+.mark:active { scale: none; transform: none; translate: none }
+li:has(.mark:active) { background: #f2f2f2 }

@@ -3,9 +3,15 @@ import locale
 import ../../share/roles { Role }
 import ../../src/board { Trip, TruckLine }
 import ../../src/loads { ShownEntry }
+import ./tapping { Station }
 
-pub view TruckLines(trucks: List<TruckLine>, role: Role) {
+pub view TruckLines(trucks: List<TruckLine>, role: Role, is_running: Bool) {
+  live station = tapping.station_of(role)
+
   <section aria-label="Trucks">
+    if @station is some(station) {
+      <tapping.Strip station={station} is_running={is_running}/>
+    }
     if trucks.is_empty() {
       <p class="empty">
         "No trucks are working. "
@@ -13,12 +19,18 @@ pub view TruckLines(trucks: List<TruckLine>, role: Role) {
       </p>
     }
     <ul class="trucks">
-      for truck in trucks { <Line truck={truck}/> }
+      for truck in trucks {
+        <Line truck={truck}>
+          if @station is some(station) {
+            <MarkButton truck={truck} station={station} is_running={is_running}/>
+          }
+        </Line>
+      }
     </ul>
   </section>
 }
 
-view Line(truck: TruckLine) {
+view Line(truck: TruckLine, children: view()) {
   live lateness = if truck.trip is :on_road(haul) { haul.lateness } else { 0 }
 
   <li
@@ -29,7 +41,24 @@ view Line(truck: TruckLine) {
     <span class="name">{truck.name}</span>
     <span class="trip"><TripWords trip={truck.trip}/></span>
     <span class="tonnes wide-only">"{truck.tonnes} t"</span>
+    children()
   </li>
+}
+
+// The button is filled for the trucks that this station is expecting.
+view MarkButton(truck: TruckLine, station: Station, is_running: Bool) {
+  live is_expected = (truck.trip is :on_road(_)) == (station is :tip(_))
+  live verb = if station is :face { "Loaded" } else { "Arrived" }
+
+  <button
+    class="mark"
+    class.primary={@is_expected}
+    aria-label="{truck.name} {@verb.lower_ascii()}"
+    disabled={not is_running and (station is :face or not @is_expected)}
+    on.click={await tapping.tap(truck, station)}
+  >
+    {@verb}
+  </button>
 }
 
 // From regular to black, with a jump at the first overdue minute so that it's noticed.

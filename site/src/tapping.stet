@@ -1,0 +1,122 @@
+// What happens when an operator taps a truck, and the strip that tells them how it went.
+import calls { CallError }
+import locale
+import widgets/dialog
+import widgets/toasts
+import ../../share/steps { TipPoint }
+import ../../share/roles { Role }
+import ../../src/board { TruckLine }
+import ../../src/marks { Receipt }
+
+pub type Station = face | tip(TipPoint)
+
+pub table station_of(role: Role) -> Station? {
+  :loader             => :face
+  :crusher            => :tip(:crusher)
+  :stockpile          => :tip(:stockpile)
+  :viewer or :foreman => none
+}
+
+data Tap { truck: Text, receipt: Receipt }
+
+var last_tap: Tap? = none
+
+// The strip forgets a tap before it's too old to be called a wrong one.
+action remember(tap: Tap) {
+  restart if running
+
+  @last_tap = tap
+  await sleep(4m)
+  @last_tap = none
+}
+
+// `truck` is the line as it was when it was tapped, so an answer to a question is about that trip.
+pub fn tap(take truck: TruckLine, station: Station) {
+  if not await is_meant(truck, station) { return }
+  receipt = await send(truck, station) catch error { return report(truck.name, error) }
+  remember(Tap { truck: truck.name, receipt })
+}
+
+// A tap that would make a query for the foreman asks first.
+fn is_meant(truck: TruckLine, station: Station) -> Bool {
+  match (station, truck.trip) {
+    (:face, :on_road(haul)) => await dialog.confirm(
+      "Has {truck.name} been loaded again?",
+      detail: "It left at {locale.moment_time(haul.left_at)}, and nobody has marked it arriving. That trip will go to the foreman as a query.",
+      accept: "Yes, it's a new load",
+    )
+    (:tip(_), :none_this_shift | :over(_)) => await dialog.confirm(
+      "Has {truck.name} come with a load?",
+      detail: "The loader hasn't marked one. It will go to the foreman as a query.",
+      accept: "Yes, it has tipped",
+    )
+    else => true
+  }
+}
+
+fn send(truck: TruckLine, station: Station) -> Receipt {
+  :tip(point) = station else return await Server.marks.loaded(truck.id, truck.latest_load)
+  if truck.latest_load is some(load_id) and has_loaders_mark(truck) {
+    return await Server.marks.arrived(load_id, point)
+  }
+
+  await Server.marks.arrived_unloaded(truck.id, truck.latest_load, point)
+}
+
+fn has_loaders_mark(truck: TruckLine) -> Bool {
+  match truck.trip {
+    :on_road(_) => true
+    :just_tipped(entry) => entry.step is :tipped(_)
+    else => false
+  }
+}
+
+// This names the truck and stays until it's dismissed, since the operator may have tapped others
+// and looked away by the time that the page gives up on a bad signal.
+fn report(truck: Str, error: CallError) {
+  outcome = if error.kind is :uncertain { "may not have been marked" } else { "wasn't marked" }
+  toasts.show("{truck} {outcome}. {error.message}", kind: :error, duration: 0s)
+}
+
+// This keeps its height whatever it says, so that the trucks below don't move.
+pub view Strip(station: Station, is_running: Bool) {
+  <div class="strip" class.answered={@last_tap is not none}>
+    <p role="status">
+      match (@last_tap, station) {
+        (some(tap), _) => "{outcome_words(tap)}"
+        (none, :face) if not is_running => "Nothing can be loaded until the foreman starts a shift."
+        (none, :face) => "Tap a truck as it leaves the face."
+        (none, :tip(point)) => "Tap a truck as it arrives at the {point.name}."
+      }
+    </p>
+    if @last_tap is some(tap) and tap.receipt.is_new and tap.receipt.step is :loaded | :tipped(_) {
+      <button on.click={await own_up(tap)}>"Wrong truck?"</button>
+    }
+  </div>
+}
+
+fn own_up(take tap: Tap) {
+  is_sure = await dialog.confirm(
+    "Did you tap {tap.truck} by mistake?",
+    detail: "That load will go to the foreman as a query. Then tap the truck that you meant.",
+    accept: "Yes, wrong truck",
+  )
+
+  if not is_sure { return }
+  await Server.marks.wrong_truck(tap.receipt.load_id)
+  remember(Tap { ..tap, receipt: Receipt { ..tap.receipt, step: :mistapped } })
+}
+
+fn outcome_words(tap: Tap) -> Text {
+  Receipt { is_new, step, by, at, .. } = tap.receipt
+  time = locale.moment_time(at)
+  if not is_new {
+    return "{by} already marked {tap.truck} at {time}, so your tap added nothing."
+  }
+
+  match step {
+    :loaded => "{tap.truck} marked as loaded at {time}."
+    :tipped(_) => "{tap.truck} marked as arrived at {time}."
+    else => "{tap.truck} has gone to the foreman as a query."
+  }
+}

@@ -1,0 +1,152 @@
+// Scenes in which operators use the board.
+import test_tabs { BrowserTab, css }
+import server/scenarios { becomes_true, wait }
+import ./board { big_figures, trips }
+import ./main { play }
+import ./people { id_of, invited }
+import ./quarry { open_quarry }
+import ./shifts
+
+fn strip(tab: BrowserTab) -> Text { copy tab.texts(css(".strip p"))[0] }
+
+test "the loader taps a truck out, the stockpile taps it in, and it counts"
+    with scenarios, test_tabs {
+  play(() => {
+    quarry = open_quarry()
+    (lou, sam) = (quarry.lou.open_tab("/"), quarry.sam.open_tab("/"))
+    expect strip(sam) == "Tap a truck as it arrives at the stockpile."
+    lou.click("T2 loaded")
+    expect strip(lou) == "T2 marked as loaded at 9:00 AM."
+      and big_figures(lou) == ["0t", "25t", "0t"]
+    wait(6m + 5s)
+    expect strip(lou) == "Tap a truck as it leaves the face."
+    sam.click("T2 arrived")
+    expect strip(sam) == "T2 marked as arrived at 9:06 AM."
+    expect becomes_true(3s, () => big_figures(lou) == ["25t", "0t", "+13t"])
+    expect trips(lou)[1] == "Tipped 9:06 AM at the stockpile"
+  })
+}
+
+test "each person is offered only their own station's buttons" with scenarios, test_tabs {
+  play(() => {
+    quarry = open_quarry()
+    people = [quarry.lou, quarry.cy, quarry.fran, invited("Vi", :viewer).0]
+    tabs = people.map(person => person.open_tab("/"))
+    expect tabs.map(tab => tab.texts(css(".mark")).join(" "))
+      == ["Loaded Loaded Loaded", "Arrived Arrived Arrived", "", ""]
+
+    quarry.fran.send(Server.people.set_role(id_of(quarry.fran, "Lou"), :crusher))
+    expect becomes_true(5s, () => tabs[0].is_visible("T1 arrived"))
+  })
+}
+
+test "the second person to tap an arrival is told who was first" with scenarios, test_tabs {
+  play(() => {
+    quarry = open_quarry()
+    _ = quarry.load(quarry.t1)
+    (cy, di) = (quarry.cy.open_tab("/"), invited("Di", :crusher).0.open_tab("/"))
+
+    // Di either taps first on a slow connection, or taps after her screen has caught up.
+    is_slow = each(true, false)
+    if is_slow {
+      di.set_network(:late_request(1s))
+      di.click("T1 arrived")
+    }
+
+    cy.click("T1 arrived")
+    wait(5s)
+    if not is_slow { di.click("T1 arrived") }
+    expect strip(di) == "Cy already marked T1 at 9:00 AM, so your tap added nothing."
+    expect big_figures(di) == ["40t", "0t", "+40t"] and not di.is_visible("Wrong truck?")
+  })
+}
+
+test "a tap counts once, whatever the network does" with scenarios, test_tabs {
+  play(() => {
+    quarry = open_quarry()
+    lou = quarry.lou.open_tab("/")
+    lou.set_network(each(:lost_request(1), :lost_reply(1), :repeat(5s)))
+    lou.double_click("T1 loaded")
+    wait(45s)
+    expect strip(lou) == "T1 marked as loaded at 9:00 AM." and lou.count(css("dialog")) == 0
+    expect big_figures(lou) == ["0t", "40t", "0t"]
+  })
+}
+
+test "taps that are lost to a bad signal are each reported by name" with scenarios, test_tabs {
+  play(() => {
+    quarry = open_quarry()
+    lou = quarry.lou.open_tab("/")
+    lou.set_network(:offline)
+    lou.click("T1 loaded")
+    lou.click("T3 loaded")
+    wait(40s)
+    lou.set_network(:ok)
+    wait(2m)
+    expect lou.texts(css(".toast")).map(it => Text(it.cut('.').0)).sorted()
+      == ["T1 wasn't marked", "T3 wasn't marked"]
+    expect big_figures(lou)[1] == "0t"
+  })
+}
+
+test "a tap that would make a query asks first" with scenarios, test_tabs {
+  play(() => {
+    quarry = open_quarry()
+    first = quarry.load(quarry.t1)
+    (lou, cy) = (quarry.lou.open_tab("/"), quarry.cy.open_tab("/"))
+    lou.click("T1 loaded")
+    lou.click("Cancel")
+    expect quarry.steps(first) == [:loaded]
+    wait(1s)
+    lou.click("T1 loaded")
+    lou.click("Yes, it's a new load")
+    expect quarry.steps(first) == [:loaded, :loaded_again]
+
+    wait(1s)
+    cy.click("T2 arrived")
+    cy.click("Yes, it has tipped")
+    expect strip(cy) == "T2 has gone to the foreman as a query."
+    expect big_figures(cy) == ["0t", "40t", "0t"]
+  })
+}
+
+test "a yes is about the trip that was asked about, and not one that began since"
+    with scenarios, test_tabs {
+  play(() => {
+    quarry = open_quarry()
+    first = quarry.load(quarry.t1)
+    lee = invited("Lee", :loader).0.open_tab("/")
+    lee.click("T1 loaded")
+    second = quarry.load(quarry.t1, after: first)
+    wait(5s)
+    lee.click("Yes, it's a new load")
+    expect strip(lee).starts_with("Lou already marked T1") and quarry.steps(second) == [:loaded]
+  })
+}
+
+test "an operator who taps the wrong truck sends it to the foreman" with scenarios, test_tabs {
+  play(() => {
+    quarry = open_quarry()
+    lou = quarry.lou.open_tab("/")
+    lou.click("T1 loaded")
+    lou.click("Wrong truck?")
+    lou.click("Yes, wrong truck")
+    expect strip(lou) == "T1 has gone to the foreman as a query."
+    expect trips(lou)[0] == "Last load queried" and big_figures(lou)[1] == "0t"
+  })
+}
+
+test "between shifts, only a truck that's on the road can be tapped, and only in"
+    with scenarios, test_tabs {
+  play(() => {
+    quarry = open_quarry()
+    _ = quarry.load(quarry.t2)
+    quarry.fran.send(Server.shifts.end(quarry.day, "", none))
+    (lou, cy) = (quarry.lou.open_tab("/"), quarry.cy.open_tab("/"))
+    expect lou.is_disabled("T1 loaded") and lou.is_disabled("T2 loaded")
+    expect strip(lou) == "Nothing can be loaded until the foreman starts a shift."
+    expect cy.is_disabled("T1 arrived")
+    cy.click("T2 arrived")
+    expect big_figures(cy) == ["25t", "0t", "−935t"]
+  })
+}
