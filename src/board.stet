@@ -4,7 +4,7 @@ import server/backend { Now, User }
 import ./access
 import ./fleet
 import ./load { Load }
-import ./loads { ShownEntry }
+import ./loads { Queries, ShownEntry, ShownLoad }
 import ./shift { Shift, minutes_between }
 import ./shifts { ShownEnding, ShownShift }
 import ./state { State }
@@ -16,6 +16,8 @@ pub data Board {
   handover: ShownEnding?,
   figures: Figures,
   trucks: List<TruckLine>,
+  queries: Queries,
+  rulings: List<ShownLoad>,
 }
 
 // `on_road` has every shift's loads, and `carried_over` is the tonnes of it from earlier ones.
@@ -41,6 +43,8 @@ export query current(_: User, db: State, now: Now) -> Board? {
     handover: last_ending(db),
     figures: figures(db, shift_id, shift, now),
     trucks: truck_lines(db, shift_id, now),
+    queries: loads.newest_queries(db, limit: 4),
+    rulings: loads.newest_rulings(db, since: shift.started_at, limit: 3),
   }
 }
 

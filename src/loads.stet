@@ -5,6 +5,7 @@ import ./access
 import ./account
 import ./load { Entry, Load }
 import ./state { State }
+import ./tally { Count }
 
 // `by` is a name here, and not an id.
 pub data ShownEntry { step: Step, by: Text, at: Moment }
@@ -22,6 +23,24 @@ pub data ShownLoad {
 
 export query one(_: User, db: State, id: Text) -> ShownLoad {
   shown(db, id, access.find_load(db, id))
+}
+
+// `count` is of all the open queries, from any shift.
+pub data Queries { newest: List<ShownLoad>, count: Count }
+
+export query queries(_: User, db: State) -> Queries { newest_queries(db, 200) }
+
+pub fn newest_queries(db: State, limit: Size) -> Queries {
+  newest = db.loads.all_by(it => it.queried).reversed().limit(limit)
+  Queries {
+    newest: newest.to_list().map(((id, load)) => shown(db, id, load)),
+    count: tally.count(db.loads.all_by(it => it.queried).values()),
+  }
+}
+
+pub fn newest_rulings(db: State, since: Moment, limit: Size) -> List<ShownLoad> {
+  newest = db.loads.all_by(it => it.ruled).from(since).reversed().limit(limit)
+  newest.to_list().map(((id, load)) => shown(db, id, load))
 }
 
 pub fn shown(db: State, id: Str, load: Load) -> ShownLoad {

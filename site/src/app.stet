@@ -7,6 +7,8 @@ import ./account_screen
 import ./board_screen
 import ./fleet_screen
 import ./crew_screen
+import ./load_screen
+import ./queries
 import ./reset_screens
 import ./shift_screen
 import ./sign_in { SignInForm }

@@ -16,6 +16,10 @@ header h1 { font-size: 1.25rem; font-weight: 800 }
 
 .below { display: grid; grid-template-columns: minmax(0, 1fr); gap: 2rem 3.5rem; align-items: start }
 
+@media (min-width: 56rem) {
+  .below { grid-template-columns: minmax(0, 1fr) minmax(18rem, 28%) }
+}
+
 .first-steps { margin: 10vh auto }
 .first-steps h1 { font-size: 2rem; font-weight: 900 }
 .first-steps ol { margin-top: 1.5rem; font-size: 1.25rem; line-height: 2 }

@@ -2,6 +2,7 @@
 import ../../src/board { Board }
 import ./figures { BigFigures }
 import ./layout { Shell }
+import ./queries { QueriesColumn }
 import ./truck_lines { TruckLines }
 import ./wording
 import ../../src/account
@@ -16,6 +17,11 @@ view BoardScreen() at "/" in Shell {
       <BigFigures figures={board.figures} target={board.shift.plan.target}/>
       <div class="below">
         <TruckLines trucks={board.trucks} role={@me.role} is_running={board.shift.ending is none}/>
+        <QueriesColumn
+          queries={board.queries}
+          rulings={board.rulings}
+          is_foreman={@me.role is :foreman}
+        />
       </div>
     } else if @me.role is :foreman {
       <FirstSteps/>

@@ -29,11 +29,11 @@ pub view Shell(children: view()) in Layout {
     <header>
       <a class="brand" href="/"><Icon name={icons.mountain}/>"Face to Crusher"</a>
       <nav>
-        <NavLink section=""><Icon name={icons.gauge}/>"Board"</NavLink>
+        <NavLink to="/"><Icon name={icons.gauge}/>"Board"</NavLink>
         if @me.role is :foreman {
-          <NavLink section="shift"><Icon name={icons.clock}/>"Shift"</NavLink>
-          <NavLink section="fleet"><Icon name={icons.truck}/>"Fleet"</NavLink>
-          <NavLink section="crew"><Icon name={icons.hard_hat}/>"Crew"</NavLink>
+          <NavLink to="/shift"><Icon name={icons.clock}/>"Shift"</NavLink>
+          <NavLink to="/fleet"><Icon name={icons.truck}/>"Fleet"</NavLink>
+          <NavLink to="/crew"><Icon name={icons.hard_hat}/>"Crew"</NavLink>
         }
       </nav>
       <div class="row">
@@ -47,10 +47,10 @@ pub view Shell(children: view()) in Layout {
   </div>
 }
 
-view NavLink(section: Str, children: view()) {
-  live is_current = (router.segments().first() else "") == section
+view NavLink(to: Href, children: view()) {
+  live is_current = "/{router.segments().first() else ""}" == "{to}"
 
-  <a href="/{section}" aria-current={if @is_current { "page" }}>
+  <a href={to} aria-current={if @is_current { "page" }}>
     children()
   </a>
 }

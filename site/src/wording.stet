@@ -1,6 +1,8 @@
 // How the page words the things that several screens show.
 import locale
+import ../../src/loads { ShownEntry, ShownLoad }
 import ../../src/shifts { ShownShift }
+import ../../src/tally { Count }
 
 // A running shift is shown with its planned end.
 pub fn shift_times(shift: ShownShift) -> Text {
@@ -10,4 +12,37 @@ pub fn shift_times(shift: ShownShift) -> Text {
 
 pub fn day(at: Moment) -> Text {
   "{locale.moment_date(at, :short_weekday)} {locale.moment_date(at, :month_and_day)}"
+}
+
+pub fn count(total: Count) -> Text {
+  "{total.loads.with_noun("load", "loads")}, {total.tonnes.with_commas()} t"
+}
+
+// People know a load by its truck and the time that it was first marked.
+pub fn load_title(load: ShownLoad) -> Text {
+  at = load.first.at
+  "{load.truck}, {load.tonnes} t, {locale.moment_date(at, :short_weekday)} {locale.moment_time(at)}"
+}
+
+// Why a load is in the queries column.
+pub fn query(load: ShownLoad) -> Text {
+  ShownEntry { step, by, at } = load.latest
+  match step {
+    :loaded_again => "Loaded again at {locale.moment_time(at)}, with no arrival marked."
+    :tipped_unloaded(point) => "Tipped at the {point.name}, with no loading marked."
+    else => "{by} says that it was the wrong truck."
+  }
+}
+
+pub fn entry(line: ShownEntry) -> Text {
+  match line.step {
+    :loaded => "{line.by} marked it leaving the face"
+    :tipped(point) => "{line.by} marked it arriving at the {point.name}"
+    :tipped_unloaded(point) =>
+      "{line.by} marked it arriving at the {point.name}, with no loading marked"
+    :loaded_again => "{line.by} loaded the truck again, with no arrival marked"
+    :mistapped => "{line.by} said that it was the wrong truck"
+    :settled(point, _) => "{line.by} settled it as delivered to the {point.name}"
+    :voided(_) => "{line.by} voided it"
+  }
 }

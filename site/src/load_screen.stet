@@ -1,0 +1,31 @@
+// One load and its history, from where a foreman can rule on it whatever its state.
+import ../../share/steps { Status }
+import ../../src/account
+import ../../src/loads
+import ./history { History }
+import ./layout { Shell }
+import ./ruling { RulingButton }
+import ./wording
+
+view LoadScreen(id: Text) at "/loads/{id}" in Shell {
+  live load = await Server.loads.one(id)
+  live me = await Server.account.me()
+
+  <title>{wording.load_title(@load)}</title>
+  <main class="flow narrow">
+    <header>
+      <hgroup>
+        <h1>{wording.load_title(@load)}</h1>
+        <p>"{@load.shift_name} shift " <StatusBadge status={@load.latest.step.status()}/></p>
+      </hgroup>
+      if @me.role is :foreman { <RulingButton load={@load} label="Settle or void"/> }
+    </header>
+    <History entries={@load.history}/>
+  </main>
+}
+
+pub view StatusBadge(status: Status) {
+  <span class="badge" class.success={status is :delivered} class.warning={status is :queried}>
+    {status.label}
+  </span>
+}

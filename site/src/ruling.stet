@@ -1,0 +1,75 @@
+// The foreman's dialog for settling or voiding a load.
+import calls
+import widgets/dialog
+import widgets/toasts
+import ../../share/steps { Reason }
+import ../../src/loads { ShownLoad }
+import ../../src/rulings { Verdict, Version }
+import ./history { History }
+import ./layout { Field }
+import ./wording
+
+const usual_reasons = [
+  "Operator saw it tip, and missed the tap",
+  "Driver confirms the trip",
+  "Tapped by mistake, no such trip",
+  "Tipped as waste",
+  "Broke down, and was unloaded at the face",
+]
+
+pub view RulingButton(load: ShownLoad, label: Str) {
+  live decision = calls.deciding_on(Version { load_id: load.id, entries: load.history.size })
+  var is_open = false
+
+  fn rule(verdict: Verdict, reason: Reason) {
+    outcome = if verdict is :void { "voided" } else { "settled as delivered" }
+    message: Text = "{load.truck}'s load is {outcome}."
+    await Server.rulings.rule(@decision.seen, verdict, reason)
+    toasts.show(message, kind: :success)
+    @is_open = false
+  }
+
+  <button aria-label="{label}: {wording.load_title(load)}" on.click={@is_open = true}>
+    {label}
+  </button>
+  if @is_open {
+    <dialog.Dialog aria-label="Settle or void" on.close={@is_open = false}>
+      <form key={load.id} on.submit={await rule(form)}>
+        <h2>{wording.load_title(load)}</h2>
+        <History entries={load.history}/>
+        <VerdictChoices/>
+        <Field
+          label="Reason, which everyone can read"
+          name="reason"
+          list="usual-reasons"
+          required
+          autocomplete="off"
+        />
+        <datalist id="usual-reasons">
+          for reason in usual_reasons { <option value={reason}></option> }
+        </datalist>
+        <footer>
+          <button class="primary">"Save ruling"</button>
+          <button type="button" on.click={@is_open = false}>"Cancel"</button>
+        </footer>
+      </form>
+    </dialog.Dialog>
+  }
+}
+
+view VerdictChoices() {
+  <fieldset name="verdict">
+    <legend>"What happened to it?"</legend>
+    for verdict in Verdict.all key verdict {
+      <label>
+        <input type="radio" name="verdict" value={verdict.name} required/> {verdict_label(verdict)}
+      </label>
+    }
+  </fieldset>
+}
+
+table verdict_label(verdict: Verdict) -> Str {
+  :crusher   => "Delivered to the crusher"
+  :stockpile => "Delivered to the stockpile"
+  :void      => "Void it, so that it doesn't count"
+}
