@@ -1,6 +1,7 @@
 // Scenes about the queries column, and the foreman's dialog.
 import test_tabs { BrowserTab, css }
 import server/scenarios { becomes_true, wait }
+import ../share/steps { Step }
 import ./board { big_figures }
 import ./main { play }
 import ./people { invited }
@@ -29,7 +30,7 @@ test "the foreman settles a query, and everyone sees the tonnes and the reason"
       == ["T1, 40 t, Mon 9:00 AM Loaded again at 9:20 AM, with no arrival marked."]
     expect lou.count(css("aside button")) == 0 and big_figures(lou) == ["0t", "40t", "−40t"]
 
-    fran.click("Settle: T1, 40 t, Mon 9:00 AM")
+    fran.click("Settle T1, 40 t, Mon 9:00 AM")
     rule_by_form(fran, "Delivered to the stockpile", " ")
     expect fran.is_visible("Give a reason, in up to 200 characters.")
     rule_by_form(fran, "Delivered to the stockpile", "Sam saw it")
@@ -75,7 +76,7 @@ test "a foreman voids a delivered load, and its page shows anyone the whole stor
     quarry.crush(load)
     (fran, cy) = (quarry.fran.open_tab("/loads/{load}"), quarry.cy.open_tab("/loads/{load}"))
     expect cy.texts(css("main .badge")) == ["Delivered"] and cy.count(css("main button")) == 0
-    fran.click("Settle or void: T2, 25 t, Mon 9:00 AM")
+    fran.click("Settle or void")
     rule_by_form(fran, "Void it, so that it doesn't count", "All clay")
     expect becomes_true(3s, () => cy.texts(css("main .badge")) == ["Voided"])
     expect cy.texts(css(".history li")) == [
@@ -95,12 +96,27 @@ test "a foreman whose dialog is open while another rules is stopped, and shown w
     quarry = open_quarry()
     load = quarry.load(quarry.t1)
     gus = invited("Gus", :foreman).0.open_tab("/loads/{load}")
-    gus.click("Settle or void: T1, 40 t, Mon 9:00 AM")
+    gus.click("Settle or void")
     quarry.fran.send(ruling(quarry, load, :crusher, "I saw it"))
     wait(3s)
     rule_by_form(gus, "Void it, so that it doesn't count", "Never came")
     expect gus.has_text(css("dialog"), "has changed since")
       and gus.has_text(css("dialog"), "I saw it")
     expect quarry.steps(load) == [:loaded, :settled(:crusher, "I saw it")]
+  })
+}
+
+test "the foreman's dialog stays open while newer queries push its load out of the column"
+    with scenarios, test_tabs {
+  play(() => {
+    quarry = open_quarry()
+    first = quarry.load(quarry.t1)
+    var latest = quarry.load(quarry.t1, after: first)
+    fran = quarry.fran.open_tab("/")
+    fran.click("Settle T1, 40 t, Mon 9:00 AM")
+    for _ in 0..4 { latest = quarry.load(quarry.t1, after: latest) }
+    wait(3s)
+    rule_by_form(fran, "Delivered to the crusher", "Cy saw it")
+    expect quarry.steps(first).last() == Step.settled(:crusher, "Cy saw it")
   })
 }

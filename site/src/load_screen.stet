@@ -4,12 +4,13 @@ import ../../src/account
 import ../../src/loads
 import ./history { History }
 import ./layout { Shell }
-import ./ruling { RulingButton }
+import ./ruling { RulingDialog }
 import ./wording
 
 view LoadScreen(id: Text) at "/loads/{id}" in Shell {
   live load = await Server.loads.one(id)
   live me = await Server.account.me()
+  var is_ruling = false
 
   <title>{wording.load_title(@load)}</title>
   <main class="flow narrow">
@@ -18,9 +19,14 @@ view LoadScreen(id: Text) at "/loads/{id}" in Shell {
         <h1>{wording.load_title(@load)}</h1>
         <p>"{@load.shift_name} shift " <StatusBadge status={@load.latest.step.status()}/></p>
       </hgroup>
-      if @me.role is :foreman { <RulingButton load={@load} label="Settle or void"/> }
+      if @me.role is :foreman {
+        <button on.click={@is_ruling = true}>"Settle or void"</button>
+      }
     </header>
     <History entries={@load.history}/>
+    if @is_ruling {
+      <RulingDialog load_id={id} on.close={@is_ruling = false}/>
+    }
   </main>
 }
 

@@ -2,7 +2,7 @@
 import ../../src/account
 import ../../src/loads { ShownLoad }
 import ./layout { Shell }
-import ./ruling { RulingButton }
+import ./ruling { RulingDialog }
 import ./wording
 
 pub view QueriesColumn(queries: loads.Queries, rulings: List<ShownLoad>, is_foreman: Bool) {
@@ -42,6 +42,11 @@ view QueriesScreen() at "/queries" in Shell {
 }
 
 view QueryList(queries: List<ShownLoad>, is_foreman: Bool) {
+  var ruling_on: Text? = none
+
+  if @ruling_on is some(id) {
+    <RulingDialog key={id} load_id={id} on.close={@ruling_on = none}/>
+  }
   if queries.is_empty() { <p class="muted">"Nothing to settle."</p> }
   <ul class="queries" tabindex="-1">
     for load in queries {
@@ -50,7 +55,15 @@ view QueryList(queries: List<ShownLoad>, is_foreman: Bool) {
           <a href="/loads/{load.id}">{wording.load_title(load)}</a>
           <p>{wording.query(load)}</p>
         </div>
-        if is_foreman { <RulingButton load={load} label="Settle"/> }
+        if is_foreman {
+          <button
+            class="primary"
+            aria-label="Settle {wording.load_title(load)}"
+            on.click={@ruling_on = load.id}
+          >
+            "Settle"
+          </button>
+        }
       </li>
     }
   </ul>

@@ -17,44 +17,49 @@ const usual_reasons = [
   "Broke down, and was unloaded at the face",
 ]
 
-pub view RulingButton(load: ShownLoad, label: Str) {
+// This follows the load by itself, so it stays open if that leaves the list that it was opened
+// from.
+pub view RulingDialog(load_id: Text, on.close) {
+  live load = Server.loads.one(load_id)
+
+  <dialog.Dialog aria-label="Settle or void" on.close={on.close()}>
+    if @load is some(load) {
+      <RulingForm key={load.id} load={load} on.close={on.close()}/>
+    } else {
+      <p>{@load.failure?.message else "Fetching the load…"}</p>
+    }
+  </dialog.Dialog>
+}
+
+view RulingForm(load: ShownLoad, on.close) {
   live decision = calls.deciding_on(Version { load_id: load.id, entries: load.history.size })
-  var is_open = false
 
   fn rule(verdict: Verdict, reason: Reason) {
-    outcome = if verdict is :void { "voided" } else { "settled as delivered" }
-    message: Text = "{load.truck}'s load is {outcome}."
     await Server.rulings.rule(@decision.seen, verdict, reason)
-    toasts.show(message, kind: :success)
-    @is_open = false
+    outcome = if verdict is :void { "voided" } else { "settled as delivered" }
+    toasts.show("{load.truck}'s load is {outcome}.", kind: :success)
+    on.close()
   }
 
-  <button aria-label="{label}: {wording.load_title(load)}" on.click={@is_open = true}>
-    {label}
-  </button>
-  if @is_open {
-    <dialog.Dialog aria-label="Settle or void" on.close={@is_open = false}>
-      <form key={load.id} on.submit={await rule(form)}>
-        <h2>{wording.load_title(load)}</h2>
-        <History entries={load.history}/>
-        <VerdictChoices/>
-        <Field
-          label="Reason, which everyone can read"
-          name="reason"
-          list="usual-reasons"
-          required
-          autocomplete="off"
-        />
-        <datalist id="usual-reasons">
-          for reason in usual_reasons { <option value={reason}></option> }
-        </datalist>
-        <footer>
-          <button class="primary">"Save ruling"</button>
-          <button type="button" on.click={@is_open = false}>"Cancel"</button>
-        </footer>
-      </form>
-    </dialog.Dialog>
-  }
+  <form key={load.id} on.submit={await rule(form)}>
+    <h2>{wording.load_title(load)}</h2>
+    <History entries={load.history}/>
+    <VerdictChoices/>
+    <Field
+      label="Reason, which everyone can read"
+      name="reason"
+      list="usual-reasons"
+      required
+      autocomplete="off"
+    />
+    <datalist id="usual-reasons">
+      for reason in usual_reasons { <option value={reason}></option> }
+    </datalist>
+    <footer>
+      <button class="primary">"Save ruling"</button>
+      <button type="button" on.click={on.close()}>"Cancel"</button>
+    </footer>
+  </form>
 }
 
 view VerdictChoices() {
