@@ -5,7 +5,7 @@
 
 :root { --radius: 0.375rem }
 
-main.reading { max-width: 58rem }
+main.flow > form { max-width: none }
 
 .field-row { display: grid; grid-template-columns: repeat(auto-fit, minmax(9rem, 1fr)); gap: 1rem }
 

@@ -95,7 +95,8 @@ test "a foreman whose dialog is open while another rules is stopped, and shown w
   play(() => {
     quarry = open_quarry()
     load = quarry.load(quarry.t1)
-    gus = invited("Gus", :foreman).0.open_tab("/loads/{load}")
+    gus = invited("Gus", :foreman).0.open_tab("/")
+    gus.click("T1's latest load")
     gus.click("Settle or void")
     quarry.fran.send(ruling(quarry, load, :crusher, "I saw it"))
     wait(3s)

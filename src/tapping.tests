@@ -15,12 +15,12 @@ test "the loader taps a truck out, the stockpile taps it in, and it counts"
     quarry = open_quarry()
     (lou, sam) = (quarry.lou.open_tab("/"), quarry.sam.open_tab("/"))
     expect strip(sam) == "Tap a truck as it arrives at the stockpile."
-    lou.click("T2 loaded")
+    lou.click("Mark out T2")
     expect strip(lou) == "T2 marked as loaded at 9:00 AM."
       and big_figures(lou) == ["0t", "25t", "0t"]
     wait(6m + 5s)
     expect strip(lou) == "Tap a truck as it leaves the face."
-    sam.click("T2 arrived")
+    sam.click("Mark in T2")
     expect strip(sam) == "T2 marked as arrived at 9:06 AM."
     expect becomes_true(3s, () => big_figures(lou) == ["25t", "0t", "+13t"])
     expect trips(lou)[1] == "Tipped 9:06 AM at the stockpile"
@@ -33,10 +33,10 @@ test "each person is offered only their own station's buttons" with scenarios, t
     people = [quarry.lou, quarry.cy, quarry.fran, invited("Vi", :viewer).0]
     tabs = people.map(person => person.open_tab("/"))
     expect tabs.map(tab => tab.texts(css(".mark")).join(" "))
-      == ["Loaded Loaded Loaded", "Arrived Arrived Arrived", "", ""]
+      == ["Mark out Mark out Mark out", "Mark in Mark in Mark in", "", ""]
 
     quarry.fran.send(Server.people.set_role(id_of(quarry.fran, "Lou"), :crusher))
-    expect becomes_true(5s, () => tabs[0].is_visible("T1 arrived"))
+    expect becomes_true(5s, () => tabs[0].is_visible("Mark in T1"))
   })
 }
 
@@ -50,12 +50,12 @@ test "the second person to tap an arrival is told who was first" with scenarios,
     is_slow = each(true, false)
     if is_slow {
       di.set_network(:late_request(1s))
-      di.click("T1 arrived")
+      di.click("Mark in T1")
     }
 
-    cy.click("T1 arrived")
+    cy.click("Mark in T1")
     wait(5s)
-    if not is_slow { di.click("T1 arrived") }
+    if not is_slow { di.click("Mark in T1") }
     expect strip(di) == "Cy already marked T1 at 9:00 AM, so your tap added nothing."
     expect big_figures(di) == ["40t", "0t", "+40t"] and not di.is_visible("Wrong truck?")
   })
@@ -66,7 +66,7 @@ test "a tap counts once, whatever the network does" with scenarios, test_tabs {
     quarry = open_quarry()
     lou = quarry.lou.open_tab("/")
     lou.set_network(each(:lost_request(1), :lost_reply(1), :repeat(5s)))
-    lou.double_click("T1 loaded")
+    lou.double_click("Mark out T1")
     wait(45s)
     expect strip(lou) == "T1 marked as loaded at 9:00 AM." and lou.count(css("dialog")) == 0
     expect big_figures(lou) == ["0t", "40t", "0t"]
@@ -78,8 +78,8 @@ test "taps that are lost to a bad signal are each reported by name" with scenari
     quarry = open_quarry()
     lou = quarry.lou.open_tab("/")
     lou.set_network(:offline)
-    lou.click("T1 loaded")
-    lou.click("T3 loaded")
+    lou.click("Mark out T1")
+    lou.click("Mark out T3")
     wait(40s)
     lou.set_network(:ok)
     wait(2m)
@@ -94,16 +94,16 @@ test "a tap that would make a query asks first" with scenarios, test_tabs {
     quarry = open_quarry()
     first = quarry.load(quarry.t1)
     (lou, cy) = (quarry.lou.open_tab("/"), quarry.cy.open_tab("/"))
-    lou.click("T1 loaded")
+    lou.click("Mark out T1")
     lou.click("Cancel")
     expect quarry.steps(first) == [:loaded]
     wait(1s)
-    lou.click("T1 loaded")
+    lou.click("Mark out T1")
     lou.click("Yes, it's a new load")
     expect quarry.steps(first) == [:loaded, :loaded_again]
 
     wait(1s)
-    cy.click("T2 arrived")
+    cy.click("Mark in T2")
     cy.click("Yes, it has tipped")
     expect strip(cy) == "T2 has gone to the foreman as a query."
     expect big_figures(cy) == ["0t", "40t", "0t"]
@@ -116,7 +116,7 @@ test "a yes is about the trip that was asked about, and not one that began since
     quarry = open_quarry()
     first = quarry.load(quarry.t1)
     lee = invited("Lee", :loader).0.open_tab("/")
-    lee.click("T1 loaded")
+    lee.click("Mark out T1")
     second = quarry.load(quarry.t1, after: first)
     wait(5s)
     lee.click("Yes, it's a new load")
@@ -128,7 +128,7 @@ test "an operator who taps the wrong truck sends it to the foreman" with scenari
   play(() => {
     quarry = open_quarry()
     lou = quarry.lou.open_tab("/")
-    lou.click("T1 loaded")
+    lou.click("Mark out T1")
     lou.click("Wrong truck?")
     lou.click("Yes, wrong truck")
     expect strip(lou) == "T1 has gone to the foreman as a query."
@@ -143,10 +143,10 @@ test "between shifts, only a truck that's on the road can be tapped, and only in
     _ = quarry.load(quarry.t2)
     quarry.fran.send(Server.shifts.end(quarry.day, "", none))
     (lou, cy) = (quarry.lou.open_tab("/"), quarry.cy.open_tab("/"))
-    expect lou.is_disabled("T1 loaded") and lou.is_disabled("T2 loaded")
+    expect lou.is_disabled("Mark out T1") and lou.is_disabled("Mark out T2")
     expect strip(lou) == "Nothing can be loaded until the foreman starts a shift."
-    expect cy.is_disabled("T1 arrived")
-    cy.click("T2 arrived")
+    expect cy.is_disabled("Mark in T1")
+    cy.click("Mark in T2")
     expect big_figures(cy) == ["25t", "0t", "−935t"]
   })
 }

@@ -9,15 +9,19 @@
   padding: clamp(1rem, 2vw, 2rem) clamp(1rem, 3vw, 3rem) 3rem;
 }
 
+.board :global(p) { margin: 0 }
+
 header { display: flex; flex-wrap: wrap; align-items: baseline; gap: 0.25rem 0.75rem }
 header h1 { font-size: 1.25rem; font-weight: 800 }
 .times { color: var(--muted-foreground) }
+.to-queries { margin-left: auto; font-weight: 700 }
 .handover { flex-basis: 100%; overflow-wrap: anywhere }
 
 .below { display: grid; grid-template-columns: minmax(0, 1fr); gap: 2rem 3.5rem; align-items: start }
 
 @media (min-width: 56rem) {
   .below { grid-template-columns: minmax(0, 1fr) minmax(18rem, 28%) }
+  .to-queries { display: none }
 }
 
 .first-steps { margin: 10vh auto }

@@ -42,6 +42,12 @@ view ShiftHeading(board: Board, is_foreman: Bool) {
       <span class="badge warning">"Past its planned end"</span>
       if is_foreman { <a href="/shift">"Hand over"</a> }
     }
+    if board.queries.count.loads > 0 {
+      // On a narrow screen the column is below the trucks, out of sight.
+      <a class="to-queries" href="#queries">
+        {board.queries.count.loads.with_noun("query", "queries")}
+      </a>
+    }
     if board.handover is some(handover) and not handover.note.is_blank() {
       <p class="handover"><strong>"Handover from {handover.foreman}: "</strong> {handover.note}</p>
     }

@@ -8,12 +8,12 @@ view CrewScreen() at "/crew" in Shell {
   live everyone = await Server.people.list()
 
   <title>"Crew"</title>
-  <main class="flow reading">
+  <main class="flow narrow">
     <hgroup>
       <h1>"Crew"</h1>
       <p>"Each operator marks only the station that you put them at."</p>
     </hgroup>
-    <ul class="list crew">
+    <ul class="list">
       for person in @everyone { <PersonRow person={person}/> }
     </ul>
     <InvitationForm/>

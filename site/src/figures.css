@@ -5,16 +5,16 @@ dd { margin: 0 }
 
 /* Sized by its column, so that six characters fit on a phone and fill a wall screen. */
 .figure {
-  font-size: 29cqw;
+  font-size: 27cqw;
   font-weight: 900;
   font-variant-numeric: tabular-nums;
   line-height: 31cqw;
-  letter-spacing: -0.04em;
+  letter-spacing: -0.025em;
   white-space: nowrap;
 }
 
 .figure.long { font-size: 18cqw }
-.figure small { margin-left: 0.2em; font-size: 0.3em; font-weight: 700; line-height: 1; letter-spacing: 0; color: inherit }
+.figure small { margin-left: 0.2em; font-size: max(0.3em, 0.75rem); font-weight: 700; line-height: 1; letter-spacing: 0; color: inherit }
 .detail { font-size: clamp(0.8125rem, 1.2vw, 1.375rem); color: var(--muted-foreground) }
 
 .bar { position: relative; display: flex; height: 0.75rem; margin-top: clamp(0.75rem, 1.5vw, 1.5rem); background: #e8e8e8 }

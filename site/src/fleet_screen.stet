@@ -11,7 +11,7 @@ view FleetScreen() at "/fleet" in Shell {
     data_table.column("details.name", "Truck"),
     data_table.column("details.payload", "Payload"),
     data_table.column("is_parked", "State"),
-    data_table.actions_column("Changes", width: 170),
+    data_table.actions_column("Changes", width: 140),
   ]
   live table = data_table.table(@trucks, truck => truck.id, @columns, is_paged: false)
   var editing_id: Text? = none

@@ -13,7 +13,7 @@ view ShiftScreen() at "/shift" in Shell {
   live latest = await Server.shifts.latest()
 
   <title>"Shift"</title>
-  <main class="flow reading">
+  <main class="flow narrow">
     if @latest is some(shift) and shift.ending is none {
       <hgroup>
         <h1>{shift.plan.name}</h1>
@@ -96,7 +96,7 @@ view PlanFields(edit plan: Draft<Plan>) {
     <Field label="Target in tonnes" value={edit @plan.target} inputmode="numeric" required/>
     <Field label="Hours" value={edit @plan.hours} inputmode="decimal" required/>
     <Field
-      label="Overdue after, in minutes"
+      label="Minutes until overdue"
       value={edit @plan.haul_minutes}
       inputmode="numeric"
       required

@@ -12,4 +12,4 @@
 }
 
 .strip.answered { background: #ffe94a }
-.strip button { flex: none }
+.strip button { flex: none; background: #fff }

@@ -23,7 +23,8 @@ li {
   white-space: nowrap;
 
   /* Many fonts have only two weights, so an outline supplies the steps between and beyond them. */
-  -webkit-text-stroke-width: calc(var(--lateness) * 0.0005em);
+  -webkit-text-stroke-width: calc(var(--lateness) * 0.0007em);
+  letter-spacing: calc(var(--lateness) * 0.0003em);
 }
 
 li.idle { color: #6b6b6b }
@@ -31,18 +32,23 @@ li.idle { color: #6b6b6b }
 .name { min-width: 2.4em; padding-right: 0.6em; color: #000 }
 .tonnes { padding-left: 0.6em; text-align: right }
 
+/* For someone with no station, a line leads to that truck's latest load. */
+.cover { position: absolute; inset: 0 }
+.cover:hover { background: #0000000a }
+
 /* A line is tall enough for a gloved thumb, and all of it presses its button. */
 li:has(.mark) { min-height: max(2em, 4rem) }
 .mark::after { content: ""; position: absolute; inset: 0 }
 
 .mark {
   position: static;
-  width: 5.2em;
+  width: 5.4em;
   min-height: 3rem;
   margin-left: 0.9em;
   padding-inline: 0;
   font-size: max(1rem, 0.65em);
   font-weight: 700;
+  letter-spacing: 0;
   -webkit-text-stroke-width: 0;
 }
 

@@ -23,6 +23,8 @@ pub view TruckLines(trucks: List<TruckLine>, role: Role, is_running: Bool) {
         <Line truck={truck}>
           if @station is some(station) {
             <MarkButton truck={truck} station={station} is_running={is_running}/>
+          } else if truck.latest_load is some(id) {
+            <a class="cover" href="/loads/{id}" aria-label="{truck.name}'s latest load"></a>
           }
         </Line>
       }
@@ -48,12 +50,12 @@ view Line(truck: TruckLine, children: view()) {
 // The button is filled for the trucks that this station is expecting.
 view MarkButton(truck: TruckLine, station: Station, is_running: Bool) {
   live is_expected = (truck.trip is :on_road(_)) == (station is :tip(_))
-  live verb = if station is :face { "Loaded" } else { "Arrived" }
+  live verb = if station is :face { "Mark out" } else { "Mark in" }
 
   <button
     class="mark"
     class.primary={@is_expected}
-    aria-label="{truck.name} {@verb.lower_ascii()}"
+    aria-label="{@verb} {truck.name}"
     disabled={not is_running and (station is :face or not @is_expected)}
     on.click={await tapping.tap(truck, station)}
   >

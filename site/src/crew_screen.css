@@ -1,0 +1,6 @@
+/* On a phone, the row of jobs goes under the name. */
+@media (max-width: 44rem) {
+  li { flex-wrap: wrap }
+  li > .segmented { order: 1; flex: 1 0 100% }
+  .segmented button { min-width: 0; padding-inline: 0.25rem; font-size: 0.8125rem }
+}
