@@ -42,7 +42,7 @@ test "only a foreman can tell what someone's email address is" with scenarios {
 // too.
 const beyond_a_viewer = """
   /_calls/* except /_calls/account/* /_calls/reset/* /_calls/session /_calls/sign_out
-  /_calls/board/* /_calls/loads/*
+  /_calls/board/* /_calls/loads/* /_calls/reports/*
   """
 
 const beyond_a_loader = "{beyond_a_viewer} /_calls/marks/loaded /_calls/marks/wrong_truck"

@@ -22,6 +22,14 @@ pub fn Load.first(self) -> Entry { @earlier.first() else @latest }
 
 pub fn Load.history(self) -> List<Entry> { @earlier + [@latest] }
 
+// The loader's mark, if they made one.
+pub fn Load.loading(self) -> Entry? { @history().first_where(entry => entry.step is :loaded) }
+
+// A tipping point's mark, if one made it.
+pub fn Load.arrival(self) -> Entry? {
+  @history().first_where(entry => entry.step is :tipped(_) | :tipped_unloaded(_))
+}
+
 // No truck gets to the face and back this fast, so a second arrival within it is the same one.
 const shortest_round_trip = 2m
 

@@ -8,6 +8,7 @@ import ./fleet
 import ./loads
 import ./marks
 import ./people
+import ./reports
 import ./reset
 import ./rulings
 import ./shifts
@@ -28,6 +29,7 @@ pub fn add(edit router: backend.Router) {
   loads.add_routes(edit router)
   marks.add_routes(edit router)
   people.add_routes(edit router)
+  reports.add_routes(edit router)
   reset.add_routes(edit router)
   rulings.add_routes(edit router)
   shifts.add_routes(edit router)

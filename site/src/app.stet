@@ -9,6 +9,8 @@ import ./fleet_screen
 import ./crew_screen
 import ./load_screen
 import ./queries
+import ./report_screen
+import ./reports_screen
 import ./reset_screens
 import ./shift_screen
 import ./sign_in { SignInForm }

@@ -30,6 +30,7 @@ pub view Shell(children: view()) in Layout {
       <a class="brand" href="/"><Icon name={icons.mountain}/>"Face to Crusher"</a>
       <nav>
         <NavLink to="/"><Icon name={icons.gauge}/>"Board"</NavLink>
+        <NavLink to="/reports"><Icon name={icons.clipboard_list}/>"Reports"</NavLink>
         if @me.role is :foreman {
           <NavLink to="/shift"><Icon name={icons.clock}/>"Shift"</NavLink>
           <NavLink to="/fleet"><Icon name={icons.truck}/>"Fleet"</NavLink>

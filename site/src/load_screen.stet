@@ -17,7 +17,10 @@ view LoadScreen(id: Text) at "/loads/{id}" in Shell {
     <header>
       <hgroup>
         <h1>{wording.load_title(@load)}</h1>
-        <p>"Shift: {@load.shift_name} " <StatusBadge status={@load.latest.step.status()}/></p>
+        <p>
+          <a href="/reports/{@load.shift_id}">"Shift: {@load.shift_name}"</a> " "
+          <StatusBadge status={@load.latest.step.status()}/>
+        </p>
       </hgroup>
       if @me.role is :foreman {
         <button on.click={@is_ruling = true}>"Settle or void"</button>

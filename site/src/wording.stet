@@ -14,8 +14,10 @@ pub fn day(at: Moment) -> Text {
   "{locale.moment_date(at, :short_weekday)} {locale.moment_date(at, :month_and_day)}"
 }
 
+pub fn tonnes(amount: Int) -> Text { "{amount.with_commas()} t" }
+
 pub fn count(total: Count) -> Text {
-  "{total.loads.with_noun("load", "loads")}, {total.tonnes.with_commas()} t"
+  "{total.loads.with_noun("load", "loads")}, {tonnes(total.tonnes)}"
 }
 
 // People know a load by its truck and the time that it was first marked.

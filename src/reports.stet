@@ -1,0 +1,49 @@
+// A report for each shift, which the whole crew can read.
+import server/backend { User }
+import ../share/steps { TipPoint }
+import ./access
+import ./load { Load }
+import ./reconciliation { Reconciliation }
+import ./shifts { ShownShift }
+import ./state { State }
+import ./tally { Tally }
+
+pub data Summary { shift: ShownShift, tally: Tally }
+
+// `next` is what to pass as `before` for the older shifts, if there are any.
+pub data Summaries { newest_first: List<Summary>, next: Text? }
+
+pub data Report {
+  shift: ShownShift,
+  tally: Tally,
+  to_crusher: Int,
+  to_stockpile: Int,
+  reconciliation: Reconciliation,
+}
+
+const page_size = 20
+
+export query list(_: User, db: State, before: Text?) -> Summaries {
+  page = db.shifts.all().reversed().page(before else "", page_size, (id, shift) => {
+    Summary { shift: shifts.shown(db, id, shift), tally: tally.by_status(db.loads_of_shift(id)) }
+  })
+
+  Summaries { newest_first: page.items, next: page.next }
+}
+
+export query one(_: User, db: State, id: Text) -> Report {
+  shift = access.find_shift(db, id)
+  loads = db.loads_of_shift(id)
+  delivered = loads.filter(load => load.status() is :delivered)
+  Report {
+    shift: shifts.shown(db, id, shift),
+    tally: tally.by_status(loads),
+    to_crusher: tonnes_to(delivered, :crusher),
+    to_stockpile: tonnes_to(delivered, :stockpile),
+    reconciliation: reconciliation.reconcile(loads),
+  }
+}
+
+fn tonnes_to(delivered: [Load], point: TipPoint) -> Int {
+  tally.count(delivered.filter(load => load.latest.step.tip_point() == point)).tonnes
+}
