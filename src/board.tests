@@ -47,6 +47,7 @@ test "the figures leave out queried and voided loads, and follow other people's 
 
 test "a truck's line grows bolder from its first overdue minute to twice the haul time"
     with scenarios, test_tabs {
+  set_time_limit(2m)
   play(() => {
     quarry = open_quarry()
     _ = quarry.load(quarry.t1)

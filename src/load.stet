@@ -1,6 +1,7 @@
 // A load, as it's saved: one trip by one truck, and all that has happened to it.
 import server/store
 import ../share/steps { Status, Step }
+import ./shift { minutes_between }
 import ./truck { Payload }
 
 // One line of a load's history.
@@ -29,6 +30,8 @@ pub fn Load.loading(self) -> Entry? { @history().first_where(entry => entry.step
 pub fn Load.arrival(self) -> Entry? {
   @history().first_where(entry => entry.step is :tipped(_) | :tipped_unloaded(_))
 }
+
+pub fn Load.haul_minutes(self) -> Int? { minutes_between((try @loading()).at, (try @arrival()).at) }
 
 // No truck gets to the face and back this fast, so a second arrival within it is the same one.
 const shortest_round_trip = 2m

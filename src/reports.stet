@@ -1,6 +1,7 @@
 // A report for each shift, which the whole crew can read.
+import fields
 import server/backend { User }
-import ../share/steps { TipPoint }
+import ../share/steps { Status, TipPoint }
 import ./access
 import ./load { Load }
 import ./reconciliation { Reconciliation }
@@ -20,6 +21,20 @@ pub data Report {
   to_stockpile: Int,
   reconciliation: Reconciliation,
 }
+
+// `at` is when the load was first marked. It has `haul_minutes` only if both ends marked it.
+pub data LoadRow {
+  key id: Text,
+  at: Moment,
+  truck: Text,
+  tonnes: Int,
+  status: Status,
+  tip_point: TipPoint?,
+  haul_minutes: Int?,
+  reason: Text,
+}
+
+pub LoadRow is fields.Fields
 
 const page_size = 20
 
@@ -42,6 +57,19 @@ export query one(_: User, db: State, id: Text) -> Report {
     to_stockpile: tonnes_to(delivered, :stockpile),
     reconciliation: reconciliation.reconcile(loads),
   }
+}
+
+export query log(_: User, db: State, shift_id: Text) -> List<LoadRow> {
+  db.loads.all_with_key(it => it.shift, shift_id).to_list().map(((id, load)) => LoadRow {
+    id,
+    at: load.first().at,
+    truck: access.find_truck(db, load.truck_id).name,
+    tonnes: load.tonnes,
+    status: load.status(),
+    tip_point: load.latest.step.tip_point(),
+    haul_minutes: load.haul_minutes(),
+    reason: load.latest.step.reason() else "",
+  })
 }
 
 fn tonnes_to(delivered: [Load], point: TipPoint) -> Int {

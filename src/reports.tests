@@ -99,3 +99,35 @@ test "older shifts are on later pages, and a made-up one isn't found" with scena
     expect tab.is_visible("There's no such shift.")
   })
 }
+
+test "the log lists a shift's own loads, and downloads them" with scenarios, test_tabs {
+  play(() => {
+    quarry = open_quarry()
+    work_a_day(quarry)
+    tab = quarry.cy.open_tab("/reports/{quarry.day}")
+    expect tab.texts(css(".log tbody tr")).sorted() == [
+      "10:12 AM T1 40 Delivered Stockpile Sam saw it",
+      "10:12 AM T1 40 Voided 5 All clay",
+      "11:17 AM T2 25 On the road",
+      "11:17 AM T3 7 Queried Crusher",
+      "9:00 AM T1 40 Delivered Crusher 8",
+      "9:00 AM T2 25 Delivered Stockpile 12",
+    ]
+
+    tab.type("Search", "clay")
+    expect tab.count(css(".log tbody tr")) == 1
+    tab.click("Download all")
+    file = copy tab.downloads()[0]
+    expect file.name == "2027-03-01 Day.csv"
+    expect file.body.starts_with("\u{feff}")
+    expect file.text().lines() == [
+      "Date,Time,Truck,Tonnes,State,Tipped at,Haul minutes,Reason",
+      "2027-03-01,9:00 AM,T1,40,Delivered,Crusher,8,",
+      "2027-03-01,9:00 AM,T2,25,Delivered,Stockpile,12,",
+      "2027-03-01,10:12 AM,T1,40,Delivered,Stockpile,,Sam saw it",
+      "2027-03-01,10:12 AM,T1,40,Voided,,5,All clay",
+      "2027-03-01,11:17 AM,T3,7,Queried,Crusher,,",
+      "2027-03-01,11:17 AM,T2,25,On the road,,,",
+    ]
+  })
+}

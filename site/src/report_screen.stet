@@ -2,11 +2,13 @@
 import ../../src/reports { Report }
 import ./figures
 import ./layout { Shell }
+import ./load_log { LoadLog }
 import ./two_tallies { TwoTallies }
 import ./wording
 
 view ReportScreen(id: Text) at "/reports/{id}" in Shell {
   live report = await Server.reports.one(id)
+  live loads = await Server.reports.log(id)
   live shift = @report.shift
 
   <title>"{@shift.plan.name}, {wording.day(@shift.started_at)}"</title>
@@ -29,6 +31,7 @@ view ReportScreen(id: Text) at "/reports/{id}" in Shell {
       <p><strong>"Handover note: "</strong> {ending.note}</p>
     }
     <TwoTallies reconciliation={@report.reconciliation} tally={@report.tally}/>
+    <LoadLog shift={@shift} loads={@loads}/>
   </main>
 }
 
