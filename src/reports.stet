@@ -3,6 +3,7 @@ import fields
 import server/backend { User }
 import ../share/steps { Status, TipPoint }
 import ./access
+import ./breakdown { Hour, TruckTotal }
 import ./load { Load }
 import ./reconciliation { Reconciliation }
 import ./shifts { ShownShift }
@@ -20,6 +21,8 @@ pub data Report {
   to_crusher: Int,
   to_stockpile: Int,
   reconciliation: Reconciliation,
+  hours: List<Hour>,
+  trucks: List<TruckTotal>,
 }
 
 // `at` is when the load was first marked. It has `haul_minutes` only if both ends marked it.
@@ -56,6 +59,8 @@ export query one(_: User, db: State, id: Text) -> Report {
     to_crusher: tonnes_to(delivered, :crusher),
     to_stockpile: tonnes_to(delivered, :stockpile),
     reconciliation: reconciliation.reconcile(loads),
+    hours: breakdown.by_hour(shift, delivered),
+    trucks: breakdown.by_truck(db, delivered),
   }
 }
 

@@ -131,3 +131,18 @@ test "the log lists a shift's own loads, and downloads them" with scenarios, tes
     ]
   })
 }
+
+test "the charts have only delivered tonnes, by hour and by truck" with scenarios, test_tabs {
+  play(() => {
+    quarry = open_quarry()
+    work_a_day(quarry)
+    tab = quarry.sam.open_tab("/reports/{quarry.day}")
+    hours = tab.texts(css(".hours li"))
+    expect hours.size == 8
+    expect hours[..3] == ["9:00 AM 65 t of 120", "10:00 AM 40 t of 120", "11:00 AM 0 t of 120"]
+    expect tab.texts(css(".by-truck li")) == ["T1 80 t 2 loads, 8 min", "T2 25 t 1 load, 12 min"]
+    expect tab.attribute(css(".hours li:first-child .fill"), "style") == "width: 54%;"
+    expect tab.attribute(css(".hours li:first-child .due"), "style") == "left: 100%;"
+    expect tab.attribute(css(".by-truck li:last-child .fill"), "style") == "width: 31%;"
+  })
+}

@@ -1,5 +1,6 @@
 // One shift's report.
 import ../../src/reports { Report }
+import ./charts { HourChart, TruckChart }
 import ./figures
 import ./layout { Shell }
 import ./load_log { LoadLog }
@@ -31,6 +32,10 @@ view ReportScreen(id: Text) at "/reports/{id}" in Shell {
       <p><strong>"Handover note: "</strong> {ending.note}</p>
     }
     <TwoTallies reconciliation={@report.reconciliation} tally={@report.tally}/>
+    <div class="columns">
+      <HourChart hours={@report.hours}/>
+      <TruckChart trucks={@report.trucks}/>
+    </div>
     <LoadLog shift={@shift} loads={@loads}/>
   </main>
 }
