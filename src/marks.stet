@@ -4,7 +4,8 @@
 // taps for one departure or arrival are told from two trips, however late either comes.
 import calls
 import server/backend { Tx }
-import ../share/steps { Step, TipPoint }
+import ../share/roles
+import ../share/steps { Status, Step, TipPoint }
 import ./access
 import ./account
 import ./load { Entry, Load }
@@ -19,6 +20,19 @@ const time_to_own_up = 5m
 
 // `last_seen` is the truck's latest load on the loader's screen, if it had any.
 export mutation loaded(edit db: State, edit tx: Tx, truck_id: Text, last_seen: Text?) -> Receipt {
+  // A new load is on the road in that truck, and the trip that it had before is now a query.
+  claim if succeeds and result.is_new {
+    db.loads.row(result.load_id) is some(made)
+      and made.truck_id == truck_id
+      and made.status() is :on_road
+  }
+
+  claim if succeeds and result.is_new and (old db).load_on_road(truck_id) is some((earlier_id, _)) {
+    db.loads.row(earlier_id)?.status() == Status.queried
+  }
+
+  claim if succeeds and not result.is_new { identical(db, old db) }
+
   access.check_station(tx, :loader)
   truck = access.find_truck(db, truck_id)
   if db.latest_load(truck_id) is some((id, latest)) and id != last_seen {
@@ -32,6 +46,19 @@ export mutation loaded(edit db: State, edit tx: Tx, truck_id: Text, last_seen: T
 }
 
 export mutation arrived(edit db: State, edit tx: Tx, load_id: Text, point: TipPoint) -> Receipt {
+  spec was = (old db).loads.row(load_id)?.status()
+  spec is_at_station = roles.with_rank((old tx).role) == access.operator_of(point)
+
+  // The first mark of an arrival is never refused, and delivers that load alone.
+  claim if is_at_station and was == Status.on_road {
+    succeeds
+      and db.loads.row(load_id)?.latest.step == Step.tipped(point)
+      and db.loads.differs_only_at((old db).loads, load_id)
+  }
+
+  // A second mark isn't refused either, and changes nothing.
+  claim if is_at_station and was == Status.delivered { succeeds and identical(db, old db) }
+
   access.check_station(tx, access.operator_of(point))
   load = access.find_load(db, load_id)
   match load.status() {

@@ -1,7 +1,7 @@
 // The foreman settles a load as delivered, or voids it.
 import calls { Seen }
 import server/backend { Staff, Tx }
-import ../share/steps { Reason, Step }
+import ../share/steps { Reason, Status, Step }
 import ./access
 import ./load { Entry }
 import ./state { State }
@@ -19,6 +19,13 @@ export mutation rule(
   verdict: Verdict,
   reason: Reason,
 ) {
+  // What's saved is the foreman's own verdict and words, on the load that they were looking at.
+  claim if succeeds {
+    db.loads.row(seen.value.load_id) is some(ruled)
+      and ruled.latest.step.reason() == reason
+      and ruled.status() == (if verdict is :void { Status.voided } else { Status.delivered })
+  }
+
   load_id = seen.value.load_id
   load = access.find_load(db, load_id)
   seen.check_unchanged(
