@@ -1,11 +1,13 @@
-import calls { Edit }
+import calls { Edit, Seen }
 import server/access_test { Customer }
+import server/request_search
 import server/scenarios { TestClient, anonymous }
 import server/two_worlds
 import ./account { as_foreman }
 import ./fleet { add_truck }
 import ./main { play }
-import ./people { invited }
+import ./people { id_of, invited }
+import ./rulings { Version }
 import ./shifts { day_plan }
 import ./marks
 
@@ -14,6 +16,13 @@ import ./marks
 test "each role can use only its own exports" with scenarios {
   set_time_limit(5m)
   access_test.run(play_in_a_shift, set_up_crew, [:shared("/*")])
+}
+
+// This sends generated requests as each role, moves the clock and restarts the server. It fails if
+// one panics, or gets past a mutation's own checks to break a rule.
+test "no request breaks a rule" (seed: request_search.Seed) with scenarios {
+  set_time_limit(5m)
+  request_search.run(play_in_a_shift, seed, set_up_crew)
 }
 
 // This plays a scene twice, changing only an address, and fails if any route then sends an outsider
@@ -66,6 +75,9 @@ fn set_up_crew(name: Str) -> Customer {
   (loader, _) = invited("loader-{name}", :loader)
   (leaver, leaver_id) = invited("left-{name}", :foreman)
   foreman.send(Server.people.set_disabled(leaver_id, true))
+  no_show: Text = "no-show-{name}"
+  foreman.send(Server.people.invite(no_show, "{no_show}@example.com", :viewer))
+  foreman.send(Server.people.withdraw(id_of(foreman, no_show)))
   crusher = tipping_operator(name, :crusher, loader)
   stockpile = tipping_operator(name, :stockpile, loader)
   Customer {
@@ -82,13 +94,16 @@ fn set_up_crew(name: Str) -> Customer {
   }
 }
 
-// They make each of their marks once, so that the test has working requests to copy.
+// They make each of their marks once, and one is ruled on, so that the test has working requests to
+// copy.
 fn tipping_operator(name: Str, point: TipPoint, loader: TestClient) -> TestClient {
   (foreman, (operator, _)) = (as_foreman(), invited("{point.name}-{name}", operator_of(point)))
   marked = add_truck(foreman, "{name} {Int(point)}a", 40)
   unmarked = add_truck(foreman, "{name} {Int(point)}b", 40)
   load_id = loader.send(Server.marks.loaded(marked, none)).load_id
   _ = operator.send(Server.marks.arrived(load_id, point))
-  _ = operator.send(Server.marks.arrived_unloaded(unmarked, none, point))
+  query = operator.send(Server.marks.arrived_unloaded(unmarked, none, point)).load_id
+  seen = Seen.of(Version { load_id: query, entries: 1 })
+  foreman.send(Server.rulings.rule(seen, :void, "No such trip"))
   operator
 }
