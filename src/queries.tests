@@ -121,3 +121,17 @@ test "the foreman's dialog stays open while newer queries push its load out of t
     expect quarry.steps(first).last() == Step.settled(:crusher, "Cy saw it")
   })
 }
+
+test "the handover screen reminds the foreman of what's still queried" with scenarios, test_tabs {
+  play(() => {
+    quarry = open_quarry()
+    fran = quarry.fran.open_tab("/shift")
+    expect fran.count(css(".alert")) == 0
+    _ = quarry.load(quarry.t2, after: quarry.load(quarry.t2))
+    expect becomes_true(3s, () => fran.has_text(css(".alert"), "Still queried: 1 load, 25 t."))
+    fran.click("Settle them")
+    fran.click("Settle T2, 25 t, Mon 9:00 AM")
+    rule_by_form(fran, "Void it, so that it doesn't count", "Tapped twice")
+    expect fran.is_visible("Nothing to settle.")
+  })
+}

@@ -2,6 +2,7 @@
 import editing { Draft }
 import widgets/dialog
 import widgets/toasts
+import ../../src/loads
 import ../../src/shift { HandoverNote, Plan }
 import ../../src/shifts { ShownShift }
 import ./layout { Field, Shell }
@@ -19,6 +20,7 @@ view ShiftScreen() at "/shift" in Shell {
         <h1>{shift.plan.name}</h1>
         <p>"{wording.shift_times(shift)}. Started by {shift.foreman}."</p>
       </hgroup>
+      <OpenQueries/>
       <PlanEditor key={shift.id} shift={shift}/>
       <HandoverForm key={shift.id} shift={shift}/>
     } else {
@@ -29,6 +31,20 @@ view ShiftScreen() at "/shift" in Shell {
       <StartForm usual={@latest?.plan else first_plan}/>
     }
   </main>
+}
+
+view OpenQueries() {
+  live queries = Server.loads.queries()
+
+  if @queries is some(open) and open.count.loads > 0 {
+    <p class="alert warning">
+      <span>
+        "Still queried: {wording.count(open.count)}. "
+        <a href="/queries">"Settle them"</a>
+        " before the crew goes home."
+      </span>
+    </p>
+  }
 }
 
 view StartForm(usual: Plan) {
