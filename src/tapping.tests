@@ -150,3 +150,17 @@ test "between shifts, only a truck that's on the road can be tapped, and only in
     expect big_figures(cy) == ["25t", "0t", "−935t"]
   })
 }
+
+test "someone who taps an arrival minutes after another is told of the first"
+    with scenarios, test_tabs {
+  play(() => {
+    quarry = open_quarry()
+    quarry.crush(quarry.load(quarry.t1))
+    wait(3m)
+    sam = quarry.sam.open_tab("/")
+    sam.click("Mark in T1")
+    expect sam.has_text(css("dialog"), "Cy marked it in at 9:00 AM")
+    sam.click("Yes, it has tipped")
+    expect big_figures(sam)[0] == "40t" and sam.count(css(".queries li")) == 1
+  })
+}

@@ -47,11 +47,20 @@ fn is_meant(truck: TruckLine, station: Station) -> Bool {
     )
     (:tip(_), :none_this_shift | :over(_)) => await dialog.confirm(
       "Has {truck.name} come with a load?",
-      detail: "The loader hasn't marked one. It will go to the foreman as a query.",
+      detail: "{why_unexpected(truck)} This one will go to the foreman as a query.",
       accept: "Yes, it has tipped",
     )
     else => true
   }
+}
+
+fn why_unexpected(truck: TruckLine) -> Text {
+  if truck.trip is :over(entry) and entry.step is :tipped(_) {
+    time = locale.moment_time(entry.at)
+    return "{entry.by} marked it in at {time}, and the loader hasn't marked it out since."
+  }
+
+  "The loader hasn't marked it out."
 }
 
 fn send(truck: TruckLine, station: Station) -> Receipt {
