@@ -9,6 +9,9 @@ main.flow > form { max-width: none }
 
 .field-row { display: grid; grid-template-columns: repeat(auto-fit, minmax(9rem, 1fr)); gap: 1rem }
 
+/* Operators answer questions with gloves on. */
+.confirm-buttons button { min-height: 3rem }
+
 /* The screens that a visitor can reach. */
 .doorway { display: grid; gap: 1.5rem; width: min(24rem, 100% - 2rem); margin: 12vh auto 2rem }
 

@@ -6,6 +6,7 @@ import ./main { play }
 import ./people { id_of, invited }
 import ./quarry { open_quarry }
 import ./shifts
+import ./marks
 
 fn strip(tab: BrowserTab) -> Text { copy tab.texts(css(".strip p"))[0] }
 
@@ -162,5 +163,23 @@ test "someone who taps an arrival minutes after another is told of the first"
     expect sam.has_text(css("dialog"), "Cy marked it in at 9:00 AM")
     sam.click("Yes, it has tipped")
     expect big_figures(sam)[0] == "40t" and sam.count(css(".queries li")) == 1
+  })
+}
+
+test "on a phone, the whole line is the button, and no tap moves the lines"
+    with scenarios, test_tabs {
+  play(() => {
+    quarry = open_quarry()
+    lou = quarry.lou.open_tab("/")
+    lou.resize(360, 740)
+    lines = lou.bounding_boxes(css(".trucks li"))
+    lou.point_at(css(".trucks li:nth-child(2)"), 10.0, 20.0)
+    lou.pointer_down()
+    lou.pointer_up()
+    expect becomes_true(3s, () => strip(lou) == "T2 marked as loaded at 9:00 AM.")
+    quarry.lou.send(Server.marks.wrong_truck(quarry.load(quarry.t1)))
+    expect becomes_true(3s, () => lou.is_visible("1 query"))
+    expect lou.bounding_boxes(css(".trucks li")) == lines
+      and not lou.overflows_horizontally(css("html"))
   })
 }

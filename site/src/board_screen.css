@@ -11,9 +11,9 @@
 
 .board :global(p) { margin: 0 }
 
-header { display: flex; flex-wrap: wrap; align-items: baseline; gap: 0.25rem 0.75rem }
-header h1 { font-size: 1.25rem; font-weight: 800 }
-.times { color: var(--muted-foreground) }
+header { display: flex; flex-wrap: wrap; align-items: baseline; gap: 0.125rem 0.75rem; font-size: clamp(0.875rem, 1.05vw, 1.375rem) }
+header h1 { margin: 0; font-size: 1.45em; font-weight: 800 }
+.times { flex-basis: 100%; color: var(--muted-foreground) }
 .to-queries { margin-left: auto; font-weight: 700 }
 .handover { flex-basis: 100%; overflow-wrap: anywhere }
 
@@ -22,6 +22,7 @@ header h1 { font-size: 1.25rem; font-weight: 800 }
 @media (min-width: 56rem) {
   .below { grid-template-columns: minmax(0, 1fr) minmax(18rem, 28%) }
   .to-queries { display: none }
+  .times { flex-basis: auto }
 }
 
 .first-steps { margin: 10vh auto }

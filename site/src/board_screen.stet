@@ -34,6 +34,11 @@ view BoardScreen() at "/" in Shell {
 view ShiftHeading(board: Board, is_foreman: Bool) {
   <header>
     <h1>{board.shift.plan.name}</h1>
+    // On a narrow screen the column is below the trucks, out of sight. This is always drawn, so that
+    // a first query doesn't move the trucks.
+    <a class="to-queries" class.muted={board.queries.count.loads == 0} href="#queries">
+      {board.queries.count.loads.with_noun("query", "queries")}
+    </a>
     <p class="times">{wording.shift_times(board.shift)}</p>
     if board.shift.ending is not none {
       <span class="badge warning">"Shift ended"</span>
@@ -41,12 +46,6 @@ view ShiftHeading(board: Board, is_foreman: Bool) {
     } else if board.figures.is_overtime {
       <span class="badge warning">"Past its planned end"</span>
       if is_foreman { <a href="/shift">"Hand over"</a> }
-    }
-    if board.queries.count.loads > 0 {
-      // On a narrow screen the column is below the trucks, out of sight.
-      <a class="to-queries" href="#queries">
-        {board.queries.count.loads.with_noun("query", "queries")}
-      </a>
     }
     if board.handover is some(handover) and not handover.note.is_blank() {
       <p class="handover"><strong>"Handover from {handover.foreman}: "</strong> {handover.note}</p>

@@ -11,7 +11,9 @@ pub view BigFigures(figures: Figures, target: Int) {
       </Figure>
       <Figure label="On the road" number={figures.on_road.tonnes.with_commas()}>
         {figures.on_road.loads.with_noun("truck", "trucks")}
-        if figures.carried_over > 0 { ", {figures.carried_over.with_commas()} t from before" }
+        if figures.carried_over > 0 {
+          <span class="wide-only">", {figures.carried_over.with_commas()} t from before"</span>
+        }
       </Figure>
       <Figure label={lead_label(@lead)} number={signed(@lead)}>
         "{figures.due.with_commas()} t due"

@@ -10,10 +10,12 @@ import ./sign_in { SignInAgain }
 // is what can be read in a sunlit cab.
 pub view Layout(children: view()) {
   <title>"Face to Crusher Tally"</title>
-  if Server.session_ended { <SignInAgain/> }
+  <div class="light">
+    if Server.session_ended { <SignInAgain/> }
 
-  // An invisible screen keeps its typing and its scroll position.
-  <div class="light" class.signed-out={Server.session_ended}>children()</div>
+    // An invisible screen keeps its typing and its scroll position.
+    <div class.signed-out={Server.session_ended}>children()</div>
+  </div>
 
   // The last title wins, and the screen's may be private.
   if Server.session_ended { <title>"Sign in again"</title> }

@@ -13,11 +13,11 @@ import ./load_screen { StatusBadge }
 pub view LoadLog(shift: ShownShift, loads: List<LoadRow>) {
   live columns = [
     data_table.column("at", "Time", searchable: false),
-    data_table.column("truck", "Truck", filter: true),
+    data_table.column("truck", "Truck", filter: true, cell_class: "card-top"),
     data_table.column("tonnes", "Tonnes"),
-    data_table.column("status", "State", options: status_options()),
+    data_table.column("status", "State", options: status_options(), cell_class: "card-top"),
     data_table.column("tip_point", "Tipped at"),
-    data_table.column("haul_minutes", "Haul minutes"),
+    data_table.column("haul_minutes", "Haul minutes", cell_class: "wide-only"),
     data_table.column("reason", "Foreman's reason", cell_class: "wrap"),
   ]
   live table = data_table.table(loads, load => load.id, @columns, default_sort: "-at")

@@ -1,4 +1,7 @@
 .strip {
+  position: sticky;
+  top: 3.25rem;
+  z-index: 1;
   display: flex;
   align-items: center;
   justify-content: space-between;

@@ -20,7 +20,7 @@ li {
   margin: 0;
   border-bottom: 1px solid var(--border);
   color: #000;
-  white-space: nowrap;
+  line-height: 1.15;
 
   /* Many fonts have only two weights, so an outline supplies the steps between and beyond them. */
   -webkit-text-stroke-width: calc(var(--lateness) * 0.0007em);
@@ -28,9 +28,10 @@ li {
 }
 
 li.idle { color: #6b6b6b }
-.name, .trip { overflow: hidden; text-overflow: ellipsis }
-.name { min-width: 2.4em; padding-right: 0.6em; color: #000 }
-.tonnes { padding-left: 0.6em; text-align: right }
+
+/* A long name wraps, since its end may be all that tells it from the next truck's. */
+.name { min-width: 2.4em; padding-right: 0.6em; color: #000; overflow-wrap: anywhere }
+.tonnes { white-space: nowrap; padding-left: 0.6em; text-align: right }
 
 /* For someone with no station, a line leads to that truck's latest load. */
 .cover { position: absolute; inset: 0 }
@@ -55,3 +56,6 @@ li:has(.mark) { min-height: max(2em, 4rem) }
 /* Scaling a pressed button would shrink its cover from under the thumb. */
 .mark:active { scale: none; transform: none; translate: none }
 li:has(.mark:active) { background: #f2f2f2 }
+
+/* The look's spinner takes the label's place. */
+.mark[aria-busy=true] span { display: none }

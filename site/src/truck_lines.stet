@@ -59,7 +59,7 @@ view MarkButton(truck: TruckLine, station: Station, is_running: Bool) {
     disabled={not is_running and (station is :face or not @is_expected)}
     on.click={await tapping.tap(truck, station)}
   >
-    {@verb}
+    <span>{@verb}</span>
   </button>
 }
 
