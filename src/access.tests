@@ -6,7 +6,7 @@ import server/two_worlds
 import ./account { as_foreman }
 import ./fleet { add_truck }
 import ./main { play }
-import ./people { id_of, invited }
+import ./people { invited }
 import ./rulings { Version }
 import ./shifts { day_plan }
 import ./marks
@@ -75,9 +75,6 @@ fn set_up_crew(name: Str) -> Customer {
   (loader, _) = invited("loader-{name}", :loader)
   (leaver, leaver_id) = invited("left-{name}", :foreman)
   foreman.send(Server.people.set_disabled(leaver_id, true))
-  no_show: Text = "no-show-{name}"
-  foreman.send(Server.people.invite(no_show, "{no_show}@example.com", :viewer))
-  foreman.send(Server.people.withdraw(id_of(foreman, no_show)))
   crusher = tipping_operator(name, :crusher, loader)
   stockpile = tipping_operator(name, :stockpile, loader)
   Customer {

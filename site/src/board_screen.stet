@@ -34,8 +34,8 @@ view BoardScreen() at "/" in Shell {
 view ShiftHeading(board: Board, is_foreman: Bool) {
   <header>
     <h1>{board.shift.plan.name}</h1>
-    // On a narrow screen the column is below the trucks, out of sight. This is always drawn, so that
-    // a first query doesn't move the trucks.
+    // On a narrow screen the column is below the trucks, out of sight. This is always drawn, so
+    // that a first query doesn't move the trucks.
     <a class="to-queries" class.muted={board.queries.count.loads == 0} href="#queries">
       {board.queries.count.loads.with_noun("query", "queries")}
     </a>
