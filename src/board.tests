@@ -1,13 +1,16 @@
 // Scenes that read the board back. In `open_quarry`, T1 carries 40 tonnes, T2 25 and T3 7, the
 // target is 2 tonnes a minute, and a truck is overdue after 10 minutes.
+import calls { Edit }
 import test_tabs { BrowserTab, css }
 import server/scenarios { becomes_true, wait }
 import ./account { as_foreman }
+import ./fleet { TruckDetails }
 import ./main { play }
 import ./people { invited }
 import ./quarry { open_quarry }
 import ./rulings { ruling }
-import ./shifts { night_plan }
+import ./shift { Plan }
+import ./shifts { day_plan, night_plan }
 
 pub fn big_figures(tab: BrowserTab) -> List<Text> { tab.texts(css(".figure")) }
 pub fn trips(tab: BrowserTab) -> List<Text> { tab.texts(css(".trip")) }
@@ -53,18 +56,17 @@ test "a truck's line grows bolder from its first overdue minute to twice the hau
     _ = quarry.load(quarry.t1)
     tab = quarry.fran.open_tab("/")
     wait(5s)
-    for (pause, words, weight) in [
-      (10m, "On the road 10 min", 400),
-      (1m, "Overdue by 1 min", 540),
-      (4m, "Overdue by 5 min", 700),
-      (5m, "Overdue by 10 min", 900),
-      (2h, "Overdue by 2 h 10 min", 900),
+    for (pause, words, weight, lateness) in [
+      (10m, "On the road 10 min", 400, 0),
+      (1m, "Overdue by 1 min", 540, 10),
+      (4m, "Overdue by 5 min", 700, 50),
+      (5m, "Overdue by 10 min", 900, 100),
+      (2h, "Overdue by 2 h 10 min", 900, 100),
     ] {
       wait(pause)
       expect trips(tab)[0] == "{words}, left 9:00 AM"
-      expect (tab.attribute(css(".trucks li:first-child"), "style") else "").contains(
-        "font-weight: {weight}"
-      )
+      expect tab.attribute(css(".trucks li:first-child"), "style")
+        == "font-weight: {weight}; --lateness: {lateness};"
     }
   })
 }
@@ -111,5 +113,47 @@ test "a parked truck leaves the board once its load is in" with scenarios, test_
     expect tab.texts(css(".trucks .name")) == ["T1", "T3"]
     quarry.crush(load)
     expect becomes_true(3s, () => tab.texts(css(".trucks .name")) == ["T3"])
+  })
+}
+
+test "the bar has this shift's tonnes alone, and the note is from the latest handover"
+    with scenarios, test_tabs {
+  play(() => {
+    quarry = open_quarry()
+    _ = quarry.load(quarry.t3)
+    quarry.fran.send(Server.shifts.end(quarry.day, "Old news", none))
+    night = quarry.fran.send(Server.shifts.start(night_plan))
+    quarry.fran.send(Server.shifts.end(night, "Pump is off", Plan { ..day_plan, target: 200 }))
+    quarry.crush(quarry.load(quarry.t1))
+    _ = quarry.load(quarry.t2)
+    tab = quarry.fran.open_tab("/")
+    expect tab.attribute(css(".bar .delivered"), "style") == "width: 20%;"
+    expect tab.attribute(css(".bar .coming"), "style") == "width: 12.5%;"
+    expect tab.texts(css(".handover")) == ["Handover from Fran: Pump is off"]
+  })
+}
+
+test "a line has the tonnes that are in the truck, and then its new payload"
+    with scenarios, test_tabs {
+  play(() => {
+    quarry = open_quarry()
+    load = quarry.load(quarry.t1)
+    change =
+      Edit.of(TruckDetails { name: "T1", payload: 40 }, TruckDetails { name: "T1", payload: 44 })
+    _ = quarry.fran.send(Server.fleet.update(quarry.t1, change))
+    tab = quarry.cy.open_tab("/")
+    expect tab.texts(css(".trucks .tonnes")) == ["40 t", "25 t", "7 t"]
+    quarry.crush(load)
+    expect becomes_true(3s, () => tab.texts(css(".trucks .tonnes"))[0] == "44 t")
+  })
+}
+
+test "only a foreman is offered the foreman's screens, or can open them" with scenarios, test_tabs {
+  play(() => {
+    expect as_foreman().open_tab("/").texts(css("nav a"))
+      == ["Board", "Reports", "Shift", "Fleet", "Crew"]
+    tab = invited("Lou", :loader).0.open_tab(each("/shift", "/fleet", "/crew"))
+    expect tab.texts(css("nav a")) == ["Board", "Reports"]
+    expect tab.is_visible("You don't have permission to do that.")
   })
 }

@@ -135,3 +135,21 @@ test "the handover screen reminds the foreman of what's still queried" with scen
     expect fran.is_visible("Nothing to settle.")
   })
 }
+
+test "the board has the three newest rulings that were made during this shift"
+    with scenarios, test_tabs {
+  play(() => {
+    quarry = open_quarry()
+    var latest: Text? = none
+    for number in 1..=4 {
+      load = quarry.load(quarry.t1, after: latest)
+      quarry.fran.send(ruling(quarry, load, :void, "Reason {number}"))
+      latest = load
+    }
+
+    tab = quarry.lou.open_tab("/")
+    expect tab.texts(css(".rulings q")) == ["Reason 4", "Reason 3", "Reason 2"]
+    quarry.fran.send(Server.shifts.end(quarry.day, "", night_plan))
+    expect becomes_true(3s, () => tab.count(css(".rulings")) == 0)
+  })
+}
