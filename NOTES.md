@@ -49,10 +49,15 @@
 - An arrival that the loader never marked becomes a query. Within two minutes of that truck's last
   arrival, it's taken to be the same arrival.
 - An arrival can't be marked on a load that's queried or voided. That's the foreman's to settle.
-- An operator can't undo a wrong tap, but can send it to the queries, as long as it's the last thing
-  that happened to that truck.
+- An operator can't undo a wrong tap. For five minutes they can send it to the queries, if nothing
+  else has happened to that load.
 - A foreman can settle or void a load in any state, even after its shift has ended, and can correct
   an earlier ruling with a new one.
 - Between shifts nothing new is loaded, but trucks that are on the road can still be marked in.
-- Queries stay on the board until they're settled, whichever shift they're from. The tonnes on the
-  haul road include an earlier shift's too.
+- Queries stay open until they're settled, whichever shift they're from. The board shows the newest
+  four and links to the rest, and shows the newest three rulings made since the shift began.
+- The tonnes on the haul road include an earlier shift's. A handover note stays on the board until
+  the next shift ends.
+- In a report, a station's tally has every load that it tapped, even one that was later voided. A
+  load goes in the hour when it was first marked, and a truck's usual haul time is the median.
+- The page is black on white even on a device in dark mode.
