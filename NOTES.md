@@ -46,8 +46,9 @@
   Its line is at its boldest at twice that time. All times are by the server's clock.
 - Two people marking the same departure count it once. Loading a truck that's still on the road asks
   first.
-- An arrival that the loader never marked becomes a query. Within two minutes of that truck's last
-  arrival, it's taken to be the same arrival.
+- An arrival that the loader never marked becomes a query. Less than two minutes from the arrival of
+  that truck's latest load, it's taken to be the same arrival, even if the foreman has ruled on that
+  load since. A mark that was called a wrong tap doesn't count as an arrival here.
 - An arrival can't be marked on a load that's queried or voided. That's the foreman's to settle.
 - An operator can't undo a wrong tap. For five minutes they can send it to the queries, if nothing
   else has happened to that load.

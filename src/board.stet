@@ -94,7 +94,7 @@ fn truck_lines(db: State, shift_id: Str, now: Moment) -> List<TruckLine> {
 fn trip(db: State, load: Load, shift_id: Str, now: Moment) -> Trip {
   if load.status() is :on_road { return :on_road(haul(db, load, now)) }
   entry = loads.shown_entry(db, load.latest)
-  if load.has_just_tipped(now) { return :just_tipped(entry) }
+  if load.fresh_arrival(now) is not none { return :just_tipped(entry) }
   if load.shift_id == shift_id { :over(entry) } else { :none_this_shift }
 }
 

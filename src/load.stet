@@ -36,8 +36,17 @@ pub fn Load.haul_minutes(self) -> Int? { minutes_between((try @loading()).at, (t
 // No truck gets to the face and back this fast, so a second arrival within it is the same one.
 const shortest_round_trip = 2m
 
-pub fn Load.has_just_tipped(self, now: Moment) -> Bool {
-  @latest.step is :tipped(_) | :tipped_unloaded(_) and now - @latest.at < shortest_round_trip
+// The mark that another arrival at this time would only repeat. A ruling doesn't take a mark back,
+// but calling it a wrong tap does. One that's far in the future is from before the clock was put
+// right.
+pub fn Load.fresh_arrival(self, now: Moment) -> Entry? {
+  mark = try @arrival()
+  if @history().any(entry => entry.step is :mistapped) { return none }
+  if now - mark.at < shortest_round_trip and mark.at - now < shortest_round_trip {
+    mark
+  } else {
+    none
+  }
 }
 
 pub fn Load.followed_by(self, entry: Entry) -> Load {

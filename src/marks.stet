@@ -36,7 +36,7 @@ export mutation loaded(edit db: State, edit tx: Tx, truck_id: Text, last_seen: T
   access.check_station(tx, :loader)
   truck = access.find_truck(db, truck_id)
   if db.latest_load(truck_id) is some((id, latest)) and id != last_seen {
-    if latest.status() is :on_road { return receipt(db, id, latest, is_new: false) }
+    if latest.status() is :on_road { return receipt(db, id, latest.latest, is_new: false) }
     fail screen_is_behind(truck)
   }
 
@@ -65,9 +65,9 @@ export mutation arrived(edit db: State, edit tx: Tx, load_id: Text, point: TipPo
     :on_road => {
       tipped = load.followed_by(entry(tx, :tipped(point)))
       db.loads.put(load_id, tipped)
-      receipt(db, load_id, tipped, is_new: true)
+      receipt(db, load_id, tipped.latest, is_new: true)
     }
-    :delivered => receipt(db, load_id, load, is_new: false)
+    :delivered => receipt(db, load_id, load.latest, is_new: false)
     :queried => fail calls.invalid("That trip is now a query. Tell the foreman that it arrived.")
     :voided => fail calls.invalid("The foreman has voided that trip. Tell them if it arrived.")
   }
@@ -84,7 +84,7 @@ export mutation arrived_unloaded(
   access.check_station(tx, access.operator_of(point))
   truck = access.find_truck(db, truck_id)
   if db.latest_load(truck_id) is some((id, latest)) {
-    if latest.has_just_tipped(tx.now) { return receipt(db, id, latest, is_new: false) }
+    if latest.fresh_arrival(tx.now) is some(mark) { return receipt(db, id, mark, is_new: false) }
     if id != last_seen or latest.status() is :on_road { fail screen_is_behind(truck) }
   }
 
@@ -121,13 +121,13 @@ fn new_load(db: State, tx: Tx, truck_id: Str, step: Step) -> Load {
 fn add(edit db: State, edit tx: Tx, load: Load) -> Receipt {
   id = tx.new_id()
   db.loads.insert(id, load)
-  receipt(db, id, load, is_new: true)
+  receipt(db, id, load.latest, is_new: true)
 }
 
 fn entry(tx: Tx, step: Step) -> Entry { Entry { step, by: tx.user_id, at: tx.now } }
 
-fn receipt(db: State, load_id: Str, load: Load, is_new: Bool) -> Receipt {
-  Entry { step, by, at } = load.latest
+fn receipt(db: State, load_id: Str, mark: Entry, is_new: Bool) -> Receipt {
+  Entry { step, by, at } = mark
   Receipt { load_id, is_new, step, by: account.name_of(db, by), at }
 }
 

@@ -1,11 +1,12 @@
 // These call the server directly, as anyone with an account could.
 import calls { Edit }
 import tasks
-import server/scenarios { anonymous, kill, start, wait }
+import server/scenarios { anonymous, kill, move_clock, start, wait }
 import ./fleet { TruckDetails }
 import ./main { play }
 import ./people { id_of, invited }
 import ./quarry { open_quarry }
+import ./rulings { ruling }
 import ./loads
 import ./shifts
 
@@ -179,5 +180,42 @@ test "a reloading is saved whole and once, through crashes and a restart" with s
     start([])
     expect receipt.is_new and quarry.steps(receipt.load_id) == [:loaded]
     expect quarry.steps(first) == [:loaded, :loaded_again]
+  })
+}
+
+test "a second mark of an arrival adds nothing, even if the foreman has ruled in between"
+    with scenarios {
+  play(() => {
+    quarry = open_quarry()
+    load = quarry.cy.send(Server.marks.arrived_unloaded(quarry.t1, none, :crusher)).load_id
+    wait(30s)
+    quarry.fran.send(ruling(quarry, load, each(:crusher, :void), "Asked the driver"))
+    wait(30s)
+    second = quarry.sam.send(Server.marks.arrived_unloaded(quarry.t1, load, :stockpile))
+    expect not second.is_new and second.load_id == load
+    expect (second.step, second.by) == (:tipped_unloaded(:crusher), "Cy")
+  })
+}
+
+test "a truck that really arrives just after a wrong tap on it becomes a query" with scenarios {
+  play(() => {
+    quarry = open_quarry()
+    load = quarry.load(quarry.t1)
+    quarry.crush(load)
+    quarry.cy.send(Server.marks.wrong_truck(load))
+    if each(true, false) { quarry.fran.send(ruling(quarry, load, :void, "It was T2")) }
+    expect quarry.sam.send(Server.marks.arrived_unloaded(quarry.t1, load, :stockpile)).is_new
+  })
+}
+
+test "an arrival isn't taken for the last one because the clock has been set back" with scenarios {
+  play(() => {
+    quarry = open_quarry()
+    load = quarry.load(quarry.t1)
+    quarry.crush(load)
+    move_clock(-1h)
+    tap = Server.marks.arrived_unloaded(quarry.t1, load, :crusher)
+    expect quarry.cy.send(tap).is_new
+    expect not quarry.cy.send(tap).is_new
   })
 }

@@ -5,6 +5,7 @@ import ./board { big_figures, trips }
 import ./main { play }
 import ./people { id_of, invited }
 import ./quarry { open_quarry }
+import ./rulings { ruling }
 import ./shifts
 import ./marks
 
@@ -163,6 +164,19 @@ test "someone who taps an arrival minutes after another is told of the first"
     expect sam.has_text(css("dialog"), "Cy marked it in at 9:00 AM")
     sam.click("Yes, it has tipped")
     expect big_figures(sam)[0] == "40t" and sam.count(css(".queries li")) == 1
+  })
+}
+
+test "a tap just after the foreman has settled that arrival is told of the first"
+    with scenarios, test_tabs {
+  play(() => {
+    quarry = open_quarry()
+    load = quarry.cy.send(Server.marks.arrived_unloaded(quarry.t1, none, :crusher)).load_id
+    quarry.fran.send(ruling(quarry, load, :crusher, "Asked the driver"))
+    sam = quarry.sam.open_tab("/")
+    sam.click("Mark in T1")
+    expect strip(sam) == "Cy already marked T1 at 9:00 AM, so your tap added nothing."
+    expect big_figures(sam)[0] == "40t" and sam.count(css(".queries li")) == 0
   })
 }
 
