@@ -17,7 +17,30 @@ pub data Load {
   latest: Entry,
 }
 
-pub fn Load.status(self) -> Status { @latest.step.status() }
+pub fn Load.status(self) -> Status {
+  // Most other claims speak of a load's state, so these say what each one means.
+  claim (result is :on_road) == (@latest.step is :loaded)
+  claim (result is :delivered) == (@latest.step is :tipped(_) | :settled(_, _))
+  claim (result is :voided) == (@latest.step is :voided(_))
+
+  @latest.step.status()
+}
+
+// The next four are the words that claims use for a history. No code calls them.
+pub spec fn Load.lines(self) -> [Entry] { @earlier + [@latest] }
+
+pub spec fn Entry.is_arrival(self) -> Bool { @step is :tipped(_) | :tipped_unloaded(_) }
+
+pub spec fn Entry.is_within(self, gap: Duration, of: Moment) -> Bool {
+  of - @at < gap and @at - of < gap
+}
+
+// Whether this is the load that `was` there, with one more line and no other change.
+pub spec fn Load.continues(self, was: Load, line: Entry) -> Bool {
+  (@truck_id, @shift_id, @tonnes) == (was.truck_id, was.shift_id, was.tonnes)
+    and @earlier == was.lines()
+    and @latest == line
+}
 
 pub fn Load.first(self) -> Entry { @earlier.first() else @latest }
 
@@ -40,6 +63,16 @@ const shortest_round_trip = 2m
 // but calling it a wrong tap does. One that's far in the future is from before the clock was put
 // right.
 pub fn Load.fresh_arrival(self, now: Moment) -> Entry? {
+  spec is_taken_back = any line in @lines() { line.step is :mistapped }
+  claim if result is some(found) {
+    @lines().has(found) and found.is_arrival() and found.is_within(2m, now) and not is_taken_back
+  }
+
+  // A load arrives only once, so this says that its arrival is found if it's that recent.
+  claim if result is none and not is_taken_back and any line in @lines() { line.is_arrival() } {
+    any line in @lines() { line.is_arrival() and not line.is_within(2m, now) }
+  }
+
   mark = try @arrival()
   if @history().any(entry => entry.step is :mistapped) { return none }
   if now - mark.at < shortest_round_trip and mark.at - now < shortest_round_trip {

@@ -9,6 +9,7 @@ import ../share/steps { Status, Step, TipPoint }
 import ./access
 import ./account
 import ./load { Entry, Load }
+import ./load_specs { has_added_line, has_started, is_up_to_date, line, takes_loads, works_at }
 import ./state { State }
 import ./truck { Truck }
 
@@ -20,18 +21,41 @@ const time_to_own_up = 5m
 
 // `last_seen` is the truck's latest load on the loader's screen, if it had any.
 export mutation loaded(edit db: State, edit tx: Tx, truck_id: Text, last_seen: Text?) -> Receipt {
-  // A new load is on the road in that truck, and the trip that it had before is now a query.
-  claim if succeeds and result.is_new {
-    db.loads.row(result.load_id) is some(made)
-      and made.truck_id == truck_id
-      and made.status() is :on_road
+  spec before = old db
+  spec is_loader = roles.with_rank((old tx).role) is :loader
+  spec is_added = succeeds and result.is_new
+
+  // A mark adds a load just when it's a loader's, from a screen that's up to date, for a truck that
+  // can take one.
+  claim is_added
+    == (is_loader and is_up_to_date(before, truck_id, last_seen) and takes_loads(before, truck_id))
+  claim if is_added {
+    has_started(db, before, result.load_id, truck_id, line(old tx, :loaded))
   }
 
-  claim if succeeds and result.is_new and (old db).load_on_road(truck_id) is some((earlier_id, _)) {
-    db.loads.row(earlier_id)?.status() == Status.queried
+  // The trip that this truck had on the road becomes a query, and no other load is touched.
+  claim if is_added {
+    every id: Text {
+      if before.loads.row(id) is some(was)
+          and was.truck_id == truck_id
+          and was.status() is :on_road {
+        db.loads.row(id) is some(earlier) and earlier.continues(was, line(old tx, :loaded_again))
+      } else {
+        id == result.load_id or db.loads.row(id) == before.loads.row(id)
+      }
+    }
   }
 
-  claim if succeeds and not result.is_new { identical(db, old db) }
+  // A second mark of a departure is told of the first, and changes nothing.
+  claim if is_loader
+      and before.trucks.has(truck_id)
+      and before.latest_load(truck_id) is some((id, latest))
+      and id != last_seen
+      and latest.status() is :on_road {
+    succeeds and result.load_id == id
+  }
+
+  claim if not is_added { identical(db, before) }
 
   access.check_station(tx, :loader)
   truck = access.find_truck(db, truck_id)
@@ -46,18 +70,21 @@ export mutation loaded(edit db: State, edit tx: Tx, truck_id: Text, last_seen: T
 }
 
 export mutation arrived(edit db: State, edit tx: Tx, load_id: Text, point: TipPoint) -> Receipt {
-  spec was = (old db).loads.row(load_id)?.status()
-  spec is_at_station = roles.with_rank((old tx).role) == access.operator_of(point)
+  spec was = (old db).loads.row(load_id)
 
-  // The first mark of an arrival is never refused, and delivers that load alone.
-  claim if is_at_station and was == Status.on_road {
-    succeeds
-      and db.loads.row(load_id)?.latest.step == Step.tipped(point)
-      and db.loads.differs_only_at((old db).loads, load_id)
+  // Neither the first mark of an arrival nor a second is refused, at the operator's own station.
+  claim succeeds == (works_at(old tx, point) and was?.status() is some(:on_road | :delivered))
+
+  // The first delivers that load alone, and no other changes anything.
+  claim if succeeds {
+    result.load_id == load_id and result.is_new == (was?.status() == Status.on_road)
   }
 
-  // A second mark isn't refused either, and changes nothing.
-  claim if is_at_station and was == Status.delivered { succeeds and identical(db, old db) }
+  claim if succeeds and result.is_new {
+    has_added_line(db, old db, load_id, line(old tx, :tipped(point)))
+  } else {
+    identical(db, old db)
+  }
 
   access.check_station(tx, access.operator_of(point))
   load = access.find_load(db, load_id)
@@ -81,6 +108,31 @@ export mutation arrived_unloaded(
   last_seen: Text?,
   point: TipPoint,
 ) -> Receipt {
+  spec before = old db
+  spec newest = before.latest_load(truck_id)
+  spec is_repeat = newest is some((_, load)) and load.fresh_arrival((old tx).now) is not none
+  spec is_added = succeeds and result.is_new
+
+  // A mark adds a load just when the truck has none that it could be about, and the screen has its
+  // latest one. That load is a query, and no other is touched.
+  claim is_added
+    == (works_at(old tx, point)
+      and not is_repeat
+      and newest?.1.status() != Status.on_road
+      and is_up_to_date(before, truck_id, last_seen)
+      and takes_loads(before, truck_id))
+  claim if is_added {
+    has_started(db, before, result.load_id, truck_id, line(old tx, :tipped_unloaded(point)))
+      and db.loads.differs_only_at(before.loads, result.load_id)
+  }
+
+  // A second mark of an arrival is told of the first, and changes nothing.
+  claim if works_at(old tx, point) and before.trucks.has(truck_id) and is_repeat {
+    succeeds and result.load_id == newest?.0
+  }
+
+  claim if not is_added { identical(db, before) }
+
   access.check_station(tx, access.operator_of(point))
   truck = access.find_truck(db, truck_id)
   if db.latest_load(truck_id) is some((id, latest)) {
@@ -93,6 +145,19 @@ export mutation arrived_unloaded(
 
 // Only a foreman can void a load, so this makes it a query.
 export mutation wrong_truck(edit db: State, edit tx: Tx, load_id: Text) {
+  // An operator can query a load for five minutes, while their own mark is the last thing on it.
+  claim succeeds
+    == (roles.with_rank((old tx).role) is :loader | :crusher | :stockpile
+      and (old db).loads.row(load_id)?.latest is some(mark)
+      and mark.step is :loaded | :tipped(_)
+      and mark.by == (old tx).user_id
+      and (old tx).now - mark.at <= 5m)
+  claim if succeeds {
+    has_added_line(db, old db, load_id, line(old tx, :mistapped))
+  } else {
+    identical(db, old db)
+  }
+
   load = access.load_with_own_mark(db, tx, load_id)
   if tx.now - load.latest.at > time_to_own_up {
     fail calls.invalid("That mark is over five minutes old. Ask the foreman to put it right.")

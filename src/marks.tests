@@ -88,6 +88,62 @@ test "a screen that's a whole trip behind can't add a load" with scenarios {
   })
 }
 
+test "nor can a screen that still shows the trip before the last" with scenarios {
+  play(() => {
+    quarry = open_quarry()
+    first = quarry.load(quarry.t1)
+    quarry.crush(first)
+    second = quarry.load(quarry.t1, after: first)
+    quarry.crush(second)
+    wait(3m)
+    expect quarry.lou.send(Server.marks.loaded(quarry.t1, first)) fails e
+      and e.message.contains("Someone else has just marked T1")
+    expect quarry.cy.send(Server.marks.arrived_unloaded(quarry.t1, first, :crusher)) fails e
+      and e.message.contains("Someone else has just marked T1")
+    expect quarry.cy.send(Server.marks.arrived_unloaded(quarry.t1, second, :crusher)).is_new
+  })
+}
+
+test "three people who mark the same unloaded arrival at once make one query" with scenarios {
+  play(() => {
+    quarry = open_quarry()
+    taps = [
+      (quarry.cy, TipPoint.crusher),
+      (invited("Di", :crusher).0, TipPoint.crusher),
+      (quarry.sam, TipPoint.stockpile),
+    ]
+    simulate(only: [], () => {
+      receipts = tasks.map_index(3, i => {
+        taps[i].0.send(Server.marks.arrived_unloaded(quarry.t1, none, taps[i].1))
+      })
+
+      expect receipts.count(it => it.is_new) == 1
+      expect receipts.all(it => (it.load_id, it.by) == (receipts[0].load_id, receipts[0].by))
+      expect quarry.fran.send(Server.loads.queries()).count.loads == 1
+    })
+  })
+}
+
+test "a trip that arrives as its truck is loaded again is delivered or queried, and not both"
+    with scenarios {
+  play(() => {
+    quarry = open_quarry()
+    first = quarry.load(quarry.t1)
+    taps = [
+      (quarry.cy, Server.marks.arrived(first, :crusher)),
+      (quarry.lou, Server.marks.loaded(quarry.t1, first)),
+    ]
+    simulate(only: [], () => {
+      replies = tasks.map_index(2, i => taps[i].0.post_call(taps[i].1))
+      is_late = replies[0].contains("now a query")
+      expect is_late or replies[0].bool_at("is_new")
+      expect quarry.steps(first)
+        == [:loaded, if is_late { :loaded_again } else { :tipped(:crusher) }]
+      expect quarry.steps(replies[1].text_at("load_id")) == [:loaded]
+    })
+  })
+}
+
 test "an arrival with no loading is a query, unless the truck has only just tipped" with scenarios {
   play(() => {
     quarry = open_quarry()

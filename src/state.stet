@@ -25,7 +25,14 @@ pub type State {
 
 pub State is store.Tables
 
-pub fn State.running_shift(self) -> (Text, Shift)? { @shifts.find(it => it.is_running, 1) }
+pub fn State.running_shift(self) -> (Text, Shift)? {
+  claim if result is some((id, shift)) { @shifts.row(id) == shift and shift.ending is none }
+  claim every id: Text {
+    if @shifts.row(id) is some(shift) and shift.ending is none { result?.0 == id }
+  }
+
+  @shifts.find(it => it.is_running, 1)
+}
 
 pub fn State.latest_shift(self) -> (Text, Shift)? {
   @shifts.all().reversed().limit(1).to_list().first()
@@ -36,10 +43,29 @@ pub fn State.loads_of_shift(self, shift_id: Str) -> List<Load> {
 }
 
 pub fn State.load_on_road(self, truck_id: Str) -> (Text, Load)? {
+  claim if result is some((id, load)) {
+    @loads.row(id) == load and load.truck_id == truck_id and load.status() is :on_road
+  }
+
+  claim every id: Text {
+    if @loads.row(id) is some(load) and load.truck_id == truck_id and load.status() is :on_road {
+      result?.0 == id
+    }
+  }
+
   @loads.find(it => it.on_road, truck_id)
 }
 
 pub fn State.latest_load(self, truck_id: Str) -> (Text, Load)? {
+  claim if result is some((id, load)) { @loads.row(id) == load and load.truck_id == truck_id }
+  claim every id: Text {
+    if @loads.row(id)?.truck_id == truck_id { result is not none }
+  }
+
+  claim every id: Text {
+    if @loads.row(id)?.truck_id == truck_id and result is some((newest, _)) { id <= newest }
+  }
+
   @loads.all_with_key(it => it.truck, truck_id).reversed().limit(1).to_list().first()
 }
 

@@ -1,0 +1,44 @@
+// The words that the claims of the marks and the rulings use. They're never built, and the
+// mutations have their own code for each, so that one slip can't be in both.
+import server/backend { Tx }
+import ../share/roles
+import ../share/steps { Step, TipPoint }
+import ./load { Entry }
+import ./state { State }
+
+// A line in the caller's name, at the time of this change.
+pub spec fn line(tx: Tx, step: Step) -> Entry { Entry { step, by: tx.user_id, at: tx.now } }
+
+pub spec fn works_at(tx: Tx, point: TipPoint) -> Bool {
+  (roles.with_rank(tx.role), point) is (:crusher, :crusher) | (:stockpile, :stockpile)
+}
+
+// Whether a screen that shows `last_seen` for a truck has missed none of its loads.
+pub spec fn is_up_to_date(db: State, truck_id: Text, last_seen: Text?) -> Bool {
+  (id, _) = db.latest_load(truck_id) else return true
+  id == last_seen
+}
+
+pub spec fn takes_loads(db: State, truck_id: Text) -> Bool {
+  db.trucks.row(truck_id)?.is_parked == false and db.running_shift() is not none
+}
+
+// Whether the load under `id` is new, with just that line, the truck's payload and the running
+// shift.
+pub spec fn has_started(db: State, before: State, id: Text, truck_id: Text, first: Entry) -> Bool {
+  before.loads.row(id) is none
+    and db.loads.row(id) is some(load)
+    and load.truck_id == truck_id
+    and load.tonnes == before.trucks.row(truck_id)?.payload
+    and load.shift_id == before.running_shift()?.0
+    and load.earlier.is_empty()
+    and load.latest == first
+}
+
+// Whether one load has gained this line, and no other has changed.
+pub spec fn has_added_line(db: State, before: State, id: Text, added: Entry) -> Bool {
+  before.loads.row(id) is some(was)
+    and db.loads.row(id) is some(load)
+    and load.continues(was, added)
+    and db.loads.differs_only_at(before.loads, id)
+}
