@@ -35,10 +35,11 @@ pub spec fn has_started(db: State, before: State, id: Text, truck_id: Text, firs
     and load.latest == first
 }
 
-// Whether one load has gained this line, and no other has changed.
+// Whether one load has gained this line, and nothing else has changed.
 pub spec fn has_added_line(db: State, before: State, id: Text, added: Entry) -> Bool {
   before.loads.row(id) is some(was)
     and db.loads.row(id) is some(load)
     and load.continues(was, added)
     and db.loads.differs_only_at(before.loads, id)
+    and identical(db, State { ..before, loads: db.loads })
 }

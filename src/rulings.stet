@@ -1,9 +1,10 @@
 // The foreman settles a load as delivered, or voids it.
 import calls { Seen }
 import server/backend { Staff, Tx }
-import ../share/steps { Reason, Status, Step }
+import ../share/steps { Reason, Step }
 import ./access
 import ./load { Entry }
+import ./load_specs { has_added_line, line }
 import ./state { State }
 
 pub type Verdict = crusher | stockpile | void
@@ -19,11 +20,23 @@ export mutation rule(
   verdict: Verdict,
   reason: Reason,
 ) {
+  // A ruling is accepted just when the foreman has seen the load's whole history, whatever its
+  // state or shift, and however long that history is.
+  claim succeeds
+    == ((old db).loads.row(seen.value.load_id) is some(was)
+      and seen.value.entries == was.lines().size)
+
   // What's saved is the foreman's own verdict and words, on the load that they were looking at.
+  spec meant = match verdict {
+    :crusher => Step.settled(:crusher, reason)
+    :stockpile => Step.settled(:stockpile, reason)
+    :void => Step.voided(reason)
+  }
+
   claim if succeeds {
-    db.loads.row(seen.value.load_id) is some(ruled)
-      and ruled.latest.step.reason() == reason
-      and ruled.status() == (if verdict is :void { Status.voided } else { Status.delivered })
+    has_added_line(db, old db, seen.value.load_id, line(old tx, meant))
+  } else {
+    identical(db, old db)
   }
 
   load_id = seen.value.load_id

@@ -7,6 +7,7 @@ import ./quarry { Quarry, open_quarry }
 import ./shifts
 import ./loads
 import ./marks
+import ./reports
 
 // The call that a foreman's page would make, if it showed the load as it is now.
 pub fn ruling(quarry: Quarry, load_id: Str, verdict: Verdict, reason: Reason) -> ExportCall<()> {
@@ -28,6 +29,27 @@ test "everyone can read a foreman's reason, and a correction leaves it there" wi
     history = invited("Vi", :viewer).0.send(Server.loads.one(load)).history
     expect history[2..].map(it => (it.step, it.by))
       == [(:voided("Never left"), "Fran"), (:settled(:stockpile, "Sam saw it tip"), "Fran")]
+  })
+}
+
+test "a foreman can go on correcting a ruling, and only the last one counts" with scenarios {
+  play(() => {
+    quarry = open_quarry()
+    load = quarry.load(quarry.t1)
+    quarry.crush(load)
+    for _ in 0..4 {
+      for (verdict, expected) in [
+        (Verdict.void, (0, 0)),
+        (:stockpile, (0, 40)),
+        (:crusher, (40, 0)),
+      ] {
+        quarry.fran.send(ruling(quarry, load, verdict, "Asked again"))
+        report = quarry.lou.send(Server.reports.one(quarry.day))
+        expect (report.to_crusher, report.to_stockpile) == expected
+      }
+    }
+
+    expect quarry.steps(load).size == 14
   })
 }
 
