@@ -8,7 +8,7 @@ import ./loads { Queries, ShownEntry, ShownLoad }
 import ./shift { Shift, minutes_between }
 import ./shifts { ShownEnding, ShownShift }
 import ./state { State }
-import ./tally { Count }
+import ./tally { Count, tonnes_of }
 
 // `shift` is the one that's running, or else the last. `handover` is from the last one that ended.
 pub data Board {
@@ -21,12 +21,23 @@ pub data Board {
 }
 
 // `on_road` has every shift's loads, and `carried_over` is the tonnes of it from earlier ones.
+// `lead` is the tonnes ahead of target, and is negative for a shift that's behind.
 pub data Figures {
   delivered: Count,
   on_road: Count,
   carried_over: Int,
   due: Int,
+  lead: Int,
   is_overtime: Bool,
+}
+
+spec fn Figures.are_of(self, db: State, shift_id: Text, shift: Shift, now: Moment) -> Bool {
+  hauled = db.loads_on_road().values()
+  @delivered.is_of(db.loads_of_shift(shift_id), load => load.status() is :delivered)
+    and @on_road.is_of(hauled, _ => true)
+    and @carried_over == tonnes_of(hauled, load => load.shift_id != shift_id)
+    and @due == shift.tonnes_due(now)
+    and @lead == @delivered.tonnes - @due
 }
 
 pub data TruckLine { key id: Text, name: Text, tonnes: Int, latest_load: Text?, trip: Trip }
@@ -37,6 +48,13 @@ pub data Haul { left_at: Moment, minutes: Int, minutes_late: Int, lateness: Int 
 
 // This is none until the first shift has been started.
 export query current(_: User, db: State, now: Now) -> Board? {
+  claim if succeeds { (result is none) == (db.latest_shift() is none) }
+  claim if succeeds and result is some(board) and db.latest_shift() is some((id, shift)) {
+    board.shift.id == id
+      and board.shift.plan == shift.plan
+      and board.figures.are_of(db, id, shift, now)
+  }
+
   (shift_id, shift) = try db.latest_shift()
   Board {
     shift: shifts.shown(db, shift_id, shift),
@@ -57,13 +75,15 @@ fn last_ending(db: State) -> ShownEnding? {
 }
 
 fn figures(db: State, shift_id: Str, shift: Shift, now: Moment) -> Figures {
-  this_shift = tally.by_status(db.loads_of_shift(shift_id))
-  on_road = tally.count(db.loads.all_by(it => it.on_road).values())
+  delivered = tally.by_status(db.loads_of_shift(shift_id)).delivered
+  on_road = db.loads_on_road().values()
+  due = shift.tonnes_due(now)
   Figures {
-    delivered: this_shift.delivered,
-    on_road,
-    carried_over: on_road.tonnes - this_shift.on_road.tonnes,
-    due: shift.tonnes_due(now),
+    delivered,
+    on_road: tally.count(on_road),
+    carried_over: tally.count(on_road.filter(load => load.shift_id != shift_id)).tonnes,
+    due,
+    lead: delivered.tonnes - due,
     is_overtime: shift.ending is none and now > shift.planned_end(),
   }
 }

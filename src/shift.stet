@@ -25,7 +25,11 @@ pub ShiftIndexes is store.Indexes<Text, Shift> {
   }
 }
 
-pub fn Plan.minutes(self) -> Int { @hours.units * 6 }
+pub fn Plan.minutes(self) -> Int {
+  claim 10 * result == 60 * @hours.units  // A unit is a tenth of an hour.
+
+  @hours.units * 6
+}
 
 pub fn Shift.planned_end(self) -> Moment { @started_at + 1m * @plan.minutes() }
 
@@ -33,6 +37,9 @@ pub fn Shift.planned_end(self) -> Moment { @started_at + 1m * @plan.minutes() }
 pub fn Shift.tonnes_due(self, now: Moment) -> Int {
   claim 0 <= result <= @plan.target
   claim if @ending is not none { result == @plan.target }
+  claim if @ending is none {
+    result == @plan.tonnes_due_after(minutes_between(@started_at, now))
+  }
 
   if @ending is not none { return @plan.target }
   @plan.tonnes_due_after(minutes_between(@started_at, now))
@@ -43,6 +50,9 @@ pub fn Plan.tonnes_due_after(self, minutes: Int) -> Int {
   claim 0 <= result <= @target
   claim if minutes <= 0 { result == 0 }
   claim if minutes >= @minutes() { result == @target }
+  claim if 0 <= minutes <= @minutes() {
+    result * @minutes() <= @target * minutes < (result + 1) * @minutes()
+  }
 
   @target * minutes.clamp(0, @minutes()) / @minutes()
 }
@@ -68,6 +78,11 @@ pub proof fn waiting_never_helps(plan: Plan, sooner: Int, later: Int) {
 // Whole minutes, and never fewer than none, even if the server's clock has been set back.
 pub fn minutes_between(from: Moment, to: Moment) -> Int {
   claim result >= 0
+  claim if to < from {
+    result == 0
+  } else {
+    result * 60_000 <= (to - from).ms() < (result + 1) * 60_000
+  }
 
   max(0, (to - from) / 1m)
 }

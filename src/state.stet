@@ -4,6 +4,7 @@ import server/members
 import server/saved_state
 import server/store
 import ../share/roles { Role }
+import ../share/steps { Status }
 import ./load { Load, LoadIndexes }
 import ./load_rules
 import ./shift { Shift, ShiftIndexes }
@@ -35,11 +36,41 @@ pub fn State.running_shift(self) -> (Text, Shift)? {
 }
 
 pub fn State.latest_shift(self) -> (Text, Shift)? {
+  claim if result is some((id, shift)) { @shifts.row(id) == shift }
+  claim every id: Text {
+    if @shifts.row(id) is not none { result is some((newest, _)) and id <= newest }
+  }
+
   @shifts.all().reversed().limit(1).to_list().first()
 }
 
+pub fn State.rows_of_shift(self, shift_id: Str) -> List<(Text, Load)> {
+  // These are that shift's loads: all of them, once each, and no others.
+  claim every row in result { @loads.row(row.0) == row.1 and row.1.shift_id == shift_id }
+  claim result.all_distinct(row => row.0)
+  claim every id: Text {
+    if @loads.row(id)?.shift_id == shift_id {
+      any row in result { row.0 == id }
+    }
+  }
+
+  @loads.all_with_key(it => it.shift, shift_id).to_list()
+}
+
 pub fn State.loads_of_shift(self, shift_id: Str) -> List<Load> {
+  claim result == @rows_of_shift(shift_id).map(row => row.1)
+
   @loads.all_with_key(it => it.shift, shift_id).values()
+}
+
+// By id, from every shift.
+pub fn State.loads_on_road(self) -> Map<Text, Load> {
+  claim every id: Text {
+    result.get(id)
+      == (if @loads.row(id)?.status() == Status.on_road { @loads.row(id) } else { none })
+  }
+
+  @loads.all_by(it => it.on_road).to_map()
 }
 
 pub fn State.load_on_road(self, truck_id: Str) -> (Text, Load)? {

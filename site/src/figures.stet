@@ -2,8 +2,6 @@
 import ../../src/board { Figures }
 
 pub view BigFigures(figures: Figures, target: Int) {
-  live lead = figures.delivered.tonnes - figures.due
-
   <div>
     <dl class="figures">
       <Figure label="Delivered" number={figures.delivered.tonnes.with_commas()}>
@@ -15,7 +13,7 @@ pub view BigFigures(figures: Figures, target: Int) {
           <span class="wide-only">", {figures.carried_over.with_commas()} t from before"</span>
         }
       </Figure>
-      <Figure label={lead_label(@lead)} number={signed(@lead)}>
+      <Figure label={lead_label(figures.lead)} number={signed(figures.lead)}>
         "{figures.due.with_commas()} t due"
         if figures.due < target {
           <span class="wide-only">" by now, of {target.with_commas()} t"</span>
