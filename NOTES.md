@@ -59,6 +59,7 @@
   four and links to the rest, and shows the newest three rulings made since the shift began.
 - The tonnes on the haul road include an earlier shift's. A handover note stays on the board until
   the next shift ends.
+- A load that the foreman has settled is reported as settled, even if both ends had marked it.
 - In a report, a station's tally has every load that it tapped, even one that was later voided. A
   load goes in the hour when it was first marked, and a truck's usual haul time is the median.
 - The page is black on white even on a device in dark mode.

@@ -13,6 +13,9 @@ pub data TruckTotal { key id: Text, name: Text, delivered: Count, usual_minutes:
 
 // A load goes in the hour when it was first marked, however much later it was settled.
 pub fn by_hour(shift: Shift, delivered: [Load]) -> List<Hour> {
+  // Every tonne goes in one hour, however early or late it was marked.
+  claim result.sum(hour => hour.tonnes) == delivered.sum(load => load.tonnes)
+
   plan = shift.plan
   var hours = List.filled_by(plan.minutes().ceil_div(60), hour => Hour {
     from: shift.started_at + 1h * hour,

@@ -26,10 +26,18 @@ pub fn Load.status(self) -> Status {
   @latest.step.status()
 }
 
-// The next four are the words that claims use for a history. No code calls them.
+// These spec functions are the words that claims use for a history. No code calls them.
 pub spec fn Load.lines(self) -> [Entry] { @earlier + [@latest] }
 
 pub spec fn Entry.is_arrival(self) -> Bool { @step is :tipped(_) | :tipped_unloaded(_) }
+
+pub spec fn Load.was_marked_out(self) -> Bool {
+  any line in @lines() { line.step is :loaded }
+}
+
+pub spec fn Load.was_marked_in(self) -> Bool {
+  any line in @lines() { line.is_arrival() }
+}
 
 pub spec fn Entry.is_within(self, gap: Duration, of: Moment) -> Bool {
   of - @at < gap and @at - of < gap
@@ -47,10 +55,16 @@ pub fn Load.first(self) -> Entry { @earlier.first() else @latest }
 pub fn Load.history(self) -> List<Entry> { @earlier + [@latest] }
 
 // The loader's mark, if they made one.
-pub fn Load.loading(self) -> Entry? { @history().first_where(entry => entry.step is :loaded) }
+pub fn Load.loading(self) -> Entry? {
+  claim (result is not none) == @was_marked_out()
+
+  @history().first_where(entry => entry.step is :loaded)
+}
 
 // A tipping point's mark, if one made it.
 pub fn Load.arrival(self) -> Entry? {
+  claim (result is not none) == @was_marked_in()
+
   @history().first_where(entry => entry.step is :tipped(_) | :tipped_unloaded(_))
 }
 
@@ -69,7 +83,7 @@ pub fn Load.fresh_arrival(self, now: Moment) -> Entry? {
   }
 
   // A load arrives only once, so this says that its arrival is found if it's that recent.
-  claim if result is none and not is_taken_back and any line in @lines() { line.is_arrival() } {
+  claim if result is none and not is_taken_back and @was_marked_in() {
     any line in @lines() { line.is_arrival() and not line.is_within(2m, now) }
   }
 

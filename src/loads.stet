@@ -22,6 +22,14 @@ pub data ShownLoad {
 }
 
 export query one(_: User, db: State, id: Text) -> ShownLoad {
+  // Whoever asks is shown the load's own tonnes and its whole history, with every reason.
+  claim if succeeds {
+    db.loads.row(id) is some(load)
+      and result.tonnes == load.tonnes
+      and result.history.map(line => (line.step, line.at))
+        == load.lines().map(line => (line.step, line.at))
+  }
+
   shown(db, id, access.find_load(db, id))
 }
 

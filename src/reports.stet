@@ -8,7 +8,7 @@ import ./load { Load }
 import ./reconciliation { Reconciliation }
 import ./shifts { ShownShift }
 import ./state { State }
-import ./tally { Tally }
+import ./tally { Tally, tonnes_of }
 
 pub data Summary { shift: ShownShift, tally: Tally }
 
@@ -39,6 +39,16 @@ pub data LoadRow {
 
 pub LoadRow is fields.Fields
 
+spec fn LoadRow.shows(self, id: Text, load: Load) -> Bool {
+  (@id, @at, @tonnes, @status) == (id, load.lines()[0].at, load.tonnes, load.status())
+    and match load.latest.step {
+      :settled(point, reason) => @tip_point == point and @reason == reason
+      :voided(reason) => @tip_point is none and @reason == reason
+      :tipped(point) | :tipped_unloaded(point) => @tip_point == point and @reason == ""
+      else => @tip_point is none and @reason == ""
+    }
+}
+
 const page_size = 20
 
 export query list(_: User, db: State, before: Text?) -> Summaries {
@@ -50,6 +60,16 @@ export query list(_: User, db: State, before: Text?) -> Summaries {
 }
 
 export query one(_: User, db: State, id: Text) -> Report {
+  spec own = db.loads_of_shift(id)
+  claim succeeds == (db.shifts.row(id) is not none)
+  claim if succeeds { result.tally.is_of(own) and result.reconciliation.is_of(own) }
+  claim if succeeds {
+    result.to_crusher
+        == tonnes_of(own, load => load.latest.step is :tipped(:crusher) | :settled(:crusher, _))
+      and result.to_stockpile
+        == tonnes_of(own, load => load.latest.step is :tipped(:stockpile) | :settled(:stockpile, _))
+  }
+
   shift = access.find_shift(db, id)
   loads = db.loads_of_shift(id)
   delivered = loads.filter(load => load.status() is :delivered)
@@ -65,7 +85,13 @@ export query one(_: User, db: State, id: Text) -> Report {
 }
 
 export query log(_: User, db: State, shift_id: Text) -> List<LoadRow> {
-  db.loads.all_with_key(it => it.shift, shift_id).to_list().map(((id, load)) => LoadRow {
+  // Each of the shift's loads is listed once, with the tonnes that it was marked with.
+  spec rows = db.rows_of_shift(shift_id)
+  claim if succeeds {
+    result.size == rows.size and every i in 0..rows.size { result[i].shows(rows[i].0, rows[i].1) }
+  }
+
+  db.rows_of_shift(shift_id).map(((id, load)) => LoadRow {
     id,
     at: load.first().at,
     truck: access.find_truck(db, load.truck_id).name,

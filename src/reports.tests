@@ -1,7 +1,9 @@
 // Scenes that read the reports back.
+import calls { Edit }
 import test_tabs { css }
 import server/scenarios { becomes_true, wait }
 import ./account { as_foreman }
+import ./fleet { TruckDetails }
 import ./main { play }
 import ./quarry { Quarry, open_quarry }
 import ./rulings { ruling }
@@ -78,6 +80,40 @@ test "a load that arrives after its shift has ended completes that shift's repor
     quarry.crush(load)
     expect becomes_true(3s, () => tab.is_visible("Every load is accounted for."))
     expect tab.texts(css(".stats > div"))[0] == "Delivered 25 t 1 load"
+  })
+}
+
+test "a load that both ends marked is listed as settled once the foreman has settled it"
+    with scenarios, test_tabs {
+  play(() => {
+    quarry = open_quarry()
+    (moved, left_alone) = (quarry.load(quarry.t1), quarry.load(quarry.t2))
+    for load in [moved, left_alone] { quarry.crush(load) }
+    quarry.fran.send(ruling(quarry, moved, :stockpile, "It was sent on"))
+    tab = quarry.lou.open_tab("/reports/{quarry.day}")
+    expect tab.texts(css(".two-tallies tbody tr"))[..2] == [
+      "Marked at both ends 1 load, 25 t 1 load, 25 t 1 load, 25 t",
+      "Settled as delivered 1 load, 40 t 1 load, 40 t 1 load, 40 t",
+    ]
+  })
+}
+
+test "a new payload changes nothing in an old shift's report, list or download"
+    with scenarios, test_tabs {
+  play(() => {
+    quarry = open_quarry()
+    quarry.crush(quarry.load(quarry.t1))
+    quarry.fran.send(Server.shifts.end(quarry.day, "", night_plan))
+    report = quarry.cy.send(Server.reports.one(quarry.day))
+    change =
+      Edit.of(TruckDetails { name: "T1", payload: 40 }, TruckDetails { name: "T1", payload: 44 })
+    _ = quarry.fran.send(Server.fleet.update(quarry.t1, change))
+    expect quarry.cy.send(Server.reports.one(quarry.day)) == report
+
+    tab = quarry.cy.open_tab("/reports/{quarry.day}")
+    expect tab.texts(css(".log tbody tr")) == ["9:00 AM T1 40 Delivered Crusher 0"]
+    tab.click("Download all")
+    expect tab.downloads()[0].text().lines()[1] == "2027-03-01,9:00 AM,T1,40,Delivered,Crusher,0,"
   })
 }
 
