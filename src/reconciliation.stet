@@ -38,66 +38,11 @@ pub spec fn Reconciliation.is_of(self, loads: [Load]) -> Bool {
 pub fn reconcile(loads: [Load]) -> Reconciliation {
   claim result.is_of(loads)
 
-  // The lines account for each station's whole tally, and for all that's counted.
-  claim result.lines.sum(line => line.columns.loader.tonnes) == result.total.loader.tonnes
-  claim result.lines.sum(line => line.columns.tips.tonnes) == result.total.tips.tonnes
-  claim result.lines.sum(line => line.columns.counted.tonnes) == result.total.counted.tonnes
-
   lines = Outcome.all.map(outcome => {
     Line { outcome, columns: add_up(loads.filter(load => outcome_of(load) == outcome)) }
   })
 
-  total = add_up(loads)
-  prove lines.size == 5
-    and lines[0].outcome is :marked_at_both_ends
-    and lines[1].outcome is :settled
-    and lines[2].outcome is :on_road
-    and lines[3].outcome is :queried
-    and lines[4].outcome is :voided
-  prove every line in lines {
-    line.columns.are_of(loads.filter(load => falls_under(load, line.outcome)))
-  }
-
-  proof lines_add_up(
-    loads,
-    load => load.was_marked_out(),
-    lines.map(line => line.columns.loader.tonnes),
-  )
-  proof lines_add_up(
-    loads,
-    load => load.was_marked_in(),
-    lines.map(line => line.columns.tips.tonnes),
-  )
-  proof lines_add_up(
-    loads,
-    load => load.status() is :delivered,
-    lines.map(line => line.columns.counted.tonnes),
-  )
-  Reconciliation { lines, total }
-}
-
-spec fn tonnes_under(loads: [Load], outcome: Outcome, is_in: pure fn(Load) -> Bool) -> Int {
-  tonnes_of(loads.filter(load => falls_under(load, outcome)), is_in)
-}
-
-proof fn lines_add_up(loads: [Load], is_in: pure fn(Load) -> Bool, parts: [Int]) {
-  require parts.size == 5
-  require every i in 0..5 { parts[i] == tonnes_under(loads, Outcome.all[i], is_in) }
-  claim parts.sum() == tonnes_of(loads, is_in)
-
-  five_ways(loads, is_in)
-  prove parts.sum() == parts[0] + parts[1] + parts[2] + parts[3] + parts[4]
-}
-
-proof fn five_ways(loads: [Load], is_in: pure fn(Load) -> Bool) {
-  claim tonnes_under(loads, :marked_at_both_ends, is_in)
-      + tonnes_under(loads, :settled, is_in)
-      + tonnes_under(loads, :on_road, is_in)
-      + tonnes_under(loads, :queried, is_in)
-      + tonnes_under(loads, :voided, is_in)
-    == tonnes_of(loads, is_in)
-
-  if loads.size > 0 { five_ways(loads[1..], is_in) }
+  Reconciliation { lines, total: add_up(loads) }
 }
 
 fn outcome_of(load: Load) -> Outcome {
@@ -121,4 +66,43 @@ fn add_up(loads: [Load]) -> Columns {
     tips: tally.count(loads.filter(load => load.arrival() is not none)),
     counted: tally.by_status(loads).delivered,
   }
+}
+
+// This is the harm, put without `falls_under`: tonnes in a station's tally, or on the board, that
+// no line of the report accounts for or that two lines do.
+pub proof fn lines_add_up(report: Reconciliation, loads: [Load]) {
+  require report.is_of(loads)
+  claim report.lines.sum(line => line.columns.loader.tonnes) == report.total.loader.tonnes
+  claim report.lines.sum(line => line.columns.tips.tonnes) == report.total.tips.tonnes
+  claim report.lines.sum(line => line.columns.counted.tonnes) == report.total.counted.tonnes
+
+  lines = report.lines
+  prove lines.size == 5 and every i in 0..5 { lines[i].outcome == Outcome.all[i] }
+  column_adds_up(loads, it => it.was_marked_out(), lines.map(it => it.columns.loader.tonnes))
+  column_adds_up(loads, it => it.was_marked_in(), lines.map(it => it.columns.tips.tonnes))
+  column_adds_up(loads, it => it.status() is :delivered, lines.map(it => it.columns.counted.tonnes))
+}
+
+spec fn tonnes_under(loads: [Load], outcome: Outcome, is_in: pure fn(Load) -> Bool) -> Int {
+  tonnes_of(loads.filter(load => falls_under(load, outcome)), is_in)
+}
+
+proof fn column_adds_up(loads: [Load], is_in: pure fn(Load) -> Bool, cells: [Int]) {
+  require cells.size == 5
+  require every i in 0..5 { cells[i] == tonnes_under(loads, Outcome.all[i], is_in) }
+  claim cells.sum() == tonnes_of(loads, is_in)
+
+  splits_five_ways(loads, is_in)
+  prove cells.sum() == cells[0] + cells[1] + cells[2] + cells[3] + cells[4]
+}
+
+proof fn splits_five_ways(loads: [Load], is_in: pure fn(Load) -> Bool) {
+  claim tonnes_under(loads, :marked_at_both_ends, is_in)
+      + tonnes_under(loads, :settled, is_in)
+      + tonnes_under(loads, :on_road, is_in)
+      + tonnes_under(loads, :queried, is_in)
+      + tonnes_under(loads, :voided, is_in)
+    == tonnes_of(loads, is_in)
+
+  if loads.size > 0 { splits_five_ways(loads[1..], is_in) }
 }
