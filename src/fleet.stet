@@ -28,6 +28,11 @@ export query list(_: Staff, db: State) -> List<FleetTruck> {
 }
 
 export mutation add(_: Staff, edit db: State, edit tx: Tx, details: TruckDetails) -> Text {
+  claim if succeeds {
+    (old db).trucks.row(result) is none
+      and has_saved(db, old db, result, Truck { name: details.name, payload: details.payload })
+  }
+
   id = tx.new_id()
   check_name_is_free(db, id, details.name)
   db.trucks.insert(id, Truck { name: details.name, payload: details.payload })
@@ -41,6 +46,11 @@ export mutation update(
   id: Text,
   change: Edit<TruckDetails>,
 ) -> TruckDetails {
+  claim if succeeds {
+    (old db).trucks.row(id) is some(was)
+      and has_saved(db, old db, id, Truck { ..was, name: result.name, payload: result.payload })
+  }
+
   saved = access.find_truck(db, id)
   details = change.over(details_of(saved))
   check_name_is_free(db, id, details.name)
@@ -49,7 +59,19 @@ export mutation update(
 }
 
 export mutation set_parked(_: Staff, edit db: State, id: Text, is_parked: Bool) {
+  claim succeeds == ((old db).trucks.row(id) is not none)
+  claim if (old db).trucks.row(id) is some(was) {
+    has_saved(db, old db, id, Truck { ..was, is_parked })
+  }
+
   db.trucks.put(id, Truck { ..access.find_truck(db, id), is_parked })
+}
+
+// Whether this truck is now under `id`, and no other truck, and no load or shift, has changed.
+spec fn has_saved(db: State, before: State, id: Text, truck: Truck) -> Bool {
+  db.trucks.row(id) == truck
+    and db.trucks.differs_only_at(before.trucks, id)
+    and identical(db, State { ..before, trucks: db.trucks })
 }
 
 fn details_of(truck: Truck) -> TruckDetails {
