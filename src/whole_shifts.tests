@@ -1,34 +1,75 @@
-// Plays generated shifts against the server and against a plain list of trips, and compares the
-// board with that list after every move.
-import server/scenarios { wait }
-import ../share/steps { Status }
+// Plays generated shifts against the server and against a plain list of trips, and compares each
+// answer and the board with that list. The model is written from NOTES.md, and calls none of the
+// server's code.
+import calls { Edit, ExportCall }
+import server/scenarios { TestClient, kill, start, wait }
+import ../share/steps { Reason, Status, Step, TipPoint }
 import ./board
+import ./fleet { TruckDetails }
+import ./loads
 import ./main { play }
-import ./marks
+import ./marks { Receipt }
 import ./quarry { Quarry, open_quarry }
 import ./rulings { Verdict, ruling }
+import ./shift { Plan }
 import ./shifts { day_plan }
+import ./tally { Count }
+import ./truck { Payload, TruckName }
 
 type TruckNumber = Int where 0 <= it <= 2
+type TripsBehind = Int where 1 <= it <= 2
+type Ticks = Int where 1 <= it <= 8
+
+// Calls take a moment, and no multiple of this falls just short of a whole minute. So the model
+// can count time by its pauses alone.
+const seconds_per_tick = 45
 
 // A `u8` picks any trip so far, however old, as a screen that's behind might.
 type Move =
   | load(TruckNumber)
-  | arrive(u8)
-  | arrive_unloaded(TruckNumber)
+  | load_from_behind(TruckNumber, TripsBehind)
+  | arrive(u8, TipPoint)
+  | arrive_unloaded(TruckNumber, TipPoint)
+  | arrive_unloaded_from_behind(TruckNumber, TripsBehind)
+  | wrong_truck(u8)
   | rule(u8, Verdict)
+  | park(TruckNumber)
+  | set_payload(TruckNumber, Payload)
+  | pause(Ticks)
   | hand_over
+  | end_shift
+  | restart
 
-data Trip { id: Text, truck: Int, shift: Text, status: Status }
-data Model { trips: List<Trip> = [], shift: Text }
+data Line { step: Step, by: Text, second: Int }
 
-const payloads = [40, 25, 7]
+data Trip {
+  id: Text,
+  truck: Int,
+  shift: Text,
+  tonnes: Int,
+  status: Status,
+  lines: List<Line>,
+  arrival: Line? = none,
+  is_mistapped: Bool = false,
+}
+
+data ModelTruck { id: Text, name: Text, payload: Payload, is_parked: Bool = false }
+data ModelShift { id: Text, second: Int, is_running: Bool = true }
+
+data Model {
+  trucks: List<ModelTruck>,
+  shifts: List<ModelShift>,
+  trips: List<Trip> = [],
+  second: Int = 0,
+}
+
+fn Model.shift(self) -> ModelShift { @shifts[@shifts.size - 1] }
 
 fn Model.latest(self, truck: Int) -> Trip? { @trips.last_where(trip => trip.truck == truck) }
 
-fn Model.tonnes(self, status: Status, shift: Text? = none) -> Int {
-  trips = @trips.filter(trip => trip.status == status and (shift is none or trip.shift == shift))
-  trips.sum(trip => payloads[trip.truck])
+// The load that a screen has for a truck, if it has missed this many of that truck's trips.
+fn Model.seen(self, truck: Int, behind: Int) -> Text? {
+  @trips.filter(trip => trip.truck == truck).reversed().get(behind)?.id
 }
 
 // Counts back from the newest, since small numbers are the ones that are drawn most.
@@ -36,62 +77,268 @@ fn Model.pick(self, number: u8) -> Int? {
   if @trips.is_empty() { none } else { @trips.size - 1 - Int(number) % @trips.size }
 }
 
-fn Model.make(edit self, quarry: Quarry, move: Move) {
-  truck_ids = [quarry.t1, quarry.t2, quarry.t3]
-  match move {
-    :load(truck) => {
-      id = quarry.load(truck_ids[truck], after: @latest(truck)?.id)
-      for edit trip in @trips {
-        if trip.truck == truck and trip.status is :on_road { trip.status = :queried }
-      }
+fn Model.record(edit self, i: Int, step: Step, by: Str, status: Status) {
+  line = Line { step, by, second: @second }
+  edit trip = @trips[i]
+  trip.lines.push(line)
+  trip.status = status
+  if step is :tipped(_) | :tipped_unloaded(_) { trip.arrival = line }
+  if step is :mistapped { trip.is_mistapped = true }
+}
 
-      @trips.push(Trip { id, truck, shift: @shift, status: :on_road })
-    }
-    :arrive(number) => {
-      i = @pick(number) else return
-      _ = quarry.cy.post_call(Server.marks.arrived(@trips[i].id, :crusher))
-      _ = quarry.sam.post_call(Server.marks.arrived(@trips[i].id, :stockpile))
-      if @trips[i].status is :on_road { @trips[i].status = :delivered }
-    }
-    :arrive_unloaded(truck) => {
-      wait(3m)
-      tap = Server.marks.arrived_unloaded(truck_ids[truck], @latest(truck)?.id, :crusher)
-      if @latest(truck)?.status == Status.on_road {
-        expect quarry.cy.send(tap) fails _
-        return
-      }
+fn Model.begin_trip(edit self, receipt: Receipt, truck: Int, step: Step, by: Str, status: Status) {
+  expect receipt.is_new and (receipt.step, receipt.by) == (step, by)
+  tonnes = @trucks[truck].payload
+  @trips.push(Trip { id: receipt.load_id, truck, shift: @shift().id, tonnes, status, lines: [] })
+  @record(@trips.size - 1, step, by, status)
+}
 
-      @trips.push(Trip { id: quarry.cy.send(tap).load_id, truck, shift: @shift, status: :queried })
-      expect not quarry.cy.send(tap).is_new
+fn operator_at(quarry: Quarry, point: TipPoint) -> (TestClient, Text) {
+  if point is :crusher { (quarry.cy, "Cy") } else { (quarry.sam, "Sam") }
+}
+
+fn expect_refusal<T: Owned + Copy>(client: TestClient, call: ExportCall<T>, words: Str) {
+  expect client.send(call) fails e and e.message.contains(words)
+}
+
+fn expect_repeat(receipt: Receipt, trip: Trip, of: Line) {
+  expect not receipt.is_new
+    and (receipt.load_id, receipt.step, receipt.by) == (trip.id, of.step, of.by)
+}
+
+// A parked truck and an ended shift each refuse a new load. The foreman then puts that right, or
+// most generated moves would be refusals.
+fn Model.clear_the_way(
+  edit self,
+  quarry: Quarry,
+  truck: Int,
+  operator: TestClient,
+  tap: ExportCall<Receipt>,
+) {
+  if @trucks[truck].is_parked {
+    expect_refusal(operator, tap, "is parked")
+    quarry.fran.send(Server.fleet.set_parked(@trucks[truck].id, false))
+    @trucks[truck].is_parked = false
+  }
+
+  if not @shift().is_running {
+    expect_refusal(operator, tap, "No shift is running")
+    @hand_over(quarry)
+  }
+}
+
+fn Model.load(edit self, quarry: Quarry, truck: Int, behind: Int) {
+  tap = Server.marks.loaded(@trucks[truck].id, @seen(truck, behind))
+  if behind > 0 and @latest(truck) is some(trip) {
+    if trip.status is not :on_road { return expect_refusal(quarry.lou, tap, "has just marked") }
+    return expect_repeat(quarry.lou.send(tap), trip, trip.lines[0])
+  }
+
+  @clear_the_way(quarry, truck, quarry.lou, tap)
+  if @trips.find_where(trip => trip.truck == truck and trip.status is :on_road) is some(i) {
+    @record(i, :loaded_again, "Lou", :queried)
+  }
+
+  @begin_trip(quarry.lou.send(tap), truck, :loaded, "Lou", :on_road)
+}
+
+fn Model.arrive(edit self, quarry: Quarry, i: Int, point: TipPoint) {
+  (operator, name) = operator_at(quarry, point)
+  trip = copy @trips[i]
+  tap = Server.marks.arrived(trip.id, point)
+  match trip.status {
+    :on_road => {
+      expect operator.send(tap).is_new
+      @record(i, :tipped(point), name, :delivered)
     }
-    :rule(number, verdict) => {
-      i = @pick(number) else return
-      quarry.fran.send(ruling(quarry, @trips[i].id, verdict, "Asked the driver"))
-      @trips[i].status = if verdict is :void { :voided } else { :delivered }
+    :delivered => expect_repeat(operator.send(tap), trip, trip.last_line())
+    :queried => expect_refusal(operator, tap, "now a query")
+    :voided => expect_refusal(operator, tap, "has voided")
+  }
+}
+
+fn Trip.last_line(self) -> Line { @lines[@lines.size - 1] }
+
+fn Model.arrive_unloaded(edit self, quarry: Quarry, truck: Int, behind: Int, point: TipPoint) {
+  (operator, name) = operator_at(quarry, point)
+  tap = Server.marks.arrived_unloaded(@trucks[truck].id, @seen(truck, behind), point)
+  if @latest(truck) is some(trip) {
+    if trip.arrival is some(mark) and not trip.is_mistapped and @second - mark.second < 120 {
+      return expect_repeat(operator.send(tap), trip, mark)
     }
-    :hand_over => {
-      quarry.fran.send(Server.shifts.end(@shift, "", none))
-      @shift = quarry.fran.send(Server.shifts.start(day_plan))
+
+    if behind > 0 or trip.status is :on_road {
+      return expect_refusal(operator, tap, "has just marked")
+    }
+  }
+
+  @clear_the_way(quarry, truck, operator, tap)
+  @begin_trip(operator.send(tap), truck, :tipped_unloaded(point), name, :queried)
+  expect not operator.send(tap).is_new
+}
+
+// Each operator tries, and only the one whose mark it was may get through.
+fn Model.wrong_truck(edit self, quarry: Quarry, i: Int) {
+  for (operator, name) in [(quarry.lou, "Lou"), (quarry.cy, "Cy"), (quarry.sam, "Sam")] {
+    (tap, last) = (Server.marks.wrong_truck(@trips[i].id), @trips[i].last_line())
+    if last.by != name or last.step is not :loaded | :tipped(_) {
+      expect_refusal(operator, tap, "isn't the last")
+    } else if @second - last.second > 300 {
+      expect_refusal(operator, tap, "over five minutes old")
+    } else {
+      operator.send(tap)
+      @record(i, :mistapped, name, :queried)
     }
   }
 }
 
-test "whatever the crew does, the board agrees with a plain list of trips" (moves: [Move; 30])
-    with scenarios {
-  set_time_limit(5m)
+fn Model.rule(edit self, quarry: Quarry, i: Int, verdict: Verdict) {
+  reason = Reason.of("Ruling {@trips[i].lines.size} on trip {i}") else panic("it's short enough")
+  quarry.fran.send(ruling(quarry, @trips[i].id, verdict, reason))
+  match verdict {
+    :crusher => @record(i, :settled(:crusher, reason), "Fran", :delivered)
+    :stockpile => @record(i, :settled(:stockpile, reason), "Fran", :delivered)
+    :void => @record(i, :voided(reason), "Fran", :voided)
+  }
+}
+
+fn Model.set_payload(edit self, quarry: Quarry, truck: Int, payload: Payload) {
+  name = TruckName.of(@trucks[truck].name) else panic("it's short enough")
+  was = TruckDetails { name, payload: @trucks[truck].payload }
+  change = Edit.of(was, TruckDetails { name, payload })
+  _ = quarry.fran.send(Server.fleet.update(@trucks[truck].id, change))
+  @trucks[truck].payload = payload
+}
+
+fn Model.end_shift(edit self, quarry: Quarry, next: Plan?) {
+  ending = Server.shifts.end(@shift().id, "", next)
+  if not @shift().is_running { return expect_refusal(quarry.fran, ending, "already ended") }
+  quarry.fran.send(ending)
+  @shifts[@shifts.size - 1].is_running = false
+}
+
+fn Model.hand_over(edit self, quarry: Quarry) {
+  if @shift().is_running {
+    @end_shift(quarry, day_plan)
+  } else {
+    _ = quarry.fran.send(Server.shifts.start(day_plan))
+  }
+
+  next = quarry.fran.send(Server.shifts.latest()) else panic("a shift has been started")
+  expect @shifts.all(shift => shift.id != next.id)
+  @shifts.push(ModelShift { id: next.id, second: @second })
+}
+
+fn Model.make(edit self, quarry: Quarry, move: Move) {
+  match move {
+    :load(truck) => @load(quarry, truck, 0)
+    :load_from_behind(truck, behind) => @load(quarry, truck, behind)
+    :arrive(number, point) => if @pick(number) is some(i) {
+      @arrive(quarry, i, point)
+      for second_point in TipPoint.all { @arrive(quarry, i, second_point) }
+    }
+    :arrive_unloaded(truck, point) => @arrive_unloaded(quarry, truck, 0, point)
+    :arrive_unloaded_from_behind(truck, behind) => @arrive_unloaded(quarry, truck, behind, :crusher)
+    :wrong_truck(number) => if @pick(number) is some(i) { @wrong_truck(quarry, i) }
+    :rule(number, verdict) => if @pick(number) is some(i) { @rule(quarry, i, verdict) }
+    :park(truck) => {
+      quarry.fran.send(Server.fleet.set_parked(@trucks[truck].id, true))
+      @trucks[truck].is_parked = true
+    }
+    :set_payload(truck, payload) => @set_payload(quarry, truck, payload)
+    :pause(ticks) => {
+      wait(1s * seconds_per_tick * ticks)
+      @second += seconds_per_tick * ticks
+    }
+    :hand_over => @hand_over(quarry)
+    :end_shift => @end_shift(quarry, none)
+    :restart => {
+      kill()
+      start([])
+    }
+  }
+}
+
+fn total(trips: [Trip]) -> Count {
+  Count { loads: trips.size, tonnes: trips.sum(trip => trip.tonnes) }
+}
+
+fn having(trips: [Trip], status: Status) -> List<Trip> { trips.filter(it => it.status == status) }
+
+fn Model.trips_of(self, shift: ModelShift) -> List<Trip> {
+  @trips.filter(trip => trip.shift == shift.id)
+}
+
+fn Model.compare_board(self, quarry: Quarry) {
+  shown = quarry.lou.send(Server.board.current()) else panic("a shift has been started")
+  (shift, on_road) = (@shift(), having(@trips, :on_road))
+  delivered = total(having(@trips_of(shift), :delivered))
+  minutes_in = (@second - shift.second) / 60
+  due = if shift.is_running { min(2 * minutes_in, 960) } else { 960 }
+  expect shown.figures == board.Figures {
+    delivered,
+    on_road: total(on_road),
+    carried_over: total(on_road.filter(trip => trip.shift != shift.id)).tonnes,
+    due,
+    lead: delivered.tonnes - due,
+    is_overtime: shift.is_running and minutes_in >= 480,
+  }
+
+  expect shown.queries.count == total(having(@trips, :queried))
+
+  // Each line's name, its tonnes, the load that a tap would name, and its minutes on the road.
+  var lines = List<(Text, Int, Text?, Int?)>()
+  for i, truck in @trucks {
+    if on_road.first_where(trip => trip.truck == i) is some(trip) {
+      lines.push((truck.name, trip.tonnes, trip.id, (@second - trip.lines[0].second) / 60))
+    } else if not truck.is_parked {
+      lines.push((truck.name, truck.payload, @latest(i)?.id, none))
+    }
+  }
+
+  expect lines == shown.trucks.map(line => {
+    minutes = if line.trip is :on_road(haul) { some(haul.minutes) } else { none }
+    (line.name, line.tonnes, line.latest_load, minutes)
+  })
+}
+
+fn Model.compare_histories(self, quarry: Quarry) {
+  for trip in @trips {
+    shown = quarry.sam.send(Server.loads.one(trip.id))
+    expect (shown.truck, shown.tonnes, shown.shift_id)
+      == (@trucks[trip.truck].name, trip.tonnes, trip.shift)
+    expect shown.history.map(it => (it.step, it.by)) == trip.lines.map(it => (it.step, it.by))
+    expect shown.latest.step.status() == trip.status
+  }
+
+  queries = quarry.sam.send(Server.loads.queries()).newest
+  expect queries.map(load => load.id).sorted() == having(@trips, :queried).map(it => it.id).sorted()
+}
+
+fn play_moves(moves: [Move]) {
   play(() => {
     quarry = open_quarry()
-    var model = Model { shift: quarry.day }
-    for move in moves {
-      model.make(quarry, move)
-      shown = quarry.lou.send(Server.board.current()) else panic("a shift has been started")
-      expect shown.figures.delivered.tonnes == model.tonnes(:delivered, shift: model.shift)
-      expect shown.figures.on_road.tonnes == model.tonnes(:on_road)
-      expect shown.queries.count.tonnes == model.tonnes(:queried)
-      expect shown.trucks.map(line => line.trip is :on_road(_))
-        == [0, 1, 2].map(truck => model.latest(truck)?.status == Status.on_road)
+    var model = Model {
+      trucks: [
+        ModelTruck { id: quarry.t1, name: "T1", payload: 40 },
+        ModelTruck { id: quarry.t2, name: "T2", payload: 25 },
+        ModelTruck { id: quarry.t3, name: "T3", payload: 7 },
+      ],
+      shifts: [ModelShift { id: quarry.day, second: 0 }],
     }
 
-    for trip in model.trips { expect quarry.steps(trip.id).last()?.status() == trip.status }
+    for move in moves {
+      model.make(quarry, move)
+      model.compare_board(quarry)
+    }
+
+    model.compare_histories(quarry)
   })
+}
+
+// There are many kinds of move, so this many are needed for one truck's to meet each other.
+test "whatever the crew does, the server agrees with a plain list of trips" (moves: [Move; 80])
+    with scenarios {
+  set_time_limit(5m)
+  play_moves(moves)
 }
