@@ -1,6 +1,6 @@
 // Plays generated shifts against the server and against a plain list of trips, and compares each
-// answer and the board with that list. The model is written from NOTES.md, and calls none of the
-// server's code.
+// answer, the board and the reports with that list. The model is written from NOTES.md, and calls
+// none of the server's code.
 import calls { Edit, ExportCall }
 import server/scenarios { TestClient, kill, start, wait }
 import ../share/steps { Reason, Status, Step, TipPoint }
@@ -10,10 +10,12 @@ import ./loads
 import ./main { play }
 import ./marks { Receipt }
 import ./quarry { Quarry, open_quarry }
+import ./reconciliation { Columns, Outcome }
+import ./reports
 import ./rulings { Verdict, ruling }
 import ./shift { Plan }
 import ./shifts { day_plan }
-import ./tally { Count }
+import ./tally { Count, Tally }
 import ./truck { Payload, TruckName }
 
 type TruckNumber = Int where 0 <= it <= 2
@@ -315,6 +317,95 @@ fn Model.compare_histories(self, quarry: Quarry) {
   expect queries.map(load => load.id).sorted() == having(@trips, :queried).map(it => it.id).sorted()
 }
 
+fn tally_of(trips: [Trip]) -> Tally {
+  Tally {
+    on_road: total(having(trips, :on_road)),
+    delivered: total(having(trips, :delivered)),
+    queried: total(having(trips, :queried)),
+    voided: total(having(trips, :voided)),
+  }
+}
+
+fn columns_of(trips: [Trip]) -> Columns {
+  Columns {
+    loader: total(trips.filter(trip => trip.lines[0].by == "Lou")),
+    tips: total(trips.filter(trip => trip.arrival is not none)),
+    counted: total(having(trips, :delivered)),
+  }
+}
+
+fn Trip.went_to(self) -> TipPoint? {
+  match @last_line().step {
+    :tipped(point) | :tipped_unloaded(point) | :settled(point, _) => point
+    else => none
+  }
+}
+
+fn Trip.haul_minutes(self) -> Int? {
+  if @lines[0].by != "Lou" { return none }
+  ((try @arrival).second - @lines[0].second) / 60
+}
+
+fn Model.compare_report(self, quarry: Quarry, shift: ModelShift) {
+  (report, trips) = (quarry.cy.send(Server.reports.one(shift.id)), @trips_of(shift))
+  delivered = having(trips, :delivered)
+  expect report.tally == tally_of(trips)
+  expect report.to_crusher == total(delivered.filter(it => it.went_to() == TipPoint.crusher)).tonnes
+  expect report.to_stockpile
+    == total(delivered.filter(it => it.went_to() == TipPoint.stockpile)).tonnes
+
+  expect report.reconciliation.total == columns_of(trips)
+  expect report.reconciliation.lines.map(line => (line.outcome, line.columns)) == [
+    (Outcome.marked_at_both_ends, columns_of(delivered.filter(it => it.last_line().by != "Fran"))),
+    (:settled, columns_of(delivered.filter(it => it.last_line().by == "Fran"))),
+    (:on_road, columns_of(having(trips, :on_road))),
+    (:queried, columns_of(having(trips, :queried))),
+    (:voided, columns_of(having(trips, :voided))),
+  ]
+
+  for hour in 0..8 {
+    in_hour = delivered.filter(trip => (trip.lines[0].second - shift.second) / 3600 == hour)
+    expect (report.hours[hour].tonnes, report.hours[hour].due) == (total(in_hour).tonnes, 120)
+  }
+
+  var by_truck = List<(Text, Count, Int?)>()
+  for i, truck in @trucks {
+    own = delivered.filter(trip => trip.truck == i)
+    hauls = own.filter_map(trip => trip.haul_minutes()).sorted()
+    if not own.is_empty() {
+      by_truck.push((truck.name, total(own), hauls.get(hauls.size / 2)))
+    }
+  }
+
+  expect report.trucks.map(it => (it.name, it.delivered, it.usual_minutes)) == by_truck
+}
+
+fn Model.compare_log(self, quarry: Quarry, shift: ModelShift) {
+  (rows, trips) = (quarry.cy.send(Server.reports.log(shift.id)), @trips_of(shift))
+  expect rows.map(row => row.id) == trips.map(trip => trip.id)
+  for i, trip in trips {
+    row = rows[i]
+    expect (row.truck, row.tonnes, row.status)
+      == (@trucks[trip.truck].name, trip.tonnes, trip.status)
+    expect (row.tip_point, row.haul_minutes) == (trip.went_to(), trip.haul_minutes())
+    expect row.reason == match trip.last_line().step {
+      :settled(_, reason) | :voided(reason) => Text(reason)
+      else => ""
+    }
+  }
+}
+
+fn Model.compare_reports(self, quarry: Quarry) {
+  for shift in @shifts {
+    @compare_report(quarry, shift)
+    @compare_log(quarry, shift)
+  }
+
+  first_page = @shifts.reversed()[..min(20, @shifts.size)]
+  expect quarry.cy.send(Server.reports.list(none)).newest_first.map(it => (it.shift.id, it.tally))
+    == first_page.map(shift => (shift.id, tally_of(@trips_of(shift))))
+}
+
 fn play_moves(moves: [Move]) {
   play(() => {
     quarry = open_quarry()
@@ -330,9 +421,11 @@ fn play_moves(moves: [Move]) {
     for move in moves {
       model.make(quarry, move)
       model.compare_board(quarry)
+      model.compare_report(quarry, model.shift())
     }
 
     model.compare_histories(quarry)
+    model.compare_reports(quarry)
   })
 }
 
@@ -341,4 +434,26 @@ test "whatever the crew does, the server agrees with a plain list of trips" (mov
     with scenarios {
   set_time_limit(5m)
   play_moves(moves)
+}
+
+// A quick run draws only a few shifts, and those seldom keep one truck busy for this long.
+test "the server agrees with the model through one truck's awkward day" with scenarios {
+  play_moves([
+    // Two plain trips, and then taps from screens that missed one or both.
+    :load(0), :pause(3), :arrive(0, :crusher), :load(0), :load_from_behind(0, 1), :pause(8),
+    :arrive(0, :stockpile), :arrive_unloaded(0, :crusher), :pause(3), :load_from_behind(0, 1),
+    :arrive_unloaded_from_behind(0, 1), :arrive_unloaded_from_behind(0, 2),
+
+    // The foreman changes their mind about a load that has both marks.
+    :rule(0, :void), :rule(0, :crusher), :rule(0, :void), :rule(0, :stockpile), :rule(0, :crusher),
+
+    // A heavier load is missed, and the next is a wrong tap. One more is owned up to too late.
+    :set_payload(0, 44), :load(0), :load(0), :wrong_truck(0), :arrive(1, :crusher), :load(0),
+    :pause(7), :wrong_truck(0),
+
+    // That one arrives parked and between shifts, and the truck then comes with no loading marked.
+    :park(0), :end_shift, :restart, :arrive(0, :crusher), :pause(3),
+    :arrive_unloaded(0, :stockpile), :rule(0, :stockpile), :arrive_unloaded(0, :crusher), :load(0),
+    :hand_over, :set_payload(0, 50),
+  ])
 }
