@@ -1,15 +1,16 @@
 import calls { Edit, Seen }
 import server/access_test { Customer }
 import server/request_search
-import server/scenarios { TestClient, anonymous }
+import server/scenarios { Reply, TestClient, anonymous, as_user, checkpoint }
 import server/two_worlds
-import ./account { as_foreman }
+import ./account { as_foreman, mailed_code }
 import ./fleet { add_truck }
 import ./main { play }
-import ./people { invited }
+import ./people { id_of, invited }
 import ./rulings { Version }
 import ./shifts { day_plan }
 import ./marks
+import ./reset
 
 // This finds each export by itself, and fails if a role can use one that isn't listed for it below.
 // The whole crew works on the same tally, so nothing is kept apart by user.
@@ -45,6 +46,55 @@ test "only a foreman can tell what someone's email address is" with scenarios {
     _ = bo.send(Server.marks.arrived(load_id, :crusher))
     _ = bo.post_call(Server.shifts.replan(shift, Edit.of(day_plan, day_plan)))
   })
+}
+
+// A name is shown beside each mark, ruling and shift, so here the address is that of someone who
+// makes all of those. The test's outsiders know her password, which would sign them in as her, so
+// they try a wrong one instead.
+test "nor does anything that someone does give away their address" with scenarios {
+  set_time_limit(5m)
+  two_worlds.run(play, except: ["POST /_calls/account/sign_in"], worlds => {
+    foreman = as_foreman()
+    (lou, cy, vi) = (invited("Lou", :loader).0, invited("Cy", :crusher).0, invited("Vi", :viewer).0)
+    (t1, t2) = (add_truck(foreman, "T1", 40), add_truck(foreman, "T2", 25))
+    signing_in = worlds.secretly_either(
+      owner: foreman,
+      outsiders: [copy lou, copy cy, vi, anonymous()],
+      () => bring_in_ann(foreman, login: "ann"),
+      () => bring_in_ann(foreman, login: "amy"),
+    )
+
+    _ = anonymous().post_call(Server.account.sign_in("ann@example.com", "a-wrong-one"))
+    (ann, ann_id) = (as_user("ann").with_login(signing_in), id_of(foreman, "Ann"))
+    day = ann.send(Server.shifts.start(day_plan))
+    ann.send(Server.shifts.end(day, "Ramp is greasy", day_plan))
+
+    // The others are told of her marks when they repeat them, and are refused when they disown one.
+    foreman.send(Server.people.set_role(ann_id, :loader))
+    load_id = ann.send(Server.marks.loaded(t1, none)).load_id
+    expect lou.send(Server.marks.loaded(t1, none)).by == "Ann"
+    expect lou.send(Server.marks.wrong_truck(load_id)) fails e and e.kind is :forbidden
+    foreman.send(Server.people.set_role(ann_id, :crusher))
+    for tap in [
+      Server.marks.arrived(load_id, :crusher),
+      Server.marks.arrived_unloaded(t2, none, :crusher),
+    ] {
+      expect ann.send(tap).is_new and cy.send(tap).by == "Ann"
+    }
+
+    foreman.send(Server.people.set_role(ann_id, :foreman))
+    ann.send(Server.rulings.rule(Seen.of(Version { load_id, entries: 2 }), :void, "All clay"))
+    expect cy.send(Server.marks.arrived(load_id, :crusher)) fails e and e.kind is :invalid
+    _ = cy.post_call(Server.shifts.replan(day, Edit.of(day_plan, day_plan)))
+  })
+}
+
+// Returns the reply to her signing in, as a foreman.
+fn bring_in_ann(foreman: TestClient, login: Str) -> Reply {
+  (since, email) = (checkpoint(), "{login}@example.com")
+  foreman.send(Server.people.invite("Ann", email, :foreman))
+  anonymous().send(Server.reset.set_password(mailed_code(login, since), "a-password"))
+  anonymous().post_call(Server.account.sign_in(email, "a-password"))
 }
 
 // What a role may use is listed after `except`, so that an export that's added later is refused

@@ -2,6 +2,8 @@ import test_tabs { css }
 import server/scenarios { TestClient, anonymous, checkpoint }
 import ./account { as_foreman, mailed_code, signed_in }
 import ./main { play }
+import ./quarry { open_quarry }
+import ./loads
 import ./reset
 
 // Returns someone whom the foreman has invited, and their account's id.
@@ -61,6 +63,20 @@ test "a withdrawn invitation's link no longer works" with scenarios, test_tabs {
     expect office.texts(css("main li strong")) == ["Fran"]
     expect anonymous().send(Server.reset.set_password(code, "a-password")) fails e
       and e.message == "This link has been used or has expired."
+  })
+}
+
+test "someone's lines keep their name, whatever a foreman does to their account" with scenarios {
+  play(() => {
+    quarry = open_quarry()
+    (load, lou_id) = (quarry.load(quarry.t1), id_of(quarry.fran, "Lou"))
+    renaming = Server.people.invite("Lee", "lou@example.com", :viewer)
+    expect quarry.fran.send(renaming) fails e and e.message.contains("already has an account")
+    expect quarry.fran.send(Server.people.withdraw(lou_id)) fails e
+      and e.message.contains("can't be withdrawn")
+    expect quarry.lou.send(Server.account.me()) == account.Me { name: "Lou", role: :loader }
+    quarry.fran.send(Server.people.set_disabled(lou_id, true))
+    expect quarry.cy.send(Server.loads.one(load)).first.by == "Lou"
   })
 }
 
