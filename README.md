@@ -17,16 +17,37 @@ A tap needs a connection. The page keeps trying for 30 seconds, and then names t
 - A new load is a working truck's payload, in a shift that hasn't ended.
 - Only a foreman changes trucks or shifts, and a shift that has ended stays as it was.
 
+**Proved of each mark and ruling** (src/marks.stet and src/rulings.stet). Each says just when it's accepted, so refusing a valid one breaks the proof. One that's refused or is a repeat changes nothing.
+- A loader's mark adds a load just when their screen has the truck's latest one, the truck isn't parked and a shift is running. The trip that the truck had on the road becomes a query, and no other load is touched. A second mark of that departure is accepted as a repeat.
+- At the operator's own station, the first mark of an arrival delivers that load alone, and a second is a repeat. A queried or voided load is refused.
+- An arrival with no loading is a repeat if the truck's latest load arrived less than two minutes away, and that wasn't called a wrong tap. Otherwise it adds one query, on the same terms as a loader's mark, unless the truck is on the road.
+- An operator can query a load for exactly five minutes, while their own loading or delivery is its last line.
+- A ruling is accepted on any load whose whole history the foreman has seen. It adds their verdict, tipping point and reason to that load, and changes nothing else.
+
+**Proved of the shifts and the fleet** (src/shifts.stet and src/fleet.stet):
+- A shift starts just when none is running. The running one can always be ended, and a handover starts the next with the plan that was given. A truck can always be parked or unparked.
+- None of these touches a load, and nor does adding or editing a truck, or replanning. That those three are accepted, and that an edit saves what was typed, is only tested.
+
+**Proved of the server's answers,** from the saved loads to the reply:
+- The board's three figures. Delivered is the newest shift's delivered loads, on the road is every shift's loads that are on the road, and ahead or behind is delivered less what's due. What's due is the target spread evenly by the whole minute, and is all of it once the shift has ended.
+- A shift's report counts each of its loads once, under its own state, and has the right tonnes for each tipping point. The two tallies have just the loads that each end marked. Each load is on the right line, and the lines' tonnes add up to the totals.
+- A shift's list has each of its loads once, with the tonnes that it was marked with, its state, its tipping point and the foreman's reason. A load's own page is sent every step of its history, with each reason.
+
 **Proved of single functions:**
-- At the operator's own station, the first mark of an arrival is accepted and delivers that load alone. A second mark of that load changes nothing.
-- When a loading is saved, the trip that was found on the road in that truck becomes a query. Finding it is only tested.
-- A ruling that's saved has the foreman's own reason, and delivers or voids the load as they chose.
-- Adding up loads by state loses none and counts none twice. Choosing which loads to add up is only tested.
-- The tonnes due stay between none and the target. As minutes pass under one plan they never fall, and nor does a truck's lateness, which begins after exactly the haul time.
+- As minutes pass under one plan, the tonnes due never fall, and nor does a truck's lateness, which begins after exactly the haul time.
+- Splitting loads by hour loses no tonnes. Which hour each goes in is only tested.
 
-**Checked at each save, and tested:** a truck has at most one load on the road, and at most one shift runs.
+**Where the proofs stop:**
+- They take the store's word for its tables and indexes, and for giving later rows higher ids, which is what "latest" and "newest" mean above. They trust the library to say who is calling, and in what role.
+- They say nothing of a call that panics, or of a save that the disk refuses. That the board, the list and a load's page answer at all is only tested.
+- The rules are about changes, so they don't cover rows that another release saved.
+- They end at the server's reply. The page isn't proved, and nor is the download, which the page writes.
 
-**Only tested:** everything that the page shows, the reports' sums, who can read what, accounts, and telling a second tap from a new departure or an unloaded arrival. The tests include people acting at once, lost replies, crashes, and generated shifts that are compared with a plain model.
+**Checked at each save, and tested:** a truck has at most one load on the road, at most one shift runs, no two trucks share a name, and only a foreman sets someone else's name.
+
+**Only tested:** everything that the page shows and sends, the truck lines, the queries column, the newest rulings, the list of shifts, haul times and the totals by truck, the names beside marks, who can read what, and accounts and the crew. That only foremen can learn an email address is tested by playing a scene with two different addresses, and comparing what everyone else is sent. It isn't proved, since the addresses are in the library's accounts and not in this app's tables.
+
+The tests include people acting at once, lost replies and crashes. src/whole_shifts.tests generates shifts with every kind of tap and ruling, screens that are behind, parking, new payloads, handovers and restarts, and compares each answer, the board and the reports with a plain model.
 
 ## Finding your way
 - src/ is the server. Start with load.stet, load_rules.stet and marks.stet. access.stet says who may do what.
