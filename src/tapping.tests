@@ -180,6 +180,21 @@ test "a tap just after the foreman has settled that arrival is told of the first
   })
 }
 
+test "a tap just after the foreman has settled a truck that was on the road is told of that"
+    with scenarios, test_tabs {
+  play(() => {
+    quarry = open_quarry()
+    load = quarry.load(quarry.t1)
+    wait(8m)
+    quarry.fran.send(ruling(quarry, load, :crusher, "I saw it tip"))
+    wait(10s)
+    cy = quarry.cy.open_tab("/")
+    cy.click("Mark in T1")
+    expect strip(cy) == "Fran already marked T1 at 9:08 AM, so your tap added nothing."
+    expect big_figures(cy)[0] == "40t" and cy.count(css(".queries li")) == 0
+  })
+}
+
 test "on a phone, the whole line is the button, and no tap moves the lines"
     with scenarios, test_tabs {
   play(() => {
