@@ -43,6 +43,15 @@ pub spec fn Entry.is_within(self, gap: Duration, of: Moment) -> Bool {
   of - @at < gap and @at - of < gap
 }
 
+// Whether it went from the road to delivered less than two minutes ago, and not by a wrong tap.
+pub spec fn Load.has_just_been_delivered(self, now: Moment) -> Bool {
+  @lines() is [first, second, ..]
+    and first.step.status() is :on_road
+    and second.step.status() is :delivered
+    and second.is_within(2m, now)
+    and every line in @lines() { line.step is not :mistapped }
+}
+
 // Whether this is the load that `was` there, with one more line and no other change.
 pub spec fn Load.continues(self, was: Load, line: Entry) -> Bool {
   (@truck_id, @shift_id, @tonnes) == (was.truck_id, was.shift_id, was.tonnes)

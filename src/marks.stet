@@ -131,6 +131,10 @@ export mutation arrived_unloaded(
     succeeds and result.load_id == newest?.0
   }
 
+  // This is the harm, put without `fresh_arrival`: a second load for a trip that has only just been
+  // delivered, whoever said so.
+  claim if newest is some((_, load)) and load.has_just_been_delivered((old tx).now) { not is_added }
+
   claim if not is_added { identical(db, before) }
 
   access.check_station(tx, access.operator_of(point))
