@@ -48,7 +48,8 @@
   first.
 - An arrival that the loader never marked becomes a query. Less than two minutes from the arrival of
   that truck's latest load, it's taken to be the same arrival, even if the foreman has ruled on that
-  load since. A mark that was called a wrong tap doesn't count as an arrival here.
+  load since. Settling a load that's on the road as delivered counts as its arrival here, and a mark
+  that was called a wrong tap doesn't.
 - An arrival can't be marked on a load that's queried or voided. That's the foreman's to settle.
 - An operator can't undo a wrong tap. For five minutes they can send it to the queries, if nothing
   else has happened to that load.

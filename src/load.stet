@@ -79,25 +79,41 @@ pub fn Load.arrival(self) -> Entry? {
 
 pub fn Load.haul_minutes(self) -> Int? { minutes_between((try @loading()).at, (try @arrival()).at) }
 
+// What says that the truck came in: a tipping point's mark, or a foreman who settled the load while
+// it was on the road. A later ruling doesn't take that back, but calling it a wrong tap does.
+fn Load.standing_arrival(self) -> Entry? {
+  history = @history()
+  if history.any(entry => entry.step is :mistapped) { return none }
+  if history is [first, second, ..] and first.step is :loaded and second.step is :settled(_, _) {
+    return second
+  }
+
+  @arrival()
+}
+
 // No truck gets to the face and back this fast, so a second arrival within it is the same one.
 const shortest_round_trip = 2m
 
-// The mark that another arrival at this time would only repeat. A ruling doesn't take a mark back,
-// but calling it a wrong tap does. One that's far in the future is from before the clock was put
-// right.
+// The line that another arrival at this time would only repeat. One that's far in the future is
+// from before the clock was put right.
 pub fn Load.fresh_arrival(self, now: Moment) -> Entry? {
   spec is_taken_back = any line in @lines() { line.step is :mistapped }
+  spec is_settled_on_road =
+    @lines() is [first, second, ..] and first.step is :loaded and second.step is :settled(_, _)
   claim if result is some(found) {
-    @lines().has(found) and found.is_arrival() and found.is_within(2m, now) and not is_taken_back
+    (if is_settled_on_road { found == @lines()[1] } else { found.is_arrival() })
+      and @lines().has(found)
+      and found.is_within(2m, now)
+      and not is_taken_back
   }
 
-  // A load arrives only once, so this says that its arrival is found if it's that recent.
-  claim if result is none and not is_taken_back and @was_marked_in() {
+  // A load arrives only once, so these say that its arrival is found if it's that recent.
+  claim if @has_just_been_delivered(now) { result is not none }
+  claim if result is none and not is_taken_back and not is_settled_on_road and @was_marked_in() {
     any line in @lines() { line.is_arrival() and not line.is_within(2m, now) }
   }
 
-  mark = try @arrival()
-  if @history().any(entry => entry.step is :mistapped) { return none }
+  mark = try @standing_arrival()
   if now - mark.at < shortest_round_trip and mark.at - now < shortest_round_trip {
     mark
   } else {

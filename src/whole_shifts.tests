@@ -52,6 +52,7 @@ data Trip {
   status: Status,
   lines: List<Line>,
   arrival: Line? = none,
+  came_in: Line? = none,  // That mark, or a ruling that took it off the road as delivered.
   is_mistapped: Bool = false,
 }
 
@@ -82,9 +83,14 @@ fn Model.pick(self, number: u8) -> Int? {
 fn Model.record(edit self, i: Int, step: Step, by: Str, status: Status) {
   line = Line { step, by, second: @second }
   edit trip = @trips[i]
+  if trip.status is :on_road and step is :settled(_, _) { trip.came_in = line }
   trip.lines.push(line)
   trip.status = status
-  if step is :tipped(_) | :tipped_unloaded(_) { trip.arrival = line }
+  if step is :tipped(_) | :tipped_unloaded(_) {
+    trip.arrival = line
+    trip.came_in = line
+  }
+
   if step is :mistapped { trip.is_mistapped = true }
 }
 
@@ -165,7 +171,7 @@ fn Model.arrive_unloaded(edit self, quarry: Quarry, truck: Int, behind: Int, poi
   (operator, name) = operator_at(quarry, point)
   tap = Server.marks.arrived_unloaded(@trucks[truck].id, @seen(truck, behind), point)
   if @latest(truck) is some(trip) {
-    if trip.arrival is some(mark) and not trip.is_mistapped and @second - mark.second < 120 {
+    if trip.came_in is some(mark) and not trip.is_mistapped and @second - mark.second < 120 {
       return expect_repeat(operator.send(tap), trip, mark)
     }
 
@@ -446,6 +452,10 @@ test "the server agrees with the model through one truck's awkward day" with sce
 
     // The foreman changes their mind about a load that has both marks.
     :rule(0, :void), :rule(0, :crusher), :rule(0, :void), :rule(0, :stockpile), :rule(0, :crusher),
+
+    // The foreman settles a trip on the road. A tap is the same arrival, until two minutes are up.
+    :load(0), :rule(0, :crusher), :pause(2), :arrive_unloaded(0, :crusher), :rule(0, :stockpile),
+    :pause(1), :arrive_unloaded(0, :crusher),
 
     // A heavier load is missed, and the next is a wrong tap. One more is owned up to too late.
     :set_payload(0, 44), :load(0), :load(0), :wrong_truck(0), :arrive(1, :crusher), :load(0),
