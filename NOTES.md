@@ -50,6 +50,9 @@
   that truck's latest load, it's taken to be the same arrival, even if the foreman has ruled on that
   load since. Settling a load that's on the road as delivered counts as its arrival here, and a mark
   that was called a wrong tap doesn't.
+- Marking in a truck that has no load on the road asks first, and names whoever has marked it in
+  within the last hour. So does marking one in again inside two minutes, when the loader has marked
+  it out in between. A yes then counts that as another load.
 - An arrival can't be marked on a load that's queried or voided. That's the foreman's to settle.
 - An operator can't undo a wrong tap. For five minutes they can send it to the queries, if nothing
   else has happened to that load.

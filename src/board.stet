@@ -2,6 +2,7 @@
 // overdue truck.
 import server/backend { Now, User }
 import ./access
+import ./account
 import ./fleet
 import ./load { Load }
 import ./loads { Queries, ShownEntry, ShownLoad }
@@ -40,7 +41,17 @@ spec fn Figures.are_of(self, db: State, shift_id: Text, shift: Shift, now: Momen
     and @lead == @delivered.tonnes - @due
 }
 
-pub data TruckLine { key id: Text, name: Text, tonnes: Int, latest_load: Text?, trip: Trip }
+pub data TruckLine {
+  key id: Text,
+  name: Text,
+  tonnes: Int,
+  latest_load: Text?,
+  trip: Trip,
+  recent_arrival: Arrival?,
+}
+
+// Who last said that a truck came in. It `is_fresh` until the truck could have made another trip.
+pub data Arrival { by: Text, at: Moment, is_fresh: Bool }
 
 pub type Trip = none_this_shift | on_road(Haul) | just_tipped(ShownEntry) | over(ShownEntry)
 
@@ -97,6 +108,7 @@ fn truck_lines(db: State, shift_id: Str, now: Moment) -> List<TruckLine> {
       tonnes: truck.payload,
       latest_load: none,
       trip: :none_this_shift,
+      recent_arrival: recent_arrival(db, id, now),
     }
 
     if db.latest_load(id) is some((load_id, load)) {
@@ -109,6 +121,26 @@ fn truck_lines(db: State, shift_id: Str, now: Moment) -> List<TruckLine> {
   }
 
   lines
+}
+
+// Nobody is still tapping an arrival that's this old.
+const oldest_recent_arrival = 1h
+
+// This looks past the truck's latest load and past a handover, since either can come between two
+// people's taps.
+fn recent_arrival(db: State, truck_id: Str, now: Moment) -> Arrival? {
+  for row in db.loads.all_with_key(it => it.truck, truck_id).reversed() {
+    load = row.value()
+    if load.standing_arrival() is some(mark) and now - mark.at < oldest_recent_arrival {
+      is_fresh = load.fresh_arrival(now) is not none
+      return Arrival { by: account.name_of(db, mark.by), at: mark.at, is_fresh }
+    }
+
+    // Each earlier load had left the road by the time that this one began.
+    if now - load.first().at >= oldest_recent_arrival { break }
+  }
+
+  none
 }
 
 fn trip(db: State, load: Load, shift_id: Str, now: Moment) -> Trip {

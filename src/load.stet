@@ -81,7 +81,7 @@ pub fn Load.haul_minutes(self) -> Int? { minutes_between((try @loading()).at, (t
 
 // What says that the truck came in: a tipping point's mark, or a foreman who settled the load while
 // it was on the road. A later ruling doesn't take that back, but calling it a wrong tap does.
-fn Load.standing_arrival(self) -> Entry? {
+pub fn Load.standing_arrival(self) -> Entry? {
   history = @history()
   if history.any(entry => entry.step is :mistapped) { return none }
   if history is [first, second, ..] and first.step is :loaded and second.step is :settled(_, _) {

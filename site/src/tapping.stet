@@ -37,7 +37,7 @@ pub fn tap(take truck: TruckLine, station: Station) {
   remember(Tap { truck: truck.name, receipt })
 }
 
-// A tap that would make a query for the foreman asks first.
+// A tap asks first if it would make a query for the foreman, or might count one arrival twice.
 fn is_meant(truck: TruckLine, station: Station) -> Bool {
   match (station, truck.trip) {
     (:face, :on_road(haul)) => await dialog.confirm(
@@ -45,22 +45,29 @@ fn is_meant(truck: TruckLine, station: Station) -> Bool {
       detail: "It left at {locale.moment_time(haul.left_at)}, and nobody has marked it arriving. That trip will go to the foreman as a query.",
       accept: "Yes, it's a new load",
     )
+    (:tip(_), :on_road(_)) if truck.recent_arrival?.is_fresh == true => await dialog.confirm(
+      "Has {truck.name} come with another load already?",
+      detail: "{who_marked_it_in(truck)}The loader has marked it out since, so this would count as a second load.",
+      accept: "Yes, it has tipped",
+    )
     (:tip(_), :none_this_shift | :over(_)) => await dialog.confirm(
       "Has {truck.name} come with a load?",
-      detail: "{why_unexpected(truck)} This one will go to the foreman as a query.",
+      detail: "{who_marked_it_in(truck)}{why_unexpected(truck)}, so this one will go to the foreman as a query.",
       accept: "Yes, it has tipped",
     )
     else => true
   }
 }
 
-fn why_unexpected(truck: TruckLine) -> Text {
-  if truck.trip is :over(entry) and entry.step is :tipped(_) {
-    time = locale.moment_time(entry.at)
-    return "{entry.by} marked it in at {time}, and the loader hasn't marked it out since."
-  }
+// A sentence to go before another, or else nothing.
+fn who_marked_it_in(truck: TruckLine) -> Text {
+  arrival = truck.recent_arrival else return ""
+  "{arrival.by} marked it in at {locale.moment_time(arrival.at)}. "
+}
 
-  "The loader hasn't marked it out."
+fn why_unexpected(truck: TruckLine) -> Text {
+  :over(entry) = truck.trip else return "It has no load on the road"
+  "Its last load is already {entry.step.status().name}"
 }
 
 fn send(truck: TruckLine, station: Station) -> Receipt {
