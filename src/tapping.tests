@@ -8,6 +8,7 @@ import ./quarry { open_quarry }
 import ./rulings { ruling }
 import ./shifts
 import ./marks
+import ./fleet
 
 fn strip(tab: BrowserTab) -> Text { copy tab.texts(css(".strip p"))[0] }
 
@@ -192,6 +193,21 @@ test "a tap just after the foreman has settled a truck that was on the road is t
     cy.click("Mark in T1")
     expect strip(cy) == "Fran already marked T1 at 9:08 AM, so your tap added nothing."
     expect big_figures(cy)[0] == "40t" and cy.count(css(".queries li")) == 0
+  })
+}
+
+test "a second tap of a parked truck's last arrival doesn't land on the next truck"
+    with scenarios, test_tabs {
+  play(() => {
+    quarry = open_quarry()
+    (last, other) = (quarry.load(quarry.t1), quarry.load(quarry.t2))
+    quarry.fran.send(Server.fleet.set_parked(quarry.t1, true))
+    sam = quarry.sam.open_tab("/")
+    quarry.crush(last)
+    wait(1s)
+    sam.click(css(".trucks li:first-child button"))
+    expect quarry.steps(other) == [:loaded]
+    expect strip(sam) == "Cy already marked T1 at 9:00 AM, so your tap added nothing."
   })
 }
 
