@@ -412,6 +412,13 @@ fn Model.compare_reports(self, quarry: Quarry) {
     == first_page.map(shift => (shift.id, tally_of(@trips_of(shift))))
 }
 
+fn truck_names(quarry: Quarry) -> List<Text> {
+  shown = quarry.sam.send(Server.board.current()) else panic("a shift has been started")
+  shown.trucks.map(line => line.name)
+}
+
+fn Model.parked(self) -> List<Bool> { @trucks.map(truck => truck.is_parked) }
+
 fn play_moves(moves: [Move]) {
   play(() => {
     quarry = open_quarry()
@@ -425,7 +432,11 @@ fn play_moves(moves: [Move]) {
     }
 
     for move in moves {
+      (lines, parked) = (truck_names(quarry), model.parked())
       model.make(quarry, move)
+
+      // A tap or a ruling may come just before someone else's tap, so it mustn't move a line.
+      if move is not :pause(_) and model.parked() == parked { expect truck_names(quarry) == lines }
       model.compare_board(quarry)
       model.compare_report(quarry, model.shift())
     }
