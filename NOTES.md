@@ -36,7 +36,7 @@
 ## Other rules
 - Payloads and targets are whole tonnes. No two trucks share a name, whatever its case.
 - A truck is parked, and never deleted. A parked truck takes no new loads, but stays on the board
-  while it has one on the road.
+  while it has one on the road, and for five minutes after that trip ends.
 - Trucks keep their places on the board, in the order of their names, so that none moves under a
   thumb.
 - A shift starts when the foreman starts it, and runs until they end it, even past its planned hours.

@@ -6,6 +6,7 @@ import ./account
 import ./fleet
 import ./load { Load }
 import ./loads { Queries, ShownEntry, ShownLoad }
+import ./marks
 import ./shift { Shift, minutes_between }
 import ./shifts { ShownEnding, ShownShift }
 import ./state { State }
@@ -111,16 +112,24 @@ fn truck_lines(db: State, shift_id: Str, now: Moment) -> List<TruckLine> {
       recent_arrival: recent_arrival(db, id, now),
     }
 
+    var is_shown = not truck.is_parked
     if db.latest_load(id) is some((load_id, load)) {
       line.latest_load = load_id
       line.trip = trip(db, load, shift_id, now)
       if line.trip is :on_road(_) { line.tonnes = load.tonnes }
+      if may_still_be_tapped(load, now) { is_shown = true }
     }
 
-    if not truck.is_parked or line.trip is :on_road(_) { lines.push(line) }
+    if is_shown { lines.push(line) }
   }
 
   lines
+}
+
+// If a parked truck's line went as its trip ended, a second tap would land on the next truck.
+fn may_still_be_tapped(load: Load, now: Moment) -> Bool {
+  end = load.trip_end() else return true
+  now - end.at <= marks.time_to_own_up
 }
 
 // Nobody is still tapping an arrival that's this old.

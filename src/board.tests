@@ -104,7 +104,7 @@ test "past its planned end or once it has ended, a shift owes just its whole tar
   })
 }
 
-test "a parked truck leaves the board once its load is in" with scenarios, test_tabs {
+test "a parked truck leaves the board five minutes after its load is in" with scenarios, test_tabs {
   play(() => {
     quarry = open_quarry()
     load = quarry.load(quarry.t1)
@@ -112,7 +112,9 @@ test "a parked truck leaves the board once its load is in" with scenarios, test_
     tab = quarry.fran.open_tab("/")
     expect tab.texts(css(".trucks .name")) == ["T1", "T3"]
     quarry.crush(load)
-    expect becomes_true(3s, () => tab.texts(css(".trucks .name")) == ["T3"])
+    wait(295s)
+    expect tab.texts(css(".trucks .name")) == ["T1", "T3"]
+    expect becomes_true(10s, () => tab.texts(css(".trucks .name")) == ["T3"])
   })
 }
 

@@ -77,6 +77,9 @@ pub fn Load.arrival(self) -> Entry? {
   @history().first_where(entry => entry.step is :tipped(_) | :tipped_unloaded(_))
 }
 
+// The line that took it off the road, or its first if it was never marked out.
+pub fn Load.trip_end(self) -> Entry? { @history().first_where(entry => entry.step is not :loaded) }
+
 pub fn Load.haul_minutes(self) -> Int? { minutes_between((try @loading()).at, (try @arrival()).at) }
 
 // What says that the truck came in: a tipping point's mark, or a foreman who settled the load while

@@ -17,7 +17,7 @@ import ./truck { Truck }
 // the rest describes their mark.
 pub data Receipt { load_id: Text, is_new: Bool, step: Step, by: Text, at: Moment }
 
-const time_to_own_up = 5m
+pub const time_to_own_up = 5m
 
 // `last_seen` is the truck's latest load on the loader's screen, if it had any.
 export mutation loaded(edit db: State, edit tx: Tx, truck_id: Text, last_seen: Text?) -> Receipt {

@@ -277,6 +277,12 @@ fn Model.trips_of(self, shift: ModelShift) -> List<Trip> {
   @trips.filter(trip => trip.shift == shift.id)
 }
 
+fn Model.has_just_come_off_the_road(self, truck: Int) -> Bool {
+  trip = @latest(truck) else return false
+  end = trip.lines[if trip.lines[0].by == "Lou" { 1 } else { 0 }]
+  @second - end.second <= 300
+}
+
 fn Model.compare_board(self, quarry: Quarry) {
   shown = quarry.lou.send(Server.board.current()) else panic("a shift has been started")
   (shift, on_road) = (@shift(), having(@trips, :on_road))
@@ -299,7 +305,7 @@ fn Model.compare_board(self, quarry: Quarry) {
   for i, truck in @trucks {
     if on_road.first_where(trip => trip.truck == i) is some(trip) {
       lines.push((truck.name, trip.tonnes, trip.id, (@second - trip.lines[0].second) / 60))
-    } else if not truck.is_parked {
+    } else if not truck.is_parked or @has_just_come_off_the_road(i) {
       lines.push((truck.name, truck.payload, @latest(i)?.id, none))
     }
   }
