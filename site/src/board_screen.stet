@@ -39,14 +39,19 @@ view ShiftHeading(board: Board, is_foreman: Bool) {
     <a class="to-queries" class.muted={board.queries.count.loads == 0} href="#queries">
       {board.queries.count.loads.with_noun("query", "queries")}
     </a>
-    <p class="times">{wording.shift_times(board.shift)}</p>
-    if board.shift.ending is not none {
-      <span class="badge warning">"Shift ended"</span>
-      if is_foreman { <a href="/shift">"Start the next"</a> }
-    } else if board.figures.is_overtime {
-      <span class="badge warning">"Past its planned end"</span>
-      if is_foreman { <a href="/shift">"Hand over"</a> }
-    }
+    // On a phone a badge takes the times' place, since a second row would move the trucks.
+    <p class="times">
+      <span class.wide-only={board.shift.ending is not none or board.figures.is_overtime}>
+        {wording.shift_times(board.shift)}
+      </span>
+      if board.shift.ending is not none {
+        <span class="badge warning">"Shift ended"</span>
+        if is_foreman { <a href="/shift">"Start the next"</a> }
+      } else if board.figures.is_overtime {
+        <span class="badge warning">"Past its planned end"</span>
+        if is_foreman { <a href="/shift">"Hand over"</a> }
+      }
+    </p>
     if board.handover is some(handover) and not handover.note.is_blank() {
       <p class="handover"><strong>"Handover from {handover.foreman}: "</strong> {handover.note}</p>
     }

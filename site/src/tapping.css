@@ -6,8 +6,8 @@
   align-items: center;
   justify-content: space-between;
   gap: 0.75rem;
-  min-height: 3.75rem;
-  padding: 0.375rem 0.75rem;
+  height: 4.25rem;
+  padding: 0 0.75rem;
   background: #f2f2f2;
   font-size: 1rem;
   font-weight: 600;
@@ -15,4 +15,10 @@
 }
 
 .strip.answered { background: #ffe94a }
+.strip p { max-height: 100%; overflow-y: auto }
 .strip button { flex: none; background: #fff }
+
+/* On a phone the button takes two lines, so that the answer fits in three. */
+@media (max-width: 26rem) {
+  .strip button { width: min-content; height: 3.25rem; line-height: 1.2; white-space: normal }
+}
