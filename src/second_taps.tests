@@ -24,7 +24,7 @@ test "a second tap of an arrival asks first, if the loader has marked the truck 
     expect sam.has_text(css("dialog"), "Cy marked it in at 9:08 AM")
 
     // It may really be another load.
-    sam.click("Yes, it has tipped")
+    sam.click("Yes, it's another load")
     expect big_figures(sam)[0] == "80t"
   })
 }

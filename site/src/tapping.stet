@@ -48,7 +48,7 @@ fn is_meant(truck: TruckLine, station: Station) -> Bool {
     (:tip(_), :on_road(_)) if truck.recent_arrival?.is_fresh == true => await dialog.confirm(
       "Has {truck.name} come with another load already?",
       detail: "{who_marked_it_in(truck)}The loader has marked it out since, so this would count as a second load.",
-      accept: "Yes, it has tipped",
+      accept: "Yes, it's another load",
     )
     (:tip(_), :none_this_shift | :over(_)) => await dialog.confirm(
       "Has {truck.name} come with a load?",
