@@ -43,6 +43,22 @@ test "a foreman starts a shift, changes its target, hands over and ends the next
   })
 }
 
+test "a foreman who half plans the next shift, and thinks better of it, can still end this one"
+    with scenarios, test_tabs {
+  play(() => {
+    fran = as_foreman()
+    _ = fran.send(Server.shifts.start(day_plan))
+    tab = fran.open_tab("/shift")
+    tab.click("Start the next shift straight away")
+    tab.type(css(".handover .field-row > :nth-child({each(1..=4)}) input"), "")
+    tab.click("Start the next shift straight away")
+    tab.click("End shift")
+    expect tab.is_visible("End Day")
+    tab.click("End Day")
+    expect latest_shift(fran).plan == day_plan and latest_shift(fran).ending is not none
+  })
+}
+
 test "of two foremen who start a shift at once, one is told that it's running" with scenarios {
   play(() => {
     foremen = [as_foreman(), invited("Gus", :foreman).0]
