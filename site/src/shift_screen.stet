@@ -74,19 +74,23 @@ view PlanEditor(shift: ShownShift) {
   </form>
 }
 
-data Handover { note: HandoverNote, starts_next: Bool, next: Plan }
+// `next` is none while its box is unticked, whatever has been typed for it.
+data Handover { note: HandoverNote, next: NextShift? }
+data NextShift { plan: Plan }
 
 view HandoverForm(shift: ShownShift) {
-  var draft = Draft<Handover>.blank().preset((edit handover) => handover.next.set(shift.plan))
-  live starts_next = @draft.starts_next.value() == true
+  var draft = Draft<Handover>.blank().preset((edit handover) => {
+    handover.next.plan.set(shift.plan)
+    handover.next.switch(false)
+  })
+  live starts_next = @draft.next.is_on()
 
   fn end_shift(handover: Handover) {
     name = copy shift.plan.name
     id = copy shift.id
     detail = "It can't be reopened. Trucks on the road can still be marked in, and count for it."
     if await dialog.confirm("End the shift “{name}”?", detail: detail, accept: "End {name}") {
-      next = if handover.starts_next { some(handover.next) } else { none }
-      await Server.shifts.end(id, handover.note, next)
+      await Server.shifts.end(id, handover.note, handover.next?.plan)
     }
   }
 
@@ -94,10 +98,10 @@ view HandoverForm(shift: ShownShift) {
     <h2>"Handover"</h2>
     <label>"Note for the next shift" <textarea value={edit @draft.note}></textarea></label>
     <label>
-      <input type="checkbox" checked={edit @draft.starts_next}/>
+      <input type="checkbox" checked={edit @draft.next}/>
       "Start the next shift straight away"
     </label>
-    if @starts_next { <PlanFields plan={edit @draft.next}/> }
+    if @starts_next { <PlanFields plan={edit @draft.next.plan}/> }
     <footer>
       <button class="primary">
         if @starts_next { "Hand over" } else { "End shift" }
