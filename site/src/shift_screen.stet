@@ -83,6 +83,7 @@ view HandoverForm(shift: ShownShift) {
     handover.next.plan.set(shift.plan)
     handover.next.switch(false)
   })
+
   live starts_next = @draft.next.is_on()
 
   fn end_shift(handover: Handover) {
