@@ -34,7 +34,8 @@
 10. At most one shift runs at a time, and a shift that has ended is never reopened or replanned.
 
 ## Other rules
-- Payloads and targets are whole tonnes. No two trucks share a name, whatever its case.
+- Payloads and targets are whole tonnes. No two trucks share a name, whatever its case, and
+  however many spaces or invisible characters it has. A reason that's all invisible is refused.
 - A truck is parked, and never deleted. A parked truck takes no new loads, but stays on the board
   while it has one on the road, and for five minutes after that trip ends.
 - Trucks keep their places on the board, in the order of their names, so that none moves under a

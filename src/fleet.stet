@@ -4,6 +4,7 @@ import fields
 import unicode
 import extra/text_order
 import server/backend { Staff, Tx }
+import ../share/legible
 import ./access
 import ./state { State }
 import ./truck { Payload, Truck, TruckName }
@@ -78,9 +79,12 @@ fn details_of(truck: Truck) -> TruckDetails {
   TruckDetails { name: truck.name, payload: truck.payload }
 }
 
+// Operators tell trucks apart by their names, so two mustn't even show alike.
 fn check_name_is_free(db: State, id: Str, name: Str) {
-  (holder_id, holder) = db.trucks.find(it => it.name, unicode.name_key(name)) else return
-  if holder_id != id {
-    fail calls.invalid("There's already a truck called {holder.name}.", field: "name")
+  key = unicode.name_key(legible.as_shown(name))
+  for (other_id, other) in db.trucks.all().to_list() {
+    if other_id != id and unicode.name_key(legible.as_shown(other.name)) == key {
+      fail calls.invalid("There's already a truck called {other.name}.", field: "name")
+    }
   }
 }

@@ -1,6 +1,7 @@
 // The foreman settles a load as delivered, or voids it.
 import calls { Seen }
 import server/backend { Staff, Tx }
+import ../share/legible
 import ../share/steps { Reason, Step }
 import ./access
 import ./load { Entry }
@@ -8,6 +9,10 @@ import ./load_specs { has_added_line, line }
 import ./state { State }
 
 pub type Verdict = crusher | stockpile | void
+
+// A saved `Reason` asks for less, so that the loads from an earlier release can still be read.
+pub type NewReason = Reason
+  where not legible.as_shown(it).is_empty(), "Give a reason, in up to 200 characters."
 
 // A history only grows, so its length says whether anything has happened since it was shown.
 pub data Version { load_id: Text, entries: Int }
@@ -18,7 +23,7 @@ export mutation rule(
   edit tx: Tx,
   seen: Seen<Version>,
   verdict: Verdict,
-  reason: Reason,
+  reason: NewReason,
 ) {
   // A ruling is accepted just when the foreman has seen the load's whole history, whatever its
   // state or shift, and however long that history is.

@@ -10,7 +10,7 @@ import ./marks
 import ./reports
 
 // The call that a foreman's page would make, if it showed the load as it is now.
-pub fn ruling(quarry: Quarry, load_id: Str, verdict: Verdict, reason: Reason) -> ExportCall<()> {
+pub fn ruling(quarry: Quarry, load_id: Str, verdict: Verdict, reason: NewReason) -> ExportCall<()> {
   Server.rulings.rule(
     Seen.of(Version { load_id, entries: quarry.steps(load_id).size }),
     verdict,

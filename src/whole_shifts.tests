@@ -3,7 +3,7 @@
 // none of the server's code.
 import calls { Edit, ExportCall }
 import server/scenarios { TestClient, kill, start, wait }
-import ../share/steps { Reason, Status, Step, TipPoint }
+import ../share/steps { Status, Step, TipPoint }
 import ./board
 import ./fleet { TruckDetails }
 import ./loads
@@ -12,7 +12,7 @@ import ./marks { Receipt }
 import ./quarry { Quarry, open_quarry }
 import ./reconciliation { Columns, Outcome }
 import ./reports
-import ./rulings { Verdict, ruling }
+import ./rulings { NewReason, Verdict, ruling }
 import ./shift { Plan }
 import ./shifts { day_plan }
 import ./tally { Count, Tally }
@@ -201,7 +201,7 @@ fn Model.wrong_truck(edit self, quarry: Quarry, i: Int) {
 }
 
 fn Model.rule(edit self, quarry: Quarry, i: Int, verdict: Verdict) {
-  reason = Reason.of("Ruling {@trips[i].lines.size} on trip {i}") else panic("it's short enough")
+  reason = NewReason.of("Ruling {@trips[i].lines.size} on trip {i}") else panic("it's short enough")
   quarry.fran.send(ruling(quarry, @trips[i].id, verdict, reason))
   match verdict {
     :crusher => @record(i, :settled(:crusher, reason), "Fran", :delivered)

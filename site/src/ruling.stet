@@ -2,9 +2,8 @@
 import calls
 import widgets/dialog
 import widgets/toasts
-import ../../share/steps { Reason }
 import ../../src/loads { ShownLoad }
-import ../../src/rulings { Verdict, Version }
+import ../../src/rulings { NewReason, Verdict, Version }
 import ./history { History }
 import ./layout { Field }
 import ./wording
@@ -34,7 +33,7 @@ pub view RulingDialog(load_id: Text, on.close) {
 view RulingForm(load: ShownLoad, on.close) {
   live decision = calls.deciding_on(Version { load_id: load.id, entries: load.history.size })
 
-  fn rule(verdict: Verdict, reason: Reason) {
+  fn rule(verdict: Verdict, reason: NewReason) {
     await Server.rulings.rule(@decision.seen, verdict, reason)
     outcome = if verdict is :void { "voided" } else { "settled as delivered" }
     toasts.show("{load.truck}'s load is {outcome}.", kind: :success)
