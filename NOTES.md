@@ -8,6 +8,22 @@
   does. The shift's report lists those loads apart from the ones that were marked at both ends.
 - **Whose is a load that's on the road at handover?** Here it counts for the shift that loaded it, so
   that each shift's two tallies can be reconciled.
+- **What of a load that the loader missed, if it arrives between shifts or its truck is parked?**
+  Here it can't be marked, so its tonnes are lost unless someone taps it later, in whichever shift
+  is running then. It could be a query on the shift that has just ended.
+- **Should the foreman be warned that two queries may be one trip?** Here they aren't, and settling
+  both counts it twice. A wrong tap at the crusher and then the real arrival makes such a pair, as
+  does a loader's tap that comes after the arrival. The dialog could show the truck's other loads.
+- **Should an operator be able to own up to any recent tap?** The page offers "Wrong truck?" only for
+  their last one, for four minutes, and not after a reload. So if they tap the right truck first,
+  the wrong one stands until they tell the foreman. The strip could list their recent taps.
+- **May the fleet change while a shift runs?** Here it may. Adding, parking, unparking or renaming a
+  truck moves the lines below it, as does a parked truck leaving, so a tap can land on the wrong one.
+  Those changes could wait for the handover.
+- **Should an old report keep a truck's old name?** Here it shows today's, so swapping two trucks'
+  names swaps them in every past report.
+- **Should a tap wait out a bad signal?** Here it's given up after 30 seconds, and its warning covers
+  part of a phone's board until it's dismissed. It could be kept on the device and sent later.
 
 ## Rules that must always hold
 
@@ -44,7 +60,8 @@
 - The target is spread evenly over the planned hours, by the whole minute. Once those hours are up or
   the shift has ended, the whole target is due.
 - A truck is overdue once it has been on the road for more whole minutes than its shift's haul time.
-  Its line is at its boldest at twice that time. All times are by the server's clock.
+  Its line is at its boldest at twice that time. All times are by the server's clock, so setting
+  that back lengthens whatever is being timed, such as the five minutes for a wrong tap.
 - Two people marking the same departure count it once. Loading a truck that's still on the road asks
   first.
 - An arrival that the loader never marked becomes a query. Less than two minutes from the arrival of
@@ -56,7 +73,7 @@
   it out in between. A yes then counts that as another load.
 - An arrival can't be marked on a load that's queried or voided. That's the foreman's to settle.
 - An operator can't undo a wrong tap. For five minutes they can send it to the queries, if nothing
-  else has happened to that load.
+  else has happened to that load. The page offers that for their last tap, for four of those minutes.
 - A foreman can settle or void a load in any state, even after its shift has ended, and can correct
   an earlier ruling with a new one.
 - Between shifts nothing new is loaded, but trucks that are on the road can still be marked in.
@@ -67,4 +84,5 @@
 - A load that the foreman has settled is reported as settled, even if both ends had marked it.
 - In a report, a station's tally has every load that it tapped, even one that was later voided. A
   load goes in the hour when it was first marked, and a truck's usual haul time is the median.
+- Everyone has to sign in again after 30 days, even on a wall screen.
 - The page is black on white even on a device in dark mode.

@@ -18,10 +18,10 @@ A tap needs a connection. The page keeps trying for 30 seconds, and then names t
 - Only a foreman changes trucks or shifts, and a shift that has ended stays as it was.
 
 **Proved of each mark and ruling** (src/marks.stet and src/rulings.stet). Each says just when it's accepted, so refusing a valid one breaks the proof. One that's refused or is a repeat changes nothing.
-- A loader's mark adds a load just when their screen has the truck's latest one, the truck isn't parked and a shift is running. The trip that the truck had on the road becomes a query, and no other load is touched. A second mark of that departure is accepted as a repeat.
+- A loader's mark adds a load just when their screen has the truck's latest one, the truck isn't parked and a shift is running. The trip that the truck had on the road becomes a query, and no other load is touched. A second mark of that departure is a repeat if its screen hasn't seen the first. If it has, only the page's question stands between that and a new load.
 - At the operator's own station, the first mark of an arrival delivers that load alone, and a second is a repeat. A queried or voided load is refused.
-- An arrival with no loading is a repeat if the truck's latest load arrived less than two minutes away, and that wasn't called a wrong tap. Otherwise it adds one query, on the same terms as a loader's mark, unless the truck is on the road.
-- An operator can query a load for exactly five minutes, while their own loading or delivery is its last line.
+- An arrival with no loading is a repeat if the truck's latest load was marked in, or was settled as delivered while on the road, less than two minutes away, and that wasn't called a wrong tap. Otherwise it adds one query, on the same terms as a loader's mark, unless the truck is on the road.
+- An operator can query a load until the server's clock is five minutes past their mark, while their own loading or delivery is its last line.
 - A ruling is accepted on any load whose whole history the foreman has seen. It adds their verdict, tipping point and reason to that load, and changes nothing else.
 
 **Proved of the shifts and the fleet** (src/shifts.stet and src/fleet.stet):
@@ -38,6 +38,7 @@ A tap needs a connection. The page keeps trying for 30 seconds, and then names t
 - Splitting loads by hour loses no tonnes. Which hour each goes in is only tested.
 
 **Where the proofs stop:**
+- They're about loads, and can't tell that two loads were one trip. That can happen if an arrival is tapped again after two minutes, or after the loader has marked the truck out again. The page then asks first and names the earlier mark, which is only tested.
 - They take the store's word for its tables and indexes, and for giving later rows higher ids, which is what "latest" and "newest" mean above. They trust the library to say who is calling, and in what role.
 - They say nothing of a call that panics, or of a save that the disk refuses. That the board, the list and a load's page answer at all is only tested.
 - The rules are about changes, so they don't cover rows that another release saved.
@@ -45,13 +46,13 @@ A tap needs a connection. The page keeps trying for 30 seconds, and then names t
 
 **Checked at each save, and tested:** a truck has at most one load on the road, at most one shift runs, no two trucks share a name, and only a foreman sets someone else's name.
 
-**Only tested:** everything that the page shows and sends, the truck lines, the queries column, the newest rulings, the list of shifts, haul times and the totals by truck, the names beside marks, who can read what, and accounts and the crew. That only foremen can learn an email address is tested by playing a scene with two different addresses, and comparing what everyone else is sent. It isn't proved, since the addresses are in the library's accounts and not in this app's tables.
+**Only tested:** everything that the page shows and sends, the truck lines and that they stay still, that a reason can be seen, the queries column, the newest rulings, the list of shifts, haul times and the totals by truck, the names beside marks, who can read what, and accounts and the crew. That only foremen can learn an email address is tested by playing a scene with two different addresses, and comparing what everyone else is sent. It isn't proved, since the addresses are in the library's accounts and not in this app's tables.
 
 The tests include people acting at once, lost replies and crashes. src/whole_shifts.tests generates shifts with every kind of tap and ruling, screens that are behind, parking, new payloads, handovers and restarts, and compares each answer, the board and the reports with a plain model.
 
 ## Finding your way
 - src/ is the server. Start with load.stet, load_rules.stet and marks.stet. access.stet says who may do what.
-- site/ is the page, which starts in site/src/app.stet. share/ has the roles and a load's steps, which both sides use.
+- site/ is the page, which starts in site/src/app.stet. share/ has what both sides use: the roles, a load's steps and how text shows.
 - No table is private, since the whole crew may read the whole tally. Only foremen see email addresses. Any foreman can demote or disable another.
 - The tables are extra/data_table, and the dialogs, toasts and icons are Stet's too. widgets/relative_time was left out because it goes by the device's clock, and overdue times have to go by the server's. The truck lines aren't a data table because each is one line of type and one large button, in an order that never changes.
 
@@ -62,5 +63,6 @@ For a hosting service, run `stet release --verify --target x86_64-linux-gnu` and
 - HOST=0.0.0.0 serves other machines, and PORT is 8080 by default. HOSTS lists the names that people call it by, separated by commas, such as notes.example.com or a router's nas.lan or nas.fritz.box. The server refuses any other, apart from an address or a local name such as localhost.
 - STET_BEHIND_PROXY=https says that a proxy in front of it handles TLS. With no proxy, as on a local network, set it to `none`. Passwords and cookies then travel unencrypted.
 - DATA is the folder that it saves in, which has to be on a disk that lasts. After the first start, set DATA_THERE=1, so that it won't start empty if that disk is missing. Back it up with `out/backup --from FOLDER --to NEW_FOLDER`, and never with cp.
+- Every load stays in memory for good. A server with 50,000 of them used about 90 MB.
 - ADMIN_EMAIL and ADMIN_PASSWORD add a foreman, whose name is ADMIN_NAME or else "Foreman". Use an address that's yours, since its mail can reset the password. If no foreman can sign in, a new address adds another.
 - SMTP is the mail relay's HOST:PORT, and SMTP_LOGIN is user:password@HOST if it needs a login. MAIL_FROM is the sender's address, and SITE_URL is where a mail's links lead. Nobody can be invited without mail, so if you have no relay, set SMTP=log and pass on the links from the log.
