@@ -1,13 +1,6 @@
 # Notes
 
 ## Open questions
-- **May the foreman tap for a missing operator?** Here they may not, since a load's two marks are
-  meant to come from the two ends of the road. They can move someone else to that station, or settle
-  the load with a reason.
-- **Does a load that the foreman settles as delivered count, though it has only one mark?** Here it
-  does. The shift's report lists those loads apart from the ones that were marked at both ends.
-- **Whose is a load that's on the road at handover?** Here it counts for the shift that loaded it, so
-  that each shift's two tallies can be reconciled.
 - **What of a load that the loader missed, if it arrives between shifts or its truck is parked?**
   Here it can't be marked, so its tonnes are lost unless someone taps it later, in whichever shift
   is running then. It could be a query on the shift that has just ended.
@@ -17,13 +10,6 @@
 - **Should an operator be able to own up to any recent tap?** The page offers "Wrong truck?" only for
   their last one, for four minutes, and not after a reload. So if they tap the right truck first,
   the wrong one stands until they tell the foreman. The strip could list their recent taps.
-- **May the fleet change while a shift runs?** Here it may. Adding, parking, unparking or renaming a
-  truck moves the lines below it, as does a parked truck leaving, so a tap can land on the wrong one.
-  Those changes could wait for the handover.
-- **Should an old report keep a truck's old name?** Here it shows today's, so swapping two trucks'
-  names swaps them in every past report.
-- **Should a tap wait out a bad signal?** Here it's given up after 30 seconds, and its warning covers
-  part of a phone's board until it's dismissed. It could be kept on the device and sent later.
 
 ## Rules that must always hold
 
@@ -56,12 +42,18 @@
   while it has one on the road, and for five minutes after that trip ends.
 - Trucks keep their places on the board, in the order of their names, so that none moves under a
   thumb.
+- The fleet may change during a shift. Adding, parking, unparking or renaming a truck moves the lines
+  below it, as does a parked truck leaving.
+- Old reports show a truck's present name.
 - A shift starts when the foreman starts it, and runs until they end it, even past its planned hours.
 - The target is spread evenly over the planned hours, by the whole minute. Once those hours are up or
   the shift has ended, the whole target is due.
 - A truck is overdue once it has been on the road for more whole minutes than its shift's haul time.
   Its line is at its boldest at twice that time. All times are by the server's clock, so setting
   that back lengthens whatever is being timed, such as the five minutes for a wrong tap.
+- A foreman doesn't tap for an operator. They can move someone else to that station, or settle the
+  load with a reason.
+- A tap is given up after 30 seconds without a signal, and isn't sent later.
 - Two people marking the same departure count it once. Loading a truck that's still on the road asks
   first.
 - An arrival that the loader never marked becomes a query. Less than two minutes from the arrival of
@@ -79,9 +71,11 @@
 - Between shifts nothing new is loaded, but trucks that are on the road can still be marked in.
 - Queries stay open until they're settled, whichever shift they're from. The board shows the newest
   four and links to the rest, and shows the newest three rulings made since the shift began.
+- A load that's on the road at handover belongs to the shift that loaded it.
 - The tonnes on the haul road include an earlier shift's. A handover note stays on the board until
   the next shift ends.
-- A load that the foreman has settled is reported as settled, even if both ends had marked it.
+- A load that the foreman has settled as delivered counts with one mark. It's reported as settled,
+  even if both ends had marked it.
 - In a report, a station's tally has every load that it tapped, even one that was later voided. A
   load goes in the hour when it was first marked, and a truck's usual haul time is the median.
 - Everyone has to sign in again after 30 days, even on a wall screen.
