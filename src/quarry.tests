@@ -46,6 +46,13 @@ pub fn Quarry.crush(self, load_id: Str) {
   expect @cy.send(Server.marks.arrived(load_id, :crusher)).is_new
 }
 
+// Cy marks in a truck that Lou hasn't marked out. This returns the new query's id.
+pub fn Quarry.crush_unloaded(self, truck_id: Str, after: Text? = none) -> Text {
+  receipt = @cy.send(Server.marks.arrived_unloaded(truck_id, after, :crusher))
+  expect receipt.is_new
+  receipt.load_id
+}
+
 pub fn Quarry.steps(self, load_id: Str) -> List<Step> {
   @fran.send(Server.loads.one(load_id)).history.map(entry => entry.step)
 }

@@ -12,7 +12,7 @@ import ./marks
 
 fn queries(tab: BrowserTab) -> List<Text> { tab.texts(css(".queries li > div")) }
 
-fn rule_by_form(tab: BrowserTab, choice: Str, reason: Str) {
+pub fn rule_by_form(tab: BrowserTab, choice: Str, reason: Str) {
   tab.click(choice)
   tab.type("Reason, which everyone can read", reason)
   tab.click("Save ruling")
