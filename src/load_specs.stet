@@ -3,7 +3,7 @@
 import server/backend { Tx }
 import ../share/roles
 import ../share/steps { Step, TipPoint }
-import ./load { Entry }
+import ./load { Entry, Load }
 import ./state { State }
 
 // A line in the caller's name, at the time of this change.
@@ -43,3 +43,31 @@ pub spec fn has_added_line(db: State, before: State, id: Text, added: Entry) -> 
     and db.loads.differs_only_at(before.loads, id)
     and identical(db, State { ..before, loads: db.loads })
 }
+
+// Whether two loads may be one trip, by the rule in NOTES.md.
+pub spec fn are_a_pair(db: State, id: Text, other_id: Text) -> Bool {
+  db.loads.row(id) is some(load)
+    and db.loads.row(other_id) is some(other)
+    and load.truck_id == other.truck_id
+    and has_none_between(db, load.truck_id, id, other_id)
+    and load.lines()[0].is_within(1h, other.lines()[0].at)
+    and (standing_marks(load), standing_marks(other)) is ((true, false), (false, true))
+      | ((false, true), (true, false))
+}
+
+spec fn has_none_between(db: State, truck_id: Text, one: Text, other: Text) -> Bool {
+  every id: Text {
+    if one < id < other or other < id < one { db.loads.row(id)?.truck_id != truck_id }
+  }
+}
+
+// Whether it has the loader's mark, and a tipping point's. A wrong tap is the line before the one
+// that owns up to it.
+spec fn standing_marks(load: Load) -> (Bool, Bool) {
+  lines = load.lines()
+  is_out = any i in 0..lines.size { lines[i].step is :loaded and stands(lines, i) }
+  is_in = any i in 0..lines.size { lines[i].is_arrival() and stands(lines, i) }
+  (is_out, is_in)
+}
+
+spec fn stands(lines: [Entry], i: Int) -> Bool { lines.get(i + 1)?.step != Step.mistapped }

@@ -2,10 +2,10 @@
 import calls { Seen }
 import server/backend { Staff, Tx }
 import ../share/legible
-import ../share/steps { Reason, Step }
+import ../share/steps { Reason, Status, Step }
 import ./access
 import ./load { Entry }
-import ./load_specs { has_added_line, line }
+import ./load_specs { are_a_pair, has_added_line, line }
 import ./state { State }
 
 pub type Verdict = crusher | stockpile | void
@@ -17,6 +17,7 @@ pub type NewReason = Reason
 // A history only grows, so its length says whether anything has happened since it was shown.
 pub data Version { load_id: Text, entries: Int }
 
+// `despite` has the delivered loads that the foreman was warned may be this same trip.
 export mutation rule(
   _: Staff,
   edit db: State,
@@ -24,12 +25,31 @@ export mutation rule(
   seen: Seen<Version>,
   verdict: Verdict,
   reason: NewReason,
+  despite: List<Text> = [],
 ) {
+  spec is_warned = every id: Text {
+    if are_a_pair(old db, seen.value.load_id, id)
+        and (old db).loads.row(id)?.status() == Status.delivered {
+      despite.has(id)
+    }
+  }
+
   // A ruling is accepted just when the foreman has seen the load's whole history, whatever its
-  // state or shift, and however long that history is.
+  // state or shift, and however long that history is. Unless it voids the load, they also have to
+  // have been warned of each delivered load that pairs with it.
   claim succeeds
     == ((old db).loads.row(seen.value.load_id) is some(was)
-      and seen.value.entries == was.lines().size)
+      and seen.value.entries == was.lines().size
+      and (verdict is :void or is_warned))
+
+  // This is the harm, put by what's saved: both of a pair count, and the foreman wasn't told.
+  claim if succeeds and db.loads.row(seen.value.load_id)?.status() == Status.delivered {
+    every id: Text {
+      if are_a_pair(old db, seen.value.load_id, id) and not despite.has(id) {
+        db.loads.row(id)?.status() != Status.delivered
+      }
+    }
+  }
 
   // What's saved is the foreman's own verdict and words, on the load that they were looking at.
   spec meant = match verdict {
