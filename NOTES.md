@@ -1,12 +1,12 @@
 # Notes
 
 ## Open questions
+- **Should a loading that was a wrong tap part a pair?** Here it does, since it's still a load. Lou
+  marks T1 out, taps it again by mistake and owns up, and Cy marks it in. The first and third queries
+  are one trip, and the foreman isn't warned. The rule could pass over a load that has no mark.
 - **What of a load that the loader missed, if it arrives between shifts or its truck is parked?**
   Here it can't be marked, so its tonnes are lost unless someone taps it later, in whichever shift
   is running then. It could be a query on the shift that has just ended.
-- **Should the foreman be warned that two queries may be one trip?** Here they aren't, and settling
-  both counts it twice. A wrong tap at the crusher and then the real arrival makes such a pair, as
-  does a loader's tap that comes after the arrival. The dialog could show the truck's other loads.
 - **Should an operator be able to own up to any recent tap?** The page offers "Wrong truck?" only for
   their last one, for four minutes, and not after a reload. So if they tap the right truck first,
   the wrong one stands until they tell the foreman. The strip could list their recent taps.
@@ -34,6 +34,7 @@
 8. A new load belongs to the running shift, and weighs its truck's payload at that moment.
 9. Only a foreman changes the fleet, the shifts or the crew.
 10. At most one shift runs at a time, and a shift that has ended is never reopened or replanned.
+11. The foreman is warned before counting the second load of a pair.
 
 ## Other rules
 - Payloads and targets are whole tonnes. No two trucks share a name, whatever its case, and
@@ -68,6 +69,13 @@
   else has happened to that load. The page offers that for their last tap, for four of those minutes.
 - A foreman can settle or void a load in any state, even after its shift has ended, and can correct
   an earlier ruling with a new one.
+- Two loads are a *pair* when they're one truck's, one straight after the other, in whatever shifts,
+  first marked less than an hour apart, and one has only the loader's mark and the other only a
+  tipping point's. A mark that was called a wrong tap is no mark here, and a ruling isn't a mark.
+- A ruling shows each load that pairs with this one and is queried or delivered, with its state and
+  history, and says that they may be one trip. If one is delivered, settling this one as delivered
+  asks first, even as a correction, and a yes counts both. Voiding never asks. If the other was
+  delivered too late for the page to ask, the ruling is refused, and the next try asks.
 - Between shifts nothing new is loaded, but trucks that are on the road can still be marked in.
 - Queries stay open until they're settled, whichever shift they're from. The board shows the newest
   four and links to the rest, and shows the newest three rulings made since the shift began.

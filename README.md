@@ -22,7 +22,8 @@ A tap needs a connection. The page keeps trying for 30 seconds, and then names t
 - At the operator's own station, the first mark of an arrival delivers that load alone, and a second is a repeat. A queried or voided load is refused.
 - An arrival with no loading is a repeat if the truck's latest load was marked in, or was settled as delivered while on the road, less than two minutes away, and that wasn't called a wrong tap. Otherwise it adds one query, on the same terms as a loader's mark, unless the truck is on the road.
 - An operator can query a load until the server's clock is five minutes past their mark, while their own loading or delivery is its last line.
-- A ruling is accepted on any load whose whole history the foreman has seen. It adds their verdict, tipping point and reason to that load, and changes nothing else.
+- A ruling is accepted on any load whose whole history the foreman has seen, except that one which settles a load has to name each delivered load that pairs with it. So two foremen, or a screen that's behind, can't count both of a pair unawares. That the page names such a load only after a yes is only tested.
+- A ruling adds the foreman's verdict, tipping point and reason to that load, and changes nothing else.
 
 **Proved of the shifts and the fleet** (src/shifts.stet and src/fleet.stet):
 - A shift starts just when none is running. The running one can always be ended, and a handover starts the next with the plan that was given. A truck can always be parked or unparked.
@@ -32,6 +33,7 @@ A tap needs a connection. The page keeps trying for 30 seconds, and then names t
 - The board's three figures. Delivered is the newest shift's delivered loads, on the road is every shift's loads that are on the road, and ahead or behind is delivered less what's due. What's due is the target spread evenly by the whole minute, and is all of it once the shift has ended.
 - A shift's report counts each of its loads once, under its own state, and has the right tonnes for each tipping point. The two tallies have just the loads that each end marked. Each load is on the right line, and the lines' tonnes add up to the totals.
 - A shift's list has each of its loads once, with the tonnes that it was marked with, its state, its tipping point and the foreman's reason. A load's own page is sent every step of its history, with each reason.
+- A ruling's dialog is sent just the loads that pair with its own and are queried or delivered, each with its state. Their histories are only tested.
 
 **Proved of single functions:**
 - As minutes pass under one plan, the tonnes due never fall, and nor does a truck's lateness, which begins after exactly the haul time.
@@ -39,8 +41,9 @@ A tap needs a connection. The page keeps trying for 30 seconds, and then names t
 
 **Where the proofs stop:**
 - They're about loads, and can't tell that two loads were one trip. That can happen if an arrival is tapped again after two minutes, or after the loader has marked the truck out again. The page then asks first and names the earlier mark, which is only tested.
+- The foreman is warned only of a *pair*: one truck's loads, one straight after the other, first marked less than an hour apart, with only the loader's mark on one and only a tipping point's on the other. One trip can still be settled twice with no warning if its marks are an hour or more apart, if either load has both marks, or if another load comes between them, even a wrong tap. A pair can also be two real trips.
 - They take the store's word for its tables and indexes, and for giving later rows higher ids, which is what "latest" and "newest" mean above. They trust the library to say who is calling, and in what role.
-- They say nothing of a call that panics, or of a save that the disk refuses. That the board, the list and a load's page answer at all is only tested.
+- They say nothing of a call that panics, or of a save that the disk refuses. That the board, the list, a load's page and a ruling's dialog answer at all is only tested.
 - The rules are about changes, so they don't cover rows that another release saved.
 - They end at the server's reply. The page isn't proved, and nor is the download, which the page writes.
 

@@ -63,7 +63,7 @@ spec fn has_none_between(db: State, truck_id: Text, one: Text, other: Text) -> B
 
 // Whether it has the loader's mark, and a tipping point's. A wrong tap is the line before the one
 // that owns up to it.
-spec fn standing_marks(load: Load) -> (Bool, Bool) {
+pub spec fn standing_marks(load: Load) -> (Bool, Bool) {
   lines = load.lines()
   is_out = any i in 0..lines.size { lines[i].step is :loaded and stands(lines, i) }
   is_in = any i in 0..lines.size { lines[i].is_arrival() and stands(lines, i) }

@@ -1,10 +1,14 @@
 // Scenes in which two of a truck's loads may be one trip.
+import tasks
 import test_tabs { BrowserTab, css }
 import server/scenarios { wait }
 import ./board { big_figures }
+import ./load { Entry }
 import ./main { play }
+import ./people { invited }
 import ./queries { rule_by_form }
-import ./quarry { open_quarry }
+import ./quarry { Quarry, open_quarry }
+import ./rulings { ruling }
 import ./marks
 
 // The title and the state of each other load that the open ruling shows.
@@ -46,5 +50,109 @@ test "a wrong tap and then the real arrival aren't both counted without a questi
     rule_by_form(fran, "Void it, so that it doesn't count", "Same trip")
     expect quarry.steps(second) == [:tipped_unloaded(:crusher), :voided("Same trip")]
     expect not is_asking(fran) and big_figures(fran)[0] == "40t"
+  })
+}
+
+test "a loader's tap that comes after the arrival pairs with it, and a yes counts both"
+    with scenarios, test_tabs {
+  play(() => {
+    quarry = open_quarry()
+    wait(8m)
+    arrival = quarry.crush_unloaded(quarry.t1)
+    wait(1m)
+    late = quarry.load(quarry.t1, after: arrival)
+    wait(11m)
+    next = quarry.load(quarry.t1, after: late)
+    wait(8m)
+    quarry.crush(next)
+
+    fran = quarry.fran.open_tab("/")
+    expect big_figures(fran)[0] == "40t" and fran.count(css(".queries li")) == 2
+    fran.click("Settle T1, 40 t, Mon 9:08 AM")
+    rule_by_form(fran, "Delivered to the crusher", "Cy saw it")
+    expect big_figures(fran)[0] == "80t"
+    wait(1s)
+    fran.click("Settle T1, 40 t, Mon 9:09 AM")
+    expect others_shown(fran) == ["T1, 40 t, Mon 9:08 AM Delivered"]
+    rule_by_form(fran, "Delivered to the crusher", "Driver confirms the trip")
+    expect fran.has_text(css("dialog.confirm"), "Already delivered: T1, 40 t, Mon 9:08 AM.")
+    fran.click("Yes, count this too")
+    expect big_figures(fran)[0] == "120t"
+  })
+}
+
+test "a load that was settled on the road pairs with an arrival for an hour"
+    with scenarios, test_tabs {
+  play(() => {
+    quarry = open_quarry()
+    first = quarry.load(quarry.t1)
+    wait(5m)
+    quarry.fran.send(ruling(quarry, first, :crusher, "I saw it tip"))
+    is_in_time = each(true, false)
+    wait(if is_in_time { 54m } else { 56m })
+    second = quarry.crush_unloaded(quarry.t1, after: first)
+
+    fran = quarry.fran.open_tab("/loads/{second}")
+    fran.click("Settle or void")
+    shown = others_shown(fran)
+    rule_by_form(fran, "Delivered to the crusher", "Cy saw it")
+    if is_in_time {
+      expect shown == ["T1, 40 t, Mon 9:00 AM Delivered"]
+      expect is_asking(fran) and quarry.steps(second).size == 1
+    } else {
+      expect shown.is_empty() and not is_asking(fran) and quarry.steps(second).size == 2
+    }
+  })
+}
+
+test "a pair is less than exactly an hour apart, whichever way the clock has gone" {
+  loading = Entry { step: :loaded, by: "lou", at: Moment.epoch() + 12h }
+  out = Load { truck_id: "t1", shift_id: "day", tonnes: 40, latest: loading }
+  paired = [0s, 1h - 1ms, 1ms - 1h, 1h, -1h, 900_000h].map(gap => {
+    latest = Entry { step: :tipped_unloaded(:crusher), by: "cy", at: loading.at + gap }
+    are_halves(out, Load { ..out, latest })
+  })
+
+  expect paired == [true, true, true, false, false, false]
+}
+
+// Returns two queries on T1, the first with only Lou's mark and the second with only Cy's.
+fn queried_pair(quarry: Quarry) -> List<Text> {
+  first = quarry.load(quarry.t1)
+  quarry.crush(first)
+  quarry.cy.send(Server.marks.wrong_truck(first))
+  [first, quarry.crush_unloaded(quarry.t1, after: first)]
+}
+
+test "of two foremen who each settle one of a pair at once, the second is told to look again"
+    with scenarios {
+  play(() => {
+    quarry = open_quarry()
+    foremen = [quarry.fran, invited("Gus", :foreman).0]
+    settlings = queried_pair(quarry).map(id => ruling(quarry, id, :crusher, "Seen"))
+    simulate(only: [], () => {
+      replies = tasks.map_index(2, i => foremen[i].post_call(settlings[i]))
+      expect replies.count(reply => reply.contains("may be this same trip")) == 1
+      expect quarry.lou.send(Server.board.current())?.figures.delivered.tonnes == 40
+    })
+  })
+}
+
+test "a ruling that's on its way as the other load is settled is stopped, and then asks"
+    with scenarios, test_tabs {
+  play(() => {
+    quarry = open_quarry()
+    pair = queried_pair(quarry)
+    gus = invited("Gus", :foreman).0.open_tab("/loads/{pair[1]}")
+    gus.click("Settle or void")
+    gus.set_network(:late_request(2s))
+    rule_by_form(gus, "Delivered to the crusher", "Cy saw it")
+    quarry.fran.send(ruling(quarry, pair[0], :crusher, "Seen"))
+    wait(5s)
+    expect gus.has_text(css("dialog"), "may be this same trip") and quarry.steps(pair[1]).size == 1
+    expect others_shown(gus) == ["T1, 40 t, Mon 9:00 AM Delivered"]
+    gus.click("Save ruling")
+    gus.click("Yes, count this too")
+    expect quarry.steps(pair[1]).size == 2
   })
 }

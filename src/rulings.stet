@@ -6,6 +6,8 @@ import ../share/steps { Reason, Status, Step }
 import ./access
 import ./load { Entry }
 import ./load_specs { are_a_pair, has_added_line, line }
+import ./loads { ShownLoad }
+import ./pairs
 import ./state { State }
 
 pub type Verdict = crusher | stockpile | void
@@ -16,6 +18,35 @@ pub type NewReason = Reason
 
 // A history only grows, so its length says whether anything has happened since it was shown.
 pub data Version { load_id: Text, entries: Int }
+
+// What a foreman is shown before they rule. Each of `paired` may be the same trip as `load`.
+pub data Evidence { load: ShownLoad, paired: List<ShownLoad> }
+
+export query evidence(_: Staff, db: State, load_id: Text) -> Evidence {
+  // It has just the loads that pair with this one and are queried or delivered, each in its state.
+  claim if succeeds {
+    every shown in result.paired {
+      are_a_pair(db, load_id, shown.id)
+        and db.loads.row(shown.id)?.latest.step == shown.latest.step
+        and shown.latest.step.status() is :queried | :delivered
+    }
+  }
+
+  claim if succeeds {
+    every id: Text {
+      if are_a_pair(db, load_id, id) and db.loads.row(id)?.status() is some(:queried | :delivered) {
+        any shown in result.paired { shown.id == id }
+      }
+    }
+  }
+
+  var paired = List<ShownLoad>()
+  for (id, load) in pairs.paired_with(db, load_id) {
+    if load.status() is :queried | :delivered { paired.push(loads.shown(db, id, load)) }
+  }
+
+  Evidence { load: loads.shown(db, load_id, access.find_load(db, load_id)), paired }
+}
 
 // `despite` has the delivered loads that the foreman was warned may be this same trip.
 export mutation rule(
@@ -70,6 +101,14 @@ export mutation rule(
     Version { load_id, entries: load.earlier.size + 1 },
     message: "Something has happened to this load since you saw it. Look again before you decide.",
   )
+
+  paired = pairs.paired_with(db, load_id)
+  if verdict is not :void
+      and paired.any(((id, other)) => other.status() is :delivered and not despite.has(id)) {
+    fail calls.invalid(
+      "A load that may be this same trip has just been delivered. Look again before you decide."
+    )
+  }
 
   step: Step = match verdict {
     :crusher => :settled(:crusher, reason)

@@ -10,11 +10,18 @@ import ./marks
 import ./reports
 
 // The call that a foreman's page would make, if it showed the load as it is now.
-pub fn ruling(quarry: Quarry, load_id: Str, verdict: Verdict, reason: NewReason) -> ExportCall<()> {
+pub fn ruling(
+  quarry: Quarry,
+  load_id: Str,
+  verdict: Verdict,
+  reason: NewReason,
+  despite: List<Text> = [],
+) -> ExportCall<()> {
   Server.rulings.rule(
     Seen.of(Version { load_id, entries: quarry.steps(load_id).size }),
     verdict,
     reason,
+    despite,
   )
 }
 

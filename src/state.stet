@@ -100,6 +100,35 @@ pub fn State.latest_load(self, truck_id: Str) -> (Text, Load)? {
   @loads.all_with_key(it => it.truck, truck_id).reversed().limit(1).to_list().first()
 }
 
+// The truck's load straight before the one with this id.
+pub fn State.load_before(self, truck_id: Str, id: Text) -> (Text, Load)? {
+  claim if result is some((found, load)) {
+    @loads.row(found) == load and load.truck_id == truck_id and found < id
+  }
+
+  claim every other: Text {
+    if @loads.row(other)?.truck_id == truck_id and other < id {
+      result is some((found, _)) and other <= found
+    }
+  }
+
+  @loads.all_with_key(it => it.truck, truck_id).before(id).reversed().limit(1).to_list().first()
+}
+
+pub fn State.load_after(self, truck_id: Str, id: Text) -> (Text, Load)? {
+  claim if result is some((found, load)) {
+    @loads.row(found) == load and load.truck_id == truck_id and found > id
+  }
+
+  claim every other: Text {
+    if @loads.row(other)?.truck_id == truck_id and other > id {
+      result is some((found, _)) and other >= found
+    }
+  }
+
+  @loads.all_with_key(it => it.truck, truck_id).after(id).limit(1).to_list().first()
+}
+
 pub const database = saved_state.Database<State>.new()
 
 // Users sign in with an email address that they've shown is theirs. Their session is in a cookie.

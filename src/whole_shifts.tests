@@ -38,6 +38,7 @@ type Move =
   | park(TruckNumber)
   | set_payload(TruckNumber, Payload)
   | pause(Ticks)
+  | long_pause
   | hand_over
   | end_shift
   | restart
@@ -200,9 +201,50 @@ fn Model.wrong_truck(edit self, quarry: Quarry, i: Int) {
   }
 }
 
+// Who has marked it, leaving out a mark that was called a wrong tap.
+fn Trip.markers(self) -> List<Text> {
+  var names = List<Text>()
+  for line in @lines {
+    if line.step is :loaded | :tipped(_) | :tipped_unloaded(_) { names.push(line.by) }
+    if line.step is :mistapped { _ = names.pop() }
+  }
+
+  names
+}
+
+fn Model.paired_with(self, trip: Trip) -> List<Trip> {
+  own = @trips.filter(it => it.truck == trip.truck)
+  var paired = List<Trip>()
+  for i in 1..own.size {
+    (earlier, later) = (own[i - 1], own[i])
+    ([first], [second]) = (earlier.markers(), later.markers()) else continue
+    if (first == "Lou") == (second == "Lou") { continue }
+    if later.lines[0].second - earlier.lines[0].second >= 3600 { continue }
+    if later.id == trip.id { paired.push(earlier) }
+    if earlier.id == trip.id { paired.push(later) }
+  }
+
+  paired
+}
+
+fn Model.compare_pairs(self, quarry: Quarry, trip: Trip) {
+  shown = quarry.fran.send(Server.rulings.evidence(trip.id)).paired
+  paired = @paired_with(trip).filter(it => it.status is :queried | :delivered)
+  expect shown.map(it => (it.id, it.history.map(line => line.step)))
+    == paired.map(it => (it.id, it.lines.map(line => line.step)))
+}
+
 fn Model.rule(edit self, quarry: Quarry, i: Int, verdict: Verdict) {
   reason = NewReason.of("Ruling {@trips[i].lines.size} on trip {i}") else panic("it's short enough")
-  quarry.fran.send(ruling(quarry, @trips[i].id, verdict, reason))
+  @compare_pairs(quarry, @trips[i])
+  counted = having(@paired_with(@trips[i]), :delivered).map(it => it.id)
+  warnings = if verdict is :void { [] } else { counted }
+  for missed in warnings {
+    unwarned = ruling(quarry, @trips[i].id, verdict, reason, warnings.filter(id => id != missed))
+    expect_refusal(quarry.fran, unwarned, "may be this same trip")
+  }
+
+  quarry.fran.send(ruling(quarry, @trips[i].id, verdict, reason, warnings))
   match verdict {
     :crusher => @record(i, :settled(:crusher, reason), "Fran", :delivered)
     :stockpile => @record(i, :settled(:stockpile, reason), "Fran", :delivered)
@@ -237,6 +279,11 @@ fn Model.hand_over(edit self, quarry: Quarry) {
   @shifts.push(ModelShift { id: next.id, second: @second })
 }
 
+fn Model.pause(edit self, ticks: Int) {
+  wait(1s * seconds_per_tick * ticks)
+  @second += seconds_per_tick * ticks
+}
+
 fn Model.make(edit self, quarry: Quarry, move: Move) {
   match move {
     :load(truck) => @load(quarry, truck, 0)
@@ -254,10 +301,8 @@ fn Model.make(edit self, quarry: Quarry, move: Move) {
       @trucks[truck].is_parked = true
     }
     :set_payload(truck, payload) => @set_payload(quarry, truck, payload)
-    :pause(ticks) => {
-      wait(1s * seconds_per_tick * ticks)
-      @second += seconds_per_tick * ticks
-    }
+    :pause(ticks) => @pause(ticks)
+    :long_pause => @pause(76)  // Three minutes short of an hour.
     :hand_over => @hand_over(quarry)
     :end_shift => @end_shift(quarry, none)
     :restart => {
@@ -323,6 +368,7 @@ fn Model.compare_histories(self, quarry: Quarry) {
       == (@trucks[trip.truck].name, trip.tonnes, trip.shift)
     expect shown.history.map(it => (it.step, it.by)) == trip.lines.map(it => (it.step, it.by))
     expect shown.latest.step.status() == trip.status
+    @compare_pairs(quarry, trip)
   }
 
   queries = quarry.sam.send(Server.loads.queries()).newest
@@ -442,7 +488,10 @@ fn play_moves(moves: [Move]) {
       model.make(quarry, move)
 
       // A tap or a ruling may come just before someone else's tap, so it mustn't move a line.
-      if move is not :pause(_) and model.parked() == parked { expect truck_names(quarry) == lines }
+      if move is not :pause(_) | :long_pause and model.parked() == parked {
+        expect truck_names(quarry) == lines
+      }
+
       model.compare_board(quarry)
       model.compare_report(quarry, model.shift())
     }
@@ -482,5 +531,26 @@ test "the server agrees with the model through one truck's awkward day" with sce
     :park(0), :end_shift, :restart, :arrive(0, :crusher), :pause(3),
     :arrive_unloaded(0, :stockpile), :rule(0, :stockpile), :arrive_unloaded(0, :crusher), :load(0),
     :hand_over, :set_payload(0, 50),
+  ])
+}
+
+test "the server agrees with the model about which loads pair" with scenarios {
+  play_moves([
+    // A loading between two arrivals pairs with both, across a handover, until one is voided.
+    :arrive_unloaded(0, :crusher), :hand_over, :load(1), :load(0), :arrive(0, :crusher),
+    :wrong_truck(0), :arrive_unloaded(0, :stockpile), :rule(0, :crusher), :rule(3, :crusher),
+    :rule(1, :stockpile), :rule(0, :void), :rule(1, :crusher),
+
+    // A loading that was a wrong tap pairs with nothing, and nor does a load with both marks.
+    :load(0), :wrong_truck(0), :arrive_unloaded(0, :crusher), :rule(1, :crusher), :load(0),
+    :rule(1, :crusher), :arrive(0, :crusher), :rule(0, :stockpile),
+
+    // A wrong loading also parts the loads on either side of it.
+    :load(2), :load(2), :wrong_truck(0), :arrive_unloaded(2, :crusher), :rule(0, :crusher),
+    :rule(2, :crusher),
+
+    // These are 57 minutes apart, and then 60.
+    :long_pause, :load(2), :rule(0, :crusher), :long_pause, :pause(4),
+    :arrive_unloaded(2, :crusher), :rule(0, :crusher),
   ])
 }

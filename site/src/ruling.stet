@@ -6,6 +6,7 @@ import ../../src/loads { ShownLoad }
 import ../../src/rulings { NewReason, Verdict, Version }
 import ./history { History }
 import ./layout { Field }
+import ./load_screen { StatusBadge }
 import ./wording
 
 const usual_reasons = [
@@ -19,31 +20,40 @@ const usual_reasons = [
 // This follows the load by itself, so it stays open if that leaves the list that it was opened
 // from.
 pub view RulingDialog(load_id: Text, on.close) {
-  live load = Server.loads.one(load_id)
+  live evidence = Server.rulings.evidence(load_id)
 
   <dialog.Dialog aria-label="Settle or void" on.close={on.close()}>
-    if @load is some(load) {
-      <RulingForm key={load.id} load={load} on.close={on.close()}/>
+    if @evidence is some(evidence) {
+      <RulingForm
+        key={evidence.load.id}
+        load={evidence.load}
+        paired={evidence.paired}
+        on.close={on.close()}
+      />
     } else {
-      <p>{@load.failure?.message else "Fetching the load…"}</p>
+      <p>{@evidence.failure?.message else "Fetching the load…"}</p>
     }
   </dialog.Dialog>
 }
 
-view RulingForm(load: ShownLoad, on.close) {
+view RulingForm(load: ShownLoad, paired: List<ShownLoad>, on.close) {
   live decision = calls.deciding_on(Version { load_id: load.id, entries: load.history.size })
 
   fn rule(verdict: Verdict, reason: NewReason) {
-    await Server.rulings.rule(@decision.seen, verdict, reason)
+    counted = paired.filter(other => other.latest.step.status() is :delivered)
+    if verdict is not :void and not await is_another_trip(load, counted) { return }
+    await Server.rulings.rule(@decision.seen, verdict, reason, counted.map(other => other.id))
     outcome = if verdict is :void { "voided" } else { "settled as delivered" }
     toasts.show("{load.truck}'s load is {outcome}.", kind: :success)
     on.close()
   }
 
+  // allow(unchecked-edit): its fields start blank, and `rule` sends a Seen.
   <form key={load.id} on.submit={await rule(form)}>
     <h2>{wording.load_title(load)}</h2>
     <History entries={load.history}/>
-    <VerdictChoices/>
+    for other in paired { <PairedLoad load={other}/> }
+    <VerdictChoices subject={if paired.is_empty() { "it" } else { wording.load_title(load) }}/>
     <Field
       label="Reason, which everyone can read"
       name="reason"
@@ -61,9 +71,30 @@ view RulingForm(load: ShownLoad, on.close) {
   </form>
 }
 
-view VerdictChoices() {
+// This asks only if a load that may be the same trip is already `counted`.
+fn is_another_trip(take load: ShownLoad, take counted: List<ShownLoad>) -> Bool {
+  if counted.is_empty() { return true }
+  titles = counted.map(other => wording.load_title(other)).join(" and ")
+  await dialog.confirm(
+    "Was this a separate trip?",
+    detail: "Already delivered: {titles}. If this was the same trip, its {wording.tonnes(load.tonnes)} would count twice.",
+    accept: "Yes, count this too",
+    decline: "No, go back",
+    is_destructive: true,
+  )
+}
+
+view PairedLoad(load: ShownLoad) {
+  <div class="paired">
+    <p>"It may be one trip with this other load:"</p>
+    <h3>{wording.load_title(load)} " " <StatusBadge status={load.latest.step.status()}/></h3>
+    <History entries={load.history}/>
+  </div>
+}
+
+view VerdictChoices(subject: Str) {
   <fieldset name="verdict">
-    <legend>"What happened to it?"</legend>
+    <legend>"What happened to {subject}?"</legend>
     for verdict in Verdict.all key verdict {
       <label>
         <input type="radio" name="verdict" value={verdict.name} required/> {verdict_label(verdict)}

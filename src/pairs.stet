@@ -1,0 +1,55 @@
+// Finds the loads that may be the same trip as another, with one end's mark on each.
+import ./access
+import ./load { Load }
+import ./load_specs { are_a_pair, standing_marks }
+import ./state { State }
+
+const widest_pair = 1h
+
+// Oldest first, and in whatever state.
+pub fn paired_with(db: State, id: Text) -> List<(Text, Load)> {
+  claim succeeds == (db.loads.row(id) is not none)
+  claim if succeeds {
+    every row in result { db.loads.row(row.0) == row.1 and are_a_pair(db, id, row.0) }
+  }
+
+  claim if succeeds {
+    every other: Text {
+      if are_a_pair(db, id, other) {
+        any row in result { row.0 == other }
+      }
+    }
+  }
+
+  load = access.find_load(db, id)
+  var paired = List<(Text, Load)>()
+  if db.load_before(load.truck_id, id) is some(row) and are_halves(load, row.1) { paired.push(row) }
+  if db.load_after(load.truck_id, id) is some(row) and are_halves(load, row.1) { paired.push(row) }
+  paired
+}
+
+fn are_halves(one: Load, other: Load) -> Bool {
+  (at, other_at) = (one.first().at, other.first().at)
+  at - other_at < widest_pair
+    and other_at - at < widest_pair
+    and (only_mark(one), only_mark(other)) is (some(:loading), some(:arrival))
+      | (some(:arrival), some(:loading))
+}
+
+type Mark = loading | arrival
+
+// This is none if the load has both marks, or neither. One that was called a wrong tap is no mark.
+fn only_mark(load: Load) -> Mark? {
+  claim (result == Mark.loading) == (standing_marks(load) == (true, false))
+  claim (result == Mark.arrival) == (standing_marks(load) == (false, true))
+
+  history = load.history()
+  var is_out = false, is_in = false
+  for i, entry in history {
+    if history.get(i + 1)?.step is some(:mistapped) { continue }
+    if entry.step is :loaded { is_out = true }
+    if entry.step is :tipped(_) | :tipped_unloaded(_) { is_in = true }
+  }
+
+  if is_out == is_in { none } else if is_out { :loading } else { :arrival }
+}
