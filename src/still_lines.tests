@@ -7,7 +7,7 @@ import ./people { invited }
 import ./quarry { open_quarry }
 import ./marks
 
-fn tops(tab: BrowserTab) -> List<F64> { tab.bounding_boxes(css(".trucks li")).map(box => box.y) }
+pub fn tops(tab: BrowserTab) -> List<F64> { tab.bounding_boxes(css(".trucks li")).map(box => box.y) }
 
 test "on a phone, the answer to a tap on a truck with a long name doesn't move the lines"
     with scenarios, test_tabs {
@@ -24,7 +24,7 @@ test "on a phone, the answer to a tap on a truck with a long name doesn't move t
 }
 
 // Lets time pass with the screen off, which is quicker, and then waits for it to catch up.
-fn look_again(tab: BrowserTab, after: Duration, words: Str) {
+pub fn look_again(tab: BrowserTab, after: Duration, words: Str) {
   tab.hide()
   wait(after)
   tab.show()

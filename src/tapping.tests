@@ -10,7 +10,7 @@ import ./shifts
 import ./marks
 import ./fleet
 
-fn strip(tab: BrowserTab) -> Text { copy tab.texts(css(".strip p"))[0] }
+pub fn strip(tab: BrowserTab) -> Text { copy tab.texts(css(".strip p"))[0] }
 
 test "the loader taps a truck out, the stockpile taps it in, and it counts"
     with scenarios, test_tabs {
