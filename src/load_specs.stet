@@ -23,14 +23,29 @@ pub spec fn takes_loads(db: State, truck_id: Text) -> Bool {
   db.trucks.row(truck_id)?.is_parked == false and db.running_shift() is not none
 }
 
-// Whether the load under `id` is new, with just that line, the truck's payload and the running
-// shift.
-pub spec fn has_started(db: State, before: State, id: Text, truck_id: Text, first: Entry) -> Bool {
+// The shift that gets an arrival with no loading. If there's none, that can't be marked.
+pub spec fn arrivals_go_to(db: State, now: Moment) -> Text? {
+  match (db.running_shift(), db.latest_shift()) {
+    (some((id, _)), _) => id
+    (none, some((id, last))) if last.ending is some(ending) and now - ending.at < 1h => id
+    else => none
+  }
+}
+
+// Whether the load under `id` is new, with just that line, the truck's payload and that shift.
+pub spec fn has_started(
+  db: State,
+  before: State,
+  id: Text,
+  truck_id: Text,
+  shift_id: Text?,
+  first: Entry,
+) -> Bool {
   before.loads.row(id) is none
     and db.loads.row(id) is some(load)
     and load.truck_id == truck_id
     and load.tonnes == before.trucks.row(truck_id)?.payload
-    and load.shift_id == before.running_shift()?.0
+    and load.shift_id == shift_id
     and load.earlier.is_empty()
     and load.latest == first
 }

@@ -9,7 +9,9 @@ import ../share/steps { Status, Step, TipPoint }
 import ./access
 import ./account
 import ./load { Entry, Load }
-import ./load_specs { has_added_line, has_started, is_up_to_date, line, takes_loads, works_at }
+import ./load_specs {
+  arrivals_go_to, has_added_line, has_started, is_up_to_date, line, takes_loads, works_at,
+}
 import ./state { State }
 import ./truck { Truck }
 
@@ -30,7 +32,14 @@ export mutation loaded(edit db: State, edit tx: Tx, truck_id: Text, last_seen: T
   claim is_added
     == (is_loader and is_up_to_date(before, truck_id, last_seen) and takes_loads(before, truck_id))
   claim if is_added {
-    has_started(db, before, result.load_id, truck_id, line(old tx, :loaded))
+    has_started(
+      db,
+      before,
+      result.load_id,
+      truck_id,
+      before.running_shift()?.0,
+      line(old tx, :loaded),
+    )
   }
 
   // The trip that this truck had on the road becomes a query, and no other load is touched.
@@ -110,20 +119,29 @@ export mutation arrived_unloaded(
 ) -> Receipt {
   spec before = old db
   spec newest = before.latest_load(truck_id)
+  spec shift_id = arrivals_go_to(before, (old tx).now)
   spec is_repeat = newest is some((_, load)) and load.fresh_arrival((old tx).now) is not none
   spec is_added = succeeds and result.is_new
 
-  // A mark adds a load just when the truck has none that it could be about, and the screen has its
-  // latest one. That load is a query, and no other is touched.
+  // A mark adds a load just when the truck has none that it could be about, the screen has its
+  // latest one, and there's a shift for it, whether or not the truck is parked. That load is a
+  // query, and no other is touched.
   claim is_added
     == (works_at(old tx, point)
       and not is_repeat
       and newest?.1.status() != Status.on_road
       and is_up_to_date(before, truck_id, last_seen)
-      and takes_loads(before, truck_id))
+      and before.trucks.has(truck_id)
+      and shift_id is not none)
   claim if is_added {
-    has_started(db, before, result.load_id, truck_id, line(old tx, :tipped_unloaded(point)))
-      and db.loads.differs_only_at(before.loads, result.load_id)
+    has_started(
+      db,
+      before,
+      result.load_id,
+      truck_id,
+      shift_id,
+      line(old tx, :tipped_unloaded(point)),
+    ) and db.loads.differs_only_at(before.loads, result.load_id)
   }
 
   // A second mark of an arrival is told of the first, and changes nothing.

@@ -7,7 +7,9 @@ import ./people { invited }
 import ./quarry { open_quarry }
 import ./marks
 
-pub fn tops(tab: BrowserTab) -> List<F64> { tab.bounding_boxes(css(".trucks li")).map(box => box.y) }
+pub fn tops(tab: BrowserTab) -> List<F64> {
+  tab.bounding_boxes(css(".trucks li")).map(box => box.y)
+}
 
 test "on a phone, the answer to a tap on a truck with a long name doesn't move the lines"
     with scenarios, test_tabs {
