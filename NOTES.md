@@ -4,9 +4,6 @@
 - **Should a loading that was a wrong tap part a pair?** Here it does, since it's still a load. Lou
   marks T1 out, taps it again by mistake and owns up, and Cy marks it in. The first and third queries
   are one trip, and the foreman isn't warned. The rule could pass over a load that has no mark.
-- **What of a load that the loader missed, if it arrives between shifts or its truck is parked?**
-  Here it can't be marked, so its tonnes are lost unless someone taps it later, in whichever shift
-  is running then. It could be a query on the shift that has just ended.
 - **Should an operator be able to own up to any recent tap?** The page offers "Wrong truck?" only for
   their last one, for four minutes, and not after a reload. So if they tap the right truck first,
   the wrong one stands until they tell the foreman. The strip could list their recent taps.
@@ -31,16 +28,23 @@
 6. Only a foreman settles or voids a load, and always with a reason that everyone can read.
 7. Nothing is rubbed out. A load is never deleted, its truck, tonnes and shift never change, and its
    history only grows, with each line in the name of whoever did it.
-8. A new load belongs to the running shift, and weighs its truck's payload at that moment.
+8. A new load belongs to the running shift, and weighs its truck's payload at that moment. For
+   less than an hour after a shift ends, while none is running, an arrival with no loading belongs
+   to the shift that has just ended. The loader can't load between shifts, or load a parked truck.
 9. Only a foreman changes the fleet, the shifts or the crew.
 10. At most one shift runs at a time, and a shift that has ended is never reopened or replanned.
 11. The foreman is warned before counting the second load of a pair.
+12. A load that starts between shifts, or on a parked truck, starts as a query, and counts only if a
+    foreman settles it.
 
 ## Other rules
 - Payloads and targets are whole tonnes. No two trucks share a name, whatever its case, and
   however many spaces or invisible characters it has. A reason that's all invisible is refused.
-- A truck is parked, and never deleted. A parked truck takes no new loads, but stays on the board
-  while it has one on the road, and for five minutes after that trip ends.
+- A truck is parked, and never deleted. A parked truck keeps its line while it has a load on the
+  road, and for five minutes after the end of the last trip that it began before it was parked.
+- Whenever an arrival with no loading can be marked, a tipping point can pick any parked truck, from
+  below the trucks' lines. It stays parked, and no line moves. That and a mark between shifts ask the
+  usual question, and follow the two-minute rule for repeats.
 - Trucks keep their places on the board, in the order of their names, so that none moves under a
   thumb.
 - The fleet may change during a shift. Adding, parking, unparking or renaming a truck moves the lines
@@ -76,7 +80,8 @@
   history, and says that they may be one trip. If one is delivered, settling this one as delivered
   asks first, even as a correction, and a yes counts both. Voiding never asks. If the other was
   delivered too late for the page to ask, the ruling is refused, and the next try asks.
-- Between shifts nothing new is loaded, but trucks that are on the road can still be marked in.
+- Between shifts nothing new is loaded, but trucks that are on the road can still be marked in,
+  however late.
 - Queries stay open until they're settled, whichever shift they're from. The board shows the newest
   four and links to the rest, and shows the newest three rulings made since the shift began.
 - A load that's on the road at handover belongs to the shift that loaded it.

@@ -14,13 +14,14 @@ A tap needs a connection. The page keeps trying for 30 seconds, and then names t
 - A load becomes delivered only by a tipping point's mark straight after the loader's, or by a foreman's ruling. It's marked as arriving at most once.
 - Operators mark only their own station. Only a foreman settles or voids a load, or changes one that's queried or voided, and always with a reason.
 - No load is deleted, and its truck, tonnes and shift never change. Its history only grows, in the name of whoever acted. Its one state is worked out from the last line.
-- A new load is a working truck's payload, in a shift that hasn't ended.
+- A new load is its truck's payload. It's in the running shift, or if there's none, in the last one, less than an hour after that ended.
+- A load that starts between shifts or on a parked truck starts as a query, so only a foreman can count it.
 - Only a foreman changes trucks or shifts, and a shift that has ended stays as it was.
 
 **Proved of each mark and ruling** (src/marks.stet and src/rulings.stet). Each says just when it's accepted, so refusing a valid one breaks the proof. One that's refused or is a repeat changes nothing.
 - A loader's mark adds a load just when their screen has the truck's latest one, the truck isn't parked and a shift is running. The trip that the truck had on the road becomes a query, and no other load is touched. A second mark of that departure is a repeat if its screen hasn't seen the first. If it has, only the page's question stands between that and a new load.
 - At the operator's own station, the first mark of an arrival delivers that load alone, and a second is a repeat. A queried or voided load is refused.
-- An arrival with no loading is a repeat if the truck's latest load was marked in, or was settled as delivered while on the road, less than two minutes away, and that wasn't called a wrong tap. Otherwise it adds one query, on the same terms as a loader's mark, unless the truck is on the road.
+- An arrival with no loading is a repeat if the truck's latest load was marked in, or was settled as delivered while on the road, less than two minutes away, and that wasn't called a wrong tap. Otherwise it adds one query just when the screen has the truck's latest load, the truck isn't on the road, and a shift is running or ended less than an hour ago. The truck may be parked.
 - An operator can query a load until the server's clock is five minutes past their mark, while their own loading or delivery is its last line.
 - A ruling is accepted on any load whose whole history the foreman has seen, except that one which settles a load has to name each delivered load that pairs with it. So two foremen, or a screen that's behind, can't count both of a pair unawares. That the page names such a load only after a yes is only tested.
 - A ruling adds the foreman's verdict, tipping point and reason to that load, and changes nothing else.
@@ -49,7 +50,7 @@ A tap needs a connection. The page keeps trying for 30 seconds, and then names t
 
 **Checked at each save, and tested:** a truck has at most one load on the road, at most one shift runs, no two trucks share a name, and only a foreman sets someone else's name.
 
-**Only tested:** everything that the page shows and sends, the truck lines and that they stay still, that a reason can be seen, the queries column, the newest rulings, the list of shifts, haul times and the totals by truck, the names beside marks, who can read what, and accounts and the crew. That only foremen can learn an email address is tested by playing a scene with two different addresses, and comparing what everyone else is sent. It isn't proved, since the addresses are in the library's accounts and not in this app's tables.
+**Only tested:** everything that the page shows and sends, the truck lines and that they stay still, the list of parked trucks, that a reason can be seen, the queries column, the newest rulings, the list of shifts, haul times and the totals by truck, the names beside marks, who can read what, and accounts and the crew. That only foremen can learn an email address is tested by playing a scene with two different addresses, and comparing what everyone else is sent. It isn't proved, since the addresses are in the library's accounts and not in this app's tables.
 
 The tests include people acting at once, lost replies and crashes. src/whole_shifts.tests generates shifts with every kind of tap and ruling, screens that are behind, parking, new payloads, handovers and restarts, and compares each answer, the board and the reports with a plain model.
 

@@ -5,6 +5,7 @@ import ./access
 import ./account
 import ./fleet
 import ./load { Load }
+import ./load_specs { arrivals_go_to }
 import ./loads { Queries, ShownEntry, ShownLoad }
 import ./marks
 import ./shift { Shift, minutes_between }
@@ -13,11 +14,14 @@ import ./state { State }
 import ./tally { Count, tonnes_of }
 
 // `shift` is the one that's running, or else the last. `handover` is from the last one that ended.
+// A parked truck is in `trucks` too, for as long as it keeps its line.
 pub data Board {
   shift: ShownShift,
   handover: ShownEnding?,
   figures: Figures,
   trucks: List<TruckLine>,
+  parked: List<TruckLine>,
+  takes_unloaded: Bool,  // Whether an arrival with no loading can be marked.
   queries: Queries,
   rulings: List<ShownLoad>,
 }
@@ -67,12 +71,19 @@ export query current(_: User, db: State, now: Now) -> Board? {
       and board.figures.are_of(db, id, shift, now)
   }
 
+  claim if succeeds and result is some(board) {
+    board.takes_unloaded == (arrivals_go_to(db, now) is not none)
+  }
+
   (shift_id, shift) = try db.latest_shift()
+  (trucks, parked) = truck_lines(db, shift_id, now)
   Board {
     shift: shifts.shown(db, shift_id, shift),
     handover: last_ending(db),
     figures: figures(db, shift_id, shift, now),
-    trucks: truck_lines(db, shift_id, now),
+    trucks,
+    parked,
+    takes_unloaded: marks.shift_for_arrivals(db, now) is not none,
     queries: loads.newest_queries(db, limit: 4),
     rulings: loads.newest_rulings(db, since: shift.started_at, limit: 3),
   }
@@ -100,8 +111,9 @@ fn figures(db: State, shift_id: Str, shift: Shift, now: Moment) -> Figures {
   }
 }
 
-fn truck_lines(db: State, shift_id: Str, now: Moment) -> List<TruckLine> {
-  var lines = List<TruckLine>()
+// Returns the trucks that have a line, and those that are parked.
+fn truck_lines(db: State, shift_id: Str, now: Moment) -> (List<TruckLine>, List<TruckLine>) {
+  var lines = List<TruckLine>(), parked = List<TruckLine>()
   for (id, truck) in fleet.in_order(db) {
     var line = TruckLine {
       id,
@@ -112,24 +124,30 @@ fn truck_lines(db: State, shift_id: Str, now: Moment) -> List<TruckLine> {
       recent_arrival: recent_arrival(db, id, now),
     }
 
-    var is_shown = not truck.is_parked
     if db.latest_load(id) is some((load_id, load)) {
       line.latest_load = load_id
       line.trip = trip(db, load, shift_id, now)
       if line.trip is :on_road(_) { line.tonnes = load.tonnes }
-      if may_still_be_tapped(load, now) { is_shown = true }
     }
 
-    if is_shown { lines.push(line) }
+    if not truck.is_parked or may_still_be_tapped(db, id, now) { lines.push(line) }
+    if truck.is_parked { parked.push(line) }
   }
 
-  lines
+  (lines, parked)
 }
 
 // If a parked truck's line went as its trip ended, a second tap would land on the next truck.
-fn may_still_be_tapped(load: Load, now: Moment) -> Bool {
-  end = load.trip_end() else return true
-  now - end.at <= marks.time_to_own_up
+// A load that began while it was parked is passed over, or that mark would bring its line back.
+fn may_still_be_tapped(db: State, truck_id: Str, now: Moment) -> Bool {
+  for row in db.loads.all_with_key(it => it.truck, truck_id).reversed() {
+    load = row.value()
+    end = load.trip_end() else return true
+    if now - end.at > marks.time_to_own_up { break }
+    if not load.began_parked { return true }
+  }
+
+  false
 }
 
 // Nobody is still tapping an arrival that's this old.

@@ -13,6 +13,7 @@ pub data Load {
   truck_id: Text,
   shift_id: Text,
   tonnes: Payload,
+  began_parked: Bool = false,  // Whether its truck was parked when it was first marked.
   earlier: List<Entry> = [],
   latest: Entry,
 }
@@ -55,6 +56,7 @@ pub spec fn Load.has_just_been_delivered(self, now: Moment) -> Bool {
 // Whether this is the load that `was` there, with one more line and no other change.
 pub spec fn Load.continues(self, was: Load, line: Entry) -> Bool {
   (@truck_id, @shift_id, @tonnes) == (was.truck_id, was.shift_id, was.tonnes)
+    and @began_parked == was.began_parked
     and @earlier == was.lines()
     and @latest == line
 }

@@ -13,6 +13,7 @@ pub fn only_adds_a_line(was: Load?, now: Load?, caller: Str, at: Moment) -> Bool
   load.truck_id == previous.truck_id
     and load.shift_id == previous.shift_id
     and load.tonnes == previous.tonnes
+    and load.began_parked == previous.began_parked
     and load.earlier == previous.earlier + [previous.latest]
 }
 

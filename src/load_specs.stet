@@ -45,6 +45,7 @@ pub spec fn has_started(
     and db.loads.row(id) is some(load)
     and load.truck_id == truck_id
     and load.tonnes == before.trucks.row(truck_id)?.payload
+    and load.began_parked == before.trucks.row(truck_id)?.is_parked
     and load.shift_id == shift_id
     and load.earlier.is_empty()
     and load.latest == first

@@ -20,6 +20,7 @@ import ./truck { Truck }
 pub data Receipt { load_id: Text, is_new: Bool, step: Step, by: Text, at: Moment }
 
 pub const time_to_own_up = 5m
+const time_after_a_shift = 1h
 
 // `last_seen` is the truck's latest load on the loader's screen, if it had any.
 export mutation loaded(edit db: State, edit tx: Tx, truck_id: Text, last_seen: Text?) -> Receipt {
@@ -73,7 +74,12 @@ export mutation loaded(edit db: State, edit tx: Tx, truck_id: Text, last_seen: T
     fail screen_is_behind(truck)
   }
 
-  load = new_load(db, tx, truck_id, :loaded)
+  if truck.is_parked {
+    fail calls.invalid("{truck.name} is parked. Ask the foreman to unpark it.")
+  }
+
+  (shift_id, _) = db.running_shift() else fail no_shift()
+  load = new_load(db, tx, truck_id, shift_id, :loaded)
   query_earlier_trip(edit db, tx, truck_id)
   add(edit db, edit tx, load)
 }
@@ -119,7 +125,7 @@ export mutation arrived_unloaded(
 ) -> Receipt {
   spec before = old db
   spec newest = before.latest_load(truck_id)
-  spec shift_id = arrivals_go_to(before, (old tx).now)
+  spec its_shift = arrivals_go_to(before, (old tx).now)
   spec is_repeat = newest is some((_, load)) and load.fresh_arrival((old tx).now) is not none
   spec is_added = succeeds and result.is_new
 
@@ -132,14 +138,14 @@ export mutation arrived_unloaded(
       and newest?.1.status() != Status.on_road
       and is_up_to_date(before, truck_id, last_seen)
       and before.trucks.has(truck_id)
-      and shift_id is not none)
+      and its_shift is not none)
   claim if is_added {
     has_started(
       db,
       before,
       result.load_id,
       truck_id,
-      shift_id,
+      its_shift,
       line(old tx, :tipped_unloaded(point)),
     ) and db.loads.differs_only_at(before.loads, result.load_id)
   }
@@ -162,7 +168,8 @@ export mutation arrived_unloaded(
     if id != last_seen or latest.status() is :on_road { fail screen_is_behind(truck) }
   }
 
-  add(edit db, edit tx, new_load(db, tx, truck_id, :tipped_unloaded(point)))
+  shift_id = shift_for_arrivals(db, tx.now) else fail no_shift()
+  add(edit db, edit tx, new_load(db, tx, truck_id, shift_id, :tipped_unloaded(point)))
 }
 
 // Only a foreman can void a load, so this makes it a query.
@@ -193,16 +200,16 @@ fn query_earlier_trip(edit db: State, tx: Tx, truck_id: Str) {
   db.loads.put(id, earlier.followed_by(entry(tx, :loaded_again)))
 }
 
-fn new_load(db: State, tx: Tx, truck_id: Str, step: Step) -> Load {
-  truck = access.find_truck(db, truck_id)
-  if truck.is_parked {
-    fail calls.invalid("{truck.name} is parked. Ask the foreman to unpark it.")
-  }
+// The shift that an arrival with no loading goes to. If there's none, it can't be marked.
+pub fn shift_for_arrivals(db: State, now: Moment) -> Text? {
+  if db.running_shift() is some((running, _)) { return running }
+  (id, last) = try db.latest_shift()
+  if now - (try last.ending).at < time_after_a_shift { id } else { none }
+}
 
-  (shift_id, _) =
-    db.running_shift() else fail calls.invalid("No shift is running. Ask the foreman to start one.")
-
-  Load { truck_id, shift_id, tonnes: truck.payload, latest: entry(tx, step) }
+fn new_load(db: State, tx: Tx, truck_id: Str, shift_id: Str, step: Step) -> Load {
+  Truck { payload, is_parked, .. } = access.find_truck(db, truck_id)
+  Load { truck_id, shift_id, tonnes: payload, began_parked: is_parked, latest: entry(tx, step) }
 }
 
 fn add(edit db: State, edit tx: Tx, load: Load) -> Receipt {
@@ -222,4 +229,8 @@ fn screen_is_behind(truck: Truck) -> calls.CallError {
   calls.invalid(
     "Someone else has just marked {truck.name}. Check its line, and tap again if need be."
   )
+}
+
+fn no_shift() -> calls.CallError {
+  calls.invalid("No shift is running. Ask the foreman to start one.")
 }

@@ -195,17 +195,37 @@ pub State is saved_state.Stored {
     proved require kept_vouching
 
     starts_right = loads.all_changes(before.loads, (_, was, now) => {
-      was is not none or (now is some(load) and after.is_fit_to_start(load))
+      was is not none or (now is some(load) and after.is_fit_to_start(load, tx.now))
     })
 
-    kept_starts =
-      tx.keeps_rule("a new load is a working truck's payload, in the running shift", starts_right)
+    kept_starts = tx.keeps_rule(
+      "a new load is its truck's payload, in a shift that's running or has just ended",
+      starts_right,
+    )
     proved require kept_starts
+
+    starts_as_query = loads.all_changes(before.loads, (_, was, now) => {
+      was is not none
+        or (now is some(load) and (after.is_at_work(load) or load.status() is :queried))
+    })
+
+    kept_queries =
+      tx.keeps_rule("a load that starts between shifts or parked is a query", starts_as_query)
+    proved require kept_queries
   }
 }
 
-fn State.is_fit_to_start(self, load: Load) -> Bool {
+fn State.is_fit_to_start(self, load: Load, now: Moment) -> Bool {
   truck = @trucks.get(load.truck_id) else return false
   shift = @shifts.get(load.shift_id) else return false
-  load.tonnes == truck.payload and not truck.is_parked and shift.ending is none
+  if load.tonnes != truck.payload or load.began_parked != truck.is_parked { return false }
+  ending = shift.ending else return true
+  @running_shift() is none and @latest_shift()?.0 == load.shift_id and now - ending.at < 1h
+}
+
+// Whether its truck isn't parked, and its shift is running.
+fn State.is_at_work(self, load: Load) -> Bool {
+  @trucks.get(load.truck_id)?.is_parked == false
+    and @shifts.get(load.shift_id) is some(shift)
+    and shift.ending is none
 }

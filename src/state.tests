@@ -35,7 +35,10 @@ fn new_load(step: Step) -> Load {
 
 // Whether the rules let Ann, in this role, make this edit to the sample.
 fn is_allowed(role: Role, make_edit: fn(edit State)) -> Bool {
-  before = sample_state()
+  is_allowed_on(sample_state(), role, make_edit)
+}
+
+fn is_allowed_on(before: State, role: Role, make_edit: fn(edit State)) -> Bool {
   var after = copy before, tx = saved_state.fake_tx("ann", Moment.epoch(), role.rank())
   make_edit(edit after)
   saved_state.run_rules(before, after, edit tx)
@@ -107,21 +110,48 @@ test "not even a foreman can rub anything out, or sign for someone else" {
   expect not is_allowed(:foreman, db => db.loads.remove("voided"))
   expect not is_allowed(:foreman, db => {
     add_step(edit db, "queried", :voided("Spilled"))
-    _ = db.loads.update("queried", load => match each(0..6) {
+    _ = db.loads.update("queried", load => match each(0..7) {
       0 => load.tonnes = 41
       1 => load.truck_id = "parked"
       2 => load.shift_id = "ended"
       3 => load.earlier.truncate(1)
       4 => load.latest.by = "gus"
+      5 => load.began_parked = true
       else => load.latest.at += 1h
     })
   })
 }
 
-test "a new load is a working truck's payload, in the running shift" {
+test "a loading is a working truck's payload, in the running shift" {
   expect who_may_start(Load { ..new_load(:loaded), tonnes: 41 }).is_empty()
   expect who_may_start(Load { ..new_load(:loaded), truck_id: each("parked", "t9") }).is_empty()
   expect who_may_start(Load { ..new_load(:loaded), shift_id: each("ended", "other") }).is_empty()
+}
+
+test "a load on a parked truck can only start as a query" {
+  for (step, who) in [(Step.loaded, 0), (:tipped(:crusher), 0), (:tipped_unloaded(:crusher), 1)] {
+    load = Load { ..new_load(step), truck_id: "parked", began_parked: true }
+    expect who_may_start(load).size == who
+    expect who_may_start(Load { ..load, began_parked: false }).is_empty()
+    expect who_may_start(Load { ..load, tonnes: 41 }).is_empty()
+  }
+}
+
+// Who may start this load, if the shift "running" ended that long ago.
+fn who_may_start_late(load: Load, ago: Duration) -> List<Role> {
+  var before = sample_state()
+  ending = Ending { by: "fran", at: Moment.epoch() - ago, note: "" }
+  before.shifts.put("running", Shift { ..running_shift(), ending })
+  Role.all.filter(role => is_allowed_on(before, role, db => db.loads.insert("new", load)))
+}
+
+test "between shifts a load can only start as a query, on the last shift, for under an hour" {
+  query = new_load(:tipped_unloaded(:crusher))
+  expect who_may_start_late(query, ago: 1h - 1ms) == [:crusher]
+  expect who_may_start_late(query, ago: 1h).is_empty()
+  expect who_may_start_late(new_load(:loaded), ago: 0s).is_empty()
+  expect who_may_start_late(Load { ..query, shift_id: "ended" }, ago: 0s).is_empty()
+  expect who_may_start(Load { ..query, shift_id: "ended" }).is_empty()
 }
 
 test "a truck can't have two loads on the road, and two shifts can't run" {

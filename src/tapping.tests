@@ -139,12 +139,13 @@ test "an operator who taps the wrong truck sends it to the foreman" with scenari
   })
 }
 
-test "between shifts, only a truck that's on the road can be tapped, and only in"
+test "an hour after a shift, only a truck that's on the road can be tapped, and only in"
     with scenarios, test_tabs {
   play(() => {
     quarry = open_quarry()
     _ = quarry.load(quarry.t2)
     quarry.fran.send(Server.shifts.end(quarry.day, "", none))
+    wait(1h)
     (lou, cy) = (quarry.lou.open_tab("/"), quarry.cy.open_tab("/"))
     expect lou.is_disabled("Mark out T1") and lou.is_disabled("Mark out T2")
     expect strip(lou) == "Nothing can be loaded until the foreman starts a shift."

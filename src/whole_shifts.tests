@@ -50,6 +50,7 @@ data Trip {
   truck: Int,
   shift: Text,
   tonnes: Int,
+  began_parked: Bool,
   status: Status,
   lines: List<Line>,
   arrival: Line? = none,
@@ -58,7 +59,7 @@ data Trip {
 }
 
 data ModelTruck { id: Text, name: Text, payload: Payload, is_parked: Bool = false }
-data ModelShift { id: Text, second: Int, is_running: Bool = true }
+data ModelShift { id: Text, second: Int, is_running: Bool = true, end_second: Int = 0 }
 
 data Model {
   trucks: List<ModelTruck>,
@@ -97,8 +98,17 @@ fn Model.record(edit self, i: Int, step: Step, by: Str, status: Status) {
 
 fn Model.begin_trip(edit self, receipt: Receipt, truck: Int, step: Step, by: Str, status: Status) {
   expect receipt.is_new and (receipt.step, receipt.by) == (step, by)
-  tonnes = @trucks[truck].payload
-  @trips.push(Trip { id: receipt.load_id, truck, shift: @shift().id, tonnes, status, lines: [] })
+  (tonnes, began_parked) = (@trucks[truck].payload, @trucks[truck].is_parked)
+  @trips.push(Trip {
+    id: receipt.load_id,
+    truck,
+    shift: @shift().id,
+    tonnes,
+    began_parked,
+    status,
+    lines: [],
+  })
+
   @record(@trips.size - 1, step, by, status)
 }
 
@@ -115,23 +125,17 @@ fn expect_repeat(receipt: Receipt, trip: Trip, of: Line) {
     and (receipt.load_id, receipt.step, receipt.by) == (trip.id, of.step, of.by)
 }
 
-// A parked truck and an ended shift each refuse a new load. The foreman then puts that right, or
+// A parked truck and an ended shift each refuse a loading. The foreman then puts that right, or
 // most generated moves would be refusals.
-fn Model.clear_the_way(
-  edit self,
-  quarry: Quarry,
-  truck: Int,
-  operator: TestClient,
-  tap: ExportCall<Receipt>,
-) {
+fn Model.clear_the_way(edit self, quarry: Quarry, truck: Int, tap: ExportCall<Receipt>) {
   if @trucks[truck].is_parked {
-    expect_refusal(operator, tap, "is parked")
+    expect_refusal(quarry.lou, tap, "is parked")
     quarry.fran.send(Server.fleet.set_parked(@trucks[truck].id, false))
     @trucks[truck].is_parked = false
   }
 
   if not @shift().is_running {
-    expect_refusal(operator, tap, "No shift is running")
+    expect_refusal(quarry.lou, tap, "No shift is running")
     @hand_over(quarry)
   }
 }
@@ -143,7 +147,7 @@ fn Model.load(edit self, quarry: Quarry, truck: Int, behind: Int) {
     return expect_repeat(quarry.lou.send(tap), trip, trip.lines[0])
   }
 
-  @clear_the_way(quarry, truck, quarry.lou, tap)
+  @clear_the_way(quarry, truck, tap)
   if @trips.find_where(trip => trip.truck == truck and trip.status is :on_road) is some(i) {
     @record(i, :loaded_again, "Lou", :queried)
   }
@@ -168,6 +172,10 @@ fn Model.arrive(edit self, quarry: Quarry, i: Int, point: TipPoint) {
 
 fn Trip.last_line(self) -> Line { @lines[@lines.size - 1] }
 
+fn Model.takes_unloaded(self) -> Bool {
+  @shift().is_running or @second - @shift().end_second < 3600
+}
+
 fn Model.arrive_unloaded(edit self, quarry: Quarry, truck: Int, behind: Int, point: TipPoint) {
   (operator, name) = operator_at(quarry, point)
   tap = Server.marks.arrived_unloaded(@trucks[truck].id, @seen(truck, behind), point)
@@ -181,7 +189,11 @@ fn Model.arrive_unloaded(edit self, quarry: Quarry, truck: Int, behind: Int, poi
     }
   }
 
-  @clear_the_way(quarry, truck, operator, tap)
+  if not @takes_unloaded() {
+    expect_refusal(operator, tap, "No shift is running")
+    @hand_over(quarry)
+  }
+
   @begin_trip(operator.send(tap), truck, :tipped_unloaded(point), name, :queried)
   expect not operator.send(tap).is_new
 }
@@ -264,7 +276,7 @@ fn Model.end_shift(edit self, quarry: Quarry, next: Plan?) {
   ending = Server.shifts.end(@shift().id, "", next)
   if not @shift().is_running { return expect_refusal(quarry.fran, ending, "already ended") }
   quarry.fran.send(ending)
-  @shifts[@shifts.size - 1].is_running = false
+  @shifts[@shifts.size - 1] = ModelShift { ..@shift(), is_running: false, end_second: @second }
 }
 
 fn Model.hand_over(edit self, quarry: Quarry) {
@@ -323,7 +335,7 @@ fn Model.trips_of(self, shift: ModelShift) -> List<Trip> {
 }
 
 fn Model.has_just_come_off_the_road(self, truck: Int) -> Bool {
-  trip = @latest(truck) else return false
+  trip = @trips.last_where(it => it.truck == truck and not it.began_parked) else return false
   end = trip.lines[if trip.lines[0].by == "Lou" { 1 } else { 0 }]
   @second - end.second <= 300
 }
@@ -344,6 +356,10 @@ fn Model.compare_board(self, quarry: Quarry) {
   }
 
   expect shown.queries.count == total(having(@trips, :queried))
+  expect shown.takes_unloaded == @takes_unloaded()
+  parked = [0, 1, 2].filter(i => @trucks[i].is_parked)
+  expect shown.parked.map(it => (it.name, it.latest_load))
+    == parked.map(i => (@trucks[i].name, @latest(i)?.id))
 
   // Each line's name, its tonnes, the load that a tap would name, and its minutes on the road.
   var lines = List<(Text, Int, Text?, Int?)>()
@@ -552,5 +568,18 @@ test "the server agrees with the model about which loads pair" with scenarios {
     // These are 57 minutes apart, and then 60.
     :long_pause, :load(2), :rule(0, :crusher), :long_pause, :pause(4),
     :arrive_unloaded(2, :crusher), :rule(0, :crusher),
+  ])
+}
+
+test "the server agrees with the model about loads that the loader missed" with scenarios {
+  play_moves([
+    // A parked truck keeps its line through another arrival, and then a third doesn't bring it
+    // back.
+    :arrive_unloaded(0, :crusher), :park(0), :pause(3), :arrive_unloaded(0, :stockpile), :pause(4),
+    :set_payload(0, 44), :arrive_unloaded(0, :crusher), :rule(0, :crusher),
+
+    // These come 57 minutes after the second shift, and then 60.
+    :hand_over, :end_shift, :long_pause, :restart, :arrive_unloaded(0, :crusher),
+    :arrive_unloaded(1, :stockpile), :rule(0, :stockpile), :pause(4), :arrive_unloaded(2, :crusher),
   ])
 }

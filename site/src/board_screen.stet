@@ -16,7 +16,7 @@ view BoardScreen() at "/" in Shell {
       <ShiftHeading board={board} is_foreman={@me.role is :foreman}/>
       <BigFigures figures={board.figures} target={board.shift.plan.target}/>
       <div class="below">
-        <TruckLines trucks={board.trucks} role={@me.role} is_running={board.shift.ending is none}/>
+        <TruckLines board={board} role={@me.role}/>
         <QueriesColumn
           queries={board.queries}
           rulings={board.rulings}

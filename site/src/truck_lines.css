@@ -59,3 +59,7 @@ li:has(.mark:active) { background: #f2f2f2 }
 
 /* The look's spinner takes the label's place. */
 .mark[aria-busy=true] span { display: none }
+
+.parked { display: flex; flex-wrap: wrap; gap: 0.5rem; margin-top: 1.25rem }
+.parked h2 { flex-basis: 100%; margin: 0; font-size: 1rem; color: var(--muted-foreground) }
+.parked button { min-width: 4.5rem; min-height: 3rem; font-size: 1rem; font-weight: 700 }

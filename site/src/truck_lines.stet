@@ -1,35 +1,54 @@
 // One line of type for each truck, which grows bolder as the truck becomes overdue.
 import locale
 import ../../share/roles { Role }
-import ../../src/board { Trip, TruckLine }
+import ../../src/board { Board, Trip, TruckLine }
 import ../../src/loads { ShownEntry }
 import ./tapping { Station }
 
-pub view TruckLines(trucks: List<TruckLine>, role: Role, is_running: Bool) {
+pub view TruckLines(board: Board, role: Role) {
   live station = tapping.station_of(role)
+  live is_running = board.shift.ending is none
+  live can_start_load = if @station is some(:face) { @is_running } else { board.takes_unloaded }
 
   <section aria-label="Trucks">
     if @station is some(station) {
-      <tapping.Strip station={station} is_running={is_running}/>
+      <tapping.Strip station={station} is_running={@is_running}/>
     }
-    if trucks.is_empty() {
+    if board.trucks.is_empty() {
       <p class="empty">
         "No trucks are working. "
         if role is :foreman { <a href="/fleet">"Add or unpark one."</a> }
       </p>
     }
     <ul class="trucks">
-      for truck in trucks {
+      for truck in board.trucks {
         <Line truck={truck}>
           if @station is some(station) {
-            <MarkButton truck={truck} station={station} is_running={is_running}/>
+            <MarkButton truck={truck} station={station} can_start_load={@can_start_load}/>
           } else if truck.latest_load is some(id) {
             <a class="cover" href="/loads/{id}" aria-label="{truck.name}'s latest load"></a>
           }
         </Line>
       }
     </ul>
+    if @station is some(:tip(point)) and board.takes_unloaded and not board.parked.is_empty() {
+      <ParkedTrucks trucks={board.parked} station={:tip(point)}/>
+    }
   </section>
+}
+
+view ParkedTrucks(trucks: List<TruckLine>, station: Station) {
+  <div class="parked">
+    <h2>"Has a parked truck come with a load?"</h2>
+    for truck in trucks {
+      <button
+        aria-label="Mark in {truck.name}, which is parked"
+        on.click={await tapping.tap(truck, station)}
+      >
+        {truck.name}
+      </button>
+    }
+  </div>
 }
 
 view Line(truck: TruckLine, children: view()) {
@@ -48,7 +67,7 @@ view Line(truck: TruckLine, children: view()) {
 }
 
 // The button is filled for the trucks that this station is expecting.
-view MarkButton(truck: TruckLine, station: Station, is_running: Bool) {
+view MarkButton(truck: TruckLine, station: Station, can_start_load: Bool) {
   live is_expected = (truck.trip is :on_road(_)) == (station is :tip(_))
   live verb = if station is :face { "Mark out" } else { "Mark in" }
 
@@ -56,7 +75,7 @@ view MarkButton(truck: TruckLine, station: Station, is_running: Bool) {
     class="mark"
     class.primary={@is_expected}
     aria-label="{@verb} {truck.name}"
-    disabled={not is_running and (station is :face or not @is_expected)}
+    disabled={not can_start_load and (station is :face or not @is_expected)}
     on.click={await tapping.tap(truck, station)}
   >
     <span>{@verb}</span>
