@@ -1,10 +1,15 @@
 // Scenes in which an operator says that they tapped the wrong truck.
 import test_tabs { BrowserTab, css }
-import server/scenarios { wait }
+import server/scenarios { TestClient, wait }
 import ./board { big_figures }
 import ./main { play }
-import ./quarry { open_quarry }
+import ./quarry { Quarry, open_quarry }
+import ./rulings { ruling }
+import ./shifts { night_plan }
 import ./tapping { strip }
+import ./fleet
+import ./loads
+import ./marks
 
 // This leaves the list open, if there is one.
 fn offered(tab: BrowserTab) -> List<Text> {
@@ -35,5 +40,59 @@ test "an operator can own up to a mark before their last, even after a reload"
     expect quarry.steps(first) == [:loaded, :tipped(:crusher), :mistapped]
     wait(90s)
     expect not cy.is_visible("Wrong truck?")
+  })
+}
+
+type Event = loading | arrival | other_arrival | settling | pause | handover
+
+// Returns the load that was marked, if one was. A pause is 49 seconds, so six are just in time.
+fn make(quarry: Quarry, event: Event, truck: Int) -> Text? {
+  shown = quarry.lou.send(Server.board.current()) else panic("a shift has been started")
+  line = shown.trucks[truck]
+  match (event, line.latest_load) {
+    (:pause, _) => wait(49s)
+    (:handover, _) => quarry.fran.send(Server.shifts.end(shown.shift.id, "", night_plan))
+    (:settling, some(id)) => quarry.fran.send(ruling(quarry, id, :crusher, "I saw it tip"))
+    (:arrival, some(id)) if line.trip is :on_road(_) =>
+      return quarry.cy.send(Server.marks.arrived(id, :crusher)).load_id
+    (:other_arrival, some(id)) if line.trip is :on_road(_) =>
+      return quarry.sam.send(Server.marks.arrived(id, :stockpile)).load_id
+    else => return quarry.load(line.id, after: line.latest_load)
+  }
+
+  none
+}
+
+// Tries each load in turn, and returns the truck and the minute of each mark that was accepted.
+fn own_up_to_all(operator: TestClient, load_ids: [Text]) -> List<(Text, Text)> {
+  var accepted = List<(Text, Text)>()
+  for id in load_ids {
+    load = operator.send(Server.loads.one(id))
+    operator.send(Server.marks.wrong_truck(id)) catch _ { continue }
+    accepted.push((load.truck, "{"{load.latest.at}"[12..16]} AM"))
+  }
+
+  accepted
+}
+
+test "each operator is offered just the marks that the server lets them own up to, newest first" (
+  events: [(Event, u8); 40],
+) with scenarios, test_tabs {
+  set_time_limit(5m)
+  play(() => {
+    quarry = open_quarry()
+    var newest_first = List<Text>()
+    for (event, truck) in events {
+      id = make(quarry, event, truck % 3) else continue
+      newest_first.retain(other => other != id)
+      newest_first.insert(0, id)
+    }
+
+    quarry.fran.send(Server.fleet.set_parked(quarry.t1, true))
+    for operator in [quarry.lou, quarry.cy, quarry.sam] {
+      marks = offered(operator.open_tab("/"))
+        .map(mark => (Text(mark.cut(',').0), Text(mark.cut_text(" at ").1 else "")))
+      expect marks == own_up_to_all(operator, newest_first)
+    }
   })
 }
