@@ -4,9 +4,6 @@
 - **Should a loading that was a wrong tap part a pair?** Here it does, since it's still a load. Lou
   marks T1 out, taps it again by mistake and owns up, and Cy marks it in. The first and third queries
   are one trip, and the foreman isn't warned. The rule could pass over a load that has no mark.
-- **Should an operator be able to own up to any recent tap?** The page offers "Wrong truck?" only for
-  their last one, for four minutes, and not after a reload. So if they tap the right truck first,
-  the wrong one stands until they tell the foreman. The strip could list their recent taps.
 
 ## Rules that must always hold
 
@@ -36,6 +33,7 @@
 11. The foreman is warned before counting the second load of a pair.
 12. A load that starts between shifts, or on a parked truck, starts as a query, and counts only if a
     foreman settles it.
+13. An operator can own up only to their own marks.
 
 ## Other rules
 - Payloads and targets are whole tonnes. No two trucks share a name, whatever its case, and
@@ -70,7 +68,8 @@
   it out in between. A yes then counts that as another load.
 - An arrival can't be marked on a load that's queried or voided. That's the foreman's to settle.
 - An operator can't undo a wrong tap. For five minutes they can send it to the queries, if nothing
-  else has happened to that load. The page offers that for their last tap, for four of those minutes.
+  else has happened to that load. "Wrong truck?" lists every such mark of theirs, newest first, by
+  truck and time, for the whole five minutes and on any device. Picking one asks first.
 - A foreman can settle or void a load in any state, even after its shift has ended, and can correct
   an earlier ruling with a new one.
 - Two loads are a *pair* when they're one truck's, one straight after the other, in whatever shifts,

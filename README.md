@@ -22,7 +22,7 @@ A tap needs a connection. The page keeps trying for 30 seconds, and then names t
 - A loader's mark adds a load just when their screen has the truck's latest one, the truck isn't parked and a shift is running. The trip that the truck had on the road becomes a query, and no other load is touched. A second mark of that departure is a repeat if its screen hasn't seen the first. If it has, only the page's question stands between that and a new load.
 - At the operator's own station, the first mark of an arrival delivers that load alone, and a second is a repeat. A queried or voided load is refused.
 - An arrival with no loading is a repeat if the truck's latest load was marked in, or was settled as delivered while on the road, less than two minutes away, and that wasn't called a wrong tap. Otherwise it adds one query just when the screen has the truck's latest load, the truck isn't on the road, and a shift is running or ended less than an hour ago. The truck may be parked.
-- An operator can query a load until the server's clock is five minutes past their mark, while their own loading or delivery is its last line.
+- An operator can query a load until the server's clock is five minutes past their mark, while their own loading or delivery is its last line. The list that they're sent has just those loads. Its order, trucks and times are only tested.
 - A ruling is accepted on any load whose whole history the foreman has seen, except that one which settles a load has to name each delivered load that pairs with it. So two foremen, or a screen that's behind, can't count both of a pair unawares. That the page names such a load only after a yes is only tested.
 - A ruling adds the foreman's verdict, tipping point and reason to that load, and changes nothing else.
 
@@ -44,7 +44,7 @@ A tap needs a connection. The page keeps trying for 30 seconds, and then names t
 - They're about loads, and can't tell that two loads were one trip. That can happen if an arrival is tapped again after two minutes, or after the loader has marked the truck out again. The page then asks first and names the earlier mark, which is only tested.
 - The foreman is warned only of a *pair*: one truck's loads, one straight after the other, first marked less than an hour apart, with only the loader's mark on one and only a tipping point's on the other. One trip can still be settled twice with no warning if its marks are an hour or more apart, if either load has both marks, or if another load comes between them, even a wrong tap. A pair can also be two real trips.
 - They take the store's word for its tables and indexes, and for giving later rows higher ids, which is what "latest" and "newest" mean above. They trust the library to say who is calling, and in what role.
-- They say nothing of a call that panics, or of a save that the disk refuses. That the board, the list, a load's page and a ruling's dialog answer at all is only tested.
+- They say nothing of a call that panics, or of a save that the disk refuses. That the board, the list, a load's page, a ruling's dialog and an operator's recent marks answer at all is only tested.
 - The rules are about changes, so they don't cover rows that another release saved.
 - They end at the server's reply. The page isn't proved, and nor is the download, which the page writes.
 

@@ -21,14 +21,21 @@ pub fn check_station(tx: Tx, station: Role) {
   fail calls.forbidden("That mark is for the {operator} operator, and your job is “{role.label}”.")
 }
 
-// Returns the load if the last thing that happened to it was the caller's own mark.
-pub fn load_with_own_mark(db: State, tx: Tx, id: Str) -> Load {
-  if roles.with_rank(tx.role) is not :loader | :crusher | :stockpile {
+pub fn check_may_own_up(rank: Int) {
+  if roles.with_rank(rank) is not :loader | :crusher | :stockpile {
     fail calls.forbidden("Only an operator can say that they tapped the wrong truck.")
   }
+}
 
+pub fn ends_in_own_mark(load: Load, user_id: Str) -> Bool {
+  load.latest.by == user_id and load.latest.step is :loaded | :tipped(_)
+}
+
+// Returns the load if the last thing that happened to it was the caller's own mark.
+pub fn load_with_own_mark(db: State, tx: Tx, id: Str) -> Load {
+  check_may_own_up(tx.role)
   load = find_load(db, id)
-  if load.latest.by != tx.user_id or load.latest.step is not :loaded | :tipped(_) {
+  if not ends_in_own_mark(load, tx.user_id) {
     fail calls.forbidden("Your mark isn't the last on that load. Ask the foreman to put it right.")
   }
 

@@ -104,10 +104,11 @@ const beyond_a_viewer = """
   /_calls/board/* /_calls/loads/* /_calls/reports/*
   """
 
-const beyond_a_loader = "{beyond_a_viewer} /_calls/marks/loaded /_calls/marks/wrong_truck"
+const owning_up = "/_calls/marks/own_recent /_calls/marks/wrong_truck"
+const beyond_a_loader = "{beyond_a_viewer} {owning_up} /_calls/marks/loaded"
 
 const beyond_a_tipping_point =
-  "{beyond_a_viewer} /_calls/marks/arrived /_calls/marks/arrived_unloaded /_calls/marks/wrong_truck"
+  "{beyond_a_viewer} {owning_up} /_calls/marks/arrived /_calls/marks/arrived_unloaded"
 
 const beyond_a_visitor =
   "/_calls/* except /_calls/account/sign_in /_calls/reset/* /_calls/session /_calls/sign_out"

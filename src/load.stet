@@ -133,7 +133,8 @@ pub fn Load.followed_by(self, entry: Entry) -> Load {
 pub data LoadIndexes {
   shift: store.Index<Text>,
   truck: store.Index<Text>,
-  on_road: store.Index<Text>,  // by truck
+  on_road: store.Index<Text>,   // by truck
+  marked: store.Index<Moment>,  // if its last line could be called a wrong tap
   queried: store.Index<Moment>,
   ruled: store.Index<Moment>,
 }
@@ -145,6 +146,7 @@ pub LoadIndexes is store.Indexes<Text, Load> {
 
     // The key is unique, so the store refuses a second load on the road for one truck.
     if load.status() is :on_road { @on_road.add_unique(load.truck_id) }
+    if load.latest.step is :loaded | :tipped(_) { @marked.add(load.latest.at) }
     if load.status() is :queried { @queried.add(load.latest.at) }
     if load.latest.step is :settled(_, _) | :voided(_) { @ruled.add(load.latest.at) }
   }

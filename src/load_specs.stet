@@ -51,6 +51,14 @@ pub spec fn has_started(
     and load.latest == first
 }
 
+// Whether a load's last line is this user's loading or delivery, and is at most five minutes old.
+pub spec fn may_own_up(db: State, id: Text, user_id: Text, now: Moment) -> Bool {
+  db.loads.row(id)?.latest is some(mark)
+    and mark.step is :loaded | :tipped(_)
+    and mark.by == user_id
+    and now - mark.at <= 5m
+}
+
 // Whether one load has gained this line, and nothing else has changed.
 pub spec fn has_added_line(db: State, before: State, id: Text, added: Entry) -> Bool {
   before.loads.row(id) is some(was)

@@ -3,14 +3,15 @@
 // Each call names the load that the operator's screen had for that truck. That's how two people's
 // taps for one departure or arrival are told from two trips, however late either comes.
 import calls
-import server/backend { Tx }
+import server/backend { Now, Tx, User }
 import ../share/roles
 import ../share/steps { Status, Step, TipPoint }
 import ./access
 import ./account
 import ./load { Entry, Load }
 import ./load_specs {
-  arrivals_go_to, has_added_line, has_started, is_up_to_date, line, takes_loads, works_at,
+  arrivals_go_to, has_added_line, has_started, is_up_to_date, line, may_own_up, takes_loads,
+  works_at,
 }
 import ./state { State }
 import ./truck { Truck }
@@ -172,15 +173,40 @@ export mutation arrived_unloaded(
   add(edit db, edit tx, new_load(db, tx, truck_id, shift_id, :tipped_unloaded(point)))
 }
 
+pub data OwnMark { key load_id: Text, truck: Text, step: Step, at: Moment }
+
+// The caller's marks that can still be called wrong taps, newest first.
+export query own_recent(user: User, db: State, now: Now) -> List<OwnMark> {
+  // These are just the loads that `wrong_truck` would accept from them now.
+  claim if succeeds {
+    every mark in result { may_own_up(db, mark.load_id, user.id, now) }
+  }
+
+  claim if succeeds {
+    every id: Text {
+      if may_own_up(db, id, user.id, now) {
+        any mark in result { mark.load_id == id }
+      }
+    }
+  }
+
+  access.check_may_own_up(user.role)
+  var own = List<OwnMark>()
+  for (load_id, load) in db.marked_since(now - time_to_own_up) {
+    if not access.ends_in_own_mark(load, user.id) { continue }
+    truck = access.find_truck(db, load.truck_id).name
+    own.push(OwnMark { load_id, truck, step: load.latest.step, at: load.latest.at })
+  }
+
+  own
+}
+
 // Only a foreman can void a load, so this makes it a query.
 export mutation wrong_truck(edit db: State, edit tx: Tx, load_id: Text) {
   // An operator can query a load for five minutes, while their own mark is the last thing on it.
   claim succeeds
     == (roles.with_rank((old tx).role) is :loader | :crusher | :stockpile
-      and (old db).loads.row(load_id)?.latest is some(mark)
-      and mark.step is :loaded | :tipped(_)
-      and mark.by == (old tx).user_id
-      and (old tx).now - mark.at <= 5m)
+      and may_own_up(old db, load_id, (old tx).user_id, (old tx).now))
   claim if succeeds {
     has_added_line(db, old db, load_id, line(old tx, :mistapped))
   } else {

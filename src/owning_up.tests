@@ -3,6 +3,7 @@ import test_tabs { BrowserTab, css }
 import server/scenarios { TestClient, wait }
 import ./board { big_figures }
 import ./main { play }
+import ./people { id_of, invited }
 import ./quarry { Quarry, open_quarry }
 import ./rulings { ruling }
 import ./shifts { night_plan }
@@ -40,6 +41,53 @@ test "an operator can own up to a mark before their last, even after a reload"
     expect quarry.steps(first) == [:loaded, :tipped(:crusher), :mistapped]
     wait(90s)
     expect not cy.is_visible("Wrong truck?")
+  })
+}
+
+test "a mark is offered for its whole five minutes, and to nobody else at that station"
+    with scenarios, test_tabs {
+  play(() => {
+    quarry = open_quarry()
+    di = invited("Di", :crusher).0
+    load = quarry.load(quarry.t1)
+    quarry.crush(load)
+    _ = quarry.load(quarry.t1, after: load)
+    expect offered(di.open_tab("/")).is_empty()
+    expect di.send(Server.marks.wrong_truck(load)) fails e and e.kind is :forbidden
+
+    cy = quarry.cy.open_tab("/")
+    wait(299s)
+    expect offered(cy) == ["T1, marked in at 9:00 AM"]
+    wait(4s)
+    expect cy.count(css("dialog li")) == 0 and cy.has_text(css("dialog"), "Ask the foreman")
+  })
+}
+
+test "the question goes with its mark, and doesn't pass to the next in the list"
+    with scenarios, test_tabs {
+  play(() => {
+    quarry = open_quarry()
+    (first, second) = (quarry.load(quarry.t1), quarry.load(quarry.t2))
+    lou = quarry.lou.open_tab("/")
+    lou.click("Wrong truck?")
+    lou.click("T2, marked out at 9:00 AM")
+    quarry.crush(second)
+    wait(3s)
+    expect not lou.is_visible("Yes, wrong truck")
+    expect lou.screen().contains("changed before you could answer “Did you tap T2 by mistake")
+    expect quarry.steps(first) == [:loaded] and quarry.steps(second).size == 2
+  })
+}
+
+test "someone who leaves their station is offered nothing, and keeps their board"
+    with scenarios, test_tabs {
+  play(() => {
+    quarry = open_quarry()
+    lou = quarry.lou.open_tab("/")
+    lou.click("Mark out T1")
+    quarry.fran.send(Server.people.set_role(id_of(quarry.fran, "Lou"), :viewer))
+    wait(5s)
+    expect lou.texts(css("button")) == ["Sign out"] and big_figures(lou)[1] == "40t"
   })
 }
 

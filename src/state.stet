@@ -87,6 +87,20 @@ pub fn State.load_on_road(self, truck_id: Str) -> (Text, Load)? {
   @loads.find(it => it.on_road, truck_id)
 }
 
+// The loads whose last line is a loading or a delivery by two marks, from then on. Newest first.
+pub fn State.marked_since(self, since: Moment) -> List<(Text, Load)> {
+  claim every row in result { @loads.row(row.0) == row.1 and row.1.latest.at >= since }
+  claim every id: Text {
+    if @loads.row(id)?.latest is some(mark)
+        and mark.step is :loaded | :tipped(_)
+        and mark.at >= since {
+      any row in result { row.0 == id }
+    }
+  }
+
+  @loads.all_by(it => it.marked).from(since).reversed().to_list()
+}
+
 pub fn State.latest_load(self, truck_id: Str) -> (Text, Load)? {
   claim if result is some((id, load)) { @loads.row(id) == load and load.truck_id == truck_id }
   claim every id: Text {

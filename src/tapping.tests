@@ -133,6 +133,7 @@ test "an operator who taps the wrong truck sends it to the foreman" with scenari
     lou = quarry.lou.open_tab("/")
     lou.click("Mark out T1")
     lou.click("Wrong truck?")
+    lou.click("T1, marked out at 9:00 AM")
     lou.click("Yes, wrong truck")
     expect strip(lou) == "T1 has gone to the foreman as a query."
     expect trips(lou)[0] == "Last load queried" and big_figures(lou)[1] == "0t"

@@ -7,6 +7,7 @@ import ../../share/steps { TipPoint }
 import ../../share/roles { Role }
 import ../../src/board { TruckLine }
 import ../../src/marks { Receipt }
+import ./owning_up { OwnUpDialog }
 
 pub type Station = face | tip(TipPoint)
 
@@ -17,24 +18,22 @@ pub table station_of(role: Role) -> Station? {
   :viewer or :foreman => none
 }
 
-data Tap { truck: Text, receipt: Receipt }
+// What the strip says of the operator's last tap.
+var answer: Text? = none
 
-var last_tap: Tap? = none
-
-// The strip forgets a tap before it's too old to be called a wrong one.
-action remember(tap: Tap) {
+action tell(words: Text) {
   restart if running
 
-  @last_tap = tap
+  @answer = words
   await sleep(4m)
-  @last_tap = none
+  @answer = none
 }
 
 // `truck` is the line as it was when it was tapped, so an answer to a question is about that trip.
 pub fn tap(take truck: TruckLine, station: Station) {
   if not await is_meant(truck, station) { return }
   receipt = await send(truck, station) catch error { return report(truck.name, error) }
-  remember(Tap { truck: truck.name, receipt })
+  tell(outcome_words(truck.name, receipt))
 }
 
 // A tap asks first if it would make a query for the foreman, or might count one arrival twice.
@@ -96,43 +95,46 @@ fn report(truck: Str, error: CallError) {
 
 // This keeps its height whatever it says, so that the trucks below don't move.
 pub view Strip(station: Station, is_running: Bool) {
-  <div class="strip" class.answered={@last_tap is not none}>
+  live own_marks = Server.marks.own_recent()
+  var is_owning_up = false
+
+  <div class="strip" class.answered={@answer is not none}>
     <p role="status">
-      match (@last_tap, station) {
-        (some(tap), _) => "{outcome_words(tap)}"
+      match (@answer, station) {
+        (some(words), _) => "{words}"
         (none, :face) if not is_running => "Nothing can be loaded until the foreman starts a shift."
         (none, :face) => "Tap a truck as it leaves the face."
         (none, :tip(point)) => "Tap a truck as it arrives at the {point.name}."
       }
     </p>
-    if @last_tap is some(tap) and tap.receipt.is_new and tap.receipt.step is :loaded | :tipped(_) {
-      <button on.click={await own_up(tap)}>"Wrong truck?"</button>
+    if @own_marks?.is_empty() == false {
+      <button on.click={@is_owning_up = true}>"Wrong truck?"</button>
     }
   </div>
+  if @is_owning_up and @own_marks is some(own_marks) {
+    <OwnUpDialog
+      own_marks={own_marks}
+      on.sent={
+        tell(queried_words(value))
+        @is_owning_up = false
+      }
+      on.close={@is_owning_up = false}
+    />
+  }
 }
 
-fn own_up(take tap: Tap) {
-  is_sure = await dialog.confirm(
-    "Did you tap {tap.truck} by mistake?",
-    detail: "That load will go to the foreman as a query. Then tap the truck that you meant.",
-    accept: "Yes, wrong truck",
-  )
+fn queried_words(truck: Str) -> Text { "{truck} has gone to the foreman as a query." }
 
-  if not is_sure { return }
-  await Server.marks.wrong_truck(tap.receipt.load_id)
-  remember(Tap { ..tap, receipt: Receipt { ..tap.receipt, step: :mistapped } })
-}
-
-fn outcome_words(tap: Tap) -> Text {
-  Receipt { is_new, step, by, at, .. } = tap.receipt
+fn outcome_words(truck: Str, receipt: Receipt) -> Text {
+  Receipt { is_new, step, by, at, .. } = receipt
   time = locale.moment_time(at)
   if not is_new {
-    return "{by} already marked {tap.truck} at {time}, so your tap added nothing."
+    return "{by} already marked {truck} at {time}, so your tap added nothing."
   }
 
   match step {
-    :loaded => "{tap.truck} marked as loaded at {time}."
-    :tipped(_) => "{tap.truck} marked as arrived at {time}."
-    else => "{tap.truck} has gone to the foreman as a query."
+    :loaded => "{truck} marked as loaded at {time}."
+    :tipped(_) => "{truck} marked as arrived at {time}."
+    else => queried_words(truck)
   }
 }
