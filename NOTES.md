@@ -57,6 +57,10 @@
 - A foreman doesn't tap for an operator. They can move someone else to that station, or settle the
   load with a reason.
 - A tap is given up after 30 seconds without a signal, and isn't sent later.
+- Taps that are lost or refused share one notice. It names each truck, counts repeated taps, and says
+  whether it wasn't marked or may not have been, and why. It stays on every screen until it's
+  dismissed or the page is reloaded, even if that truck is then marked. Every truck can still be
+  tapped while it shows, so a very long one scrolls.
 - Two people marking the same departure count it once. Loading a truck that's still on the road asks
   first.
 - An arrival that the loader never marked becomes a query. Less than two minutes from the arrival of

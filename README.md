@@ -6,7 +6,7 @@ A quarry's shared shift scoreboard. The loader taps a truck as it leaves the fac
 
 Open http://127.0.0.1:8080 and sign in as that first foreman. Add the trucks, invite the crew and start a shift. `stet run` prints each invitation's link in place of mailing it. With no settings the server starts too, but nobody can sign in. `stet test` runs the tests, which need Node 22.15 or later and Chromium.
 
-A tap needs a connection. The page keeps trying for 30 seconds, and then names the truck that wasn't marked.
+A tap needs a connection. The page keeps trying for 30 seconds, and then one notice names each truck that wasn't marked.
 
 ## What's proved, and what's only tested
 
@@ -58,7 +58,7 @@ The tests include people acting at once, lost replies and crashes. src/whole_shi
 - src/ is the server. Start with load.stet, load_rules.stet and marks.stet. access.stet says who may do what.
 - site/ is the page, which starts in site/src/app.stet. share/ has what both sides use: the roles, a load's steps and how text shows.
 - No table is private, since the whole crew may read the whole tally. Only foremen see email addresses. Any foreman can demote or disable another.
-- The tables are extra/data_table, and the dialogs, toasts and icons are Stet's too. widgets/relative_time was left out because it goes by the device's clock, and overdue times have to go by the server's. The truck lines aren't a data table because each is one line of type and one large button, in an order that never changes.
+- The tables are extra/data_table, and the dialogs, toasts and icons are Stet's too. widgets/relative_time was left out because it goes by the device's clock, and overdue times have to go by the server's. The notice of lost taps isn't a toast, because even one toast covers a truck's line on a phone. Parked trucks are plain buttons and not a menu, to be one large tap in gloves. The truck lines aren't a data table because each is one line of type and one large button, in an order that never changes.
 
 ## Putting it online
 Stet's pages are experimental.

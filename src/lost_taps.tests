@@ -1,6 +1,7 @@
 // Scenes about the notice of taps that didn't get through.
 import test_tabs { BrowserTab, css }
 import server/scenarios { becomes_true, wait }
+import ./board { big_figures }
 import ./fleet { add_truck }
 import ./main { play }
 import ./quarry { open_quarry }
@@ -35,6 +36,46 @@ test "nine lost taps make one notice, and each truck can be tapped while it show
     expect lou.count(warning) == 1
     for truck in trucks { mark_out(lou, truck) }
     expect lou.has_text(warning, "T1, T2, T3, T4, T5, T6, T7, T8, and T9 weren't marked.")
+  })
+}
+
+test "the notice says what became of each tap, and stays until it's dismissed"
+    with scenarios, test_tabs {
+  set_time_limit(2m)
+  play(() => {
+    quarry = open_quarry()
+    _ = quarry.load(quarry.t3)
+    lou = quarry.lou.open_tab("/")
+    lose_taps(lou, ["T1", "T2"])
+    lou.click("Mark out T3")
+    quarry.fran.send(Server.fleet.set_parked(quarry.t3, true))
+    lou.click("Yes, it's a new load")
+    lose_taps(lou, ["T1"])
+    lou.click("Reports")
+    wait(20m)
+    lou.click("Board")
+    expect lou.texts(css(".lost-taps p")) == [
+      "T1 (2 taps) and T2 weren't marked. The server can't be reached. Please try again.",
+      "T3 wasn't marked. T3 is parked. Ask the foreman to unpark it.",
+    ]
+
+    lou.click(css(".lost-taps button"))
+    expect lou.count(warning) == 0
+  })
+}
+
+test "a tap whose answer is lost isn't said to be unmarked" with scenarios, test_tabs {
+  set_time_limit(2m)
+  play(() => {
+    quarry = open_quarry()
+    lou = quarry.lou.open_tab("/")
+    lose_taps(lou, ["T2"])
+    lou.set_network(:lost_reply(1000))
+    lou.click("Mark out T1")
+    wait(5m)
+    expect lou.texts(css(".lost-taps p")).map(it => Text(it.cut('.').0))
+      == ["T1 may not have been marked", "T2 wasn't marked"]
+    expect big_figures(quarry.cy.open_tab("/"))[1] == "40t"
   })
 }
 

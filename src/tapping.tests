@@ -86,8 +86,8 @@ test "taps that are lost to a bad signal are each reported by name" with scenari
     wait(40s)
     lou.set_network(:ok)
     wait(2m)
-    expect lou.texts(css(".toast")).map(it => Text(it.cut('.').0)).sorted()
-      == ["T1 wasn't marked", "T3 wasn't marked"]
+    expect lou.texts(css(".lost-taps p")).map(it => Text(it.cut('.').0))
+      == ["T1 and T3 weren't marked"]
     expect big_figures(lou)[1] == "0t"
   })
 }

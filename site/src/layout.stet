@@ -4,6 +4,7 @@ import router
 import widgets/dialog
 import widgets/toasts
 import ../../src/account
+import ./lost_taps { LostTaps }
 import ./sign_in { SignInAgain }
 
 // Goes around every screen, including those for visitors. It's always light, since black on white
@@ -45,6 +46,7 @@ pub view Shell(children: view()) in Layout {
       </div>
     </header>
     children()
+    <LostTaps/>
     <dialog.ConfirmDialog/>
     <toasts.ToastList/>
   </div>

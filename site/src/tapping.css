@@ -1,6 +1,6 @@
 .strip {
   position: sticky;
-  top: 3.25rem;
+  top: calc(3.25rem + var(--notice-height));
   z-index: 1;
   display: flex;
   align-items: center;

@@ -1,12 +1,11 @@
 // What happens when an operator taps a truck, and the strip that tells them how it went.
-import calls { CallError }
 import locale
 import widgets/dialog
-import widgets/toasts
 import ../../share/steps { TipPoint }
 import ../../share/roles { Role }
 import ../../src/board { TruckLine }
 import ../../src/marks { Receipt }
+import ./lost_taps
 import ./owning_up { OwnUpDialog }
 
 pub type Station = face | tip(TipPoint)
@@ -32,7 +31,7 @@ action tell(words: Text) {
 // `truck` is the line as it was when it was tapped, so an answer to a question is about that trip.
 pub fn tap(take truck: TruckLine, station: Station) {
   if not await is_meant(truck, station) { return }
-  receipt = await send(truck, station) catch error { return report(truck.name, error) }
+  receipt = await send(truck, station) catch error { return lost_taps.report(truck.name, error) }
   tell(outcome_words(truck.name, receipt))
 }
 
@@ -86,19 +85,16 @@ fn has_loaders_mark(truck: TruckLine) -> Bool {
   }
 }
 
-// This names the truck and stays until it's dismissed, since the operator may have tapped others
-// and looked away by the time that the page gives up on a bad signal.
-fn report(truck: Str, error: CallError) {
-  outcome = if error.kind is :uncertain { "may not have been marked" } else { "wasn't marked" }
-  toasts.show("{truck} {outcome}. {error.message}", kind: :error, duration: 0s)
-}
-
 // This keeps its height whatever it says, so that the trucks below don't move.
 pub view Strip(station: Station, is_running: Bool) {
   live own_marks = Server.marks.own_recent()
   var is_owning_up = false
 
-  <div class="strip" class.answered={@answer is not none}>
+  <div
+    class="strip"
+    class.answered={@answer is not none}
+    style.--notice-height="{lost_taps.height}px"
+  >
     <p role="status">
       match (@answer, station) {
         (some(words), _) => "{words}"
