@@ -1,4 +1,5 @@
 // Scenes in which a load that the loader missed arrives between shifts, or on a parked truck.
+import tasks
 import test_tabs { css }
 import server/scenarios { wait }
 import ./board { big_figures }
@@ -12,7 +13,8 @@ import ./fleet
 import ./loads
 import ./marks
 import ./reports
-import ./shifts
+import ./shifts { night_plan }
+import ../share/steps
 
 test "for an hour after a shift, an arrival with no loading is a query on that shift"
     with scenarios, test_tabs {
@@ -79,5 +81,24 @@ test "a parked truck is marked in from below the lines, which stay where they ar
     query = quarry.lou.send(Server.loads.queries()).newest[0].id
     expect quarry.lou.send(Server.marks.loaded(quarry.t1, query)) fails e
       and e.message.contains("T1 is parked")
+  })
+}
+
+test "two people who mark a parked truck in as the next shift starts make one query"
+    with scenarios {
+  play(() => {
+    quarry = open_quarry()
+    quarry.fran.send(Server.fleet.set_parked(quarry.t1, true))
+    quarry.fran.send(Server.shifts.end(quarry.day, "", none))
+    taps = [(quarry.cy, steps.TipPoint.crusher), (quarry.sam, steps.TipPoint.stockpile)]
+    simulate(only: [], () => {
+      ids = tasks.map_index(3, i => {
+        if i == 2 { return quarry.fran.send(Server.shifts.start(night_plan)) }
+        taps[i].0.send(Server.marks.arrived_unloaded(quarry.t1, none, taps[i].1)).load_id
+      })
+
+      rows = [quarry.day, ids[2]].flat_map(shift => quarry.cy.send(Server.reports.log(shift)))
+      expect ids[0] == ids[1] and rows.map(row => (row.id, row.status)) == [(ids[0], :queried)]
+    })
   })
 }
