@@ -1,9 +1,12 @@
 # Notes
 
 ## Open questions
-- **Should a loading that was a wrong tap part a pair?** Here it does, since it's still a load. Lou
-  marks T1 out, taps it again by mistake and owns up, and Cy marks it in. The first and third queries
-  are one trip, and the foreman isn't warned. The rule could pass over a load that has no mark.
+- **Should an operator be able to own up to a kept tap that leaves its load a query?** Here they
+  can't, as with any arrival that starts as a query, since the foreman already has it. So a wrong
+  one is still a mark, and the other end's kept tap could join it.
+- **Has a load "started parked" if its truck was parked after the tap, but before that got through?**
+  Here it has, since the time of a parking isn't saved. So if the other end's kept tap joins it,
+  it has both marks and is still the foreman's to settle.
 
 ## Rules that must always hold
 
@@ -28,12 +31,51 @@
 8. A new load belongs to the running shift, and weighs its truck's payload at that moment. For
    less than an hour after a shift ends, while none is running, an arrival with no loading belongs
    to the shift that has just ended. The loader can't load between shifts, or load a parked truck.
+   A kept tap goes by the shift at its own time, even one that has since ended, and by the payload
+   when it gets through. A kept loading of a truck that's parked by then is a query.
 9. Only a foreman changes the fleet, the shifts or the crew.
 10. At most one shift runs at a time, and a shift that has ended is never reopened or replanned.
 11. The foreman is warned before counting the second load of a pair.
 12. A load that starts between shifts, or on a parked truck, starts as a query, and counts only if a
     foreman settles it.
 13. An operator can own up only to their own marks.
+14. A kept tap takes effect at most once, however often it's sent, and is never dropped without its
+    maker being told.
+15. A kept tap never overturns a foreman's ruling, and nor does owning up.
+
+## Kept taps
+- A tap is *kept* on the device if there's no signal, if it gets no answer in ten seconds or the
+  session has ended, or if others are waiting. Kept taps outlast a reload, a closed page and a
+  sign-out. They're sent by themselves, oldest first, within a minute of the signal's return, while
+  the page is open under their maker's sign-in. A device with no room to keep one says so.
+- The operator sees how many are waiting, and each truck's line shows its own. A tap that's going to
+  be kept asks no questions, and any truck can be tapped, since the board may be behind. With no
+  signal, everyone's board says when it was last up to date. None of this moves or covers a line.
+- A kept tap's time is the server's clock less how long it waited, and is never in the future.
+  That's its mark's time everywhere, and the history also shows when it got through.
+- It's matched against that truck's marks in order of time, in whatever shifts, leaving out wrong
+  taps. At a tie, a loading comes first. The first of these that fits is used:
+  1. It's refused if it waited 12 hours or more, if its maker no longer works that station, or if
+     it's a loading made while no shift ran.
+  2. It's a repeat, and adds nothing, if the same end has a mark less than two minutes away. The two
+     tipping points are one end.
+  3. A loading joins the load of the next mark, and an arrival that of the previous mark, if that
+     load has only the other end's mark and no wrong tap. The marks must be less than an hour
+     apart, unless the load is on the road. It keeps its shift and tonnes, and is delivered, as
+     marked at both ends. But if a foreman has ruled on it, or it started between shifts or parked,
+     the mark only goes in its history and that end's tally.
+  4. Otherwise it starts a load, in the shift that would have taken it at its time, or is refused
+     if there's none. An arrival starts as a query. So does a loading whose truck has a later mark
+     or is now parked, and that touches no other load. Any other loading goes on the road, and
+     makes a query of the trip before, if that's still on the road.
+- Each such query says why it's one, and is as new as its getting through.
+- The notice of lost taps names each refused tap, with its time and the reason, and keeps it until
+  it's dismissed, even through a reload.
+- The five minutes for owning up run from when a kept tap gets through. Rulings and owning up need
+  a signal.
+- A truck's loads are in the order of their first marks. Its line shows the one that's on the road,
+  or else the one with its newest mark. If the server's clock is set back, the next load still comes
+  last, and kept taps are then matched only with the loads from that one on.
 
 ## Other rules
 - Payloads and targets are whole tonnes. No two trucks share a name, whatever its case, and
@@ -56,11 +98,10 @@
   that back lengthens whatever is being timed, such as the five minutes for a wrong tap.
 - A foreman doesn't tap for an operator. They can move someone else to that station, or settle the
   load with a reason.
-- A tap is given up after 30 seconds without a signal, and isn't sent later.
 - Taps that are lost or refused share one notice. It names each truck, counts repeated taps, and says
   whether it wasn't marked or may not have been, and why. It stays on every screen until it's
-  dismissed or the page is reloaded, even if that truck is then marked. Every truck can still be
-  tapped while it shows, so a very long one scrolls.
+  dismissed, even if that truck is then marked. A reload clears the taps that weren't kept. Every
+  truck can still be tapped while it shows, so a very long one scrolls.
 - Two people marking the same departure count it once. Loading a truck that's still on the road asks
   first.
 - An arrival that the loader never marked becomes a query. Less than two minutes from the arrival of
@@ -70,7 +111,8 @@
 - Marking in a truck that has no load on the road asks first, and names whoever has marked it in
   within the last hour. So does marking one in again inside two minutes, when the loader has marked
   it out in between. A yes then counts that as another load.
-- An arrival can't be marked on a load that's queried or voided. That's the foreman's to settle.
+- Unless it was kept, an arrival can't be marked on a load that's queried or voided. That's the
+  foreman's to settle.
 - An operator can't undo a wrong tap. For five minutes they can send it to the queries, if nothing
   else has happened to that load. "Wrong truck?" lists every such mark of theirs, newest first, by
   truck and time, for the whole five minutes and on any device. Picking one asks first.
@@ -79,6 +121,7 @@
 - Two loads are a *pair* when they're one truck's, one straight after the other, in whatever shifts,
   first marked less than an hour apart, and one has only the loader's mark and the other only a
   tipping point's. A mark that was called a wrong tap is no mark here, and a ruling isn't a mark.
+  A loading that was a wrong tap is still a load, and parts those on either side of it.
 - A ruling shows each load that pairs with this one and is queried or delivered, with its state and
   history, and says that they may be one trip. If one is delivered, settling this one as delivered
   asks first, even as a correction, and a yes counts both. Voiding never asks. If the other was
