@@ -140,14 +140,9 @@ fn truck_lines(db: State, shift_id: Str, now: Moment) -> (List<TruckLine>, List<
 // If a parked truck's line went as its trip ended, a second tap would land on the next truck.
 // A load that began while it was parked is passed over, or that mark would bring its line back.
 fn may_still_be_tapped(db: State, truck_id: Str, now: Moment) -> Bool {
-  for row in db.loads.all_with_key(it => it.truck, truck_id).reversed() {
-    load = row.value()
-    end = load.trip_end() else return true
-    if now - end.at > marks.time_to_own_up { break }
-    if not load.began_parked { return true }
-  }
-
-  false
+  ended = db.loads.all_by(it => it.trip_ended).under(truck_id)
+  db.load_on_road(truck_id) is not none
+    or ended.from((truck_id, now - marks.time_to_own_up)).count() > 0
 }
 
 // Nobody is still tapping an arrival that's this old.
@@ -156,15 +151,15 @@ const oldest_recent_arrival = 1h
 // This looks past the truck's latest load and past a handover, since either can come between two
 // people's taps.
 fn recent_arrival(db: State, truck_id: Str, now: Moment) -> Arrival? {
-  for row in db.loads.all_with_key(it => it.truck, truck_id).reversed() {
+  for row in db.loads.all_by(it => it.last_marked).under(truck_id).reversed() {
     load = row.value()
     if load.standing_arrival() is some(mark) and now - mark.at < oldest_recent_arrival {
       is_fresh = load.fresh_arrival(now) is not none
       return Arrival { by: account.name_of(db, mark.by), at: mark.at, is_fresh }
     }
 
-    // Each earlier load had left the road by the time that this one began.
-    if now - load.first().at >= oldest_recent_arrival { break }
+    // Each earlier load had left the road by the time that this one was last marked.
+    if now - load.last_marked_at() >= oldest_recent_arrival { break }
   }
 
   none

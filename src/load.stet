@@ -14,6 +14,7 @@ pub data Load {
   shift_id: Text,
   tonnes: Payload,
   began_parked: Bool = false,  // Whether its truck was parked when it was first marked.
+  era: Int = 0,  // How often the clock had been set back behind this truck's newest mark.
   earlier: List<Entry> = [],
   latest: Entry,
 }
@@ -56,7 +57,7 @@ pub spec fn Load.has_just_been_delivered(self, now: Moment) -> Bool {
 // Whether this is the load that `was` there, with one more line and no other change.
 pub spec fn Load.continues(self, was: Load, line: Entry) -> Bool {
   (@truck_id, @shift_id, @tonnes) == (was.truck_id, was.shift_id, was.tonnes)
-    and @began_parked == was.began_parked
+    and (@began_parked, @era) == (was.began_parked, was.era)
     and @earlier == was.lines()
     and @latest == line
 }
@@ -77,6 +78,14 @@ pub fn Load.arrival(self) -> Entry? {
   claim (result is not none) == @was_marked_in()
 
   @history().first_where(entry => entry.step is :tipped(_) | :tipped_unloaded(_))
+}
+
+// A truck's loads are in this order, and then in that of their ids.
+pub fn Load.place(self) -> (Text, Int, Moment) { (@truck_id, @era, @first().at) }
+
+pub fn Load.last_marked_at(self) -> Moment {
+  started = @first().at
+  max(started, @arrival()?.at else started)
 }
 
 // The line that took it off the road, or its first if it was never marked out.
@@ -132,9 +141,11 @@ pub fn Load.followed_by(self, entry: Entry) -> Load {
 
 pub data LoadIndexes {
   shift: store.Index<Text>,
-  truck: store.Index<Text>,
-  on_road: store.Index<Text>,   // by truck
-  marked: store.Index<Moment>,  // if its last line could be called a wrong tap
+  first_marked: store.Index<(Text, Int, Moment)>,  // by truck and era
+  last_marked: store.Index<(Text, Int, Moment)>,
+  trip_ended: store.Index<(Text, Moment)>,  // by truck, unless it began parked
+  on_road: store.Index<Text>,               // by truck
+  marked: store.Index<Moment>,              // if its last line could be called a wrong tap
   queried: store.Index<Moment>,
   ruled: store.Index<Moment>,
 }
@@ -142,7 +153,11 @@ pub data LoadIndexes {
 pub LoadIndexes is store.Indexes<Text, Load> {
   fn add_keys(edit self, _id: Text, load: Load) {
     @shift.add(load.shift_id)
-    @truck.add(load.truck_id)
+    @first_marked.add(load.place())
+    @last_marked.add((load.truck_id, load.era, load.last_marked_at()))
+    if load.trip_end() is some(end) and not load.began_parked {
+      @trip_ended.add((load.truck_id, end.at))
+    }
 
     // The key is unique, so the store refuses a second load on the road for one truck.
     if load.status() is :on_road { @on_road.add_unique(load.truck_id) }

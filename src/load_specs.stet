@@ -4,7 +4,7 @@ import server/backend { Tx }
 import ../share/roles
 import ../share/steps { Step, TipPoint }
 import ./load { Entry, Load }
-import ./state { State }
+import ./state { State, comes_before }
 
 // A line in the caller's name, at the time of this change.
 pub spec fn line(tx: Tx, step: Step) -> Entry { Entry { step, by: tx.user_id, at: tx.now } }
@@ -73,15 +73,18 @@ pub spec fn are_a_pair(db: State, id: Text, other_id: Text) -> Bool {
   db.loads.row(id) is some(load)
     and db.loads.row(other_id) is some(other)
     and load.truck_id == other.truck_id
-    and has_none_between(db, load.truck_id, id, other_id)
+    and has_none_between(db, (id, load), (other_id, other))
+    and has_none_between(db, (other_id, other), (id, load))
     and load.lines()[0].is_within(1h, other.lines()[0].at)
     and (standing_marks(load), standing_marks(other)) is ((true, false), (false, true))
       | ((false, true), (true, false))
 }
 
-spec fn has_none_between(db: State, truck_id: Text, one: Text, other: Text) -> Bool {
+spec fn has_none_between(db: State, earlier: (Text, Load), later: (Text, Load)) -> Bool {
   every id: Text {
-    if one < id < other or other < id < one { db.loads.row(id)?.truck_id != truck_id }
+    if db.loads.row(id) is some(load) and load.truck_id == earlier.1.truck_id {
+      not (comes_before(earlier, (id, load)) and comes_before((id, load), later))
+    }
   }
 }
 

@@ -235,7 +235,21 @@ pub fn shift_for_arrivals(db: State, now: Moment) -> Text? {
 
 fn new_load(db: State, tx: Tx, truck_id: Str, shift_id: Str, step: Step) -> Load {
   Truck { payload, is_parked, .. } = access.find_truck(db, truck_id)
-  Load { truck_id, shift_id, tonnes: payload, began_parked: is_parked, latest: entry(tx, step) }
+  era = next_era(db, truck_id, tx.now)
+  Load {
+    truck_id,
+    shift_id,
+    tonnes: payload,
+    began_parked: is_parked,
+    era,
+    latest: entry(tx, step),
+  }
+}
+
+// A load that's marked now comes after the truck's others, even if the clock has been set back.
+fn next_era(db: State, truck_id: Str, now: Moment) -> Int {
+  (_, last) = db.last_marked_load(truck_id) else return 0
+  if now < last.last_marked_at() { last.era + 1 } else { last.era }
 }
 
 fn add(edit db: State, edit tx: Tx, load: Load) -> Receipt {

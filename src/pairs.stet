@@ -23,8 +23,8 @@ pub fn paired_with(db: State, id: Text) -> List<(Text, Load)> {
 
   load = access.find_load(db, id)
   var paired = List<(Text, Load)>()
-  if db.load_before(load.truck_id, id) is some(row) and are_halves(load, row.1) { paired.push(row) }
-  if db.load_after(load.truck_id, id) is some(row) and are_halves(load, row.1) { paired.push(row) }
+  if db.load_before(id, load) is some(row) and are_halves(load, row.1) { paired.push(row) }
+  if db.load_after(id, load) is some(row) and are_halves(load, row.1) { paired.push(row) }
   paired
 }
 

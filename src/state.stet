@@ -101,46 +101,73 @@ pub fn State.marked_since(self, since: Moment) -> List<(Text, Load)> {
   @loads.all_by(it => it.marked).from(since).reversed().to_list()
 }
 
+// The load that a truck's line shows, which is the one on the road, or else has its newest mark.
 pub fn State.latest_load(self, truck_id: Str) -> (Text, Load)? {
   claim if result is some((id, load)) { @loads.row(id) == load and load.truck_id == truck_id }
   claim every id: Text {
-    if @loads.row(id)?.truck_id == truck_id { result is not none }
-  }
-
-  claim every id: Text {
-    if @loads.row(id)?.truck_id == truck_id and result is some((newest, _)) { id <= newest }
-  }
-
-  @loads.all_with_key(it => it.truck, truck_id).reversed().limit(1).to_list().first()
-}
-
-// The truck's load straight before the one with this id.
-pub fn State.load_before(self, truck_id: Str, id: Text) -> (Text, Load)? {
-  claim if result is some((found, load)) {
-    @loads.row(found) == load and load.truck_id == truck_id and found < id
-  }
-
-  claim every other: Text {
-    if @loads.row(other)?.truck_id == truck_id and other < id {
-      result is some((found, _)) and other <= found
+    if @loads.row(id) is some(load) and load.truck_id == truck_id {
+      result is some((found, latest))
+        and if latest.status() is not :on_road {
+          load.status() is not :on_road
+            and (load.era, load.last_marked_at(), id)
+              <= (latest.era, latest.last_marked_at(), found)
+        }
     }
   }
 
-  @loads.all_with_key(it => it.truck, truck_id).before(id).reversed().limit(1).to_list().first()
+  @load_on_road(truck_id) else @last_marked_load(truck_id)
 }
 
-pub fn State.load_after(self, truck_id: Str, id: Text) -> (Text, Load)? {
-  claim if result is some((found, load)) {
-    @loads.row(found) == load and load.truck_id == truck_id and found > id
+pub fn State.last_marked_load(self, truck_id: Str) -> (Text, Load)? {
+  @loads.all_by(it => it.last_marked).under(truck_id).reversed().limit(1).to_list().first()
+}
+
+// Whether one of a truck's loads comes before another.
+pub spec fn comes_before(one: (Text, Load), other: (Text, Load)) -> Bool {
+  (one.1.era, one.1.first().at, one.0) < (other.1.era, other.1.first().at, other.0)
+}
+
+// The truck's load straight before this one.
+pub fn State.load_before(self, id: Text, load: Load) -> (Text, Load)? {
+  claim if result is some(found) {
+    @loads.row(found.0) == found.1
+      and found.1.truck_id == load.truck_id
+      and comes_before(found, (id, load))
   }
 
   claim every other: Text {
-    if @loads.row(other)?.truck_id == truck_id and other > id {
-      result is some((found, _)) and other >= found
+    if @loads.row(other) is some(row)
+        and row.truck_id == load.truck_id
+        and comes_before((other, row), (id, load)) {
+      result is some(found) and not comes_before(found, (other, row))
     }
   }
 
-  @loads.all_with_key(it => it.truck, truck_id).after(id).limit(1).to_list().first()
+  place = load.place()
+  tied = @loads.all_with_key(it => it.first_marked, place).before(id)
+  earlier = @loads.all_by(it => it.first_marked).under(load.truck_id).before(place)
+  tied.reversed().limit(1).to_list().first() else earlier.reversed().limit(1).to_list().first()
+}
+
+pub fn State.load_after(self, id: Text, load: Load) -> (Text, Load)? {
+  claim if result is some(found) {
+    @loads.row(found.0) == found.1
+      and found.1.truck_id == load.truck_id
+      and comes_before((id, load), found)
+  }
+
+  claim every other: Text {
+    if @loads.row(other) is some(row)
+        and row.truck_id == load.truck_id
+        and comes_before((id, load), (other, row)) {
+      result is some(found) and not comes_before((other, row), found)
+    }
+  }
+
+  place = load.place()
+  tied = @loads.all_with_key(it => it.first_marked, place).after(id)
+  later = @loads.all_by(it => it.first_marked).under(load.truck_id).after(place)
+  tied.limit(1).to_list().first() else later.limit(1).to_list().first()
 }
 
 pub const database = saved_state.Database<State>.new()

@@ -110,13 +110,14 @@ test "not even a foreman can rub anything out, or sign for someone else" {
   expect not is_allowed(:foreman, db => db.loads.remove("voided"))
   expect not is_allowed(:foreman, db => {
     add_step(edit db, "queried", :voided("Spilled"))
-    _ = db.loads.update("queried", load => match each(0..7) {
+    _ = db.loads.update("queried", load => match each(0..8) {
       0 => load.tonnes = 41
       1 => load.truck_id = "parked"
       2 => load.shift_id = "ended"
       3 => load.earlier.truncate(1)
       4 => load.latest.by = "gus"
       5 => load.began_parked = true
+      6 => load.era += 1
       else => load.latest.at += 1h
     })
   })
