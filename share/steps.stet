@@ -5,6 +5,8 @@ pub table TipPoint | label: Str {
   stockpile        | "Stockpile"
 }
 
+pub type Station = face | tip(TipPoint)
+
 pub table Status | label: Str {
   on_road        | "On the road"
   delivered      | "Delivered"
@@ -15,6 +17,9 @@ pub table Status | label: Str {
 pub type Reason = Text
   where not it.is_blank() and it.char_count() <= 200, "Give a reason, in up to 200 characters."
 
+// What had become of a truck by the time that a kept loading got through.
+pub type Doubt = later_mark | parked
+
 pub type Step =
   | loaded
   | tipped(TipPoint)
@@ -23,13 +28,20 @@ pub type Step =
   | mistapped                  // Whoever made the last mark says that it was the wrong truck.
   | settled(TipPoint, Reason)
   | voided(Reason)
+  | loaded_late(Doubt)  // A kept loading that couldn't go on the road.
 
 pub table Step.status(self) -> Status {
   :loaded                      => :on_road
   :tipped(_) or :settled(_, _) => :delivered
-  :tipped_unloaded(_) or :loaded_again or :mistapped => :queried
+  :tipped_unloaded(_) or :loaded_again or :mistapped or :loaded_late(_) => :queried
   :voided(_)                   => :voided
 }
+
+// Whether it's the loader's mark.
+pub fn Step.is_loading(self) -> Bool { self is :loaded | :loaded_late(_) }
+
+// Whether it's a tipping point's mark.
+pub fn Step.is_arrival(self) -> Bool { self is :tipped(_) | :tipped_unloaded(_) }
 
 // Where this step says that the load went.
 pub fn Step.tip_point(self) -> TipPoint? {

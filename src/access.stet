@@ -3,7 +3,7 @@
 import calls
 import server/backend { Tx }
 import ../share/roles { Role }
-import ../share/steps { TipPoint }
+import ../share/steps { Station, TipPoint }
 import ./load { Load }
 import ./shift { Shift }
 import ./state { State }
@@ -12,6 +12,10 @@ import ./truck { Truck }
 pub table operator_of(point: TipPoint) -> Role {
   :crusher   => :crusher
   :stockpile => :stockpile
+}
+
+pub fn works_at(tx: Tx, station: Station) -> Bool {
+  roles.with_rank(tx.role) == if station is :tip(point) { operator_of(point) } else { Role.loader }
 }
 
 pub fn check_station(tx: Tx, station: Role) {

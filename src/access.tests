@@ -98,10 +98,10 @@ fn bring_in_ann(foreman: TestClient, login: Str) -> Reply {
 }
 
 // What a role may use is listed after `except`, so that an export that's added later is refused
-// too.
+// too. Anyone is answered about a kept tap, which is refused unless they work its station.
 const beyond_a_viewer = """
   /_calls/* except /_calls/account/* /_calls/reset/* /_calls/session /_calls/sign_out
-  /_calls/board/* /_calls/loads/* /_calls/reports/*
+  /_calls/board/* /_calls/loads/* /_calls/reports/* /_calls/kept_taps/send
   """
 
 const owning_up = "/_calls/marks/own_recent /_calls/marks/wrong_truck"

@@ -4,8 +4,10 @@ import ../share/steps { Status, Step }
 import ./shift { minutes_between }
 import ./truck { Payload }
 
-// One line of a load's history.
-pub data Entry { step: Step, by: Text, at: Moment }
+// One line of a load's history. Only a kept tap's has `got_through`.
+pub data Entry { step: Step, by: Text, at: Moment, got_through: Moment? = none }
+
+pub fn Entry.saved_at(self) -> Moment { @got_through else @at }
 
 // A load has no field for its state, which follows from its latest entry. So it's always in exactly
 // one, and can't change to another without a line in its history.
@@ -33,8 +35,10 @@ pub spec fn Load.lines(self) -> [Entry] { @earlier + [@latest] }
 
 pub spec fn Entry.is_arrival(self) -> Bool { @step is :tipped(_) | :tipped_unloaded(_) }
 
+pub spec fn Entry.is_loading(self) -> Bool { @step is :loaded | :loaded_late(_) }
+
 pub spec fn Load.was_marked_out(self) -> Bool {
-  any line in @lines() { line.step is :loaded }
+  any line in @lines() { line.is_loading() }
 }
 
 pub spec fn Load.was_marked_in(self) -> Bool {
@@ -70,14 +74,26 @@ pub fn Load.history(self) -> List<Entry> { @earlier + [@latest] }
 pub fn Load.loading(self) -> Entry? {
   claim (result is not none) == @was_marked_out()
 
-  @history().first_where(entry => entry.step is :loaded)
+  @history().first_where(entry => entry.step.is_loading())
 }
 
 // A tipping point's mark, if one made it.
 pub fn Load.arrival(self) -> Entry? {
   claim (result is not none) == @was_marked_in()
 
-  @history().first_where(entry => entry.step is :tipped(_) | :tipped_unloaded(_))
+  @history().first_where(entry => entry.step.is_arrival())
+}
+
+// Each end's mark, unless it was called a wrong tap.
+pub fn Load.marks(self) -> List<Entry> {
+  history = @history()
+  var marks = List<Entry>()
+  for i, entry in history {
+    if history.get(i + 1)?.step is some(:mistapped) { continue }
+    if entry.step.is_loading() or entry.step.is_arrival() { marks.push(entry) }
+  }
+
+  marks
 }
 
 // A truck's loads are in this order, and then in that of their ids.
@@ -106,7 +122,7 @@ pub fn Load.standing_arrival(self) -> Entry? {
 }
 
 // No truck gets to the face and back this fast, so a second arrival within it is the same one.
-const shortest_round_trip = 2m
+pub const shortest_round_trip = 2m
 
 // The line that another arrival at this time would only repeat. One that's far in the future is
 // from before the clock was put right.
@@ -156,13 +172,13 @@ pub LoadIndexes is store.Indexes<Text, Load> {
     @first_marked.add(load.place())
     @last_marked.add((load.truck_id, load.era, load.last_marked_at()))
     if load.trip_end() is some(end) and not load.began_parked {
-      @trip_ended.add((load.truck_id, end.at))
+      @trip_ended.add((load.truck_id, end.saved_at()))
     }
 
     // The key is unique, so the store refuses a second load on the road for one truck.
     if load.status() is :on_road { @on_road.add_unique(load.truck_id) }
-    if load.latest.step is :loaded | :tipped(_) { @marked.add(load.latest.at) }
-    if load.status() is :queried { @queried.add(load.latest.at) }
+    if load.latest.step is :loaded | :tipped(_) { @marked.add(load.latest.saved_at()) }
+    if load.status() is :queried { @queried.add(load.latest.saved_at()) }
     if load.latest.step is :settled(_, _) | :voided(_) { @ruled.add(load.latest.at) }
   }
 }

@@ -8,7 +8,8 @@ import ./load { Load }
 // A change adds one line to the history, in the caller's name, and touches nothing else.
 pub fn only_adds_a_line(was: Load?, now: Load?, caller: Str, at: Moment) -> Bool {
   load = now else return false
-  if load.latest.by != caller or load.latest.at != at { return false }
+  if load.latest.by != caller or load.latest.saved_at() != at { return false }
+  if not (0s <= at - load.latest.at < 12h) { return false }
   previous = was else return load.earlier.is_empty()
   load.truck_id == previous.truck_id
     and load.shift_id == previous.shift_id
@@ -20,7 +21,11 @@ pub fn only_adds_a_line(was: Load?, now: Load?, caller: Str, at: Moment) -> Bool
 
 pub fn is_in_order(was: Load?, now: Load?) -> Bool {
   load = now else return true
-  previous = was else return load.latest.step is :loaded | :tipped_unloaded(_)
+  is_kept = load.latest.got_through is not none
+  previous = was
+    else return load.latest.step is :loaded | :tipped_unloaded(_)
+      or (is_kept and load.latest.step is :loaded_late(_))
+
   if load.latest.step is :mistapped and load.latest.by != previous.latest.by { return false }
   may_follow(previous.latest.step, load.latest.step)
 }
@@ -34,7 +39,7 @@ table may_follow(previous: Step, next: Step) -> Bool {
 }
 
 pub table is_own_station(role: Role, step: Step) -> Bool {
-  :loader                           | :loaded or :loaded_again     => true
+  :loader                           | :loaded or :loaded_again or :loaded_late(_) => true
   :crusher                          | :tipped(:crusher) or :tipped_unloaded(:crusher) => true
   :stockpile                        | :tipped(:stockpile) or :tipped_unloaded(:stockpile) => true
   :loader or :crusher or :stockpile | :mistapped                   => true

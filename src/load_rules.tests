@@ -5,7 +5,7 @@ import ./load { Entry }
 const all_steps: List<Step> = [
   :loaded, :tipped(:crusher), :tipped(:stockpile), :tipped_unloaded(:crusher),
   :tipped_unloaded(:stockpile), :loaded_again, :mistapped, :settled(:crusher, "Seen"),
-  :voided("Spilled"),
+  :voided("Spilled"), :loaded_late(:later_mark),
 ]
 
 const rulings: List<Step> = [:settled(:crusher, "Seen"), :voided("Spilled")]
@@ -36,7 +36,7 @@ fn steps_of(role: Role) -> List<Step> { all_steps.filter(step => is_own_station(
 
 test "each role has only its own steps" {
   expect steps_of(:viewer).is_empty()
-  expect steps_of(:loader) == [:loaded, :loaded_again, :mistapped]
+  expect steps_of(:loader) == [:loaded, :loaded_again, :mistapped, :loaded_late(:later_mark)]
   expect steps_of(:crusher) == [:tipped(:crusher), :tipped_unloaded(:crusher), :mistapped]
   expect steps_of(:stockpile) == [:tipped(:stockpile), :tipped_unloaded(:stockpile), :mistapped]
   expect steps_of(:foreman) == rulings

@@ -56,7 +56,7 @@ pub spec fn may_own_up(db: State, id: Text, user_id: Text, now: Moment) -> Bool 
   db.loads.row(id)?.latest is some(mark)
     and mark.step is :loaded | :tipped(_)
     and mark.by == user_id
-    and now - mark.at <= 5m
+    and now - (mark.got_through else mark.at) <= 5m
 }
 
 // Whether one load has gained this line, and nothing else has changed.
@@ -92,7 +92,7 @@ spec fn has_none_between(db: State, earlier: (Text, Load), later: (Text, Load)) 
 // that owns up to it.
 pub spec fn standing_marks(load: Load) -> (Bool, Bool) {
   lines = load.lines()
-  is_out = any i in 0..lines.size { lines[i].step is :loaded and stands(lines, i) }
+  is_out = any i in 0..lines.size { lines[i].is_loading() and stands(lines, i) }
   is_in = any i in 0..lines.size { lines[i].is_arrival() and stands(lines, i) }
   (is_out, is_in)
 }

@@ -8,7 +8,7 @@ import ./state { State }
 import ./tally { Count }
 
 // `by` is a name here, and not an id.
-pub data ShownEntry { step: Step, by: Text, at: Moment }
+pub data ShownEntry { step: Step, by: Text, at: Moment, got_through: Moment? }
 
 pub data ShownLoad {
   key id: Text,
@@ -65,5 +65,6 @@ pub fn shown(db: State, id: Str, load: Load) -> ShownLoad {
 }
 
 pub fn shown_entry(db: State, entry: Entry) -> ShownEntry {
-  ShownEntry { step: entry.step, by: account.name_of(db, entry.by), at: entry.at }
+  Entry { step, by, at, got_through } = entry
+  ShownEntry { step, by: account.name_of(db, by), at, got_through }
 }

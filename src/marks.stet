@@ -21,7 +21,7 @@ import ./truck { Truck }
 pub data Receipt { load_id: Text, is_new: Bool, step: Step, by: Text, at: Moment }
 
 pub const time_to_own_up = 5m
-const time_after_a_shift = 1h
+pub const time_after_a_shift = 1h
 
 // `last_seen` is the truck's latest load on the loader's screen, if it had any.
 export mutation loaded(edit db: State, edit tx: Tx, truck_id: Text, last_seen: Text?) -> Receipt {
@@ -80,9 +80,7 @@ export mutation loaded(edit db: State, edit tx: Tx, truck_id: Text, last_seen: T
   }
 
   (shift_id, _) = db.running_shift() else fail no_shift()
-  load = new_load(db, tx, truck_id, shift_id, :loaded)
-  query_earlier_trip(edit db, tx, truck_id)
-  add(edit db, edit tx, load)
+  start_load(edit db, edit tx, truck_id, shift_id, entry(tx, :loaded))
 }
 
 export mutation arrived(edit db: State, edit tx: Tx, load_id: Text, point: TipPoint) -> Receipt {
@@ -170,7 +168,7 @@ export mutation arrived_unloaded(
   }
 
   shift_id = shift_for_arrivals(db, tx.now) else fail no_shift()
-  add(edit db, edit tx, new_load(db, tx, truck_id, shift_id, :tipped_unloaded(point)))
+  start_load(edit db, edit tx, truck_id, shift_id, entry(tx, :tipped_unloaded(point)))
 }
 
 pub data OwnMark { key load_id: Text, truck: Text, step: Step, at: Moment }
@@ -214,16 +212,11 @@ export mutation wrong_truck(edit db: State, edit tx: Tx, load_id: Text) {
   }
 
   load = access.load_with_own_mark(db, tx, load_id)
-  if tx.now - load.latest.at > time_to_own_up {
+  if tx.now - load.latest.saved_at() > time_to_own_up {
     fail calls.invalid("That mark is over five minutes old. Ask the foreman to put it right.")
   }
 
   db.loads.put(load_id, load.followed_by(entry(tx, :mistapped)))
-}
-
-fn query_earlier_trip(edit db: State, tx: Tx, truck_id: Str) {
-  (id, earlier) = db.load_on_road(truck_id) else return
-  db.loads.put(id, earlier.followed_by(entry(tx, :loaded_again)))
 }
 
 // The shift that an arrival with no loading goes to. If there's none, it can't be marked.
@@ -233,35 +226,36 @@ pub fn shift_for_arrivals(db: State, now: Moment) -> Text? {
   if now - (try last.ending).at < time_after_a_shift { id } else { none }
 }
 
-fn new_load(db: State, tx: Tx, truck_id: Str, shift_id: Str, step: Step) -> Load {
+// A loading that goes on the road makes a query of the trip before, if that's still there.
+pub fn start_load(
+  edit db: State,
+  edit tx: Tx,
+  truck_id: Str,
+  shift_id: Str,
+  mark: Entry,
+) -> Receipt {
   Truck { payload, is_parked, .. } = access.find_truck(db, truck_id)
-  era = next_era(db, truck_id, tx.now)
-  Load {
-    truck_id,
-    shift_id,
-    tonnes: payload,
-    began_parked: is_parked,
-    era,
-    latest: entry(tx, step),
+  era = era_for(db, truck_id, mark)
+  if mark.step is :loaded and db.load_on_road(truck_id) is some((earlier_id, earlier)) {
+    db.loads.put(earlier_id, earlier.followed_by(Entry { ..mark, step: :loaded_again }))
   }
-}
 
-// A load that's marked now comes after the truck's others, even if the clock has been set back.
-fn next_era(db: State, truck_id: Str, now: Moment) -> Int {
-  (_, last) = db.last_marked_load(truck_id) else return 0
-  if now < last.last_marked_at() { last.era + 1 } else { last.era }
-}
-
-fn add(edit db: State, edit tx: Tx, load: Load) -> Receipt {
   id = tx.new_id()
+  load = Load { truck_id, shift_id, tonnes: payload, began_parked: is_parked, era, latest: mark }
   db.loads.insert(id, load)
-  receipt(db, id, load.latest, is_new: true)
+  receipt(db, id, mark, is_new: true)
+}
+
+// A tap that wasn't kept comes after the truck's other loads, even if the clock has been set back.
+fn era_for(db: State, truck_id: Str, mark: Entry) -> Int {
+  (_, last) = db.last_marked_load(truck_id) else return 0
+  if mark.got_through is none and mark.at < last.last_marked_at() { last.era + 1 } else { last.era }
 }
 
 fn entry(tx: Tx, step: Step) -> Entry { Entry { step, by: tx.user_id, at: tx.now } }
 
 fn receipt(db: State, load_id: Str, mark: Entry, is_new: Bool) -> Receipt {
-  Entry { step, by, at } = mark
+  Entry { step, by, at, .. } = mark
   Receipt { load_id, is_new, step, by: account.name_of(db, by), at }
 }
 

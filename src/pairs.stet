@@ -43,13 +43,8 @@ fn only_mark(load: Load) -> Mark? {
   claim (result == Mark.loading) == (standing_marks(load) == (true, false))
   claim (result == Mark.arrival) == (standing_marks(load) == (false, true))
 
-  history = load.history()
-  var is_out = false, is_in = false
-  for i, entry in history {
-    if history.get(i + 1)?.step is some(:mistapped) { continue }
-    if entry.step is :loaded { is_out = true }
-    if entry.step is :tipped(_) | :tipped_unloaded(_) { is_in = true }
-  }
-
+  marks = load.marks()
+  is_out = marks.any(mark => mark.step.is_loading())
+  is_in = marks.any(mark => mark.step.is_arrival())
   if is_out == is_in { none } else if is_out { :loading } else { :arrival }
 }

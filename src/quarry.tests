@@ -7,6 +7,7 @@ import ./people { invited }
 import ./shifts { day_plan }
 import ./marks
 import ./loads
+import ./reports
 
 // Fran is the foreman, Lou is on the loader, Cy is at the crusher and Sam is at the stockpile. The
 // day shift has just started. T1 carries 40 tonnes, T2 25 and T3 7, so that no two sums are alike.
@@ -55,4 +56,9 @@ pub fn Quarry.crush_unloaded(self, truck_id: Str, after: Text? = none) -> Text {
 
 pub fn Quarry.steps(self, load_id: Str) -> List<Step> {
   @fran.send(Server.loads.one(load_id)).history.map(entry => entry.step)
+}
+
+// A shift's loads, in the order that the server heard of them.
+pub fn Quarry.load_ids(self, shift_id: Str) -> List<Text> {
+  @fran.send(Server.reports.log(shift_id)).map(row => row.id)
 }

@@ -5,6 +5,7 @@ import ./account
 import ./account_mail
 import ./board
 import ./fleet
+import ./kept_taps
 import ./loads
 import ./marks
 import ./people
@@ -26,6 +27,7 @@ pub fn add(edit router: backend.Router) {
   account.add_routes(edit router)
   board.add_routes(edit router)
   fleet.add_routes(edit router)
+  kept_taps.add_routes(edit router)
   loads.add_routes(edit router)
   marks.add_routes(edit router)
   people.add_routes(edit router)

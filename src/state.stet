@@ -1,5 +1,6 @@
 // What the server saves. Rows are held in memory, and each change is synced to a log on disk before
 // the reply is sent.
+import uuid { Uuid }
 import server/members
 import server/saved_state
 import server/store
@@ -22,6 +23,8 @@ pub type State {
   // Ids come from `tx.new_id`, so rows are in the order that they were added.
   pub shifts: store.Table<Text, Shift, store.InMemory, ShiftIndexes> = store.Table(),
   pub loads: store.Table<Text, Load, store.InMemory, LoadIndexes> = store.Table(),
+  // When each tap took effect, by its maker and the id that their device gave it.
+  pub taps: store.Table<(Text, Uuid), Moment> = store.Table(),
 }
 
 pub State is store.Tables
@@ -42,6 +45,14 @@ pub fn State.latest_shift(self) -> (Text, Shift)? {
   }
 
   @shifts.all().reversed().limit(1).to_list().first()
+}
+
+pub fn State.last_shift_begun_by(self, at: Moment) -> (Text, Shift)? {
+  for row in @shifts.all().reversed() {
+    if row.value().started_at <= at { return (row.key(), row.value()) }
+  }
+
+  none
 }
 
 pub fn State.rows_of_shift(self, shift_id: Str) -> List<(Text, Load)> {
@@ -87,13 +98,17 @@ pub fn State.load_on_road(self, truck_id: Str) -> (Text, Load)? {
   @loads.find(it => it.on_road, truck_id)
 }
 
-// The loads whose last line is a loading or a delivery by two marks, from then on. Newest first.
+// The loads whose last line is a loading or a delivery by two marks, saved from then on. Newest
+// first.
 pub fn State.marked_since(self, since: Moment) -> List<(Text, Load)> {
-  claim every row in result { @loads.row(row.0) == row.1 and row.1.latest.at >= since }
+  claim every row in result {
+    @loads.row(row.0) == row.1 and row.1.latest.saved_at() >= since
+  }
+
   claim every id: Text {
     if @loads.row(id)?.latest is some(mark)
         and mark.step is :loaded | :tipped(_)
-        and mark.at >= since {
+        and mark.saved_at() >= since {
       any row in result { row.0 == id }
     }
   }
@@ -120,6 +135,12 @@ pub fn State.latest_load(self, truck_id: Str) -> (Text, Load)? {
 
 pub fn State.last_marked_load(self, truck_id: Str) -> (Text, Load)? {
   @loads.all_by(it => it.last_marked).under(truck_id).reversed().limit(1).to_list().first()
+}
+
+// The loads of a truck's present era that have a mark from then on.
+pub fn State.loads_marked_since(self, truck_id: Str, since: Moment) -> List<(Text, Load)> {
+  (_, last) = @last_marked_load(truck_id) else return []
+  @loads.all_by(it => it.last_marked).under(truck_id).from((truck_id, last.era, since)).to_list()
 }
 
 // Whether one of a truck's loads comes before another.
@@ -190,7 +211,7 @@ pub State is saved_state.Stored {
   // This runs after every change, whichever mutation made it. If a rule is broken, nothing is
   // saved. Each `proved require` has `stet prove` show that no mutation can break that rule.
   fn rules(before: State, after: State, edit tx: saved_state.Tx) {
-    State { names, trucks, shifts, loads } = after
+    State { names, trucks, shifts, loads, taps } = after
     role = roles.with_rank(tx.role)
     is_foreman = role is :foreman
 
@@ -209,6 +230,12 @@ pub State is saved_state.Stored {
     kept_shifts =
       tx.keeps_rule("only a foreman changes a shift, and only until it ends", are_shifts_kept)
     proved require kept_shifts
+
+    are_taps_kept =
+      taps.all_changes(before.taps, (key, was, _) => { was is none and key.0 == tx.user_id })
+
+    kept_taps = tx.keeps_rule("a tap that took effect is never forgotten", are_taps_kept)
+    proved require kept_taps
 
     only_grows = loads.all_changes(before.loads, (_, was, now) => {
       load_rules.only_adds_a_line(was, now, tx.user_id, tx.now)
@@ -236,11 +263,11 @@ pub State is saved_state.Stored {
     proved require kept_vouching
 
     starts_right = loads.all_changes(before.loads, (_, was, now) => {
-      was is not none or (now is some(load) and after.is_fit_to_start(load, tx.now))
+      was is not none or (now is some(load) and after.is_fit_to_start(load))
     })
 
     kept_starts = tx.keeps_rule(
-      "a new load is its truck's payload, in a shift that's running or has just ended",
+      "a new load is its truck's payload, in a shift that was running or had just ended",
       starts_right,
     )
     proved require kept_starts
@@ -256,17 +283,27 @@ pub State is saved_state.Stored {
   }
 }
 
-fn State.is_fit_to_start(self, load: Load, now: Moment) -> Bool {
+fn State.is_fit_to_start(self, load: Load) -> Bool {
   truck = @trucks.get(load.truck_id) else return false
   shift = @shifts.get(load.shift_id) else return false
   if load.tonnes != truck.payload or load.began_parked != truck.is_parked { return false }
+  (at, is_kept) = (load.latest.at, load.latest.got_through is not none)
+  if is_kept and at < shift.started_at { return false }
   ending = shift.ending else return true
-  @running_shift() is none and @latest_shift()?.0 == load.shift_id and now - ending.at < 1h
+  if is_kept {
+    return at - ending.at < if load.latest.step.is_loading() { 0s } else { 1h }
+  }
+
+  @running_shift() is none and @latest_shift()?.0 == load.shift_id and at - ending.at < 1h
 }
 
-// Whether its truck isn't parked, and its shift is running.
+// Whether its truck isn't parked, and its shift is running, or was at the time of a kept tap.
 fn State.is_at_work(self, load: Load) -> Bool {
   @trucks.get(load.truck_id)?.is_parked == false
     and @shifts.get(load.shift_id) is some(shift)
-    and shift.ending is none
+    and if shift.ending is some(ending) {
+      load.latest.got_through is not none and load.latest.at < ending.at
+    } else {
+      true
+    }
 }

@@ -160,3 +160,43 @@ test "a truck can't have two loads on the road, and two shifts can't run" {
   expect db.loads.has_conflict("new", new_load(:loaded))
   expect db.shifts.has_conflict("new", running_shift())
 }
+
+test "a tap that took effect is never forgotten, or put in someone else's name" {
+  var before = sample_state()
+  before.taps.insert(("ann", uuid.nil), Moment.epoch())
+  expect is_allowed(:loader, db => db.taps.insert(("ann", uuid.nil), Moment.epoch()))
+  expect not is_allowed(:loader, db => db.taps.insert(("bo", uuid.nil), Moment.epoch()))
+  expect not is_allowed_on(before, :foreman, db => db.taps.remove(("ann", uuid.nil)))
+}
+
+fn kept(step: Step, waited: Duration) -> Entry {
+  Entry { step, by: "ann", at: Moment.epoch() - waited, got_through: Moment.epoch() }
+}
+
+// Who may start a load with this line, on a shift that ran from 20 hours ago until two hours ago.
+fn who_may_start_kept(mark: Entry, started: Duration = 20h) -> List<Role> {
+  var before = sample_state()
+  ending = Ending { by: "fran", at: Moment.epoch() - 2h, note: "" }
+  before.shifts.put("ended", Shift {
+    ..running_shift(),
+    started_at: Moment.epoch() - started,
+    ending,
+  })
+
+  load = Load { ..new_load(:loaded), shift_id: "ended", latest: mark }
+  Role.all.filter(role => is_allowed_on(before, role, db => db.loads.insert("new", load)))
+}
+
+test "a kept tap is under 12 hours old, and starts a load in a shift that would have taken it" {
+  loading = each(Step.loaded, :loaded_late(:later_mark))
+  for waited in [2h + 1ms, 12h - 1ms] {
+    expect who_may_start_kept(kept(loading, waited)) == [:loader]
+  }
+
+  for waited in [2h, 12h] { expect who_may_start_kept(kept(loading, waited)).is_empty() }
+  expect who_may_start_kept(kept(loading, 4h), started: 3h).is_empty()
+  expect who_may_start_kept(Entry { ..kept(loading, 3h), got_through: none }).is_empty()
+  expect who_may_start(Load { ..new_load(:loaded), latest: kept(loading, -1ms) }).is_empty()
+  expect who_may_start_kept(kept(:tipped_unloaded(:crusher), 1h + 1ms)) == [:crusher]
+  expect who_may_start_kept(kept(:tipped_unloaded(:crusher), 1h)).is_empty()
+}

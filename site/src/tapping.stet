@@ -1,14 +1,12 @@
 // What happens when an operator taps a truck, and the strip that tells them how it went.
 import locale
 import widgets/dialog
-import ../../share/steps { TipPoint }
+import ../../share/steps { Station }
 import ../../share/roles { Role }
 import ../../src/board { TruckLine }
 import ../../src/marks { Receipt }
 import ./lost_taps
 import ./owning_up { OwnUpDialog }
-
-pub type Station = face | tip(TipPoint)
 
 pub table station_of(role: Role) -> Station? {
   :loader             => :face

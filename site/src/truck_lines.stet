@@ -1,9 +1,10 @@
 // One line of type for each truck, which grows bolder as the truck becomes overdue.
 import locale
 import ../../share/roles { Role }
+import ../../share/steps { Station }
 import ../../src/board { Board, Trip, TruckLine }
 import ../../src/loads { ShownEntry }
-import ./tapping { Station }
+import ./tapping
 
 pub view TruckLines(board: Board, role: Role) {
   live station = tapping.station_of(role)

@@ -1,0 +1,62 @@
+// A tap that was kept on its device, for want of a signal, and has now got through. It can't say
+// which load its screen had, so it's placed among the truck's marks by its time.
+import time
+import uuid { Uuid }
+import server/backend { Tx }
+import ../share/steps { Station, Step }
+import ./access
+import ./load { Entry }
+import ./marks
+import ./matching
+import ./state { State }
+
+// The device makes up `id`, and sends the same one with each try.
+pub data KeptTap { id: Uuid, truck_id: Text, station: Station, waited: time.Milliseconds }
+
+pub type Refusal = too_old | other_station | no_shift | no_such_truck
+pub type Fate = marked | repeat | refused(Refusal)
+
+// `at` is the tap's time, by the server's clock.
+pub data Answer { at: Moment, fate: Fate }
+
+const longest_wait = 12h
+
+// Anyone may ask, since someone who has left their station still has to be told of their taps.
+export mutation send(edit db: State, edit tx: Tx, tap: KeptTap) -> Answer {
+  at = tx.now - max(tap.waited, 0s)
+  if db.taps.has((tx.user_id, tap.id)) { return Answer { at, fate: :marked } }
+  fate = place(edit db, edit tx, tap, at)
+  if fate is :marked { db.taps.insert((tx.user_id, tap.id), tx.now) }
+  Answer { at, fate }
+}
+
+fn place(edit db: State, edit tx: Tx, tap: KeptTap, at: Moment) -> Fate {
+  if tx.now - at >= longest_wait { return :refused(:too_old) }
+  if not access.works_at(tx, tap.station) { return :refused(:other_station) }
+  truck = db.trucks.get(tap.truck_id) else return :refused(:no_such_truck)
+  shift_id = shift_at(db, tap.station, at)
+  if tap.station is :face and shift_id is none { return :refused(:no_shift) }
+
+  nearby = matching.marks_near(db, tap.truck_id, at)
+  if matching.is_repeat(nearby, tap.station, at) { return :repeat }
+
+  step: Step = match tap.station {
+    :tip(point) => :tipped_unloaded(point)
+    :face if truck.is_parked => :loaded_late(:parked)
+    :face if matching.next_after_loading(nearby, at) is not none => :loaded_late(:later_mark)
+    :face => :loaded
+  }
+
+  its_shift = shift_id else return :refused(:no_shift)
+  mark = Entry { step, by: tx.user_id, at, got_through: tx.now }
+  _ = marks.start_load(edit db, edit tx, tap.truck_id, its_shift, mark)
+  :marked
+}
+
+// The shift that would have taken a new load from this station at that time.
+fn shift_at(db: State, station: Station, at: Moment) -> Text? {
+  (id, shift) = try db.last_shift_begun_by(at)
+  ending = shift.ending else return id
+  grace = if station is :face { 0s } else { marks.time_after_a_shift }
+  if at - ending.at < grace { id } else { none }
+}
