@@ -29,16 +29,17 @@ pub type Step =
   | settled(TipPoint, Reason)
   | voided(Reason)
   | loaded_late(Doubt)  // A kept loading that couldn't go on the road.
+  | joined(TipPoint)    // A kept loading, for the arrival that had been marked there.
 
 pub table Step.status(self) -> Status {
-  :loaded                      => :on_road
-  :tipped(_) or :settled(_, _) => :delivered
+  :loaded                                    => :on_road
+  :tipped(_) or :joined(_) or :settled(_, _) => :delivered
   :tipped_unloaded(_) or :loaded_again or :mistapped or :loaded_late(_) => :queried
-  :voided(_)                   => :voided
+  :voided(_)                                 => :voided
 }
 
 // Whether it's the loader's mark.
-pub fn Step.is_loading(self) -> Bool { self is :loaded | :loaded_late(_) }
+pub fn Step.is_loading(self) -> Bool { self is :loaded | :loaded_late(_) | :joined(_) }
 
 // Whether it's a tipping point's mark.
 pub fn Step.is_arrival(self) -> Bool { self is :tipped(_) | :tipped_unloaded(_) }
@@ -46,7 +47,7 @@ pub fn Step.is_arrival(self) -> Bool { self is :tipped(_) | :tipped_unloaded(_) 
 // Where this step says that the load went.
 pub fn Step.tip_point(self) -> TipPoint? {
   match self {
-    :tipped(point) | :tipped_unloaded(point) | :settled(point, _) => point
+    :tipped(point) | :tipped_unloaded(point) | :joined(point) | :settled(point, _) => point
     else => none
   }
 }

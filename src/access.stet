@@ -32,7 +32,7 @@ pub fn check_may_own_up(rank: Int) {
 }
 
 pub fn ends_in_own_mark(load: Load, user_id: Str) -> Bool {
-  load.latest.by == user_id and load.latest.step is :loaded | :tipped(_)
+  load.latest.by == user_id and load.latest.step is :loaded | :tipped(_) | :joined(_)
 }
 
 // Returns the load if the last thing that happened to it was the caller's own mark.

@@ -167,7 +167,7 @@ fn recent_arrival(db: State, truck_id: Str, now: Moment) -> Arrival? {
 
 fn trip(db: State, load: Load, shift_id: Str, now: Moment) -> Trip {
   if load.status() is :on_road { return :on_road(haul(db, load, now)) }
-  entry = loads.shown_entry(db, load.latest)
+  entry = loads.shown_entry(db, load.outcome())
   if load.fresh_arrival(now) is not none { return :just_tipped(entry) }
   if load.shift_id == shift_id { :over(entry) } else { :none_this_shift }
 }

@@ -40,6 +40,18 @@ fn place(edit db: State, edit tx: Tx, tap: KeptTap, at: Moment) -> Fate {
   nearby = matching.marks_near(db, tap.truck_id, at)
   if matching.is_repeat(nearby, tap.station, at) { return :repeat }
 
+  mark = Entry {
+    step: if tap.station is :tip(point) { :tipped(point) } else { :loaded },
+    by: tx.user_id,
+    at,
+    got_through: tx.now,
+  }
+
+  if matching.load_to_join(db, nearby, tap.station, at) is some((id, load)) {
+    db.loads.put(id, matching.joined(db, load, mark))
+    return :marked
+  }
+
   step: Step = match tap.station {
     :tip(point) => :tipped_unloaded(point)
     :face if truck.is_parked => :loaded_late(:parked)
@@ -48,8 +60,7 @@ fn place(edit db: State, edit tx: Tx, tap: KeptTap, at: Moment) -> Fate {
   }
 
   its_shift = shift_id else return :refused(:no_shift)
-  mark = Entry { step, by: tx.user_id, at, got_through: tx.now }
-  _ = marks.start_load(edit db, edit tx, tap.truck_id, its_shift, mark)
+  _ = marks.start_load(edit db, edit tx, tap.truck_id, its_shift, Entry { ..mark, step })
   :marked
 }
 

@@ -4,10 +4,12 @@ import server/scenarios { TestClient, kill, move_clock, start, wait }
 import ./main { play }
 import ./people { id_of, invited }
 import ./quarry { Quarry, open_quarry }
+import ./rulings { ruling }
 import ./shifts { night_plan }
 import ./board
 import ./fleet
 import ./loads
+import ./reports
 
 const crusher = Station.tip(:crusher)
 
@@ -163,4 +165,75 @@ test "marks from before a fast clock was put right don't hold up later kept taps
     expect quarry.kept_out(quarry.t1, 10m) == :marked
     expect quarry.histories() == [[:loaded, :loaded_again], [:loaded, :loaded_again], [:loaded]]
   })
+}
+
+test "a kept mark joins one under an hour away, or a load on the road however late" with scenarios {
+  play(() => {
+    quarry = open_quarry()
+    wait(1m)
+    (first, _) = (quarry.load(quarry.t1), quarry.load(quarry.t3))
+    wait(2h)
+    _ = quarry.load(quarry.t1, after: first)
+    arrival = quarry.crush_unloaded(quarry.t2)
+    gap = each(59m + 59s, 1h + 1s)
+    expect quarry.kept_in(quarry.t1, 2h - gap) == :marked
+    expect quarry.kept_out(quarry.t2, gap) == :marked
+    expect quarry.kept_in(quarry.t3, 1m) == :marked
+    expect quarry.histories()[1] == [:loaded, :tipped(:crusher)]
+    if gap < 1h {
+      expect quarry.steps(first) == [:loaded, :loaded_again, :tipped(:crusher)]
+      expect quarry.steps(arrival) == [:tipped_unloaded(:crusher), :joined(:crusher)]
+    } else {
+      expect quarry.histories()[4..] == [[:tipped_unloaded(:crusher)], [:loaded_late(:later_mark)]]
+    }
+  })
+}
+
+test "a load that a kept loading has joined is tapped again like any other" with scenarios {
+  play(() => {
+    quarry = open_quarry()
+    wait(10m)
+    load = quarry.crush_unloaded(quarry.t1)
+    expect quarry.kept_out(quarry.t1, 8m) == :marked
+    expect quarry.sam.send(Server.marks.arrived(load, :stockpile)).by == "Cy"
+
+    // It's the loading that was wrong, so the arrival stands, and nothing else can join it.
+    quarry.lou.send(Server.marks.wrong_truck(load))
+    expect not quarry.sam.send(Server.marks.arrived_unloaded(quarry.t1, load, :stockpile)).is_new
+    expect quarry.kept_out(quarry.t1, 7m) == :marked
+    expect quarry.histories()
+      == [[:tipped_unloaded(:crusher), :joined(:crusher), :mistapped], [:loaded_late(:later_mark)]]
+  })
+}
+
+test "a kept mark leaves a load as it is if that was ruled on, or started between shifts or parked"
+    with scenarios {
+  play(() => {
+    quarry = open_quarry()
+    wait(10m)
+    ruled = quarry.crush_unloaded(quarry.t1)
+    quarry.fran.send(ruling(quarry, ruled, :void, "No such trip"))
+    quarry.fran.send(Server.fleet.set_parked(quarry.t2, true))
+    _ = quarry.crush_unloaded(quarry.t2)
+    quarry.fran.send(Server.fleet.set_parked(quarry.t2, false))
+    quarry.fran.send(Server.shifts.end(quarry.day, "", none))
+    late = quarry.crush_unloaded(quarry.t3)
+    unaware = ruling(quarry, late, :void, "Nobody loaded it")
+    for truck in [quarry.t1, quarry.t2, quarry.t3] { expect quarry.kept_out(truck, 8m) == :marked }
+
+    report = quarry.fran.send(Server.reports.one(quarry.day))
+    expect (report.tally.voided.tonnes, report.tally.queried.tonnes) == (40, 32)
+    expect report.reconciliation.total.loader.tonnes == 72
+    expect quarry.lou.send(Server.marks.own_recent()).is_empty()
+    expect quarry.fran.send(unaware) fails e and e.message.contains("Look again")
+    quarry.fran.send(ruling(quarry, late, :crusher, "Both saw it"))
+    expect quarry.steps(late)
+      == [:tipped_unloaded(:crusher), :loaded, :settled(:crusher, "Both saw it")]
+  })
+}
+
+test "at a tie, a loading comes first" {
+  at = Moment.epoch()
+  marks = [matching.Mark { load_id: "a", is_arrival: true, at }]
+  expect matching.next_after_loading(marks, at) == marks[0]
 }

@@ -19,23 +19,24 @@ pub data Load {
   era: Int = 0,  // How often the clock had been set back behind this truck's newest mark.
   earlier: List<Entry> = [],
   latest: Entry,
+  noted: List<Entry> = [],  // Kept marks that came after `latest`, and left the state as it was.
 }
 
 pub fn Load.status(self) -> Status {
   // Most other claims speak of a load's state, so these say what each one means.
   claim (result is :on_road) == (@latest.step is :loaded)
-  claim (result is :delivered) == (@latest.step is :tipped(_) | :settled(_, _))
+  claim (result is :delivered) == (@latest.step is :tipped(_) | :joined(_) | :settled(_, _))
   claim (result is :voided) == (@latest.step is :voided(_))
 
   @latest.step.status()
 }
 
 // These spec functions are the words that claims use for a history. No code calls them.
-pub spec fn Load.lines(self) -> [Entry] { @earlier + [@latest] }
+pub spec fn Load.lines(self) -> [Entry] { @earlier + [@latest] + @noted }
 
 pub spec fn Entry.is_arrival(self) -> Bool { @step is :tipped(_) | :tipped_unloaded(_) }
 
-pub spec fn Entry.is_loading(self) -> Bool { @step is :loaded | :loaded_late(_) }
+pub spec fn Entry.is_loading(self) -> Bool { @step is :loaded | :loaded_late(_) | :joined(_) }
 
 pub spec fn Load.was_marked_out(self) -> Bool {
   any line in @lines() { line.is_loading() }
@@ -64,11 +65,35 @@ pub spec fn Load.continues(self, was: Load, line: Entry) -> Bool {
     and (@began_parked, @era) == (was.began_parked, was.era)
     and @earlier == was.lines()
     and @latest == line
+    and @noted.is_empty()
 }
 
-pub fn Load.first(self) -> Entry { @earlier.first() else @latest }
+// When it left the face, unless it has a wrong tap or no loading. Then it's when it was started.
+pub spec fn Load.is_timed_at(self, at: Moment) -> Bool {
+  if @was_marked_out() and every line in @lines() { line.step is not :mistapped } {
+    any line in @lines() { line.is_loading() and line.at == at }
+  } else {
+    at == @lines()[0].at
+  }
+}
 
-pub fn Load.history(self) -> List<Entry> { @earlier + [@latest] }
+// The mark that started it, which is the first that the server had.
+pub fn Load.start(self) -> Entry { @earlier.first() else @latest }
+
+// Its earliest mark. That may be a kept loading which joined it later, unless that was a wrong tap.
+pub fn Load.first(self) -> Entry {
+  if @has_wrong_tap() { @start() } else { @loading() else @start() }
+}
+
+// The lines are in the order that they were saved.
+pub fn Load.history(self) -> List<Entry> { @earlier + [@latest] + @noted }
+
+pub fn Load.has_wrong_tap(self) -> Bool { @history().any(entry => entry.step is :mistapped) }
+
+// How its trip turned out. If a kept loading has joined it, that's its arrival, as for any load.
+pub fn Load.outcome(self) -> Entry {
+  if @latest.step is :joined(point) { Entry { ..@start(), step: :tipped(point) } } else { @latest }
+}
 
 // The loader's mark, if they made one.
 pub fn Load.loading(self) -> Entry? {
@@ -100,7 +125,7 @@ pub fn Load.marks(self) -> List<Entry> {
 pub fn Load.place(self) -> (Text, Int, Moment) { (@truck_id, @era, @first().at) }
 
 pub fn Load.last_marked_at(self) -> Moment {
-  started = @first().at
+  started = @start().at
   max(started, @arrival()?.at else started)
 }
 
@@ -111,9 +136,10 @@ pub fn Load.haul_minutes(self) -> Int? { minutes_between((try @loading()).at, (t
 
 // What says that the truck came in: a tipping point's mark, or a foreman who settled the load while
 // it was on the road. A later ruling doesn't take that back, but calling it a wrong tap does.
+// On a load that an arrival started, only the loading can have been the wrong one.
 pub fn Load.standing_arrival(self) -> Entry? {
   history = @history()
-  if history.any(entry => entry.step is :mistapped) { return none }
+  if @has_wrong_tap() and not @start().step.is_arrival() { return none }
   if history is [first, second, ..] and first.step is :loaded and second.step is :settled(_, _) {
     return second
   }
@@ -127,7 +153,8 @@ pub const shortest_round_trip = 2m
 // The line that another arrival at this time would only repeat. One that's far in the future is
 // from before the clock was put right.
 pub fn Load.fresh_arrival(self, now: Moment) -> Entry? {
-  spec is_taken_back = any line in @lines() { line.step is :mistapped }
+  spec is_taken_back = not @lines()[0].is_arrival()
+    and any line in @lines() { line.step is :mistapped }
   spec is_settled_on_road =
     @lines() is [first, second, ..] and first.step is :loaded and second.step is :settled(_, _)
   claim if result is some(found) {
@@ -152,8 +179,10 @@ pub fn Load.fresh_arrival(self, now: Moment) -> Entry? {
 }
 
 pub fn Load.followed_by(self, entry: Entry) -> Load {
-  Load { ..self, earlier: @history(), latest: entry }
+  Load { ..self, earlier: @history(), latest: entry, noted: [] }
 }
+
+pub fn Load.noting(self, mark: Entry) -> Load { Load { ..self, noted: @noted + [mark] } }
 
 pub data LoadIndexes {
   shift: store.Index<Text>,
@@ -177,7 +206,7 @@ pub LoadIndexes is store.Indexes<Text, Load> {
 
     // The key is unique, so the store refuses a second load on the road for one truck.
     if load.status() is :on_road { @on_road.add_unique(load.truck_id) }
-    if load.latest.step is :loaded | :tipped(_) { @marked.add(load.latest.saved_at()) }
+    if load.latest.step is :loaded | :tipped(_) | :joined(_) { @marked.add(load.latest.saved_at()) }
     if load.status() is :queried { @queried.add(load.latest.saved_at()) }
     if load.latest.step is :settled(_, _) | :voided(_) { @ruled.add(load.latest.at) }
   }

@@ -3,43 +3,73 @@
 // one slip can't be in both.
 import ../share/roles { Role }
 import ../share/steps { Step }
-import ./load { Load }
+import ./load { Entry, Load }
+
+// The line that a change has added.
+pub fn last_line(load: Load) -> Entry { load.noted.last() else load.latest }
 
 // A change adds one line to the history, in the caller's name, and touches nothing else.
 pub fn only_adds_a_line(was: Load?, now: Load?, caller: Str, at: Moment) -> Bool {
   load = now else return false
-  if load.latest.by != caller or load.latest.saved_at() != at { return false }
-  if not (0s <= at - load.latest.at < 12h) { return false }
-  previous = was else return load.earlier.is_empty()
+  line = last_line(load)
+  if line.by != caller or line.saved_at() != at { return false }
+  if not (0s <= at - line.at < 12h) { return false }
+  previous = was else return load.earlier.is_empty() and load.noted.is_empty()
+  if not load.noted.is_empty() {
+    return load == Load { ..previous, noted: previous.noted + [line] }
+  }
+
   load.truck_id == previous.truck_id
     and load.shift_id == previous.shift_id
     and load.tonnes == previous.tonnes
     and load.began_parked == previous.began_parked
     and load.era == previous.era
-    and load.earlier == previous.earlier + [previous.latest]
+    and load.earlier == previous.earlier + [previous.latest] + previous.noted
 }
 
 pub fn is_in_order(was: Load?, now: Load?) -> Bool {
   load = now else return true
-  is_kept = load.latest.got_through is not none
+  line = last_line(load)
+  is_kept = line.got_through is not none
   previous = was
-    else return load.latest.step is :loaded | :tipped_unloaded(_)
-      or (is_kept and load.latest.step is :loaded_late(_))
+    else return line.step is :loaded | :tipped_unloaded(_)
+      or (is_kept and line.step is :loaded_late(_))
 
-  if load.latest.step is :mistapped and load.latest.by != previous.latest.by { return false }
-  may_follow(previous.latest.step, load.latest.step)
+  if is_kept and line.step is not :loaded_again {
+    return is_missing_mark(previous, line.step)
+      and (not load.noted.is_empty() or may_join(previous.latest.step, line.step))
+  }
+
+  if line.step is :mistapped and line.by != previous.latest.by { return false }
+  load.noted.is_empty() and may_follow(previous.latest.step, line.step)
 }
 
-// A load is tipped at most once, and only a ruling can follow a query or another ruling.
+// A load is tipped at most once. Apart from a kept mark, only a ruling can follow a query or
+// another ruling.
 table may_follow(previous: Step, next: Step) -> Bool {
-  :loaded               | :tipped(_) or :loaded_again  => true
-  :loaded or :tipped(_) | :mistapped                   => true
-  _                     | :settled(_, _) or :voided(_) => true
-  _                     | _                            => false
+  :loaded                             | :tipped(_) or :loaded_again  => true
+  :loaded or :tipped(_) or :joined(_) | :mistapped                   => true
+  _                                   | :settled(_, _) or :voided(_) => true
+  _                                   | _                            => false
+}
+
+table may_join(previous: Step, next: Step) -> Bool {
+  :loaded or :loaded_again or :loaded_late(_) | :tipped(_) => true
+  :tipped_unloaded(:crusher)   | :joined(:crusher)         => true
+  :tipped_unloaded(:stockpile) | :joined(:stockpile)       => true
+  _                            | _                         => false
+}
+
+// Whether the load has only the other end's mark, and no wrong tap.
+fn is_missing_mark(load: Load, step: Step) -> Bool {
+  (is_out, is_in) = (load.loading() is not none, load.arrival() is not none)
+  not load.has_wrong_tap()
+    and ((step.is_loading() and is_in and not is_out)
+      or (step.is_arrival() and is_out and not is_in))
 }
 
 pub table is_own_station(role: Role, step: Step) -> Bool {
-  :loader                           | :loaded or :loaded_again or :loaded_late(_) => true
+  :loader                           | :loaded or :loaded_again or :loaded_late(_) or :joined(_) => true
   :crusher                          | :tipped(:crusher) or :tipped_unloaded(:crusher) => true
   :stockpile                        | :tipped(:stockpile) or :tipped_unloaded(:stockpile) => true
   :loader or :crusher or :stockpile | :mistapped                   => true
@@ -47,15 +77,23 @@ pub table is_own_station(role: Role, step: Step) -> Bool {
   _                                 | _                            => false
 }
 
-// This is the harm that the rules above are there to prevent, put without them: tonnes that are
+// These are the harms that the rules above are there to prevent, put without them: tonnes that are
 // counted on one station's word, or a load that's written off behind the foreman's back.
 pub fn has_two_marks_or_a_foreman(was: Load?, now: Load?, role: Role) -> Bool {
   if role is :foreman { return now?.latest.step.reason() is not none }
-  if was?.status() is some(:queried | :voided) { return false }
-  match now?.status() {
-    some(:delivered) => was?.status() == :on_road and role is :crusher | :stockpile
-    some(:on_road) => was is none and role is :loader
-    some(:queried) => true
-    some(:voided) | none => false
+  load = now else return false
+  if was?.latest == load.latest { return true }  // Its state is as it was.
+  match (was?.status(), load.status()) {
+    (some(:queried), :delivered) =>
+      load.loading() is not none and load.arrival() is not none and not load.has_wrong_tap()
+    (some(:queried | :voided), _) => false
+    (_, :delivered) => was?.status() == :on_road and role is :crusher | :stockpile
+    (_, :on_road) => was is none and role is :loader
+    (_, :queried) => true
+    (_, :voided) => false
   }
+}
+
+pub fn leaves_rulings_standing(was: Load?, now: Load?, role: Role) -> Bool {
+  role is :foreman or was?.latest.step.reason() is none or now?.latest == was?.latest
 }

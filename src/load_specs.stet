@@ -49,12 +49,13 @@ pub spec fn has_started(
     and load.shift_id == shift_id
     and load.earlier.is_empty()
     and load.latest == first
+    and load.noted.is_empty()
 }
 
 // Whether a load's last line is this user's loading or delivery, and is at most five minutes old.
 pub spec fn may_own_up(db: State, id: Text, user_id: Text, now: Moment) -> Bool {
   db.loads.row(id)?.latest is some(mark)
-    and mark.step is :loaded | :tipped(_)
+    and mark.step is :loaded | :tipped(_) | :joined(_)
     and mark.by == user_id
     and now - (mark.got_through else mark.at) <= 5m
 }

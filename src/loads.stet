@@ -10,6 +10,7 @@ import ./tally { Count }
 // `by` is a name here, and not an id.
 pub data ShownEntry { step: Step, by: Text, at: Moment, got_through: Moment? }
 
+// `latest` is the line that its state follows from, which a kept mark may come after.
 pub data ShownLoad {
   key id: Text,
   truck: Text,

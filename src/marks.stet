@@ -108,7 +108,7 @@ export mutation arrived(edit db: State, edit tx: Tx, load_id: Text, point: TipPo
       db.loads.put(load_id, tipped)
       receipt(db, load_id, tipped.latest, is_new: true)
     }
-    :delivered => receipt(db, load_id, load.latest, is_new: false)
+    :delivered => receipt(db, load_id, load.outcome(), is_new: false)
     :queried => fail calls.invalid("That trip is now a query. Tell the foreman that it arrived.")
     :voided => fail calls.invalid("The foreman has voided that trip. Tell them if it arrived.")
   }

@@ -1,6 +1,7 @@
 // Sets a kept tap among its truck's marks, in order of time.
 import ../share/steps { Station }
-import ./load { shortest_round_trip }
+import ./load { Entry, Load, shortest_round_trip }
+import ./access
 import ./state { State }
 
 // A mark that wasn't called a wrong tap.
@@ -10,8 +11,9 @@ const longest_haul = 1h
 
 // Oldest first. These include every mark that could bear on a tap at that time.
 pub fn marks_near(db: State, truck_id: Str, at: Moment) -> List<Mark> {
+  left_at = db.load_on_road(truck_id)?.1.latest.at else at
   var marks = List<Mark>()
-  for (load_id, load) in db.loads_marked_since(truck_id, at - longest_haul) {
+  for (load_id, load) in db.loads_marked_since(truck_id, min(left_at, at - longest_haul)) {
     for line in load.marks() {
       marks.push(Mark { load_id, is_arrival: line.step.is_arrival(), at: line.at })
     }
@@ -31,4 +33,43 @@ pub fn is_repeat(marks: [Mark], station: Station, at: Moment) -> Bool {
 // At a tie a loading comes first, so a mark at this very time is after it.
 pub fn next_after_loading(marks: [Mark], at: Moment) -> Mark? {
   marks.first_where(mark => mark.at >= at)
+}
+
+// The load that a tap at that time is the missing mark of.
+pub fn load_to_join(db: State, marks: [Mark], station: Station, at: Moment) -> (Text, Load)? {
+  is_arrival = station is :tip(_)
+  other = try if is_arrival {
+    marks.last_where(it => it.at <= at)
+  } else {
+    next_after_loading(marks, at)
+  }
+
+  load = access.find_load(db, other.load_id)
+  has_only_other_end = if is_arrival {
+    load.arrival() is none and load.loading() is not none
+  } else {
+    load.loading() is none and load.arrival() is not none
+  }
+
+  is_near = at - other.at < longest_haul and other.at - at < longest_haul
+  if has_only_other_end and not load.has_wrong_tap() and (is_near or load.status() is :on_road) {
+    (other.load_id, load)
+  } else {
+    none
+  }
+}
+
+// A load that's the foreman's to decide, or that they have decided, keeps its state.
+pub fn joined(db: State, load: Load, mark: Entry) -> Load {
+  if load.began_parked or began_between_shifts(db, load) { return load.noting(mark) }
+  match (load.latest.step, mark.step) {
+    (:tipped_unloaded(point), :loaded) => load.followed_by(Entry { ..mark, step: :joined(point) })
+    (:loaded | :loaded_again | :loaded_late(_), :tipped(_)) => load.followed_by(mark)
+    else => load.noting(mark)
+  }
+}
+
+fn began_between_shifts(db: State, load: Load) -> Bool {
+  ending = access.find_shift(db, load.shift_id).ending else return false
+  load.start().step.is_arrival() and load.start().at >= ending.at
 }

@@ -13,7 +13,7 @@ pub data Reconciliation { lines: List<Line>, total: Columns }
 // A load whose last line is a foreman's rests on their word, however many marks it had before.
 spec fn falls_under(load: Load, outcome: Outcome) -> Bool {
   match outcome {
-    :marked_at_both_ends => load.latest.step is :tipped(_)
+    :marked_at_both_ends => load.latest.step is :tipped(_) | :joined(_)
     :settled => load.latest.step is :settled(_, _)
     :on_road => load.status() is :on_road
     :queried => load.status() is :queried
@@ -50,7 +50,7 @@ fn outcome_of(load: Load) -> Outcome {
   claim every outcome: Outcome { falls_under(load, outcome) == (outcome == result) }
 
   match load.status() {
-    :delivered => if load.latest.step is :tipped(_) { :marked_at_both_ends } else { :settled }
+    :delivered => if load.latest.step is :settled(_, _) { :settled } else { :marked_at_both_ends }
     :on_road => :on_road
     :queried => :queried
     :voided => :voided

@@ -40,11 +40,13 @@ pub data LoadRow {
 pub LoadRow is fields.Fields
 
 spec fn LoadRow.shows(self, id: Text, load: Load) -> Bool {
-  (@id, @at, @tonnes, @status) == (id, load.lines()[0].at, load.tonnes, load.status())
+  (@id, @tonnes, @status) == (id, load.tonnes, load.status())
+    and load.is_timed_at(@at)
     and match load.latest.step {
       :settled(point, reason) => @tip_point == point and @reason == reason
       :voided(reason) => @tip_point is none and @reason == reason
-      :tipped(point) | :tipped_unloaded(point) => @tip_point == point and @reason == ""
+      :tipped(point) | :tipped_unloaded(point) | :joined(point) =>
+        @tip_point == point and @reason == ""
       else => @tip_point is none and @reason == ""
     }
 }
@@ -64,10 +66,16 @@ export query one(_: User, db: State, id: Text) -> Report {
   claim succeeds == (db.shifts.row(id) is not none)
   claim if succeeds { result.tally.is_of(own) and result.reconciliation.is_of(own) }
   claim if succeeds {
-    result.to_crusher
-        == tonnes_of(own, load => load.latest.step is :tipped(:crusher) | :settled(:crusher, _))
-      and result.to_stockpile
-        == tonnes_of(own, load => load.latest.step is :tipped(:stockpile) | :settled(:stockpile, _))
+    result.to_crusher == tonnes_of(
+      own,
+      load => load.latest.step is :tipped(:crusher) | :joined(:crusher) | :settled(:crusher, _),
+    )
+      and result.to_stockpile == tonnes_of(
+        own,
+        load => load.latest.step is :tipped(:stockpile)
+          | :joined(:stockpile)
+          | :settled(:stockpile, _),
+      )
   }
 
   shift = access.find_shift(db, id)

@@ -98,7 +98,7 @@ export mutation rule(
   load_id = seen.value.load_id
   load = access.find_load(db, load_id)
   seen.check_unchanged(
-    Version { load_id, entries: load.earlier.size + 1 },
+    Version { load_id, entries: load.history().size },
     message: "Something has happened to this load since you saw it. Look again before you decide.",
   )
 

@@ -107,7 +107,7 @@ pub fn State.marked_since(self, since: Moment) -> List<(Text, Load)> {
 
   claim every id: Text {
     if @loads.row(id)?.latest is some(mark)
-        and mark.step is :loaded | :tipped(_)
+        and mark.step is :loaded | :tipped(_) | :joined(_)
         and mark.saved_at() >= since {
       any row in result { row.0 == id }
     }
@@ -249,7 +249,7 @@ pub State is saved_state.Stored {
     proved require kept_order
 
     is_own_station = loads.all_changes(before.loads, (_, _, now) => {
-      now is some(load) and load_rules.is_own_station(role, load.latest.step)
+      now is some(load) and load_rules.is_own_station(role, load_rules.last_line(load).step)
     })
 
     kept_stations = tx.keeps_rule("operators mark only their own station", is_own_station)
@@ -261,6 +261,13 @@ pub State is saved_state.Stored {
 
     kept_vouching = tx.keeps_rule("a load is closed by two marks or by a foreman", is_vouched_for)
     proved require kept_vouching
+
+    rulings_stand = loads.all_changes(before.loads, (_, was, now) => {
+      load_rules.leaves_rulings_standing(was, now, role)
+    })
+
+    kept_rulings = tx.keeps_rule("only a foreman overturns a ruling", rulings_stand)
+    proved require kept_rulings
 
     starts_right = loads.all_changes(before.loads, (_, was, now) => {
       was is not none or (now is some(load) and after.is_fit_to_start(load))
@@ -280,6 +287,17 @@ pub State is saved_state.Stored {
     kept_queries =
       tx.keeps_rule("a load that starts between shifts or parked is a query", starts_as_query)
     proved require kept_queries
+
+    stays_a_query = loads.all_changes(before.loads, (_, was, now) => {
+      is_foreman
+        or was is not some(load)
+        or load.status() is not :queried
+        or now?.status() == Status.queried
+        or after.began_at_work(load)
+    })
+
+    kept_waiting = tx.keeps_rule("and only a foreman counts such a query", stays_a_query)
+    proved require kept_waiting
   }
 }
 
@@ -306,4 +324,13 @@ fn State.is_at_work(self, load: Load) -> Bool {
     } else {
       true
     }
+}
+
+// Between shifts, only an arrival can start a load.
+fn State.began_at_work(self, load: Load) -> Bool {
+  ending = @shifts.get(load.shift_id)?.ending
+  not load.began_parked
+    and (load.start().step is not :tipped(_) | :tipped_unloaded(_)
+      or ending is not some(end)
+      or load.start().at < end.at)
 }

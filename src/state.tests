@@ -200,3 +200,24 @@ test "a kept tap is under 12 hours old, and starts a load in a shift that would 
   expect who_may_start_kept(kept(:tipped_unloaded(:crusher), 1h + 1ms)) == [:crusher]
   expect who_may_start_kept(kept(:tipped_unloaded(:crusher), 1h)).is_empty()
 }
+
+test "a kept loading delivers a query, unless that started between shifts or parked" {
+  query = new_load(:tipped_unloaded(:crusher))
+  (load, may_deliver) = each(
+    (query, true),
+    (Load { ..query, began_parked: true }, false),
+    (Load { ..query, shift_id: "ended" }, false),
+  )
+
+  var before = sample_state()
+  before.loads.insert("query", load)
+  joined = load.followed_by(kept(:joined(:crusher), 5m))
+  expect is_allowed_on(before, :loader, db => db.loads.put("query", joined)) == may_deliver
+  noted = load.noting(kept(:loaded, 5m))
+  expect is_allowed_on(before, :loader, db => db.loads.put("query", noted))
+  expect not is_allowed_on(before, :crusher, db => db.loads.put("query", noted))
+  expect not is_allowed_on(before, :loader, db => db.loads.put("query", Load {
+    ..noted,
+    tonnes: 41,
+  }))
+}

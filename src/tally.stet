@@ -38,9 +38,9 @@ pub fn by_status(loads: [Load]) -> Tally {
       + result.voided.tonnes
     == loads.sum(load => load.tonnes)
 
-  // Only what was tipped or settled is delivered.
+  // Only what was marked at both ends or settled is delivered.
   claim result.delivered.tonnes == loads.sum(load => {
-    if load.latest.step is :tipped(_) | :settled(_, _) { load.tonnes } else { 0 }
+    if load.latest.step is :tipped(_) | :joined(_) | :settled(_, _) { load.tonnes } else { 0 }
   })
 
   var tally = Tally { on_road: Count {}, delivered: Count {}, queried: Count {}, voided: Count {} }

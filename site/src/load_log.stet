@@ -54,7 +54,7 @@ fn download(shift: ShownShift, loads: [LoadRow]) {
   sheet.write_row([
     "Date", "Time", "Truck", "Tonnes", "State", "Tipped at", "Haul minutes", "Reason",
   ])
-  for load in loads { sheet.write_row(cells(load)) }
+  for load in loads.sorted_by(it => it.at) { sheet.write_row(cells(load)) }
 
   // Without the byte-order mark, Excel garbles accented letters.
   Files.download(

@@ -35,6 +35,6 @@ pub view OwnUpDialog(own_marks: List<OwnMark>, on.sent: Text, on.close) {
 }
 
 fn label(mark: OwnMark) -> Text {
-  direction = if mark.step is :loaded { "out" } else { "in" }
+  direction = if mark.step.is_loading() { "out" } else { "in" }
   "{mark.truck}, marked {direction} at {locale.moment_time(mark.at)}"
 }

@@ -30,6 +30,10 @@ pub fn load_title(load: ShownLoad) -> Text {
 // Why a load is in the queries column.
 pub fn query(load: ShownLoad) -> Text {
   ShownEntry { step, by, at, .. } = load.latest
+  if load.history.last() != load.latest {
+    return "Marked at both ends, but it started between shifts or parked."
+  }
+
   match step {
     :loaded_again => "Loaded again at {locale.moment_time(at)}, with no arrival marked."
     :tipped_unloaded(point) => "Tipped at the {point.name}, with no loading marked."
@@ -40,7 +44,7 @@ pub fn query(load: ShownLoad) -> Text {
 
 pub fn entry(line: ShownEntry) -> Text {
   match line.step {
-    :loaded => "{line.by} marked it leaving the face"
+    :loaded | :joined(_) => "{line.by} marked it leaving the face"
     :tipped(point) => "{line.by} marked it arriving at the {point.name}"
     :tipped_unloaded(point) =>
       "{line.by} marked it arriving at the {point.name}, with no loading marked"
