@@ -3,9 +3,10 @@
 // none of the server's code.
 import calls { Edit, ExportCall }
 import server/scenarios { TestClient, kill, start, wait }
-import ../share/steps { Status, Step, TipPoint }
+import ../share/steps { Station, Status, Step, TipPoint }
 import ./board
 import ./fleet { TruckDetails }
+import ./kept_taps { Fate, kept_tap }
 import ./loads
 import ./main { play }
 import ./marks { Receipt }
@@ -22,6 +23,9 @@ type TruckNumber = Int where 0 <= it <= 2
 type TripsBehind = Int where 1 <= it <= 2
 type Ticks = Int where 1 <= it <= 8
 
+// In ticks. These fall on each side of two minutes, an hour and twelve hours.
+const waits = [0, 1, 2, 3, 5, 8, 13, 21, 76, 79, 80, 90, 959, 960]
+
 // Calls take a moment, and no multiple of this falls just short of a whole minute. So the model
 // can count time by its pauses alone.
 const seconds_per_tick = 45
@@ -33,6 +37,8 @@ type Move =
   | arrive(u8, TipPoint)
   | arrive_unloaded(TruckNumber, TipPoint)
   | arrive_unloaded_from_behind(TruckNumber, TripsBehind)
+  | kept_loading(TruckNumber, u8)
+  | kept_arrival(TruckNumber, u8, TipPoint)
   | wrong_truck(u8)
   | rule(u8, Verdict)
   | park(TruckNumber)
@@ -43,7 +49,8 @@ type Move =
   | end_shift
   | restart
 
-data Line { step: Step, by: Text, second: Int }
+// `saved` is later than `second` for a kept tap. A line that `is_aside` left the state as it was.
+data Line { step: Step, by: Text, second: Int, saved: Int, is_aside: Bool = false }
 
 data Trip {
   id: Text,
@@ -51,6 +58,7 @@ data Trip {
   shift: Text,
   tonnes: Int,
   began_parked: Bool,
+  began_between_shifts: Bool,
   status: Status,
   lines: List<Line>,
   arrival: Line? = none,
@@ -70,11 +78,39 @@ data Model {
 
 fn Model.shift(self) -> ModelShift { @shifts[@shifts.size - 1] }
 
-fn Model.latest(self, truck: Int) -> Trip? { @trips.last_where(trip => trip.truck == truck) }
+// A truck's trips, with the one that its line shows last.
+fn Model.by_last_mark(self, truck: Int) -> List<Trip> {
+  @trips.filter(trip => trip.truck == truck).sorted_by(trip => {
+    (trip.status is :on_road, trip.lines.filter(is_mark).map(line => line.second).max() else 0)
+  })
+}
+
+fn Model.latest(self, truck: Int) -> Trip? { @by_last_mark(truck).last() }
+
+fn is_mark(line: Line) -> Bool {
+  line.by != "Fran" and line.step is not :loaded_again | :mistapped
+}
+
+// The marks that weren't called wrong taps.
+fn Trip.marks(self) -> List<Line> {
+  var marks = List<Line>()
+  for line in @lines {
+    if is_mark(line) { marks.push(line) }
+    if line.step is :mistapped { _ = marks.pop() }
+  }
+
+  marks
+}
+
+fn Trip.loading(self) -> Line? {
+  @lines.first_where(line => is_mark(line) and line.by == "Lou")
+}
+
+fn Trip.first_marked(self) -> Int { @marks().map(it => it.second).min() else @lines[0].second }
 
 // The load that a screen has for a truck, if it has missed this many of that truck's trips.
 fn Model.seen(self, truck: Int, behind: Int) -> Text? {
-  @trips.filter(trip => trip.truck == truck).reversed().get(behind)?.id
+  @by_last_mark(truck).reversed().get(behind)?.id
 }
 
 // Counts back from the newest, since small numbers are the ones that are drawn most.
@@ -83,14 +119,19 @@ fn Model.pick(self, number: u8) -> Int? {
 }
 
 fn Model.record(edit self, i: Int, step: Step, by: Str, status: Status) {
-  line = Line { step, by, second: @second }
+  @add_line(i, Line { step, by, second: @second, saved: @second }, status)
+}
+
+fn Model.add_line(edit self, i: Int, line: Line, status: Status) {
+  step = line.step
   edit trip = @trips[i]
+  if step is :mistapped and trip.last_line().by != "Lou" { trip.came_in = none }
   if trip.status is :on_road and step is :settled(_, _) { trip.came_in = line }
   trip.lines.push(line)
   trip.status = status
   if step is :tipped(_) | :tipped_unloaded(_) {
     trip.arrival = line
-    trip.came_in = line
+    trip.came_in = trip.came_in else line
   }
 
   if step is :mistapped { trip.is_mistapped = true }
@@ -98,18 +139,21 @@ fn Model.record(edit self, i: Int, step: Step, by: Str, status: Status) {
 
 fn Model.begin_trip(edit self, receipt: Receipt, truck: Int, step: Step, by: Str, status: Status) {
   expect receipt.is_new and (receipt.step, receipt.by) == (step, by)
-  (tonnes, began_parked) = (@trucks[truck].payload, @trucks[truck].is_parked)
+  @add_trip(receipt.load_id, truck, @shift().id, is_between_shifts: not @shift().is_running)
+  @record(@trips.size - 1, step, by, status)
+}
+
+fn Model.add_trip(edit self, id: Str, truck: Int, shift: Str, is_between_shifts: Bool) {
   @trips.push(Trip {
-    id: receipt.load_id,
+    id,
     truck,
-    shift: @shift().id,
-    tonnes,
-    began_parked,
-    status,
+    shift,
+    tonnes: @trucks[truck].payload,
+    began_parked: @trucks[truck].is_parked,
+    began_between_shifts: is_between_shifts,
+    status: :queried,
     lines: [],
   })
-
-  @record(@trips.size - 1, step, by, status)
 }
 
 fn operator_at(quarry: Quarry, point: TipPoint) -> (TestClient, Text) {
@@ -164,13 +208,23 @@ fn Model.arrive(edit self, quarry: Quarry, i: Int, point: TipPoint) {
       expect operator.send(tap).is_new
       @record(i, :tipped(point), name, :delivered)
     }
-    :delivered => expect_repeat(operator.send(tap), trip, trip.last_line())
+    :delivered => expect_repeat(operator.send(tap), trip, trip.delivery())
     :queried => expect_refusal(operator, tap, "now a query")
     :voided => expect_refusal(operator, tap, "has voided")
   }
 }
 
-fn Trip.last_line(self) -> Line { @lines[@lines.size - 1] }
+fn Trip.last_line(self) -> Line {
+  @lines.last_where(it => not it.is_aside) else panic("it has one")
+}
+
+fn Trip.delivery(self) -> Line {
+  if @last_line().step is :joined(point) {
+    Line { ..@lines[0], step: :tipped(point) }
+  } else {
+    @last_line()
+  }
+}
 
 fn Model.takes_unloaded(self) -> Bool {
   @shift().is_running or @second - @shift().end_second < 3600
@@ -180,7 +234,7 @@ fn Model.arrive_unloaded(edit self, quarry: Quarry, truck: Int, behind: Int, poi
   (operator, name) = operator_at(quarry, point)
   tap = Server.marks.arrived_unloaded(@trucks[truck].id, @seen(truck, behind), point)
   if @latest(truck) is some(trip) {
-    if trip.came_in is some(mark) and not trip.is_mistapped and @second - mark.second < 120 {
+    if trip.came_in is some(mark) and @second - mark.second < 120 {
       return expect_repeat(operator.send(tap), trip, mark)
     }
 
@@ -198,13 +252,92 @@ fn Model.arrive_unloaded(edit self, quarry: Quarry, truck: Int, behind: Int, poi
   expect not operator.send(tap).is_new
 }
 
+// A kept tap is a few seconds off a tick, and each end by its own few,
+// so that it's never just at a limit or a tie.
+fn Model.keep(edit self, quarry: Quarry, truck: Int, number: u8, station: Station) {
+  (operator, by, step, seconds_off) = match station {
+    :face => (quarry.lou, Text("Lou"), Step.loaded, 5)
+    :tip(point) =>
+      (operator_at(quarry, point).0, operator_at(quarry, point).1, Step.tipped(point), 10)
+  }
+
+  waited = seconds_per_tick * waits[Int(number) % waits.size] + seconds_off
+  tap = Server.kept_taps.send(kept_tap(@trucks[truck].id, station, 1s * waited))
+  fate = operator.send(tap).fate
+  expect fate == @place(quarry, truck, Line { step, by, second: @second - waited, saved: @second })
+  expect operator.send(tap).fate == fate
+}
+
+fn Model.place(edit self, quarry: Quarry, truck: Int, mark: Line) -> Fate {
+  (is_loading, at) = (mark.by == "Lou", mark.second)
+  running = @shifts.first_where(it => it.second <= at and (it.is_running or at < it.end_second))
+  if mark.saved - at >= 12 * 3600 { return :refused(:too_old) }
+  if is_loading and running is none { return :refused(:no_shift) }
+
+  var marks = List<(Line, Int)>()
+  for i, trip in @trips {
+    if trip.truck == truck { marks += trip.marks().map(line => (line, i)) }
+  }
+
+  // Marks in the same tick are a moment apart, in the order that they were made.
+  marks.sort_by(((line, _)) => line.second)
+  if marks.any(((it, _)) => (it.by == "Lou") == is_loading and (it.second - at).abs() < 120) {
+    return :repeat
+  }
+
+  next = marks.first_where(((it, _)) => it.second > at)
+  neighbour = if is_loading { next } else { marks.last_where(((it, _)) => it.second < at) }
+  if neighbour is some((other, i))
+      and (other.by == "Lou") != is_loading
+      and @trips[i].marks().size == 1
+      and not @trips[i].is_mistapped
+      and ((other.second - at).abs() < 3600 or @trips[i].status is :on_road) {
+    @join(i, mark)
+    return :marked
+  }
+
+  just_ended = @shifts.last_where(it => not it.is_running and 0 <= at - it.end_second < 3600)
+  shift = (running else just_ended) else return :refused(:no_shift)
+  step: Step = match mark.step {
+    :tipped(point) => :tipped_unloaded(point)
+    _ if @trucks[truck].is_parked => :loaded_late(:parked)
+    _ if next is not none => :loaded_late(:later_mark)
+    else => :loaded
+  }
+
+  if step is :loaded
+      and @trips.find_where(it => it.truck == truck and it.status is :on_road) is some(i) {
+    @add_line(i, Line { ..mark, step: :loaded_again }, :queried)
+  }
+
+  id = quarry.load_ids(shift.id).last() else panic("the tap has started a load")
+  @add_trip(id, truck, shift.id, is_between_shifts: running is none)
+  @add_line(
+    @trips.size - 1,
+    Line { ..mark, step },
+    if step is :loaded { :on_road } else { :queried },
+  )
+  :marked
+}
+
+fn Model.join(edit self, i: Int, mark: Line) {
+  trip = copy @trips[i]
+  if trip.lines.any(it => it.by == "Fran") or trip.began_parked or trip.began_between_shifts {
+    @add_line(i, Line { ..mark, is_aside: true }, trip.status)
+  } else if trip.lines[0].step is :tipped_unloaded(point) {
+    @add_line(i, Line { ..mark, step: :joined(point) }, :delivered)
+  } else {
+    @add_line(i, mark, :delivered)
+  }
+}
+
 // Each operator tries, and only the one whose mark it was may get through.
 fn Model.wrong_truck(edit self, quarry: Quarry, i: Int) {
   for (operator, name) in [(quarry.lou, "Lou"), (quarry.cy, "Cy"), (quarry.sam, "Sam")] {
     (tap, last) = (Server.marks.wrong_truck(@trips[i].id), @trips[i].last_line())
-    if last.by != name or last.step is not :loaded | :tipped(_) {
+    if last.by != name or last.step is not :loaded | :tipped(_) | :joined(_) {
       expect_refusal(operator, tap, "isn't the last")
-    } else if @second - last.second > 300 {
+    } else if @second - last.saved > 300 {
       expect_refusal(operator, tap, "over five minutes old")
     } else {
       operator.send(tap)
@@ -213,25 +346,14 @@ fn Model.wrong_truck(edit self, quarry: Quarry, i: Int) {
   }
 }
 
-// Who has marked it, leaving out a mark that was called a wrong tap.
-fn Trip.markers(self) -> List<Text> {
-  var names = List<Text>()
-  for line in @lines {
-    if line.step is :loaded | :tipped(_) | :tipped_unloaded(_) { names.push(line.by) }
-    if line.step is :mistapped { _ = names.pop() }
-  }
-
-  names
-}
-
 fn Model.paired_with(self, trip: Trip) -> List<Trip> {
-  own = @trips.filter(it => it.truck == trip.truck)
+  own = @trips.filter(it => it.truck == trip.truck).sorted_by(it => it.first_marked())
   var paired = List<Trip>()
   for i in 1..own.size {
     (earlier, later) = (own[i - 1], own[i])
-    ([first], [second]) = (earlier.markers(), later.markers()) else continue
-    if (first == "Lou") == (second == "Lou") { continue }
-    if later.lines[0].second - earlier.lines[0].second >= 3600 { continue }
+    ([first], [second]) = (earlier.marks(), later.marks()) else continue
+    if (first.by == "Lou") == (second.by == "Lou") { continue }
+    if second.second - first.second >= 3600 { continue }
     if later.id == trip.id { paired.push(earlier) }
     if earlier.id == trip.id { paired.push(later) }
   }
@@ -306,6 +428,8 @@ fn Model.make(edit self, quarry: Quarry, move: Move) {
     }
     :arrive_unloaded(truck, point) => @arrive_unloaded(quarry, truck, 0, point)
     :arrive_unloaded_from_behind(truck, behind) => @arrive_unloaded(quarry, truck, behind, :crusher)
+    :kept_loading(truck, number) => @keep(quarry, truck, number, :face)
+    :kept_arrival(truck, number, point) => @keep(quarry, truck, number, :tip(point))
     :wrong_truck(number) => if @pick(number) is some(i) { @wrong_truck(quarry, i) }
     :rule(number, verdict) => if @pick(number) is some(i) { @rule(quarry, i, verdict) }
     :park(truck) => {
@@ -335,9 +459,9 @@ fn Model.trips_of(self, shift: ModelShift) -> List<Trip> {
 }
 
 fn Model.has_just_come_off_the_road(self, truck: Int) -> Bool {
-  trip = @trips.last_where(it => it.truck == truck and not it.began_parked) else return false
-  end = trip.lines[if trip.lines[0].by == "Lou" { 1 } else { 0 }]
-  @second - end.second <= 300
+  @trips.filter(it => it.truck == truck and not it.began_parked).any(trip => {
+    @second - trip.lines[if trip.lines[0].step is :loaded { 1 } else { 0 }].saved <= 300
+  })
 }
 
 fn Model.compare_board(self, quarry: Quarry) {
@@ -383,6 +507,8 @@ fn Model.compare_histories(self, quarry: Quarry) {
     expect (shown.truck, shown.tonnes, shown.shift_id)
       == (@trucks[trip.truck].name, trip.tonnes, trip.shift)
     expect shown.history.map(it => (it.step, it.by)) == trip.lines.map(it => (it.step, it.by))
+    expect shown.history.map(it => (it.got_through else it.at) - it.at)
+      == trip.lines.map(it => 1s * (it.saved - it.second))
     expect shown.latest.step.status() == trip.status
     @compare_pairs(quarry, trip)
   }
@@ -402,7 +528,7 @@ fn tally_of(trips: [Trip]) -> Tally {
 
 fn columns_of(trips: [Trip]) -> Columns {
   Columns {
-    loader: total(trips.filter(trip => trip.lines[0].by == "Lou")),
+    loader: total(trips.filter(trip => trip.loading() is not none)),
     tips: total(trips.filter(trip => trip.arrival is not none)),
     counted: total(having(trips, :delivered)),
   }
@@ -410,15 +536,12 @@ fn columns_of(trips: [Trip]) -> Columns {
 
 fn Trip.went_to(self) -> TipPoint? {
   match @last_line().step {
-    :tipped(point) | :tipped_unloaded(point) | :settled(point, _) => point
+    :tipped(point) | :tipped_unloaded(point) | :joined(point) | :settled(point, _) => point
     else => none
   }
 }
 
-fn Trip.haul_minutes(self) -> Int? {
-  if @lines[0].by != "Lou" { return none }
-  ((try @arrival).second - @lines[0].second) / 60
-}
+fn Trip.haul_minutes(self) -> Int? { ((try @arrival).second - (try @loading()).second) / 60 }
 
 fn Model.compare_report(self, quarry: Quarry, shift: ModelShift) {
   (report, trips) = (quarry.cy.send(Server.reports.one(shift.id)), @trips_of(shift))
@@ -438,7 +561,7 @@ fn Model.compare_report(self, quarry: Quarry, shift: ModelShift) {
   ]
 
   for hour in 0..8 {
-    in_hour = delivered.filter(trip => (trip.lines[0].second - shift.second) / 3600 == hour)
+    in_hour = delivered.filter(trip => max(0, trip.first_marked() - shift.second) / 3600 == hour)
     expect (report.hours[hour].tonnes, report.hours[hour].due) == (total(in_hour).tonnes, 120)
   }
 
@@ -582,4 +705,48 @@ test "the server agrees with the model about loads that the loader missed" with 
     :hand_over, :end_shift, :long_pause, :restart, :arrive_unloaded(0, :crusher),
     :arrive_unloaded(1, :stockpile), :rule(0, :stockpile), :pause(4), :arrive_unloaded(2, :crusher),
   ])
+}
+
+test "the server agrees with the model about one truck's kept taps" with scenarios {
+  play_moves([
+    // A loading from before the shift, and then one for an arrival, which is then owned up to.
+    :kept_loading(0, 0), :pause(8), :arrive_unloaded(0, :crusher), :kept_loading(0, 4),
+    :arrive(0, :stockpile), :kept_loading(0, 3), :wrong_truck(0), :kept_loading(0, 4),
+    :rule(0, :crusher), :rule(1, :crusher),
+
+    // An arrival for a trip that was loaded again, and one for a trip that has been voided.
+    :pause(4), :load(0), :pause(8), :load(0), :kept_arrival(0, 3, :stockpile), :pause(8),
+    :rule(0, :void), :kept_arrival(0, 1, :crusher), :kept_arrival(0, 2, :stockpile),
+
+    // A loading goes on the road from before a wrong tap, and the truck is parked under it.
+    :pause(8), :load(0), :wrong_truck(0), :kept_loading(0, 4), :park(0), :pause(8),
+    :kept_loading(0, 3), :kept_arrival(0, 0, :crusher), :rule(1, :crusher), :pause(8),
+
+    // These are around the end of a shift, and get through in the next.
+    :load(0), :pause(8), :end_shift, :pause(3), :arrive_unloaded(1, :crusher), :long_pause,
+    :hand_over, :kept_loading(1, 9), :kept_loading(2, 8), :kept_loading(2, 10),
+    :kept_arrival(2, 8, :crusher), :kept_arrival(1, 5, :crusher), :kept_arrival(0, 0, :crusher),
+    :kept_arrival(1, 12, :crusher), :kept_arrival(1, 13, :crusher),
+  ])
+}
+
+fn on_one_truck(move: Move) -> Move {
+  match move {
+    :load(_) | :load_from_behind(_, _) => :load(0)
+    :arrive_unloaded(_, point) => :arrive_unloaded(0, point)
+    :kept_loading(_, number) => :kept_loading(0, number)
+    :set_payload(_, payload) => :kept_loading(0, u8.wrap(payload % 8))
+    :kept_arrival(_, number, point) => :kept_arrival(0, number, point)
+    :arrive_unloaded_from_behind(truck, behind) =>
+      :kept_arrival(0, u8(2 * truck + behind), :crusher)
+    :restart | :hand_over => :pause(8)
+    else => move
+  }
+}
+
+// Among three trucks, a kept tap seldom has other marks close by.
+test "the server agrees with the model when one truck has many kept taps" (moves: [Move; 60])
+    with scenarios {
+  set_time_limit(5m)
+  play_moves(moves.map(on_one_truck))
 }
