@@ -139,6 +139,33 @@ test "a kept tap takes effect once, whatever has happened by the time that it's 
   })
 }
 
+test "a tap and its kept copy take effect once between them, whichever is first" with scenarios {
+  play(() => {
+    quarry = open_quarry()
+    on_road = quarry.load(quarry.t2)
+    wait(10m)
+    (out, late, unloaded) = (
+      kept_tap(quarry.t1, :face, 5m),
+      kept_tap(quarry.t2, crusher, 5m),
+      kept_tap(quarry.t3, crusher, 5m),
+    )
+
+    is_copy_first = each(true, false)
+    for (who, tap, kept) in [
+      (quarry.lou, Server.marks.loaded(quarry.t1, none, out.id), out),
+      (quarry.cy, Server.marks.arrived(on_road, :crusher, late.id), late),
+      (quarry.cy, Server.marks.arrived_unloaded(quarry.t3, none, :crusher, unloaded.id), unloaded),
+    ] {
+      if not is_copy_first { expect who.send(tap).is_new }
+      expect fate(who, kept) == :marked
+      expect who.send(tap) fails e and e.message.contains("already got through")
+    }
+
+    expect quarry.histories()
+      == [[:loaded, :tipped(:crusher)], [:loaded], [:tipped_unloaded(:crusher)]]
+  })
+}
+
 test "the five minutes for owning up run from when a kept tap gets through" with scenarios {
   play(() => {
     quarry = open_quarry()

@@ -1,5 +1,6 @@
 // The words that the claims of the marks and the rulings use. They're never built, and the
 // mutations have their own code for each, so that one slip can't be in both.
+import uuid { Uuid }
 import server/backend { Tx }
 import ../share/roles
 import ../share/steps { Step, TipPoint }
@@ -11,6 +12,15 @@ pub spec fn line(tx: Tx, step: Step) -> Entry { Entry { step, by: tx.user_id, at
 
 pub spec fn works_at(tx: Tx, point: TipPoint) -> Bool {
   (roles.with_rank(tx.role), point) is (:crusher, :crusher) | (:stockpile, :stockpile)
+}
+
+// Whether the caller's tap has yet to take effect. One with no id is never sent again.
+pub spec fn is_unused(db: State, tx: Tx, tap_id: Uuid?) -> Bool {
+  tap_id is not some(id) or db.taps.row((tx.user_id, id)) is none
+}
+
+pub spec fn is_remembered(db: State, tx: Tx, tap_id: Uuid?) -> Bool {
+  tap_id is none or not is_unused(db, tx, tap_id)
 }
 
 // Whether a screen that shows `last_seen` for a truck has missed none of its loads.

@@ -2,7 +2,11 @@
 //
 // Each call names the load that the operator's screen had for that truck. That's how two people's
 // taps for one departure or arrival are told from two trips, however late either comes.
+//
+// A tap that gets no answer is kept, and sent again to ./kept_taps. It has the same `tap_id` both
+// ways, so that only one of them takes effect.
 import calls
+import uuid { Uuid }
 import server/backend { Now, Tx, User }
 import ../share/roles
 import ../share/steps { Status, Step, TipPoint }
@@ -10,8 +14,8 @@ import ./access
 import ./account
 import ./load { Entry, Load }
 import ./load_specs {
-  arrivals_go_to, has_added_line, has_started, is_up_to_date, line, may_own_up, takes_loads,
-  works_at,
+  arrivals_go_to, has_added_line, has_started, is_remembered, is_unused, is_up_to_date, line,
+  may_own_up, takes_loads, works_at,
 }
 import ./state { State }
 import ./truck { Truck }
@@ -24,15 +28,25 @@ pub const time_to_own_up = 5m
 pub const time_after_a_shift = 1h
 
 // `last_seen` is the truck's latest load on the loader's screen, if it had any.
-export mutation loaded(edit db: State, edit tx: Tx, truck_id: Text, last_seen: Text?) -> Receipt {
+export mutation loaded(
+  edit db: State,
+  edit tx: Tx,
+  truck_id: Text,
+  last_seen: Text?,
+  tap_id: Uuid? = none,
+) -> Receipt {
   spec before = old db
   spec is_loader = roles.with_rank((old tx).role) is :loader
+  spec is_fresh = is_unused(before, old tx, tap_id)
   spec is_added = succeeds and result.is_new
 
   // A mark adds a load just when it's a loader's, from a screen that's up to date, for a truck that
   // can take one.
   claim is_added
-    == (is_loader and is_up_to_date(before, truck_id, last_seen) and takes_loads(before, truck_id))
+    == (is_loader
+      and is_fresh
+      and is_up_to_date(before, truck_id, last_seen)
+      and takes_loads(before, truck_id))
   claim if is_added {
     has_started(
       db,
@@ -41,7 +55,7 @@ export mutation loaded(edit db: State, edit tx: Tx, truck_id: Text, last_seen: T
       truck_id,
       before.running_shift()?.0,
       line(old tx, :loaded),
-    )
+    ) and is_remembered(db, old tx, tap_id)
   }
 
   // The trip that this truck had on the road becomes a query, and no other load is touched.
@@ -59,6 +73,7 @@ export mutation loaded(edit db: State, edit tx: Tx, truck_id: Text, last_seen: T
 
   // A second mark of a departure is told of the first, and changes nothing.
   claim if is_loader
+      and is_fresh
       and before.trucks.has(truck_id)
       and before.latest_load(truck_id) is some((id, latest))
       and id != last_seen
@@ -69,6 +84,7 @@ export mutation loaded(edit db: State, edit tx: Tx, truck_id: Text, last_seen: T
   claim if not is_added { identical(db, before) }
 
   access.check_station(tx, :loader)
+  check_unused(db, tx, tap_id)
   truck = access.find_truck(db, truck_id)
   if db.latest_load(truck_id) is some((id, latest)) and id != last_seen {
     if latest.status() is :on_road { return receipt(db, id, latest.latest, is_new: false) }
@@ -80,14 +96,24 @@ export mutation loaded(edit db: State, edit tx: Tx, truck_id: Text, last_seen: T
   }
 
   (shift_id, _) = db.running_shift() else fail no_shift()
+  remember(edit db, tx, tap_id)
   start_load(edit db, edit tx, truck_id, shift_id, entry(tx, :loaded))
 }
 
-export mutation arrived(edit db: State, edit tx: Tx, load_id: Text, point: TipPoint) -> Receipt {
+export mutation arrived(
+  edit db: State,
+  edit tx: Tx,
+  load_id: Text,
+  point: TipPoint,
+  tap_id: Uuid? = none,
+) -> Receipt {
   spec was = (old db).loads.row(load_id)
 
   // Neither the first mark of an arrival nor a second is refused, at the operator's own station.
-  claim succeeds == (works_at(old tx, point) and was?.status() is some(:on_road | :delivered))
+  claim succeeds
+    == (works_at(old tx, point)
+      and is_unused(old db, old tx, tap_id)
+      and was?.status() is some(:on_road | :delivered))
 
   // The first delivers that load alone, and no other changes anything.
   claim if succeeds {
@@ -95,17 +121,24 @@ export mutation arrived(edit db: State, edit tx: Tx, load_id: Text, point: TipPo
   }
 
   claim if succeeds and result.is_new {
-    has_added_line(db, old db, load_id, line(old tx, :tipped(point)))
+    has_added_line(
+      State { ..db, taps: (old db).taps },
+      old db,
+      load_id,
+      line(old tx, :tipped(point)),
+    ) and is_remembered(db, old tx, tap_id)
   } else {
     identical(db, old db)
   }
 
   access.check_station(tx, access.operator_of(point))
+  check_unused(db, tx, tap_id)
   load = access.find_load(db, load_id)
   match load.status() {
     :on_road => {
       tipped = load.followed_by(entry(tx, :tipped(point)))
       db.loads.put(load_id, tipped)
+      remember(edit db, tx, tap_id)
       receipt(db, load_id, tipped.latest, is_new: true)
     }
     :delivered => receipt(db, load_id, load.outcome(), is_new: false)
@@ -121,10 +154,12 @@ export mutation arrived_unloaded(
   truck_id: Text,
   last_seen: Text?,
   point: TipPoint,
+  tap_id: Uuid? = none,
 ) -> Receipt {
   spec before = old db
   spec newest = before.latest_load(truck_id)
   spec its_shift = arrivals_go_to(before, (old tx).now)
+  spec is_fresh = is_unused(before, old tx, tap_id)
   spec is_repeat = newest is some((_, load)) and load.fresh_arrival((old tx).now) is not none
   spec is_added = succeeds and result.is_new
 
@@ -133,6 +168,7 @@ export mutation arrived_unloaded(
   // query, and no other is touched.
   claim is_added
     == (works_at(old tx, point)
+      and is_fresh
       and not is_repeat
       and newest?.1.status() != Status.on_road
       and is_up_to_date(before, truck_id, last_seen)
@@ -146,11 +182,13 @@ export mutation arrived_unloaded(
       truck_id,
       its_shift,
       line(old tx, :tipped_unloaded(point)),
-    ) and db.loads.differs_only_at(before.loads, result.load_id)
+    )
+      and db.loads.differs_only_at(before.loads, result.load_id)
+      and is_remembered(db, old tx, tap_id)
   }
 
   // A second mark of an arrival is told of the first, and changes nothing.
-  claim if works_at(old tx, point) and before.trucks.has(truck_id) and is_repeat {
+  claim if works_at(old tx, point) and is_fresh and before.trucks.has(truck_id) and is_repeat {
     succeeds and result.load_id == newest?.0
   }
 
@@ -161,6 +199,7 @@ export mutation arrived_unloaded(
   claim if not is_added { identical(db, before) }
 
   access.check_station(tx, access.operator_of(point))
+  check_unused(db, tx, tap_id)
   truck = access.find_truck(db, truck_id)
   if db.latest_load(truck_id) is some((id, latest)) {
     if latest.fresh_arrival(tx.now) is some(mark) { return receipt(db, id, mark, is_new: false) }
@@ -168,6 +207,7 @@ export mutation arrived_unloaded(
   }
 
   shift_id = shift_for_arrivals(db, tx.now) else fail no_shift()
+  remember(edit db, tx, tap_id)
   start_load(edit db, edit tx, truck_id, shift_id, entry(tx, :tipped_unloaded(point)))
 }
 
@@ -217,6 +257,16 @@ export mutation wrong_truck(edit db: State, edit tx: Tx, load_id: Text) {
   }
 
   db.loads.put(load_id, load.followed_by(entry(tx, :mistapped)))
+}
+
+fn check_unused(db: State, tx: Tx, tap_id: Uuid?) {
+  if tap_id is some(id) and db.taps.has((tx.user_id, id)) {
+    fail calls.invalid("That tap has already got through.")
+  }
+}
+
+fn remember(edit db: State, tx: Tx, tap_id: Uuid?) {
+  if tap_id is some(id) { db.taps.insert((tx.user_id, id), tx.now) }
 }
 
 // The shift that an arrival with no loading goes to. If there's none, it can't be marked.
