@@ -24,6 +24,7 @@ pub data Board {
   takes_unloaded: Bool,  // Whether an arrival with no loading can be marked.
   queries: Queries,
   rulings: List<ShownLoad>,
+  as_of: Moment,  // To the minute, so that an idle board isn't sent any more often.
 }
 
 // `on_road` has every shift's loads, and `carried_over` is the tonnes of it from earlier ones.
@@ -86,6 +87,7 @@ export query current(_: User, db: State, now: Now) -> Board? {
     takes_unloaded: marks.shift_for_arrivals(db, now) is not none,
     queries: loads.newest_queries(db, limit: 4),
     rulings: loads.newest_rulings(db, since: shift.started_at, limit: 3),
+    as_of: now - Duration.from_ms(now.ms().floor_mod(60_000)),
   }
 }
 

@@ -14,6 +14,7 @@
 header { display: flex; flex-wrap: wrap; align-items: baseline; gap: 0.125rem 0.75rem; font-size: clamp(0.875rem, 1.05vw, 1.375rem) }
 header h1 { margin: 0; font-size: 1.45em; font-weight: 800 }
 .times { display: flex; flex-basis: 100%; align-items: center; gap: 0.75rem; height: 1.6em; white-space: nowrap; color: var(--muted-foreground) }
+.no-signal { padding-inline: 0.4em; background: #000; color: #fff }
 .to-queries { margin-left: auto; font-weight: 700 }
 .handover { flex-basis: 100%; overflow-wrap: anywhere }
 

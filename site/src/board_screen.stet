@@ -1,8 +1,10 @@
 // The scoreboard, which is everyone's first screen.
+import locale
 import ../../src/board { Board }
 import ./figures { BigFigures }
 import ./layout { Shell }
 import ./queries { QueriesColumn }
+import ./signal
 import ./truck_lines { TruckLines }
 import ./wording
 import ../../src/account
@@ -23,6 +25,7 @@ view BoardScreen() at "/" in Shell {
           is_foreman={@me.role is :foreman}
         />
       </div>
+      <signal.SpokenNotices/>
     } else if @me.role is :foreman {
       <FirstSteps/>
     } else {
@@ -41,15 +44,21 @@ view ShiftHeading(board: Board, is_foreman: Bool) {
     </a>
     // On a phone a badge takes the times' place, since a second row would move the trucks.
     <p class="times">
-      <span class.wide-only={board.shift.ending is not none or board.figures.is_overtime}>
-        {wording.shift_times(board.shift)}
-      </span>
-      if board.shift.ending is not none {
-        <span class="badge warning">"Shift ended"</span>
-        if is_foreman { <a href="/shift">"Start the next"</a> }
-      } else if board.figures.is_overtime {
-        <span class="badge warning">"Past its planned end"</span>
-        if is_foreman { <a href="/shift">"Hand over"</a> }
+      if signal.is_lost {
+        <strong class="no-signal">
+          "No signal. Last up to date at {locale.moment_time(board.as_of)}."
+        </strong>
+      } else {
+        <span class.wide-only={board.shift.ending is not none or board.figures.is_overtime}>
+          {wording.shift_times(board.shift)}
+        </span>
+        if board.shift.ending is not none {
+          <span class="badge warning">"Shift ended"</span>
+          if is_foreman { <a href="/shift">"Start the next"</a> }
+        } else if board.figures.is_overtime {
+          <span class="badge warning">"Past its planned end"</span>
+          if is_foreman { <a href="/shift">"Hand over"</a> }
+        }
       }
     </p>
     if board.handover is some(handover) and not handover.note.is_blank() {
