@@ -23,6 +23,8 @@ const longest_wait = 12h
 
 // Anyone may ask, since someone who has left their station still has to be told of their taps.
 export mutation send(edit db: State, edit tx: Tx, tap: KeptTap) -> Answer {
+  run in background  // Or on a bad line, each try would hold up the board.
+
   at = tx.now - max(tap.waited, 0s)
   if db.taps.has((tx.user_id, tap.id)) { return Answer { at, fate: :marked } }
   fate = place(edit db, edit tx, tap, at)

@@ -11,11 +11,14 @@ import ./truck { TruckName }
 
 const warning = css(".lost-taps, .toast")
 
+// A tap is only lost if the device can't keep it.
 fn lose_taps(lou: BrowserTab, trucks: [Text]) {
+  lou.set_storage_full(true)
   lou.set_network(:offline)
   for truck in trucks { lou.click("Mark out {truck}") }
   wait(40s)
   lou.set_network(:ok)
+  wait(1s)
 }
 
 fn mark_out(lou: BrowserTab, truck: Str) {
@@ -55,7 +58,7 @@ test "the notice says what became of each tap, and stays until it's dismissed"
     wait(20m)
     lou.click("Board")
     expect lou.texts(css(".lost-taps p")) == [
-      "T1 (2 taps) and T2 weren't marked. The server can't be reached. Please try again.",
+      "T1 (2 taps) and T2 weren't marked. This device has no room to keep a tap until there's a signal.",
       "T3 wasn't marked. T3 is parked. Ask the foreman to unpark it.",
     ]
 
@@ -64,7 +67,8 @@ test "the notice says what became of each tap, and stays until it's dismissed"
   })
 }
 
-test "a tap whose answer is lost isn't said to be unmarked" with scenarios, test_tabs {
+test "a tap that can't be kept, and whose answer is lost, isn't said to be unmarked"
+    with scenarios, test_tabs {
   set_time_limit(2m)
   play(() => {
     quarry = open_quarry()

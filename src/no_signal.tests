@@ -1,9 +1,13 @@
 // Scenes about a board that has no signal, and the taps that are kept on it.
 import test_tabs { BrowserTab, css }
 import server/scenarios { becomes_true, wait }
+import ./board { big_figures, trips }
 import ./main { play }
 import ./people { invited }
 import ./quarry { open_quarry }
+import ./shifts { night_plan }
+import ./tapping { strip }
+import ./reports
 
 pub fn heading(tab: BrowserTab) -> Text { copy tab.texts(css(".times"))[0] }
 
@@ -30,5 +34,95 @@ test "the board says so too if it's the server that has gone" with scenarios, te
     expect becomes_true(45s, () => heading(tab) == "No signal. Last up to date at 9:01 AM.")
     scenarios.start([])
     expect becomes_true(30s, () => heading(tab) == "Mon Mar 1, 9:00 AM to 5:00 PM")
+  })
+}
+
+// What each truck's line says of its own taps.
+pub fn waiting(tab: BrowserTab) -> List<Text> {
+  tab.texts(css(".mark"))
+    .map(words => words.replace("Mark out", "").replace("Mark in", ""))
+    .map(it => Text(it.trim()))
+}
+
+test "kept taps outlast a reload, and go oldest first" with scenarios, test_tabs {
+  play(() => {
+    quarry = open_quarry()
+    lou = quarry.lou.open_tab("/")
+    lou.set_network(:offline)
+    for truck in ["T3", "T1", "T2", "T1"] {
+      lou.double_click("Mark out {truck}")
+      wait(2m)
+    }
+
+    expect waiting(lou) == ["2 waiting", "1 waiting", "1 waiting"]
+    lou.set_network(:lost_request(1000), only: "kept_taps")
+    lou.reload()
+    expect strip(lou) == "4 taps waiting for a signal."
+
+    // The board is up to date, but this one has to go behind the others.
+    lou.click("Mark out T3")
+    wait(1m)
+    expect strip(lou) == "5 taps waiting for a signal." and big_figures(lou)[1] == "0t"
+    lou.set_network(:ok)
+    expect becomes_true(1m, () => strip(lou) == "5 kept taps got through.")
+    expect quarry.fran.send(Server.reports.log(quarry.day)).map(row => row.truck)
+      == ["T3", "T1", "T2", "T1", "T3"]
+    expect waiting(lou) == ["", "", ""] and lou.stored_keys(:unsent).is_empty()
+  })
+}
+
+test "a tap that gets no answer is kept, even if its page is closed at once"
+    with scenarios, test_tabs {
+  play(() => {
+    quarry = open_quarry()
+    var lou = quarry.lou.open_tab("/")
+    lou.set_network(each(:lost_request(1000), :lost_reply(1000), :late_request(40s)))
+    lou.click("Mark out T1")
+    if each(true, false) {
+      lou.close()
+      lou = quarry.lou.open_tab("/")
+    }
+
+    wait(3m + 20s)
+    lou.set_network(:ok)
+    wait(1m)
+    expect quarry.load_ids(quarry.day).map(id => quarry.steps(id)) == [[:loaded]]
+    expect trips(lou)[0] == "On the road 4 min, left 9:00 AM" and waiting(lou) == ["", "", ""]
+    expect lou.count(css(".lost-taps")) == 0
+  })
+}
+
+test "two tabs share their taps, and send each once" with scenarios, test_tabs {
+  play(() => {
+    quarry = open_quarry()
+    tabs = [quarry.lou.open_tab("/"), quarry.lou.open_tab("/")]
+    tabs[0].click("Mark out T3")
+    tabs[0].set_network(:offline)
+    tabs[0].click("Mark out T1")
+    tabs[1].click("Mark out T2")
+    wait(5m)
+    for tab in tabs { expect waiting(tab) == ["1 waiting", "1 waiting", ""] }
+    tabs[0].set_network(:ok)
+    wait(1m)
+    for tab in tabs {
+      expect waiting(tab) == ["", "", ""] and big_figures(tab)[1] == "72t"
+    }
+
+    expect quarry.load_ids(quarry.day).size == 3
+  })
+}
+
+test "a board that lost its signal between shifts can still be tapped" with scenarios, test_tabs {
+  play(() => {
+    quarry = open_quarry()
+    quarry.fran.send(Server.shifts.end(quarry.day, "", none))
+    lou = quarry.lou.open_tab("/")
+    expect lou.is_disabled("Mark out T1")
+    lou.set_network(:offline)
+    night = quarry.fran.send(Server.shifts.start(night_plan))
+    wait(5m)
+    lou.click("Mark out T1")
+    lou.set_network(:ok)
+    expect becomes_true(1m, () => quarry.load_ids(night).size == 1)
   })
 }

@@ -76,10 +76,12 @@ test "a tap counts once, whatever the network does" with scenarios, test_tabs {
   })
 }
 
-test "taps that are lost to a bad signal are each reported by name" with scenarios, test_tabs {
+test "taps that are lost to a bad signal and a full device are each reported by name"
+    with scenarios, test_tabs {
   play(() => {
     quarry = open_quarry()
     lou = quarry.lou.open_tab("/")
+    lou.set_storage_full(true)
     lou.set_network(:offline)
     lou.click("Mark out T1")
     lou.click("Mark out T3")

@@ -12,6 +12,7 @@ import ./queries
 import ./report_screen
 import ./reports_screen
 import ./reset_screens
+import ./sending
 import ./shift_screen
 import ./sign_in { SignInForm }
 

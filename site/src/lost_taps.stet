@@ -1,9 +1,11 @@
-// The one notice of the taps that didn't get through. It names each truck and stays until it's
-// dismissed, since the operator may have tapped others and looked away by the time that the page
-// gives up on a bad signal.
+// The one notice of the taps that were lost or refused. It names each truck and stays until it's
+// dismissed, since the operator may have tapped others and looked away by the time that the server
+// answers.
 import browser
 import calls { CallError }
 import locale
+import ../../src/kept_taps { Refusal }
+import ./keeping
 
 // The taps that failed in one way. A truck is in `trucks` once for each.
 data Loss { is_uncertain: Bool, why: Text, trucks: List<Text> }
@@ -11,8 +13,13 @@ data Loss { is_uncertain: Bool, why: Text, trucks: List<Text> }
 var losses: List<Loss> = []  // newest first
 var measured_height = 0.0
 
+live refused = keeping.taps.filter(tap => tap.progress is :refused(_, _))
+
+live paragraphs =
+  Refusal.all.filter_map(why => refusal_words(@refused, why)) + @losses.map(loss => words(loss))
+
 // In pixels, so that the strip can stay below the notice as the page scrolls.
-pub live height = if @losses.is_empty() { 0.0 } else { @measured_height }
+pub live height = if @paragraphs.is_empty() { 0.0 } else { @measured_height }
 
 pub fn report(truck: Str, error: CallError) {
   (is_uncertain, why) = (error.kind is :uncertain, error.message)
@@ -26,14 +33,19 @@ pub fn report(truck: Str, error: CallError) {
 }
 
 pub view LostTaps() {
-  if not @losses.is_empty() {
+  if not @paragraphs.is_empty() {
     <div class="lost-taps" role="alert" on.mount={measure(element)}>
       <div class="words">
-        for i, loss in @losses key i { <p>{words(loss)}</p> }
+        for i, paragraph in @paragraphs key i { <p>{paragraph}</p> }
       </div>
-      <button on.click={@losses = []}>"Dismiss"</button>
+      <button on.click={dismiss()}>"Dismiss"</button>
     </div>
   }
+}
+
+fn dismiss() {
+  @losses = []
+  for id in @refused.map(tap => tap.id) { keeping.forget(id) }
 }
 
 fn measure(element: HTMLElement) {
@@ -45,6 +57,25 @@ fn words(loss: Loss) -> Text {
   for truck in loss.trucks { taps.get_or_insert(truck, 0) += 1 }
   names = taps.map((truck, count) => if count == 1 { truck } else { "{truck} ({count} taps)" })
   "{locale.list(names)} {outcome(loss.is_uncertain, names.size)}. {loss.why}"
+}
+
+// This names each kept tap that was refused for that reason, oldest first.
+fn refusal_words(taps: [keeping.Tap], why: Refusal) -> Text? {
+  names = taps.sorted_by(tap => tap.made_at).filter_map(tap => {
+    :refused(at, reason) = tap.progress else return none
+    if reason != why { return none }
+    "{tap.truck} ({locale.moment_date(at, :short_weekday)} {locale.moment_time(at)})"
+  })
+
+  if names.is_empty() { return none }
+  "{locale.list(names)} {outcome(false, names.size)}. {explanation(why)}"
+}
+
+table explanation(why: Refusal) -> Str {
+  :too_old       => "A tap can't wait 12 hours or more."
+  :other_station => "You no longer work at that station."
+  :no_shift      => "No shift was running then."
+  :no_such_truck => "There's no such truck."
 }
 
 table outcome(is_uncertain: Bool, trucks: Int) -> Str {

@@ -1,12 +1,16 @@
 // What happens when an operator taps a truck, and the strip that tells them how it went.
+import calls
 import locale
+import uuid { Uuid }
 import widgets/dialog
 import ../../share/steps { Station }
 import ../../share/roles { Role }
 import ../../src/board { TruckLine }
 import ../../src/marks { Receipt }
+import ./keeping { Tap }
 import ./lost_taps
 import ./owning_up { OwnUpDialog }
+import ./signal
 
 pub table station_of(role: Role) -> Station? {
   :loader             => :face
@@ -18,7 +22,7 @@ pub table station_of(role: Role) -> Station? {
 // What the strip says of the operator's last tap.
 var answer: Text? = none
 
-action tell(words: Text) {
+pub action tell(words: Text) {
   restart if running
 
   @answer = words
@@ -26,12 +30,42 @@ action tell(words: Text) {
   @answer = none
 }
 
+// A tap that has had no answer in this long is kept.
+pub const patience = 10s
+
+// Whether a tap would be kept. The board may then be behind, so it can't say what to ask or forbid.
+pub live is_keeping = signal.is_lost or not keeping.waiting.is_empty()
+
 // `truck` is the line as it was when it was tapped, so an answer to a question is about that trip.
 pub fn tap(take truck: TruckLine, station: Station) {
-  if not await is_meant(truck, station) { return }
-  receipt = await send(truck, station) catch error { return lost_taps.report(truck.name, error) }
+  if not @is_keeping and not await is_meant(truck, station) { return }
+  (id, is_kept) = (uuid.v4(Random.bytes(16)), @is_keeping)
+  is_stored = keeping.add(Tap {
+    id,
+    truck_id: truck.id,
+    truck: truck.name,
+    station,
+    made_at: Clock.now(),
+    progress: if is_kept { :waiting } else { :trying },
+  })
+
+  if is_kept {
+    if not is_stored { lost_taps.report(truck.name, calls.unreachable(no_room)) }
+    return await sleep(500ms)  // The button stays busy, so that a double press is one tap.
+  }
+
+  receipt = await calls.with_timeout(patience, () => await send(truck, station, id)) catch error {
+    is_refused = error.kind is :invalid | :forbidden | :not_found and error.fault is none
+    if is_stored and not is_refused { return keeping.set_progress(id, :waiting) }
+    keeping.forget(id)
+    return lost_taps.report(truck.name, error)
+  }
+
+  keeping.forget(id)
   tell(outcome_words(truck.name, receipt))
 }
+
+const no_room = "This device has no room to keep a tap until there's a signal."
 
 // A tap asks first if it would make a query for the foreman, or might count one arrival twice.
 fn is_meant(truck: TruckLine, station: Station) -> Bool {
@@ -66,13 +100,13 @@ fn why_unexpected(truck: TruckLine) -> Text {
   "Its last load is already {entry.step.status().name}"
 }
 
-fn send(truck: TruckLine, station: Station) -> Receipt {
-  :tip(point) = station else return await Server.marks.loaded(truck.id, truck.latest_load)
+fn send(truck: TruckLine, station: Station, id: Uuid) -> Receipt {
+  :tip(point) = station else return await Server.marks.loaded(truck.id, truck.latest_load, id)
   if truck.latest_load is some(load_id) and has_loaders_mark(truck) {
-    return await Server.marks.arrived(load_id, point)
+    return await Server.marks.arrived(load_id, point, id)
   }
 
-  await Server.marks.arrived_unloaded(truck.id, truck.latest_load, point)
+  await Server.marks.arrived_unloaded(truck.id, truck.latest_load, point, id)
 }
 
 fn has_loaders_mark(truck: TruckLine) -> Bool {
@@ -86,22 +120,25 @@ fn has_loaders_mark(truck: TruckLine) -> Bool {
 // This keeps its height whatever it says, so that the trucks below don't move.
 pub view Strip(station: Station, is_running: Bool) {
   live own_marks = Server.marks.own_recent()
+  live waiting = keeping.waiting.size
   var is_owning_up = false
 
   <div
     class="strip"
-    class.answered={@answer is not none}
+    class.answered={@answer is not none or @waiting > 0}
     style.--notice-height="{lost_taps.height}px"
   >
     <p role="status">
       match (@answer, station) {
+        _ if @waiting > 0 => "{@waiting.with_noun("tap", "taps")} waiting for a signal."
+        _ if signal.is_lost => "No signal. Keep tapping, and each tap will be sent later."
         (some(words), _) => "{words}"
         (none, :face) if not is_running => "Nothing can be loaded until the foreman starts a shift."
         (none, :face) => "Tap a truck as it leaves the face."
         (none, :tip(point)) => "Tap a truck as it arrives at the {point.name}."
       }
     </p>
-    if @own_marks?.is_empty() == false {
+    if @own_marks?.is_empty() == false and not @is_keeping {
       <button on.click={@is_owning_up = true}>"Wrong truck?"</button>
     }
   </div>

@@ -53,6 +53,10 @@ li:has(.mark) { min-height: max(2em, 4rem) }
   -webkit-text-stroke-width: 0;
 }
 
+/* This fits in the button's usual height, so that no line moves. */
+.mark:has(.waiting) { flex-direction: column; gap: 0.1em; padding-block: 0; line-height: 1.1 }
+.waiting { padding: 0 0.3em; background: #ffe94a; color: #000; font-size: 0.8em }
+
 /* Scaling a pressed button would shrink its cover from under the thumb. */
 .mark:active { scale: none; transform: none; translate: none }
 li:has(.mark:active) { background: #f2f2f2 }

@@ -4,12 +4,14 @@ import ../../share/roles { Role }
 import ../../share/steps { Station }
 import ../../src/board { Board, Trip, TruckLine }
 import ../../src/loads { ShownEntry }
+import ./keeping
 import ./tapping
 
 pub view TruckLines(board: Board, role: Role) {
   live station = tapping.station_of(role)
   live is_running = board.shift.ending is none
-  live can_start_load = if @station is some(:face) { @is_running } else { board.takes_unloaded }
+  live can_start_load = tapping.is_keeping
+    or if @station is some(:face) { @is_running } else { board.takes_unloaded }
 
   <section aria-label="Trucks">
     if @station is some(station) {
@@ -32,7 +34,7 @@ pub view TruckLines(board: Board, role: Role) {
         </Line>
       }
     </ul>
-    if @station is some(:tip(point)) and board.takes_unloaded and not board.parked.is_empty() {
+    if @station is some(:tip(point)) and @can_start_load and not board.parked.is_empty() {
       <ParkedTrucks trucks={board.parked} station={:tip(point)}/>
     }
   </section>
@@ -71,15 +73,18 @@ view Line(truck: TruckLine, children: view()) {
 view MarkButton(truck: TruckLine, station: Station, can_start_load: Bool) {
   live is_expected = (truck.trip is :on_road(_)) == (station is :tip(_))
   live verb = if station is :face { "Mark out" } else { "Mark in" }
+  live waiting = keeping.waiting.count(tap => tap.truck_id == truck.id)
 
   <button
     class="mark"
     class.primary={@is_expected}
     aria-label="{@verb} {truck.name}"
+    aria-description={if @waiting > 0 { "{@waiting} waiting" }}
     disabled={not can_start_load and (station is :face or not @is_expected)}
     on.click={await tapping.tap(truck, station)}
   >
     <span>{@verb}</span>
+    if @waiting > 0 { <small class="waiting">"{@waiting} waiting"</small> }
   </button>
 }
 

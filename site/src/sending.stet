@@ -1,0 +1,65 @@
+// Sends the kept taps, oldest first, whichever screen is open.
+import calls
+import locale
+import tab
+import ../../src/account
+import ../../src/kept_taps { KeptTap }
+import ./keeping { Tap }
+import ./tapping { patience }
+
+task send_kept_taps {
+  run while keeping.has_unanswered
+
+  loop {
+    if not keeping.waiting.is_empty() and await is_in_reach() { await send_waiting() }
+    await sleep(2s)
+
+    // These are from a page that was closed during their first try.
+    for tap in keeping.taps.filter(it => it.progress is :trying) {
+      if not (0s <= keeping.waited(tap) <= patience + 2s) { keeping.set_progress(tap.id, :waiting) }
+    }
+  }
+}
+
+// A tap that's slow on its way is timed late by as much, so none sets out until the server answers.
+fn is_in_reach() -> Bool {
+  if not tab.online or Server.session_ended { return false }
+  _ = await Server.account.me() catch _ { return false }
+  true
+}
+
+// After any failure the tap stays, since the server takes its id only once.
+fn send_waiting() {
+  var sent = 0, repeats = List<Text>()
+  while keeping.waiting.max_by(tap => keeping.waited(tap)) is some(oldest) {
+    tap = copy oldest
+    kept = KeptTap {
+      id: tap.id,
+      truck_id: tap.truck_id,
+      station: tap.station,
+      waited: keeping.waited(tap),
+    }
+
+    answer = await calls.with_timeout(patience, () => await Server.kept_taps.send(kept)) catch _ {
+      return
+    }
+
+    if answer.fate is :refused(why) {
+      keeping.set_progress(tap.id, :refused(answer.at, why))
+      continue
+    }
+
+    sent += 1
+    if answer.fate is :repeat {
+      repeats.push("{tap.truck} at {locale.moment_time(answer.at)}")
+    }
+
+    tapping.tell(sent_words(sent, repeats))
+    keeping.forget(tap.id)
+  }
+}
+
+fn sent_words(sent: Int, repeats: [Text]) -> Text {
+  words = "{sent.with_noun("kept tap", "kept taps")} got through."
+  if repeats.is_empty() { words } else { "{words} Already marked: {locale.list(repeats)}." }
+}
