@@ -1,13 +1,16 @@
 // Scenes about a board that has no signal, and the taps that are kept on it.
 import test_tabs { BrowserTab, css }
 import server/scenarios { becomes_true, wait }
+import ./account { sign_in_by_form }
 import ./board { big_figures, trips }
 import ./main { play }
-import ./people { invited }
+import ./people { id_of, invited }
 import ./quarry { open_quarry }
 import ./shifts { night_plan }
 import ./tapping { strip }
 import ./reports
+import ./loads
+import ./fleet
 
 pub fn heading(tab: BrowserTab) -> Text { copy tab.texts(css(".times"))[0] }
 
@@ -64,7 +67,15 @@ test "kept taps outlast a reload, and go oldest first" with scenarios, test_tabs
     wait(1m)
     expect strip(lou) == "5 taps waiting for a signal." and big_figures(lou)[1] == "0t"
     lou.set_network(:ok)
-    expect becomes_true(1m, () => strip(lou) == "5 kept taps got through.")
+
+    // Until the board has them, a tap would name the wrong load.
+    always(
+      () => strip(lou).contains("waiting") or lou.count(css(".queries li")) == 2,
+      () => {
+        expect becomes_true(1m, () => strip(lou) == "5 kept taps got through.")
+      },
+    )
+
     expect quarry.fran.send(Server.reports.log(quarry.day)).map(row => row.truck)
       == ["T3", "T1", "T2", "T1", "T3"]
     expect waiting(lou) == ["", "", ""] and lou.stored_keys(:unsent).is_empty()
@@ -88,7 +99,14 @@ test "a tap that gets no answer is kept, even if its page is closed at once"
     wait(1m)
     expect quarry.load_ids(quarry.day).map(id => quarry.steps(id)) == [[:loaded]]
     expect trips(lou)[0] == "On the road 4 min, left 9:00 AM" and waiting(lou) == ["", "", ""]
-    expect lou.count(css(".lost-taps")) == 0
+    expect lou.texts(css("[role=alert], [role=status]")).size == 1  // That's the strip.
+
+    // The next taps are ordinary ones.
+    lou.click("Mark out T1")
+    lou.click("Yes, it's a new load")
+    expect strip(lou) == "T1 marked as loaded at 9:04 AM."
+    lou.click("Mark out T2")
+    expect strip(lou) == "T2 marked as loaded at 9:04 AM."
   })
 }
 
@@ -124,5 +142,51 @@ test "a board that lost its signal between shifts can still be tapped" with scen
     lou.click("Mark out T1")
     lou.set_network(:ok)
     expect becomes_true(1m, () => quarry.load_ids(night).size == 1)
+  })
+}
+
+test "a page that's left open doesn't send its taps once someone else has signed in"
+    with scenarios, test_tabs {
+  play(() => {
+    quarry = open_quarry()
+    (_, lou_id) = (invited("Liz", :loader), id_of(quarry.fran, "Lou"))
+    first = test_tabs.open_tab("/")
+    sign_in_by_form(first, "lou", "a-password")
+    first.set_network(:lost_request(1000), only: "truck_id")
+    first.click("Mark out T1")
+    wait(15s)
+    for is_disabled in [true, false] {
+      quarry.fran.send(Server.people.set_disabled(lou_id, is_disabled))
+    }
+
+    second = test_tabs.open_tab("/")
+    sign_in_by_form(second, "liz", "a-password")
+    second.set_network(:ok)
+    wait(2m)
+    expect quarry.load_ids(quarry.day).is_empty() and waiting(second) == ["", "", ""]
+
+    second.click("Sign out")
+    sign_in_by_form(second, "lou", "a-password")
+    expect becomes_true(1m, () => quarry.load_ids(quarry.day).size == 1)
+    expect quarry.fran.send(Server.loads.one(quarry.load_ids(quarry.day)[0])).first.by == "Lou"
+  })
+}
+
+test "a parked truck's tap is kept too, and its next one is ordinary" with scenarios, test_tabs {
+  play(() => {
+    quarry = open_quarry()
+    quarry.fran.send(Server.fleet.set_parked(quarry.t1, true))
+    cy = quarry.cy.open_tab("/")
+    cy.set_network(:lost_request(1000))
+    for _ in 0..2 {
+      cy.click("Mark in T1, which is parked")
+      cy.click("Yes, it has tipped")
+      wait(15s)
+      cy.set_network(:ok)
+      wait(3m)
+    }
+
+    expect strip(cy) == "T1 has gone to the foreman as a query."
+    expect quarry.load_ids(quarry.day).size == 2
   })
 }

@@ -5,6 +5,7 @@ import ./fleet { add_truck }
 import ./main { play }
 import ./people { invited }
 import ./quarry { open_quarry }
+import ./truck { TruckName }
 import ./marks
 
 pub fn tops(tab: BrowserTab) -> List<F64> {
@@ -63,5 +64,43 @@ test "on any screen, nothing that the board comes to say during a shift moves th
 
     look_again(cy, 6h, "Past its planned end")
     expect tops(cy) == lines
+  })
+}
+
+// Whether any message lies over a line. One that's only for a screen reader takes no room.
+fn has_covered_line(tab: BrowserTab) -> Bool {
+  messages = tab.bounding_boxes(css("[role=status]:not(.sr-only *), [role=alert], .no-signal"))
+  tab.bounding_boxes(css(".trucks li")).any(line => messages.any(box => box.overlaps(line)))
+}
+
+test "on any screen, losing the signal and keeping taps neither moves nor covers a line"
+    with scenarios, test_tabs {
+  set_time_limit(5m)
+  play(() => {
+    quarry = open_quarry()
+    for i in 0..9 {
+      _ = add_truck(quarry.fran, TruckName("Komatsu HD785 0{i}"), 91)
+    }
+
+    (lou, mark_out) = (quarry.lou.open_tab("/"), "Mark out Komatsu HD785 00")
+    (width, height) = each((320, 568), (360, 740), (740, 360), (900, 700), (1920, 1080))
+    lou.resize(width, height)
+    lines = lou.bounding_boxes(css(".trucks li"))
+
+    // The first tap is tried for a while, and then the signal goes.
+    lou.set_network(:lost_request(1000))
+    for _ in 0..2 {
+      lou.click(mark_out)
+      lou.scroll_by(css(".brand"), 0.0, -10_000.0)
+      for pause in [6s, 10s] {
+        wait(pause)
+        expect lou.bounding_boxes(css(".trucks li")) == lines and not has_covered_line(lou)
+      }
+
+      lou.set_network(:offline)
+    }
+
+    expect lou.texts(css(".waiting")) == ["2 waiting"] and lou.count(css(".no-signal")) == 1
+    expect not lou.overflows_horizontally(css("html"))
   })
 }

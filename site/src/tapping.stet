@@ -36,6 +36,10 @@ pub const patience = 10s
 // Whether a tap would be kept. The board may then be behind, so it can't say what to ask or forbid.
 pub live is_keeping = signal.is_lost or not keeping.waiting.is_empty()
 
+// After a press that got no answer, Stet stops that button's next one, in case it's a second try.
+// Here it's a new trip, since the first was kept. So the button is replaced, with this as its key.
+pub var unanswered_by_truck = Map<Text, Int>()
+
 // `truck` is the line as it was when it was tapped, so an answer to a question is about that trip.
 pub fn tap(take truck: TruckLine, station: Station) {
   if not @is_keeping and not await is_meant(truck, station) { return }
@@ -56,7 +60,11 @@ pub fn tap(take truck: TruckLine, station: Station) {
 
   receipt = await calls.with_timeout(patience, () => await send(truck, station, id)) catch error {
     is_refused = error.kind is :invalid | :forbidden | :not_found and error.fault is none
-    if is_stored and not is_refused { return keeping.set_progress(id, :waiting) }
+    if is_stored and not is_refused {
+      @unanswered_by_truck.get_or_insert(truck.id, 0) += 1
+      return keeping.set_progress(id, :waiting)
+    }
+
     keeping.forget(id)
     return lost_taps.report(truck.name, error)
   }

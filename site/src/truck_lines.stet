@@ -45,6 +45,7 @@ view ParkedTrucks(trucks: List<TruckLine>, station: Station) {
     <h2>"Has a parked truck come with a load?"</h2>
     for truck in trucks {
       <button
+        key={tapping.unanswered_by_truck.get(truck.id) else 0}
         aria-label="Mark in {truck.name}, which is parked"
         on.click={await tapping.tap(truck, station)}
       >
@@ -76,6 +77,7 @@ view MarkButton(truck: TruckLine, station: Station, can_start_load: Bool) {
   live waiting = keeping.waiting.count(tap => tap.truck_id == truck.id)
 
   <button
+    key={tapping.unanswered_by_truck.get(truck.id) else 0}
     class="mark"
     class.primary={@is_expected}
     aria-label="{@verb} {truck.name}"
