@@ -3,9 +3,11 @@
 import time
 import uuid { Uuid }
 import server/backend { Tx }
+import ../share/roles
 import ../share/steps { Station, Step }
 import ./access
-import ./load { Entry }
+import ./load { Entry, Load }
+import ./load_specs { is_remembered, is_unused, works_at }
 import ./marks
 import ./matching
 import ./state { State }
@@ -21,9 +23,60 @@ pub data Answer { at: Moment, fate: Fate }
 
 const longest_wait = 12h
 
+spec fn ends_in(load: Load, tap: KeptTap, tx: Tx, at: Moment) -> Bool {
+  mark = load.noted.last() else load.latest
+  load.truck_id == tap.truck_id
+    and (mark.by, mark.at, mark.got_through) == (tx.user_id, at, tx.now)
+    and if tap.station is :tip(point) {
+      mark.step == :tipped(point) or mark.step == :tipped_unloaded(point)
+    } else {
+      mark.is_loading()
+    }
+}
+
 // Anyone may ask, since someone who has left their station still has to be told of their taps.
 export mutation send(edit db: State, edit tx: Tx, tap: KeptTap) -> Answer {
   run in background  // Or on a bad line, each try would hold up the board.
+
+  spec before = old db
+  spec is_fresh = is_unused(before, old tx, tap.id)
+  spec is_at_station = match tap.station {
+    :face => roles.with_rank((old tx).role) is :loader
+    :tip(point) => works_at(old tx, point)
+  }
+
+  claim if succeeds {
+    (old tx).now - result.at == max(tap.waited, 0s) or tap.waited >= 12h
+  }
+
+  // A tap takes effect at most once. From then on it changes nothing, and is said to be marked.
+  claim if not is_fresh {
+    succeeds and result.fate is :marked and identical(db, before)
+  }
+
+  claim if succeeds {
+    if result.fate is :marked { is_remembered(db, old tx, tap.id) } else { identical(db, before) }
+  }
+
+  // A device drops a tap that's said to be marked, so then one of the truck's loads ends in it.
+  claim if succeeds and is_fresh and result.fate is :marked {
+    any id: Text {
+      db.loads.row(id) is some(load) and ends_in(load, tap, old tx, result.at)
+    }
+  }
+
+  // It's refused for its age or its station just when the rule says so.
+  claim if succeeds and is_fresh {
+    (result.fate == :refused(:too_old)) == (tap.waited >= 12h)
+      and (result.fate == :refused(:other_station)) == (tap.waited < 12h and not is_at_station)
+  }
+
+  // This is the harm: a ruling that's overturned by someone who had never seen it.
+  claim every id: Text {
+    if before.loads.row(id) is some(was) and was.latest.step is :settled(_, _) | :voided(_) {
+      db.loads.row(id)?.latest == was.latest
+    }
+  }
 
   at = tx.now - max(tap.waited, 0s)
   if db.taps.has((tx.user_id, tap.id)) { return Answer { at, fate: :marked } }

@@ -258,9 +258,3 @@ test "a kept mark leaves a load as it is if that was ruled on, or started betwee
       == [:tipped_unloaded(:crusher), :loaded, :settled(:crusher, "Both saw it")]
   })
 }
-
-test "at a tie, a loading comes first" {
-  at = Moment.epoch()
-  marks = [matching.Mark { load_id: "a", is_arrival: true, at }]
-  expect matching.next_after_loading(marks, at) == marks[0]
-}

@@ -16,7 +16,9 @@ pub data Load {
   shift_id: Text,
   tonnes: Payload,
   began_parked: Bool = false,  // Whether its truck was parked when it was first marked.
-  era: Int = 0,  // How often the clock had been set back behind this truck's newest mark.
+  // How far the server's clock had been set back behind this truck's marks. It's added to the
+  // load's times to put it in order, so that a new load is still the last.
+  set_back_ms: Size = 0,
   earlier: List<Entry> = [],
   latest: Entry,
   noted: List<Entry> = [],  // Kept marks that came after `latest`, and left the state as it was.
@@ -46,6 +48,9 @@ pub spec fn Load.was_marked_in(self) -> Bool {
   any line in @lines() { line.is_arrival() }
 }
 
+// A wrong tap is the line before the one that owns up to it.
+pub spec fn stands(lines: [Entry], i: Int) -> Bool { lines.get(i + 1)?.step != Step.mistapped }
+
 pub spec fn Entry.is_within(self, gap: Duration, of: Moment) -> Bool {
   of - @at < gap and @at - of < gap
 }
@@ -54,7 +59,7 @@ pub spec fn Entry.is_within(self, gap: Duration, of: Moment) -> Bool {
 pub spec fn Load.has_just_been_delivered(self, now: Moment) -> Bool {
   @lines() is [first, second, ..]
     and first.step.status() is :on_road
-    and second.step.status() is :delivered
+    and second.step is :tipped(_) | :settled(_, _)
     and second.is_within(2m, now)
     and every line in @lines() { line.step is not :mistapped }
 }
@@ -62,7 +67,7 @@ pub spec fn Load.has_just_been_delivered(self, now: Moment) -> Bool {
 // Whether this is the load that `was` there, with one more line and no other change.
 pub spec fn Load.continues(self, was: Load, line: Entry) -> Bool {
   (@truck_id, @shift_id, @tonnes) == (was.truck_id, was.shift_id, was.tonnes)
-    and (@began_parked, @era) == (was.began_parked, was.era)
+    and (@began_parked, @set_back_ms) == (was.began_parked, was.set_back_ms)
     and @earlier == was.lines()
     and @latest == line
     and @noted.is_empty()
@@ -82,6 +87,8 @@ pub fn Load.start(self) -> Entry { @earlier.first() else @latest }
 
 // Its earliest mark. That may be a kept loading which joined it later, unless that was a wrong tap.
 pub fn Load.first(self) -> Entry {
+  claim @is_timed_at(result.at)
+
   if @has_wrong_tap() { @start() } else { @loading() else @start() }
 }
 
@@ -111,6 +118,17 @@ pub fn Load.arrival(self) -> Entry? {
 
 // Each end's mark, unless it was called a wrong tap.
 pub fn Load.marks(self) -> List<Entry> {
+  spec lines = @lines()
+  claim every mark in result {
+    any i in 0..lines.size { lines[i] == mark and stands(lines, i) }
+  }
+
+  claim every i in 0..lines.size {
+    if (lines[i].is_loading() or lines[i].is_arrival()) and stands(lines, i) {
+      result.has(lines[i])
+    }
+  }
+
   history = @history()
   var marks = List<Entry>()
   for i, entry in history {
@@ -122,7 +140,9 @@ pub fn Load.marks(self) -> List<Entry> {
 }
 
 // A truck's loads are in this order, and then in that of their ids.
-pub fn Load.place(self) -> (Text, Int, Moment) { (@truck_id, @era, @first().at) }
+pub fn Load.place(self) -> Int { @first().at.ms() + @set_back_ms }
+
+pub fn Load.last_place(self) -> Int { @last_marked_at().ms() + @set_back_ms }
 
 pub fn Load.last_marked_at(self) -> Moment {
   started = @start().at
@@ -186,8 +206,8 @@ pub fn Load.noting(self, mark: Entry) -> Load { Load { ..self, noted: @noted + [
 
 pub data LoadIndexes {
   shift: store.Index<Text>,
-  first_marked: store.Index<(Text, Int, Moment)>,  // by truck and era
-  last_marked: store.Index<(Text, Int, Moment)>,
+  first_marked: store.Index<(Text, Int)>,   // by truck
+  last_marked: store.Index<(Text, Int)>,    // by truck
   trip_ended: store.Index<(Text, Moment)>,  // by truck, unless it began parked
   on_road: store.Index<Text>,               // by truck
   marked: store.Index<Moment>,              // if its last line could be called a wrong tap
@@ -198,8 +218,8 @@ pub data LoadIndexes {
 pub LoadIndexes is store.Indexes<Text, Load> {
   fn add_keys(edit self, _id: Text, load: Load) {
     @shift.add(load.shift_id)
-    @first_marked.add(load.place())
-    @last_marked.add((load.truck_id, load.era, load.last_marked_at()))
+    @first_marked.add((load.truck_id, load.place()))
+    @last_marked.add((load.truck_id, load.last_place()))
     if load.trip_end() is some(end) and not load.began_parked {
       @trip_ended.add((load.truck_id, end.saved_at()))
     }

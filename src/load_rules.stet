@@ -23,7 +23,7 @@ pub fn only_adds_a_line(was: Load?, now: Load?, caller: Str, at: Moment) -> Bool
     and load.shift_id == previous.shift_id
     and load.tonnes == previous.tonnes
     and load.began_parked == previous.began_parked
-    and load.era == previous.era
+    and load.set_back_ms == previous.set_back_ms
     and load.earlier == previous.earlier + [previous.latest] + previous.noted
 }
 

@@ -4,7 +4,7 @@ import uuid { Uuid }
 import server/backend { Tx }
 import ../share/roles
 import ../share/steps { Step, TipPoint }
-import ./load { Entry, Load }
+import ./load { Entry, Load, stands }
 import ./state { State, comes_before }
 
 // A line in the caller's name, at the time of this change.
@@ -99,13 +99,10 @@ spec fn has_none_between(db: State, earlier: (Text, Load), later: (Text, Load)) 
   }
 }
 
-// Whether it has the loader's mark, and a tipping point's. A wrong tap is the line before the one
-// that owns up to it.
+// Whether it has the loader's mark, and a tipping point's.
 pub spec fn standing_marks(load: Load) -> (Bool, Bool) {
   lines = load.lines()
   is_out = any i in 0..lines.size { lines[i].is_loading() and stands(lines, i) }
   is_in = any i in 0..lines.size { lines[i].is_arrival() and stands(lines, i) }
   (is_out, is_in)
 }
-
-spec fn stands(lines: [Entry], i: Int) -> Bool { lines.get(i + 1)?.step != Step.mistapped }

@@ -11,6 +11,8 @@ const longest_haul = 1h
 
 // Oldest first. These include every mark that could bear on a tap at that time.
 pub fn marks_near(db: State, truck_id: Str, at: Moment) -> List<Mark> {
+  claim every mark in result { db.loads.row(mark.load_id)?.truck_id == truck_id }
+
   left_at = db.load_on_road(truck_id)?.1.latest.at else at
   var marks = List<Mark>()
   for (load_id, load) in db.loads_marked_since(truck_id, min(left_at, at - longest_haul)) {

@@ -48,6 +48,8 @@ pub fn State.latest_shift(self) -> (Text, Shift)? {
 }
 
 pub fn State.last_shift_begun_by(self, at: Moment) -> (Text, Shift)? {
+  claim if result is some((id, shift)) { @shifts.row(id) == shift and shift.started_at <= at }
+
   for row in @shifts.all().reversed() {
     if row.value().started_at <= at { return (row.key(), row.value()) }
   }
@@ -121,11 +123,9 @@ pub fn State.latest_load(self, truck_id: Str) -> (Text, Load)? {
   claim if result is some((id, load)) { @loads.row(id) == load and load.truck_id == truck_id }
   claim every id: Text {
     if @loads.row(id) is some(load) and load.truck_id == truck_id {
-      result is some((found, latest))
+      result is some((_, latest))
         and if latest.status() is not :on_road {
-          load.status() is not :on_road
-            and (load.era, load.last_marked_at(), id)
-              <= (latest.era, latest.last_marked_at(), found)
+          load.status() is not :on_road and load.last_place() <= latest.last_place()
         }
     }
   }
@@ -134,18 +134,30 @@ pub fn State.latest_load(self, truck_id: Str) -> (Text, Load)? {
 }
 
 pub fn State.last_marked_load(self, truck_id: Str) -> (Text, Load)? {
+  claim if result is some((id, load)) { @loads.row(id) == load and load.truck_id == truck_id }
+  claim every id: Text {
+    if @loads.row(id) is some(load) and load.truck_id == truck_id {
+      result is some((_, last)) and load.last_place() <= last.last_place()
+    }
+  }
+
   @loads.all_by(it => it.last_marked).under(truck_id).reversed().limit(1).to_list().first()
 }
 
-// The loads of a truck's present era that have a mark from then on.
+// A truck's loads that have a mark from then on, apart from any before the clock was set back.
 pub fn State.loads_marked_since(self, truck_id: Str, since: Moment) -> List<(Text, Load)> {
+  claim every row in result { @loads.row(row.0) == row.1 and row.1.truck_id == truck_id }
+
   (_, last) = @last_marked_load(truck_id) else return []
-  @loads.all_by(it => it.last_marked).under(truck_id).from((truck_id, last.era, since)).to_list()
+  from = since.ms() + last.set_back_ms
+  recent = @loads.all_by(it => it.last_marked).under(truck_id).from((truck_id, from)).to_list()
+  prove every row in recent { @loads.row(row.0) == row.1 and row.1.truck_id == truck_id }
+  recent.filter(row => row.1.set_back_ms == last.set_back_ms)
 }
 
 // Whether one of a truck's loads comes before another.
 pub spec fn comes_before(one: (Text, Load), other: (Text, Load)) -> Bool {
-  (one.1.era, one.1.first().at, one.0) < (other.1.era, other.1.first().at, other.0)
+  (one.1.place(), one.0) < (other.1.place(), other.0)
 }
 
 // The truck's load straight before this one.
@@ -164,10 +176,11 @@ pub fn State.load_before(self, id: Text, load: Load) -> (Text, Load)? {
     }
   }
 
+  // Loads can share a place, so this looks at all those back to the nearest earlier one.
   place = load.place()
-  tied = @loads.all_with_key(it => it.first_marked, place).before(id)
-  earlier = @loads.all_by(it => it.first_marked).under(load.truck_id).before(place)
-  tied.reversed().limit(1).to_list().first() else earlier.reversed().limit(1).to_list().first()
+  from = @place_before(load.truck_id, place) else Int.min_value()
+  near = @loads_placed(load.truck_id, from, place)
+  near.filter(row => (row.1.place(), row.0) < (place, id)).max_by(row => (row.1.place(), row.0[..]))
 }
 
 pub fn State.load_after(self, id: Text, load: Load) -> (Text, Load)? {
@@ -186,9 +199,40 @@ pub fn State.load_after(self, id: Text, load: Load) -> (Text, Load)? {
   }
 
   place = load.place()
-  tied = @loads.all_with_key(it => it.first_marked, place).after(id)
-  later = @loads.all_by(it => it.first_marked).under(load.truck_id).after(place)
-  tied.limit(1).to_list().first() else later.limit(1).to_list().first()
+  to = @place_after(load.truck_id, place) else Int.max_value()
+  near = @loads_placed(load.truck_id, place, to)
+  near.filter(row => (row.1.place(), row.0) > (place, id)).min_by(row => (row.1.place(), row.0[..]))
+}
+
+spec fn State.has_load_at(self, truck_id: Text, place: Int) -> Bool {
+  any id: Text {
+    @loads.row(id) is some(load) and load.truck_id == truck_id and load.place() == place
+  }
+}
+
+fn State.place_before(self, truck_id: Text, place: Int) -> Int? {
+  claim if result is some(found) { found < place and @has_load_at(truck_id, found) }
+
+  earlier = @loads.all_by(it => it.first_marked).under(truck_id).through((truck_id, place - 1))
+  earlier.reversed().limit(1).to_list().first()?.1.place()
+}
+
+fn State.place_after(self, truck_id: Text, place: Int) -> Int? {
+  claim if result is some(found) { found > place and @has_load_at(truck_id, found) }
+
+  later = @loads.all_by(it => it.first_marked).under(truck_id).from((truck_id, place + 1))
+  later.limit(1).to_list().first()?.1.place()
+}
+
+fn State.loads_placed(self, truck_id: Text, from: Int, to: Int) -> List<(Text, Load)> {
+  claim every row in result { @loads.row(row.0) == row.1 and row.1.truck_id == truck_id }
+  claim every id: Text {
+    if @loads.row(id) is some(load) and load.truck_id == truck_id and from <= load.place() <= to {
+      any row in result { row.0 == id }
+    }
+  }
+
+  @loads.all_by(it => it.first_marked).from((truck_id, from)).through((truck_id, to)).to_list()
 }
 
 pub const database = saved_state.Database<State>.new()

@@ -117,7 +117,7 @@ test "not even a foreman can rub anything out, or sign for someone else" {
       3 => load.earlier.truncate(1)
       4 => load.latest.by = "gus"
       5 => load.began_parked = true
-      6 => load.era += 1
+      6 => load.set_back_ms += 1
       else => load.latest.at += 1h
     })
   })
