@@ -190,3 +190,54 @@ test "a parked truck's tap is kept too, and its next one is ordinary" with scena
     expect quarry.load_ids(quarry.day).size == 2
   })
 }
+
+test "a tap that's made as the session ends is kept for the next sign-in"
+    with scenarios, test_tabs {
+  play(() => {
+    quarry = open_quarry()
+    (lou, lou_id) = (quarry.lou.open_tab("/"), id_of(quarry.fran, "Lou"))
+    lou.set_network(:lost_request(1))
+    lou.click("Mark out T1")
+    for is_disabled in [true, false] {
+      quarry.fran.send(Server.people.set_disabled(lou_id, is_disabled))
+    }
+
+    wait(5m + 30s)
+    sign_in_by_form(lou, "lou", "a-password")
+    expect becomes_true(1m, () => trips(lou)[0] == "On the road 5 min, left 9:00 AM")
+    expect lou.texts(css("[role=alert], [role=status]")) == ["1 kept tap got through."]
+  })
+}
+
+test "a query that has both marks says why it's still one" with scenarios, test_tabs {
+  play(() => {
+    quarry = open_quarry()
+    lou = quarry.lou.open_tab("/")
+    lou.set_network(:offline)
+    lou.click("Mark out T1")
+    wait(5m)
+    quarry.fran.send(Server.shifts.end(quarry.day, "", none))
+    _ = quarry.crush_unloaded(quarry.t1)
+    lou.set_network(:ok)
+    wait(10s)
+    expect lou.texts(css(".queries p"))
+      == ["Marked at both ends, but it started between shifts or parked."]
+  })
+}
+
+test "as many taps as three trucks make in 12 hours go within a minute" with scenarios, test_tabs {
+  set_time_limit(3m)
+  play(() => {
+    quarry = open_quarry()
+    lou = quarry.lou.open_tab("/")
+    lou.set_network(:offline)
+    for i in 0..108 {
+      lou.click("Mark out T{i % 3 + 1}")
+      wait(41s)
+    }
+
+    lou.set_network(:ok)
+    expect becomes_true(1m, () => strip(lou) == "108 kept taps got through.")
+    expect quarry.load_ids(quarry.day).size == 108
+  })
+}
