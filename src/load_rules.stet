@@ -36,8 +36,9 @@ pub fn is_in_order(was: Load?, now: Load?) -> Bool {
       or (is_kept and line.step is :loaded_late(_))
 
   if is_kept and line.step is not :loaded_again {
-    return is_missing_mark(previous, line.step)
-      and (not load.noted.is_empty() or may_join(previous.latest.step, line.step))
+    if not is_missing_mark(previous, line.step) { return false }
+    if load.noted.is_empty() { return may_join(previous.latest.step, line.step) }
+    return previous.status() is not :on_road  // Or it could arrive again.
   }
 
   if line.step is :mistapped and line.by != previous.latest.by { return false }

@@ -88,6 +88,9 @@ test "a kept mark joins only a load that has just the other end's, and no wrong 
     expect all_steps.filter(step => is_in_order(was, was.followed_by(kept(step)))) == allowed
   }
 
+  on_road = with_history([:loaded])
+  expect not is_in_order(on_road, on_road.noting(kept(:tipped(:crusher))))
+
   voided = with_history([:loaded, :voided("Spilled")])
   noted = voided.noting(kept(:tipped(:crusher)))
   expect is_in_order(voided, noted) and not is_in_order(voided, voided.noting(kept(:loaded)))

@@ -63,7 +63,10 @@ pub fn load_to_join(db: State, marks: [Mark], station: Station, at: Moment) -> (
 
 // A load that's the foreman's to decide, or that they have decided, keeps its state.
 pub fn joined(db: State, load: Load, mark: Entry) -> Load {
-  if load.began_parked or began_between_shifts(db, load) { return load.noting(mark) }
+  if load.status() is :queried and (load.began_parked or began_between_shifts(db, load)) {
+    return load.noting(mark)
+  }
+
   match (load.latest.step, mark.step) {
     (:tipped_unloaded(point), :loaded) => load.followed_by(Entry { ..mark, step: :joined(point) })
     (:loaded | :loaded_again | :loaded_late(_), :tipped(_)) => load.followed_by(mark)
