@@ -1,12 +1,9 @@
 # Notes
 
 ## Open questions
-- **Should an operator be able to own up to a kept tap that leaves its load a query?** Here they
-  can't, as with any arrival that starts as a query, since the foreman already has it. So a wrong
-  one is still a mark, and the other end's kept tap could join it.
-- **Has a load "started parked" if its truck was parked after the tap, but before that got through?**
-  Here it has, since the time of a parking isn't saved. So if the other end's kept tap joins it,
-  it has both marks and is still the foreman's to settle.
+- **Should settling several queries at once ask about pairs?** The ticket has it ask for only a
+  verdict and a reason, but "all that are listed" can take in both halves of one trip. Rule 11 has to
+  hold, so here it asks once more if it would count the second load of a pair, and never otherwise.
 
 ## Rules that must always hold
 
@@ -35,13 +32,33 @@
    when it gets through. A kept loading of a truck that's parked by then is a query.
 9. Only a foreman changes the fleet, the shifts or the crew.
 10. At most one shift runs at a time, and a shift that has ended is never reopened or replanned.
-11. The foreman is warned before counting the second load of a pair.
+11. The foreman is warned before counting the second load of a pair, even if one save counts both.
 12. A load that starts between shifts, or on a parked truck, starts as a query, and counts only if a
     foreman settles it.
 13. An operator can own up only to their own marks.
 14. A kept tap takes effect at most once, however often it's sent, and is never dropped without its
     maker being told.
 15. A kept tap never overturns a foreman's ruling, and nor does owning up.
+16. One save of ticked queries rules on all of its loads or on none, and touches no other load.
+17. Each of those loads gets the ruling once, with the reason, however often the save is sent.
+
+## Settling several queries at once
+- On the page of all queries, a foreman can tick any of them, or all that are listed, which is the
+  newest 200. Nobody else sees ticks. The board links to that page whenever there are two or more.
+- A query that comes in later isn't ticked. A tick lasts while its load stays a query, even if newer
+  ones push it off the page. A load that's delivered and then called a wrong tap is a new query.
+  Leaving the page clears the ticks.
+- "Settle ticked" needs at least one tick. It lists those loads, with their number and tonnes, and
+  takes one verdict and one reason, as for a single load. Each load gets that ruling in the foreman's
+  name, and stays in its own shift.
+- The list stays as it was shown. If a load on it has gained any line since, even a kept mark that
+  leaves it a query, nothing is saved. The foreman is told which loads, by the names that they were
+  listed under, and the last thing that happened to each. The list then has those that are still
+  queries, and the verdict and the reason stay as they were.
+- The list shows each load's pairs, as a single ruling does. Settling as delivered asks first if
+  both of a pair are listed, or if one is and the other is delivered. One question names all such
+  pairs, and a yes counts them all. Voiding never asks. If there has come to be another such pair
+  since the list was shown, nothing is saved, the foreman is told which load, and the next try asks.
 
 ## Kept taps
 - A tap is *kept* on the device if there's no signal, if it gets no answer in ten seconds or the
@@ -71,11 +88,13 @@
 - Each such query says why it's one, and is as new as its getting through.
 - The notice of lost taps names each refused tap, with its time and the reason, and keeps it until
   it's dismissed, even through a reload.
-- The five minutes for owning up run from when a kept tap gets through. Rulings and owning up need
-  a signal.
+- The five minutes for owning up run from when a kept tap gets through. One that leaves its load a
+  query can't be owned up to. Rulings and owning up need a signal.
+- A truck that's parked when a tap gets through counts as parked, even if it wasn't at the tap's time.
 - A truck's loads are in the order of their first marks. Its line shows the one that's on the road,
-  or else the one with its newest mark. If the server's clock is set back, the next load still comes
-  last, and kept taps are then matched only with the loads from that one on.
+  or else the one with its newest mark. At a tie, the load that was saved later comes later. If the
+  server's clock is set back, the next load still comes last, and kept taps are then matched only
+  with the loads from that one on.
 
 ## Other rules
 - Payloads and targets are whole tonnes. No two trucks share a name, whatever its case, and
@@ -129,7 +148,7 @@
 - Between shifts nothing new is loaded, but trucks that are on the road can still be marked in,
   however late.
 - Queries stay open until they're settled, whichever shift they're from. The board shows the newest
-  four and links to the rest, and shows the newest three rulings made since the shift began.
+  four, and the newest three rulings made since the shift began.
 - A load that's on the road at handover belongs to the shift that loaded it.
 - The tonnes on the haul road include an earlier shift's. A handover note stays on the board until
   the next shift ends.
