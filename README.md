@@ -58,13 +58,14 @@ The page has to be open to send, and can't be opened with no signal. Taps are lo
 - A ruling's dialog is sent just the loads that pair with its own and are queried or delivered, each with its state. Their histories are only tested.
 
 **Proved of single functions:**
+- A truck's "latest" load is the one on the road, or else the one with its newest mark. Of two whose marks tie, it's the one that was saved later.
 - As minutes pass under one plan, the tonnes due never fall, and nor does a truck's lateness, which begins after exactly the haul time.
 - Splitting loads by hour loses no tonnes. Which hour each goes in is only tested.
 
 **Where the proofs stop:**
 - They're about loads, and can't tell that two loads were one trip. That can happen if an arrival is tapped again after two minutes, or after the loader has marked the truck out again. The page then asks first and names the earlier mark, which is only tested.
 - The foreman is warned only of a *pair*: one truck's loads, one straight after the other, first marked less than an hour apart, with only the loader's mark on one and only a tipping point's on the other. One trip can still be settled twice with no warning if its marks are an hour or more apart, if either load has both marks, if the same end marked both, or if another load comes between them, even a wrong tap. A pair can also be two real trips.
-- They take the store's word for its tables and indexes, and for giving later rows higher ids, which is what the "newest" shift means above. A truck's "latest" load is the one on the road, or else the one with its newest mark, and its loads are in the order of their first marks. That a new load comes last at a tie, or after the clock is set back, is only tested. They trust the library to say who is calling, and in what role.
+- They take the store's word for its tables and indexes, and for giving later rows higher ids, which is what the "newest" shift and "saved later" mean above. A truck's loads are in the order of their first marks. That a new load comes last after the clock is set back is only tested. They trust the library to say who is calling, and in what role.
 - They say nothing of a call that panics, or of a save that the disk refuses. That the board, the list, a load's page, a ruling's dialog and an operator's recent marks answer at all is only tested.
 - The rules are about changes, so they don't cover rows that another release saved.
 - They end at the server's reply. The page isn't proved, and nor is the download, which the page writes.

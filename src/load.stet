@@ -145,6 +145,9 @@ pub fn Load.place(self) -> Int { @first().at.ms() + @set_back_ms }
 pub fn Load.last_place(self) -> Int { @last_marked_at().ms() + @set_back_ms }
 
 pub fn Load.last_marked_at(self) -> Moment {
+  claim result >= @lines()[0].at
+  claim result == @lines()[0].at or any line in @lines() { line.is_arrival() and line.at == result }
+
   started = @start().at
   max(started, @arrival()?.at else started)
 }

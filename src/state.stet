@@ -118,14 +118,15 @@ pub fn State.marked_since(self, since: Moment) -> List<(Text, Load)> {
   @loads.all_by(it => it.marked).from(since).reversed().to_list()
 }
 
-// The load that a truck's line shows, which is the one on the road, or else has its newest mark.
+// The load that a truck's line shows, which is the one on the road, or else has its newest mark. At
+// a tie, it's the one that was saved later.
 pub fn State.latest_load(self, truck_id: Str) -> (Text, Load)? {
   claim if result is some((id, load)) { @loads.row(id) == load and load.truck_id == truck_id }
   claim every id: Text {
     if @loads.row(id) is some(load) and load.truck_id == truck_id {
-      result is some((_, latest))
+      result is some((found, latest))
         and if latest.status() is not :on_road {
-          load.status() is not :on_road and load.last_place() <= latest.last_place()
+          load.status() is not :on_road and (load.last_place(), id) <= (latest.last_place(), found)
         }
     }
   }
@@ -137,11 +138,37 @@ pub fn State.last_marked_load(self, truck_id: Str) -> (Text, Load)? {
   claim if result is some((id, load)) { @loads.row(id) == load and load.truck_id == truck_id }
   claim every id: Text {
     if @loads.row(id) is some(load) and load.truck_id == truck_id {
-      result is some((_, last)) and load.last_place() <= last.last_place()
+      result is some((found, last)) and (load.last_place(), id) <= (last.last_place(), found)
     }
   }
 
-  @loads.all_by(it => it.last_marked).under(truck_id).reversed().limit(1).to_list().first()
+  // Loads can share a newest mark, so this looks at all those that do.
+  from = @newest_place(truck_id) else Int.min_value()
+  @loads_last_placed(truck_id, from, Int.max_value()).max_by(row => (row.1.last_place(), row.0[..]))
+}
+
+fn State.newest_place(self, truck_id: Text) -> Int? {
+  claim if result is some(place) {
+    any id: Text {
+      @loads.row(id) is some(load) and load.truck_id == truck_id and load.last_place() == place
+    }
+  }
+
+  own = @loads.all_by(it => it.last_marked).under(truck_id)
+  own.reversed().limit(1).to_list().first()?.1.last_place()
+}
+
+fn State.loads_last_placed(self, truck_id: Text, from: Int, to: Int) -> List<(Text, Load)> {
+  claim every row in result { @loads.row(row.0) == row.1 and row.1.truck_id == truck_id }
+  claim every id: Text {
+    if @loads.row(id) is some(load)
+        and load.truck_id == truck_id
+        and from <= load.last_place() <= to {
+      any row in result { row.0 == id }
+    }
+  }
+
+  @loads.all_by(it => it.last_marked).from((truck_id, from)).through((truck_id, to)).to_list()
 }
 
 // A truck's loads that have a mark from then on, apart from any before the clock was set back.
