@@ -7,7 +7,7 @@ import ./account { as_foreman, mailed_code }
 import ./fleet { add_truck }
 import ./main { play }
 import ./people { id_of, invited }
-import ./rulings { Version }
+import ./rulings { Listed, Version }
 import ./shifts { day_plan }
 import ./marks
 import ./reset
@@ -142,8 +142,8 @@ fn set_up_crew(name: Str) -> Customer {
   }
 }
 
-// They make each of their marks once, and one is ruled on, so that the test has working requests to
-// copy.
+// They make each of their marks, and each kind of ruling follows, so that the test has working
+// requests to copy.
 fn tipping_operator(name: Str, point: TipPoint, loader: TestClient) -> TestClient {
   (foreman, (operator, _)) = (as_foreman(), invited("{point.name}-{name}", operator_of(point)))
   marked = add_truck(foreman, "{name} {Int(point)}a", 40)
@@ -153,5 +153,9 @@ fn tipping_operator(name: Str, point: TipPoint, loader: TestClient) -> TestClien
   query = operator.send(Server.marks.arrived_unloaded(unmarked, none, point)).load_id
   seen = Seen.of(Version { load_id: query, entries: 1 })
   foreman.send(Server.rulings.rule(seen, :void, "No such trip"))
+  missed = add_truck(foreman, "{name} {Int(point)}c", 40)
+  ticked = operator.send(Server.marks.arrived_unloaded(missed, none, point)).load_id
+  listed = Map.of([ticked], id => (id, Listed { entries: 1 }))
+  _ = foreman.send(Server.rulings.rule_on_several(listed, :void, "No such trip"))
   operator
 }

@@ -16,7 +16,7 @@ import ./marks
 import ./reports
 
 // Waits until that time on the scene's first day.
-fn until(hour: Int, minute: Int, second: Int = 5) {
+pub fn until(hour: Int, minute: Int, second: Int = 5) {
   time_of_day = Duration.from_ms(Clock.now().ms() % 86_400_000)
   wait(1h * hour + 1m * minute + 1s * second - time_of_day)
 }

@@ -117,7 +117,7 @@ test "a pair is less than exactly an hour apart, whichever way the clock has gon
 }
 
 // Returns two queries on T1, the first with only Lou's mark and the second with only Cy's.
-fn queried_pair(quarry: Quarry) -> List<Text> {
+pub fn queried_pair(quarry: Quarry) -> List<Text> {
   first = quarry.load(quarry.t1)
   quarry.crush(first)
   quarry.cy.send(Server.marks.wrong_truck(first))

@@ -1,10 +1,10 @@
-// The foreman settles a load as delivered, or voids it.
+// The foreman settles a load as delivered, or voids it, alone or with other queries.
 import calls { Seen }
 import server/backend { Staff, Tx }
 import ../share/legible
 import ../share/steps { Reason, Status, Step }
 import ./access
-import ./load { Entry }
+import ./load { Entry, Load }
 import ./load_specs { are_a_pair, has_added_line, line }
 import ./loads { ShownLoad }
 import ./pairs
@@ -48,6 +48,14 @@ export query evidence(_: Staff, db: State, load_id: Text) -> Evidence {
   Evidence { load: loads.shown(db, load_id, access.find_load(db, load_id)), paired }
 }
 
+spec fn meant(verdict: Verdict, reason: Reason) -> Step {
+  match verdict {
+    :crusher => Step.settled(:crusher, reason)
+    :stockpile => Step.settled(:stockpile, reason)
+    :void => Step.voided(reason)
+  }
+}
+
 // `despite` has the delivered loads that the foreman was warned may be this same trip.
 export mutation rule(
   _: Staff,
@@ -83,14 +91,8 @@ export mutation rule(
   }
 
   // What's saved is the foreman's own verdict and words, on the load that they were looking at.
-  spec meant = match verdict {
-    :crusher => Step.settled(:crusher, reason)
-    :stockpile => Step.settled(:stockpile, reason)
-    :void => Step.voided(reason)
-  }
-
   claim if succeeds {
-    has_added_line(db, old db, seen.value.load_id, line(old tx, meant))
+    has_added_line(db, old db, seen.value.load_id, line(old tx, meant(verdict, reason)))
   } else {
     identical(db, old db)
   }
@@ -110,11 +112,55 @@ export mutation rule(
     )
   }
 
+  db.loads.put(load_id, ruled(load, tx, verdict, reason))
+}
+
+fn ruled(load: Load, tx: Tx, verdict: Verdict, reason: Reason) -> Load {
   step: Step = match verdict {
     :crusher => :settled(:crusher, reason)
     :stockpile => :settled(:stockpile, reason)
     :void => :voided(reason)
   }
 
-  db.loads.put(load_id, load.followed_by(Entry { step, by: tx.user_id, at: tx.now }))
+  load.followed_by(Entry { step, by: tx.user_id, at: tx.now })
+}
+
+// One query of a list that a foreman was shown: how long its history was, and the loads that they
+// were warned may be the same trip.
+pub data Listed { entries: Int, despite: List<Text> = [] }
+
+// A refusal has the ids of the loads at fault. The page names them, since it knows the time zone.
+pub type Answer = saved | changed(List<Text>) | unwarned(List<Text>)
+
+// `listed` is by load id, so it can't have a load twice.
+export mutation rule_on_several(
+  _: Staff,
+  edit db: State,
+  edit tx: Tx,
+  listed: Map<Text, Listed>,
+  verdict: Verdict,
+  reason: NewReason,
+) -> Answer {
+  if listed.is_empty() { fail calls.invalid("Tick at least one query.") }
+  var changed = List<Text>(), unwarned = List<Text>()
+  for id, seen in listed {
+    load = access.find_load(db, id)
+    if load.status() is not :queried or load.history().size != seen.entries { changed.push(id) }
+    if verdict is not :void and lacks_a_warning(db, listed, id, seen.despite) { unwarned.push(id) }
+  }
+
+  if not changed.is_empty() { return :changed(changed) }
+  if not unwarned.is_empty() { return :unwarned(unwarned) }
+  for id, _ in listed {
+    db.loads.put(id, ruled(access.find_load(db, id), tx, verdict, reason))
+  }
+
+  :saved
+}
+
+// The other load of a pair counts if it's delivered already, or would be by this same save.
+fn lacks_a_warning(db: State, listed: Map<Text, Listed>, id: Text, despite: [Text]) -> Bool {
+  pairs.paired_with(db, id).any(((other_id, other)) => {
+    (other.status() is :delivered or listed.has(other_id)) and not despite.has(other_id)
+  })
 }
