@@ -13,7 +13,7 @@ import ./marks { Receipt }
 import ./quarry { Quarry, open_quarry }
 import ./reconciliation { Columns, Outcome }
 import ./reports
-import ./rulings { NewReason, Verdict, ruling }
+import ./rulings { Listed, NewReason, Verdict, ruling }
 import ./shift { Plan }
 import ./shifts { day_plan }
 import ./tally { Count, Tally }
@@ -41,6 +41,8 @@ type Move =
   | kept_arrival(TruckNumber, u8, TipPoint)
   | wrong_truck(u8)
   | rule(u8, Verdict)
+  | list_queries(u8)  // Each bit that's set leaves some of them unticked.
+  | rule_on_list(Verdict)
   | park(TruckNumber)
   | set_payload(TruckNumber, Payload)
   | pause(Ticks)
@@ -74,6 +76,7 @@ data Model {
   shifts: List<ModelShift>,
   trips: List<Trip> = [],
   second: Int = 0,
+  listed: Map<Text, Listed> = Map(),  // The queries that Fran has ticked, as they were shown.
 }
 
 fn Model.shift(self) -> ModelShift { @shifts[@shifts.size - 1] }
@@ -379,10 +382,58 @@ fn Model.rule(edit self, quarry: Quarry, i: Int, verdict: Verdict) {
   }
 
   quarry.fran.send(ruling(quarry, @trips[i].id, verdict, reason, warnings))
+  @record_ruling(i, verdict, reason)
+}
+
+fn Model.record_ruling(edit self, i: Int, verdict: Verdict, reason: NewReason) {
   match verdict {
     :crusher => @record(i, :settled(:crusher, reason), "Fran", :delivered)
     :stockpile => @record(i, :settled(:stockpile, reason), "Fran", :delivered)
     :void => @record(i, :voided(reason), "Fran", :voided)
+  }
+}
+
+fn Model.list_queries(edit self, unticked: u8) {
+  @listed = Map()
+  for i, trip in having(@trips, :queried).reversed() {
+    if (unticked >> (i % 8)) & 1 == 0 { @listed[trip.id] = Listed { entries: trip.lines.size } }
+  }
+}
+
+// The list may have been shown many moves ago. Fran tries again after each refusal.
+fn Model.rule_on_list(edit self, quarry: Quarry, verdict: Verdict) {
+  if @listed.is_empty() { @list_queries(0) }
+  reason = NewReason.of("Ruling on {@listed.size} trips") else panic("it's short enough")
+  was_listed = @listed.keys().filter_map(id => @trips.first_where(it => it.id == id))
+  changed = was_listed.filter(it => it.lines.size != @listed.get(it.id)?.entries).map(it => it.id)
+  if not changed.is_empty() {
+    answer = quarry.fran.send(Server.rulings.rule_on_several(@listed, verdict, reason))
+    expect answer == :changed(changed)
+  }
+
+  ticked = having(was_listed, :queried)
+  listed = Map.of(ticked, it => (it.id, Listed { entries: it.lines.size }))
+  @listed = Map()
+  if ticked.is_empty() { return }
+  var warned = copy listed
+  for trip in ticked {
+    counted = @paired_with(trip).filter(it => it.status is :delivered or listed.has(it.id))
+    if verdict is not :void {
+      warned[trip.id] = Listed { entries: trip.lines.size, despite: counted.map(it => it.id) }
+    }
+  }
+
+  unwarned = warned.keys().filter(id => warned.get(id) != listed.get(id))
+  if not unwarned.is_empty() {
+    answer = quarry.fran.send(Server.rulings.rule_on_several(listed, verdict, reason))
+    expect answer == :unwarned(unwarned)
+  }
+
+  save = Server.rulings.rule_on_several(warned, verdict, reason)
+  expect quarry.fran.send(save) is :saved
+  expect quarry.fran.send(save) == :changed(warned.keys())
+  for i in 0..@trips.size {
+    if warned.has(@trips[i].id) { @record_ruling(i, verdict, reason) }
   }
 }
 
@@ -432,6 +483,8 @@ fn Model.make(edit self, quarry: Quarry, move: Move) {
     :kept_arrival(truck, number, point) => @keep(quarry, truck, number, :tip(point))
     :wrong_truck(number) => if @pick(number) is some(i) { @wrong_truck(quarry, i) }
     :rule(number, verdict) => if @pick(number) is some(i) { @rule(quarry, i, verdict) }
+    :list_queries(unticked) => @list_queries(unticked)
+    :rule_on_list(verdict) => @rule_on_list(quarry, verdict)
     :park(truck) => {
       quarry.fran.send(Server.fleet.set_parked(@trucks[truck].id, true))
       @trucks[truck].is_parked = true
@@ -727,6 +780,22 @@ test "the server agrees with the model about one truck's kept taps" with scenari
     :hand_over, :kept_loading(1, 9), :kept_loading(2, 8), :kept_loading(2, 10),
     :kept_arrival(2, 8, :crusher), :kept_arrival(1, 5, :crusher), :kept_arrival(0, 0, :crusher),
     :kept_arrival(1, 12, :crusher), :kept_arrival(1, 13, :crusher),
+  ])
+}
+
+test "the server agrees with the model about rulings on several queries" with scenarios {
+  play_moves([
+    // The list spans a handover and has both of a pair. One is left unticked, and one comes later.
+    :arrive_unloaded(0, :crusher), :load(0), :load(0), :hand_over, :arrive_unloaded(1, :crusher),
+    :arrive_unloaded(2, :crusher), :list_queries(1), :pause(8), :arrive_unloaded(1, :stockpile),
+    :restart, :rule_on_list(:stockpile),
+
+    // One that's listed is joined by a kept loading, and another is ruled on.
+    :pause(8), :arrive_unloaded(1, :crusher), :list_queries(0), :kept_loading(1, 1),
+    :rule(1, :void), :rule_on_list(:crusher),
+
+    // Voiding needs no warning, but counting the other half of a delivered load does.
+    :load(2), :load(2), :rule_on_list(:void), :load(1), :load(1), :rule_on_list(:crusher),
   ])
 }
 
