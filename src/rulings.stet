@@ -48,6 +48,10 @@ export query evidence(_: Staff, db: State, load_id: Text) -> Evidence {
   Evidence { load: loads.shown(db, load_id, access.find_load(db, load_id)), paired }
 }
 
+export query evidence_for_several(staff: Staff, db: State, load_ids: List<Text>) -> List<Evidence> {
+  load_ids.map(id => evidence(staff, db, id))
+}
+
 spec fn meant(verdict: Verdict, reason: Reason) -> Step {
   match verdict {
     :crusher => Step.settled(:crusher, reason)

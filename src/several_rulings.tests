@@ -13,7 +13,6 @@ import ./tally { Count }
 import ./board
 import ./fleet
 import ./loads
-import ./marks
 
 // Lou marks nothing, and Cy marks all three trucks in at 9:10, 9:30 and 9:50. These are the nine
 // queries, oldest first.

@@ -18,6 +18,8 @@ li a:hover { text-decoration: underline }
   background: #fff4ed;
 }
 
+.queries li > div { flex: 1 }
+
 .rulings li { padding-top: 0.5rem; border-top: 1px solid var(--border) }
 .rulings p { color: var(--muted-foreground) }
 .rulings q { color: var(--foreground) }

@@ -3,6 +3,7 @@ import ../../src/account
 import ../../src/loads { ShownLoad }
 import ./layout { Shell }
 import ./ruling { RulingDialog }
+import ./ticking { Tick, TickBar }
 import ./wording
 
 pub view QueriesColumn(queries: loads.Queries, rulings: List<ShownLoad>, is_foreman: Bool) {
@@ -12,7 +13,7 @@ pub view QueriesColumn(queries: loads.Queries, rulings: List<ShownLoad>, is_fore
       if queries.count.loads > 0 { " " <span class="count">"{queries.count.loads}"</span> }
     </h2>
     <QueryList queries={queries.newest} is_foreman={is_foreman}/>
-    if queries.count.loads > queries.newest.size {
+    if queries.count.loads >= 2 {
       <a href="/queries">"See all {queries.count.loads} queries"</a>
     }
     if not rulings.is_empty() {
@@ -27,6 +28,7 @@ pub view QueriesColumn(queries: loads.Queries, rulings: List<ShownLoad>, is_fore
 view QueriesScreen() at "/queries" in Shell {
   live queries = await Server.loads.queries()
   live me = await Server.account.me()
+  var ticks = ticking.no_ticks()
 
   <title>"Queries"</title>
   <main class="flow narrow">
@@ -34,14 +36,17 @@ view QueriesScreen() at "/queries" in Shell {
       <h1>"Queries"</h1>
       <p>"{wording.count(@queries.count)}. None counts until the foreman settles it."</p>
     </hgroup>
-    <QueryList queries={@queries.newest} is_foreman={@me.role is :foreman}/>
+    if @me.role is :foreman { <TickBar queries={@queries} ticks={edit @ticks}/> }
+    <QueryList queries={@queries.newest} is_foreman={@me.role is :foreman}>
+      view tick(load) { <Tick load={load} ticks={edit @ticks}/> }
+    </QueryList>
     if @queries.count.loads > @queries.newest.size {
       <p class="muted">"These are the newest. Older ones will appear as they're settled."</p>
     }
   </main>
 }
 
-view QueryList(queries: List<ShownLoad>, is_foreman: Bool) {
+view QueryList(queries: List<ShownLoad>, is_foreman: Bool, tick: view(ShownLoad) = view(_) {}) {
   var ruling_on: Text? = none
 
   if @ruling_on is some(id) {
@@ -51,6 +56,7 @@ view QueryList(queries: List<ShownLoad>, is_foreman: Bool) {
   <ul class="queries" tabindex="-1">
     for load in queries {
       <li>
+        if is_foreman { tick(load) }
         <div>
           <a href="/loads/{load.id}">{wording.load_title(load)}</a>
           <p>{wording.query(load)}</p>

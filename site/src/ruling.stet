@@ -53,17 +53,7 @@ view RulingForm(load: ShownLoad, paired: List<ShownLoad>, on.close) {
     <h2>{wording.load_title(load)}</h2>
     <History entries={load.history}/>
     for other in paired { <PairedLoad load={other}/> }
-    <VerdictChoices subject={if paired.is_empty() { "it" } else { wording.load_title(load) }}/>
-    <Field
-      label="Reason, which everyone can read"
-      name="reason"
-      list="usual-reasons"
-      required
-      autocomplete="off"
-    />
-    <datalist id="usual-reasons">
-      for reason in usual_reasons { <option value={reason}></option> }
-    </datalist>
+    <VerdictAndReason subject={if paired.is_empty() { "it" } else { wording.load_title(load) }}/>
     <footer>
       <button class="primary">"Save ruling"</button>
       <button type="button" on.click={on.close()}>"Cancel"</button>
@@ -84,7 +74,7 @@ fn is_another_trip(take load: ShownLoad, take counted: List<ShownLoad>) -> Bool 
   )
 }
 
-view PairedLoad(load: ShownLoad) {
+pub view PairedLoad(load: ShownLoad) {
   <div class="paired">
     <p>"It may be one trip with this other load:"</p>
     <h3>{wording.load_title(load)} " " <StatusBadge status={load.latest.step.status()}/></h3>
@@ -92,7 +82,7 @@ view PairedLoad(load: ShownLoad) {
   </div>
 }
 
-view VerdictChoices(subject: Str) {
+pub view VerdictAndReason(subject: Str) {
   <fieldset name="verdict">
     <legend>"What happened to {subject}?"</legend>
     for verdict in Verdict.all key verdict {
@@ -101,6 +91,16 @@ view VerdictChoices(subject: Str) {
       </label>
     }
   </fieldset>
+  <Field
+    label="Reason, which everyone can read"
+    name="reason"
+    list="usual-reasons"
+    required
+    autocomplete="off"
+  />
+  <datalist id="usual-reasons">
+    for reason in usual_reasons { <option value={reason}></option> }
+  </datalist>
 }
 
 table verdict_label(verdict: Verdict) -> Str {
