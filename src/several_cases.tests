@@ -279,3 +279,73 @@ test "all that are listed is the newest 200, and they stay ticked as they're pus
     expect delivered(quarry) == 1400 and queried(quarry) == Count { loads: 2, tonnes: 47 }
   })
 }
+
+fn question(tab: BrowserTab) -> Text { tab.texts(css("dialog.confirm p")).join(" ") }
+
+test "ticking both of a pair asks before it counts them, but not before it voids them"
+    with scenarios, test_tabs {
+  play(() => {
+    quarry = open_quarry()
+    arrival = quarry.crush_unloaded(quarry.t1)
+    wait(1m)
+    _ = quarry.load(quarry.t1, after: quarry.load(quarry.t1, after: arrival))
+    _ = quarry.crush_unloaded(quarry.t2)
+    fran = list_all(quarry)
+    expect fran.texts(css(".paired h3"))
+      == ["T1, 40 t, Mon 9:01 AM Queried", "T1, 40 t, Mon 9:00 AM Queried"]
+    rule_by_form(fran, to_crusher, flat)
+    expect question(fran)
+      == "If not, their tonnes would count twice. T1, 40 t, Mon 9:00 AM may be the same trip as T1, 40 t, Mon 9:01 AM, which is also ticked."
+    fran.click("No, go back")
+    expect queried(quarry).loads == 3 and fran.value(reason_field) == flat
+
+    is_voided = each(true, false)
+    rule_by_form(fran, if is_voided { to_void } else { to_crusher }, flat)
+    if not is_voided { fran.click("Yes, count them all") }
+    expect queried(quarry).loads == 0 and delivered(quarry) == if is_voided { 0 } else { 105 }
+  })
+}
+
+test "ticking one of a pair asks only if the other is delivered, even since the list was shown"
+    with scenarios, test_tabs {
+  play(() => {
+    quarry = open_quarry()
+    first = quarry.crush_unloaded(quarry.t1)
+    wait(1m)
+    second = quarry.load(quarry.t1, after: first)
+    _ = quarry.load(quarry.t1, after: second)
+    fran = quarry.fran.open_tab("/queries")
+    fran.click("Tick T1, 40 t, Mon 9:01 AM")
+    fran.click("Settle ticked")
+    is_other_settled = each(true, false)
+    if is_other_settled { quarry.fran.send(ruling(quarry, first, :crusher, "Seen")) }
+    rule_by_form(fran, to_crusher, flat)
+    expect question(fran) == "" and delivered(quarry) == 40
+    if not is_other_settled { return }
+
+    expect faults(fran)
+      == ["T1, 40 t, Mon 9:01 AM: another load that may be the same trip would count too."]
+    expect fran.texts(css(".paired h3")) == ["T1, 40 t, Mon 9:00 AM Delivered"]
+    wait(1s)
+    fran.click("Save ruling")
+    expect question(fran).ends_with("as T1, 40 t, Mon 9:00 AM, which is already delivered.")
+    fran.click("Yes, count them all")
+    expect delivered(quarry) == 80
+  })
+}
+
+test "a foreman who presses Escape while the save is on its way is still told of a refusal"
+    with scenarios, test_tabs {
+  play(() => {
+    quarry = open_quarry()
+    ids = [quarry.t1, quarry.t2].map(truck => quarry.crush_unloaded(truck))
+    fran = list_all(quarry)
+    quarry.fran.send(ruling(quarry, ids[0], :void, "Empty"))
+    fran.set_network(:late_request(1s))
+    rule_by_form(fran, to_crusher, flat)
+    fran.press("escape")
+    wait(10s)
+    expect faults(fran) == ["T1, 40 t, Mon 9:00 AM: Fran voided it."]
+    expect fran.value(reason_field) == flat
+  })
+}

@@ -4,17 +4,27 @@ import widgets/toasts
 import ../../src/loads { ShownLoad }
 import ../../src/rulings { Evidence, Listed, NewReason, Verdict }
 import ../../src/tally { Count }
-import ./ruling { VerdictAndReason }
+import ./ruling { PairedLoad, VerdictAndReason }
 import ./wording
 
 // After a refusal, `on.refresh` is sent the listed loads as they now are.
-pub view SeveralRulingsDialog(listed: List<Evidence>, on.refresh: List<Evidence>, on.save, on.close) {
+pub view SeveralRulingsDialog(
+  listed: List<Evidence>,
+  on.refresh: List<Evidence>,
+  on.save,
+  on.close,
+) {
   var faults: List<Text> = []
   live total = Count { loads: listed.size, tonnes: listed.sum(it => it.load.tonnes) }
 
   fn rule(verdict: Verdict, reason: NewReason) {
+    if verdict is not :void and not await are_separate_trips(listed) { return }
     @faults = []
-    seen = Map.of(listed, it => (it.load.id, Listed { entries: it.load.history.size }))
+    seen = Map.of(listed, item => {
+      despite = counted_with(item, listed).map(other => other.id)
+      (item.load.id, Listed { entries: item.load.history.size, despite })
+    })
+
     match await Server.rulings.rule_on_several(seen, verdict, reason) {
       :saved => {
         outcome = if verdict is :void { "Voided" } else { "Settled as delivered" }
@@ -29,8 +39,11 @@ pub view SeveralRulingsDialog(listed: List<Evidence>, on.refresh: List<Evidence>
   fn refresh(at_fault: List<Text>) {
     fresh = await Server.rulings.evidence_for_several(listed.map(it => it.load.id))
     for i, was in listed {
-      if at_fault.has(was.load.id) {
-        @faults.push("{wording.load_title(was.load)}: {last_line(fresh[i].load)}.")
+      (title, history) = (wording.load_title(was.load), fresh[i].load.history)
+      if history.size != was.load.history.size and history.last() is some(line) {
+        @faults.push("{title}: {wording.entry(line)}.")
+      } else if at_fault.has(was.load.id) {
+        @faults.push("{title}: another load that may be the same trip would count too.")
       }
     }
 
@@ -38,6 +51,7 @@ pub view SeveralRulingsDialog(listed: List<Evidence>, on.refresh: List<Evidence>
   }
 
   <dialog.Dialog aria-label="Settle ticked queries" on.close={on.close()}>
+    // allow(unchecked-edit): its fields start blank, and `rule` sends each history's length.
     <form on.submit={await rule(form)}>
       <h2>"Settle {wording.count(@total)}"</h2>
       if listed.is_empty() {
@@ -45,7 +59,11 @@ pub view SeveralRulingsDialog(listed: List<Evidence>, on.refresh: List<Evidence>
       } else {
         <ul class="listed" tabindex="0" aria-label="Ticked loads">
           for item in listed key item.load.id {
-            <li><strong>{wording.load_title(item.load)}</strong><p>{wording.query(item.load)}</p></li>
+            <li>
+              <strong>{wording.load_title(item.load)}</strong>
+              <p>{wording.query(item.load)}</p>
+              for other in item.paired { <PairedLoad load={other}/> }
+            </li>
           }
         </ul>
       }
@@ -53,7 +71,9 @@ pub view SeveralRulingsDialog(listed: List<Evidence>, on.refresh: List<Evidence>
       if not @faults.is_empty() {
         <div class="alert danger refusal" role="alert">
           <p>"Nothing was saved. Since the list was shown:"</p>
-          <ul>for i, fault in @faults key i { <li>{fault}</li> }</ul>
+          <ul>
+            for i, fault in @faults key i { <li>{fault}</li> }
+          </ul>
           if not listed.is_empty() { <p>"The list now has those that are still queries."</p> }
         </div>
       }
@@ -65,4 +85,31 @@ pub view SeveralRulingsDialog(listed: List<Evidence>, on.refresh: List<Evidence>
   </dialog.Dialog>
 }
 
-fn last_line(load: ShownLoad) -> Text { wording.entry(load.history.last() else load.latest) }
+// The loads that may be this one's trip, and that are delivered or would be by the same save.
+fn counted_with(item: Evidence, listed: [Evidence]) -> List<ShownLoad> {
+  item.paired.filter(other => is_delivered(other) or listed.any(it => it.load.id == other.id))
+}
+
+fn is_delivered(load: ShownLoad) -> Bool { load.latest.step.status() is :delivered }
+
+// This asks only if delivering them all would count both loads of a pair.
+fn are_separate_trips(take listed: List<Evidence>) -> Bool {
+  var pairs = List<Text>()
+  for i, item in listed {
+    for other in counted_with(item, listed) {
+      if listed[..i].any(it => it.load.id == other.id) { continue }  // It has been named.
+      state = if is_delivered(other) { "already delivered" } else { "also ticked" }
+      (title, other_title) = (wording.load_title(item.load), wording.load_title(other))
+      pairs.push("{title} may be the same trip as {other_title}, which is {state}.")
+    }
+  }
+
+  if pairs.is_empty() { return true }
+  await dialog.confirm(
+    "Were these separate trips?",
+    detail: "If not, their tonnes would count twice. {pairs.join(" ")}",
+    accept: "Yes, count them all",
+    decline: "No, go back",
+    is_destructive: true,
+  )
+}

@@ -53,7 +53,10 @@ pub view TickBar(queries: Queries, edit ticks: Ticks) {
     <SeveralRulingsDialog
       listed={listed}
       on.refresh={list_those_ticked(value)}
-      on.save={@ticks = no_ticks(); @listed = none}
+      on.save={
+        @ticks = no_ticks()
+        @listed = none
+      }
       on.close={@listed = none}
     />
   }
@@ -70,7 +73,9 @@ pub view TickBar(queries: Queries, edit ticks: Ticks) {
       <button
         class="primary"
         disabled={not @has_ticks}
-        on.click={list_those_ticked(await Server.rulings.evidence_for_several(@ticks.picked.keys()))}
+        on.click={list_those_ticked(
+          await Server.rulings.evidence_for_several(@ticks.picked.keys())
+        )}
       >
         "Settle ticked"
       </button>
