@@ -136,6 +136,19 @@ pub data Listed { entries: Int, despite: List<Text> = [] }
 // A refusal has the ids of the loads at fault. The page names them, since it knows the time zone.
 pub type Answer = saved | changed(List<Text>) | unwarned(List<Text>)
 
+spec fn is_as_listed(db: State, id: Text, seen: Listed) -> Bool {
+  db.loads.row(id) is some(load) and load.status() is :queried and load.lines().size == seen.entries
+}
+
+spec fn has_each_warning(db: State, listed: Map<Text, Listed>, id: Text, seen: Listed) -> Bool {
+  every other: Text {
+    if are_a_pair(db, id, other)
+        and (listed.has(other) or db.loads.row(other)?.status() == Status.delivered) {
+      seen.despite.has(other)
+    }
+  }
+}
+
 // `listed` is by load id, so it can't have a load twice.
 export mutation rule_on_several(
   _: Staff,
@@ -145,26 +158,120 @@ export mutation rule_on_several(
   verdict: Verdict,
   reason: NewReason,
 ) -> Answer {
-  if listed.is_empty() { fail calls.invalid("Tick at least one query.") }
-  var changed = List<Text>(), unwarned = List<Text>()
-  for id, seen in listed {
-    load = access.find_load(db, id)
-    if load.status() is not :queried or load.history().size != seen.entries { changed.push(id) }
-    if verdict is not :void and lacks_a_warning(db, listed, id, seen.despite) { unwarned.push(id) }
+  spec before = old db
+  spec is_saved = succeeds and result is :saved
+
+  // It's saved just when there are loads, each is a query whose whole history the foreman has seen,
+  // and unless they're voided, the foreman has been warned of each pair that would count twice.
+  claim is_saved
+    == (not listed.is_empty() and every id, seen in listed {
+      is_as_listed(before, id, seen)
+        and (verdict is :void or has_each_warning(before, listed, id, seen))
+    })
+
+  // All of its loads gain the one ruling, or none does, and nothing else changes.
+  claim if is_saved {
+    every id: Text {
+      if listed.has(id) {
+        before.loads.row(id) is some(was)
+          and db.loads.row(id) is some(load)
+          and load.continues(was, line(old tx, meant(verdict, reason)))
+      } else {
+        db.loads.row(id) == before.loads.row(id)
+      }
+    }
   }
 
+  claim identical(db, if is_saved { State { ..before, loads: db.loads } } else { before })
+
+  // The foreman is told of just the loads that aren't as they were listed.
+  claim if succeeds {
+    every id: Text {
+      (result is :changed(ids) and ids.has(id))
+        == (listed.get(id) is some(seen) and not is_as_listed(before, id, seen))
+    }
+  }
+
+  // One harm is a ruling that's made twice or overturns another. Another is that both of a pair
+  // count, and the foreman wasn't told.
+  claim every id: Text {
+    if before.loads.row(id)?.latest.step is some(:settled(_, _) | :voided(_)) {
+      db.loads.row(id) == before.loads.row(id)
+    }
+  }
+
+  claim if is_saved {
+    every id, seen in listed {
+      every other: Text {
+        if are_a_pair(before, id, other) and not seen.despite.has(other) {
+          db.loads.row(id)?.status() != Status.delivered
+            or db.loads.row(other)?.status() != Status.delivered
+        }
+      }
+    }
+  }
+
+  if listed.is_empty() { fail calls.invalid("Tick at least one query.") }
+  changed = changed_since_listed(db, listed)
   if not changed.is_empty() { return :changed(changed) }
-  if not unwarned.is_empty() { return :unwarned(unwarned) }
+  if verdict is not :void {
+    unwarned = lacking_a_warning(db, listed)
+    if not unwarned.is_empty() { return :unwarned(unwarned) }
+  }
+
   for id, _ in listed {
+    invariant identical(db, State { ..before, loads: db.loads })
+    invariant every other: Text {
+      if listed.has(other) and not _rest.has(other) {
+        before.loads.row(other) is some(was)
+          and db.loads.row(other) is some(load)
+          and load.continues(was, line(tx, meant(verdict, reason)))
+      } else {
+        db.loads.row(other) == before.loads.row(other)
+      }
+    }
+
     db.loads.put(id, ruled(access.find_load(db, id), tx, verdict, reason))
   }
 
   :saved
 }
 
-// The other load of a pair counts if it's delivered already, or would be by this same save.
-fn lacks_a_warning(db: State, listed: Map<Text, Listed>, id: Text, despite: [Text]) -> Bool {
-  pairs.paired_with(db, id).any(((other_id, other)) => {
-    (other.status() is :delivered or listed.has(other_id)) and not despite.has(other_id)
-  })
+fn changed_since_listed(db: State, listed: Map<Text, Listed>) -> List<Text> {
+  claim succeeds == every id, _ in listed { db.loads.row(id) is not none }
+  claim if succeeds {
+    every id: Text {
+      result.has(id) == (listed.get(id) is some(seen) and not is_as_listed(db, id, seen))
+    }
+  }
+
+  var changed = List<Text>()
+  for id, seen in listed {
+    load = access.find_load(db, id)
+    if load.status() is not :queried or load.history().size != seen.entries { changed.push(id) }
+  }
+
+  changed
+}
+
+fn lacking_a_warning(db: State, listed: Map<Text, Listed>) -> List<Text> {
+  claim succeeds == every id, _ in listed { db.loads.row(id) is not none }
+  claim if succeeds {
+    every id: Text {
+      result.has(id)
+        == (listed.get(id) is some(seen) and not has_each_warning(db, listed, id, seen))
+    }
+  }
+
+  var lacking = List<Text>()
+  for id, seen in listed {
+    // The other load of a pair counts if it's delivered already, or would be by this same save.
+    is_lacking = pairs.paired_with(db, id).any(((other_id, other)) => {
+      (other.status() is :delivered or listed.has(other_id)) and not seen.despite.has(other_id)
+    })
+
+    if is_lacking { lacking.push(id) }
+  }
+
+  lacking
 }
