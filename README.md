@@ -1,6 +1,6 @@
 # Face to Crusher Tally
 
-A quarry's shared shift scoreboard. The loader taps a truck as it leaves the face, the crusher or the stockpile taps it as it arrives, and then the load counts. A trip with only one mark goes to the foreman as a query, to settle or void with a reason. Each shift's report sets the two tallies side by side. NOTES.md has the rules.
+A quarry's shared shift scoreboard. The loader taps a truck as it leaves the face, the crusher or the stockpile taps it as it arrives, and then the load counts. A trip with only one mark goes to the foreman as a query, to settle or void with a reason. On the page of all queries, a foreman can tick several and give them one ruling. Each shift's report sets the two tallies side by side. NOTES.md has the rules.
 
     ADMIN_NAME=Fran ADMIN_EMAIL=fran@example.com ADMIN_PASSWORD=… stet run
 
@@ -40,6 +40,12 @@ The page has to be open to send, and can't be opened with no signal. Taps are lo
 - A ruling is accepted on any load whose whole history the foreman has seen, except that one which settles a load has to name each delivered load that pairs with it. So two foremen, or a screen that's behind, can't count both of a pair unawares. That the page names such a load only after a yes is only tested.
 - A ruling adds the foreman's verdict, tipping point and reason to that load, and changes nothing else.
 
+**Proved of one ruling on several queries** (src/rulings.stet):
+- It adds one line to each of its loads, with the verdict, the reason and the foreman's name, or else changes nothing at all. It touches no other load.
+- It's saved just when it has at least one load, each is a query whose whole history the foreman has seen, and, unless it voids them, each names every load that pairs with it and is delivered or in the same save. If any isn't as it was listed, the answer has just those.
+- It never touches a load that has been ruled on, so sending it again adds nothing.
+- That a save is whole after a crash, and that a page which lost the answer is told that it was saved, are the store's work, and are only tested. So is all that the page does: the ticks, the list and its tonnes, naming the loads at fault, and that it names a pair to the server only after a yes.
+
 **Proved of a kept tap** (src/kept_taps.stet):
 - It takes effect at most once. If its id has been saved, by an earlier try or as an ordinary mark, it changes nothing and is answered as marked. One that's refused or is a repeat changes nothing.
 - If it's new and is answered as marked, one of that truck's loads ends in its maker's mark for that station, timed at the server's clock less its wait.
@@ -66,7 +72,7 @@ The page has to be open to send, and can't be opened with no signal. Taps are lo
 - They're about loads, and can't tell that two loads were one trip. That can happen if an arrival is tapped again after two minutes, or after the loader has marked the truck out again. The page then asks first and names the earlier mark, which is only tested.
 - The foreman is warned only of a *pair*: one truck's loads, one straight after the other, first marked less than an hour apart, with only the loader's mark on one and only a tipping point's on the other. One trip can still be settled twice with no warning if its marks are an hour or more apart, if either load has both marks, if the same end marked both, or if another load comes between them, even a wrong tap. A pair can also be two real trips.
 - They take the store's word for its tables and indexes, and for giving later rows higher ids, which is what the "newest" shift and "saved later" mean above. A truck's loads are in the order of their first marks. That a new load comes last after the clock is set back is only tested. They trust the library to say who is calling, and in what role.
-- They say nothing of a call that panics, or of a save that the disk refuses. That the board, the list, a load's page, a ruling's dialog and an operator's recent marks answer at all is only tested.
+- They say nothing of a call that panics, or of a save that the disk refuses. That the board, the list, a load's page, a ruling's dialog, the list of ticked loads and an operator's recent marks answer at all is only tested.
 - The rules are about changes, so they don't cover rows that another release saved.
 - They end at the server's reply. The page isn't proved, and nor is the download, which the page writes.
 
@@ -74,13 +80,13 @@ The page has to be open to send, and can't be opened with no signal. Taps are lo
 
 **Only tested:** everything that the page shows and sends, the truck lines and that they stay still, the list of parked trucks, that a reason can be seen, the queries column, the newest rulings, the list of shifts, haul times and the totals by truck, the names beside marks, the notice of lost taps, the board with no signal, who can read what, and accounts and the crew. That only foremen can learn an email address is tested by playing a scene with two different addresses, and comparing what everyone else is sent. It isn't proved, since the addresses are in the library's accounts and not in this app's tables.
 
-The tests include people acting at once, lost replies and crashes. src/whole_shifts.tests generates shifts with every kind of tap and ruling, kept taps of many ages, screens that are behind, parking, new payloads, handovers and restarts, and compares each answer, the pairs, the board and the reports with a plain model.
+The tests include people acting at once, lost replies and crashes. src/whole_shifts.tests generates shifts with every kind of tap and ruling, kept taps of many ages, screens and lists that are behind, parking, new payloads, handovers and restarts, and compares each answer, the pairs, the board and the reports with a plain model.
 
 ## Finding your way
 - src/ is the server. Start with load.stet, load_rules.stet and marks.stet. kept_taps.stet and matching.stet place a kept tap. access.stet says who may do what.
-- site/ is the page, which starts in site/src/app.stet. Its keeping.stet stores taps, and sending.stet sends them. share/ has what both sides use: the roles, a load's steps and how text shows.
+- site/ is the page, which starts in site/src/app.stet. Its keeping.stet stores taps, and sending.stet sends them. ticking.stet and several_rulings.stet settle queries together. share/ has what both sides use: the roles, a load's steps and how text shows.
 - No table is private, since the whole crew may read the whole tally. Only foremen see email addresses. Any foreman can demote or disable another.
-- The tables are extra/data_table, and the dialogs, toasts and icons are Stet's too. widgets/relative_time was left out because it goes by the device's clock, and overdue times have to go by the server's. The notice of lost taps isn't a toast, because even one toast covers a truck's line on a phone. For the same reason the board takes over Stet's notices about a bad connection. Kept taps use `Storage` directly, since a sign-out erases `storage.records`, and two tabs can lose each other's changes to a `storage.slot`. Parked trucks are plain buttons and not a menu, to be one large tap in gloves. The truck lines aren't a data table because each is one line of type and one large button, in an order that never changes.
+- The tables are extra/data_table, and the dialogs, toasts and icons are Stet's too. widgets/relative_time was left out because it goes by the device's clock, and overdue times have to go by the server's. The notice of lost taps isn't a toast, because even one toast covers a truck's line on a phone. For the same reason the board takes over Stet's notices about a bad connection. Kept taps use `Storage` directly, since a sign-out erases `storage.records`, and two tabs can lose each other's changes to a `storage.slot`. Parked trucks are plain buttons and not a menu, to be one large tap in gloves. The truck lines aren't a data table because each is one line of type and one large button, in an order that never changes. The ticks are extra/data_table's `Selection`, but the queries and the ticked loads are plain lists, since each is a sentence or a history and has no columns.
 
 ## Putting it online
 Stet's pages are experimental.
