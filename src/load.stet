@@ -145,7 +145,12 @@ pub fn Load.place(self) -> Int { @first().at.ms() + @set_back_ms }
 pub fn Load.last_place(self) -> Int { @last_marked_at().ms() + @set_back_ms }
 
 pub fn Load.last_marked_at(self) -> Moment {
+  // A load arrives only once, so these say that it's the later of its start and its arrival.
   claim result >= @lines()[0].at
+  claim if @was_marked_in() {
+    any line in @lines() { line.is_arrival() and line.at <= result }
+  }
+
   claim result == @lines()[0].at or any line in @lines() { line.is_arrival() and line.at == result }
 
   started = @start().at
