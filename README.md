@@ -23,62 +23,72 @@ The page has to be open to send, and can't be opened with no signal. Taps are lo
 
 ## What's proved, and what's only tested
 
-**Proved for every mutation,** and checked again at each save (src/state.stet and src/load_rules.stet):
-- A load becomes delivered only by a foreman's ruling, by a tipping point's mark while it's on the road, or by a kept mark from the end that it lacks, if it has no wrong tap. It's marked as arriving at most once.
-- Operators mark only their own station. Only a foreman settles or voids a load, and always with a reason. Nobody else changes the state of a load that has been ruled on, whether by a kept tap or by owning up.
+The proofs are about the server. Nothing that the page does is proved, and "Where the proofs stop", below, applies to every rule here. A *mark* is an operator's tap on a load, and a *ruling* is a foreman's settling or voiding it.
+
+**Proved of every change,** and checked again at each save (src/state.stet and src/load_rules.stet):
+- A load is delivered in only three ways: a foreman settles it, a tipping point marks it while it's on the road, or a kept tap supplies the mark that it lacks and it has had no wrong tap. It's marked as arriving at most once.
+- Operators mark only their own station. Only a foreman settles or voids a load, and always with a reason. After that, only a foreman can change its state.
 - No load is deleted, and its truck, tonnes and shift never change. Its history only grows, in the name of whoever acted. Its one state is worked out from its history.
-- A new load is its truck's payload. It's in the running shift, or if there's none, in the last one, less than an hour after that ended. A kept tap's is in a shift that was running at its time or, for an arrival, had ended less than an hour before. That no later shift had begun by then is only tested.
-- A line's time is never in the future, and is less than 12 hours before it was saved. The id of a tap that took effect is never forgotten.
-- A load that starts between shifts or on a parked truck starts as a query, and only a foreman can count it.
+- A new load weighs its truck's payload. It's in the running shift, or if there's none, in the last one, less than an hour after that ended.
+- A load that a kept tap starts is in a shift that was running at the tap's time or, for an arrival, had ended less than an hour before. That no later shift had begun by then is only tested.
+- Nothing in a history is dated in the future, or 12 hours or more before it was saved. A tap that took effect is never forgotten.
+- A load that starts between shifts or on a parked truck starts as a query, and only a foreman can count it. For a kept tap, that means a truck that's parked when the tap gets through.
 - Only a foreman changes trucks or shifts, and a shift that has ended stays as it was.
 
-**Proved of each mark and ruling** (src/marks.stet and src/rulings.stet). Each says just when it's accepted, so refusing a valid one breaks the proof. One that's refused or is a repeat changes nothing. A mark that's accepted saves its tap's id, and one whose id has been saved is refused, whatever follows below.
-- A loader's mark adds a load just when their screen has the truck's latest one, the truck isn't parked and a shift is running. The trip that the truck had on the road becomes a query, and no other load is touched. A second mark of that departure is a repeat if its screen hasn't seen the first. If it has, only the page's question stands between that and a new load.
-- At the operator's own station, the first mark of an arrival delivers that load alone, and a second is a repeat. A queried or voided load is refused.
-- An arrival with no loading is a repeat if the truck's latest load was marked in, or was settled as delivered while on the road, less than two minutes away, and that wasn't called a wrong tap. Otherwise it adds one query just when the screen has the truck's latest load, the truck isn't on the road, and a shift is running or ended less than an hour ago. The truck may be parked.
-- An operator can query a load until the server's clock is five minutes past the saving of their mark, while their own loading or delivery is its last line. The list that they're sent has just those loads. Its order, trucks and times are only tested.
-- A ruling is accepted on any load whose whole history the foreman has seen, except that one which settles a load has to name each delivered load that pairs with it. So two foremen, or a screen that's behind, can't count both of a pair unawares. That the page names such a load only after a yes is only tested.
-- A ruling adds the foreman's verdict, tipping point and reason to that load, and changes nothing else.
-
-**Proved of one ruling on several queries** (src/rulings.stet):
-- It adds one line to each of its loads, with the verdict, the reason and the foreman's name, or else changes nothing at all. It touches no other load.
-- It's saved just when it has at least one load, each is a query whose whole history the foreman has seen, and, unless it voids them, each names every load that pairs with it and is delivered or in the same save. If any isn't as it was listed, the answer has just those.
-- It never touches a load that has been ruled on, so sending it again adds nothing.
-- That a save is whole after a crash, and that a page which lost the answer is told that it was saved, are the store's work, and are only tested. So is all that the page does: the ticks, the list and its tonnes, naming the loads at fault, and that it names a pair to the server only after a yes.
+**Proved of a tap that's made with a signal** (src/marks.stet). One that's refused or is a repeat changes nothing, and nor does one that has already taken effect.
+- The loader's tap adds a load just when their screen shows the truck's latest load, the truck isn't parked and a shift is running. Any trip that the truck had on the road becomes a query, and no other load is touched.
+- A second tap for that departure is a repeat if its screen hadn't yet shown the first. If it had, only the page's question stops it from adding a load.
+- A tipping point's first tap on a load that's on the road delivers that load alone, and a second is a repeat. A tap on a queried or voided load is refused.
+- An arrival with no loading is a repeat if the truck's latest load came in less than two minutes away. That means that it was marked in, and not by a wrong tap, or was settled as delivered while on the road.
+- Any other arrival with no loading adds one query, just when the screen shows the truck's latest load, the truck isn't on the road, and a shift is running or ended less than an hour ago. The truck may be parked.
+- An operator can call their own mark a wrong tap for five minutes after it's saved, if it left the load on the road or delivered and nothing has happened to that load since. They're offered just those loads. That list's order and times are only tested.
 
 **Proved of a kept tap** (src/kept_taps.stet):
-- It takes effect at most once. If its id has been saved, by an earlier try or as an ordinary mark, it changes nothing and is answered as marked. One that's refused or is a repeat changes nothing.
-- If it's new and is answered as marked, one of that truck's loads ends in its maker's mark for that station, timed at the server's clock less its wait.
-- It's refused for its age just when it waited 12 hours or more, and otherwise for its station just when its maker doesn't work there.
+- Once it has taken effect, even as an ordinary tap, sending it again changes nothing, and is answered as marked. One that's refused or is a repeat changes nothing.
+- When it's first answered as marked, one of that truck's loads has gained its maker's mark for that station, timed at the server's clock less the tap's wait. That it marks *only one* load is only tested.
+- It's refused as too old just when it waited 12 hours or more. A younger one is refused for its station just when its maker doesn't work there.
 - It leaves every ruling as it was.
-- The rest of the match is only tested: which taps are repeats, which load one joins, when it starts a load and in what state, and that one with a shift to go to isn't refused. So is all that the device does, including that it keeps a tap until its maker has been told.
+- The rest of the match is only tested: which taps are repeats, which load a tap joins, when it starts a load and in what state, and that it isn't refused when there's a shift for it.
+
+**Proved of a ruling on one load** (src/rulings.stet):
+- It adds the foreman's verdict, tipping point and reason to that load, and changes nothing else. One that's refused changes nothing.
+- It's accepted just when nothing has happened to the load since the foreman was shown it and, unless it voids the load, they've been warned of each delivered load that pairs with it. So two foremen, or a screen that's behind, can't settle both of a pair unawares.
+
+**Proved of one ruling on several queries** (src/rulings.stet):
+- Each of its loads gains the ruling once, with the verdict, the reason and the foreman's name, or else nothing changes at all. It touches no other load.
+- It's saved just when it has at least one load, each is still a query, and nothing has happened to any since they were listed. Unless it voids them, the foreman must also have been warned of each pair whose other load is delivered or in the same save.
+- It never touches a load that has been ruled on, so sending it again adds nothing.
+- If the answer lists the loads that have changed, it has just those. That a refusal comes with that list is only tested.
 
 **Proved of the shifts and the fleet** (src/shifts.stet and src/fleet.stet):
 - A shift starts just when none is running. The running one can always be ended, and a handover starts the next with the plan that was given. A truck can always be parked or unparked.
-- None of these touches a load, and nor does adding or editing a truck, or replanning. That those three are accepted, and that an edit saves what was typed, is only tested.
+- None of these touches a load, and nor does adding a truck, editing one or changing a shift's plan. That those three are accepted, and that an edit saves what was typed, is only tested.
 
-**Proved of the server's answers,** from the saved loads to the reply:
-- The board's three figures. Delivered is the newest shift's delivered loads, on the road is every shift's loads that are on the road, and ahead or behind is delivered less what's due. What's due is the target spread evenly by the whole minute, and is all of it once the shift has ended.
-- A shift's report counts each of its loads once, under its own state, and has the right tonnes for each tipping point. The two tallies have just the loads that each end marked. Each load is on the right line, and the lines' tonnes add up to the totals.
-- A shift's list has each of its loads once, with the tonnes that it was marked with, its state, its tipping point and the foreman's reason. A load's own page is sent every step of its history, with each reason.
+**Proved of the figures that the server sends:**
+- On the board, "delivered" is the newest shift's delivered loads, "on the road" is every shift's loads that are on the road, and "ahead" or "behind" is delivered less what's due. What's due is the target spread evenly by the whole minute, and is all of it once the shift has ended.
+- A shift's report counts each of its loads once, under its own state, and has the right tonnes for each tipping point.
+- The report's two tallies have just the loads that each end tapped, including wrong taps and voided loads. Each load is in the right row, and the rows' tonnes add up to the totals.
+- A shift's list has each of its loads once, with its tonnes, its state, its tipping point and the foreman's reason. A load's own page is sent every step of its history, with each reason.
 - A ruling's dialog is sent just the loads that pair with its own and are queried or delivered, each with its state. Their histories are only tested.
 
-**Proved of single functions:**
-- A truck's "latest" load is the one on the road, or else the one with its newest mark. Of two whose marks tie, it's the one that was saved later.
-- As minutes pass under one plan, the tonnes due never fall, and nor does a truck's lateness, which begins after exactly the haul time.
+**Proved of single calculations.** That the truck lines and the hourly chart use them rightly is only tested.
+- A truck's *latest* load is the one on the road, or else the one with its newest mark. Of two whose marks tie, it's the one that was saved later.
+- A truck is overdue just when its whole minutes on the road are more than the haul time, so with a haul time of 10 it's overdue from 11.
+- As time passes under one plan, the tonnes due never fall, and a truck never gets less overdue.
 - Splitting loads by hour loses no tonnes. Which hour each goes in is only tested.
 
 **Where the proofs stop:**
-- They're about loads, and can't tell that two loads were one trip. That can happen if an arrival is tapped again after two minutes, or after the loader has marked the truck out again. The page then asks first and names the earlier mark, which is only tested.
-- The foreman is warned only of a *pair*: one truck's loads, one straight after the other, first marked less than an hour apart, with only the loader's mark on one and only a tipping point's on the other. One trip can still be settled twice with no warning if its marks are an hour or more apart, if either load has both marks, if the same end marked both, or if another load comes between them, even a wrong tap. A pair can also be two real trips.
-- They take the store's word for its tables and indexes, and for giving later rows higher ids, which is what the "newest" shift and "saved later" mean above. A truck's loads are in the order of their first marks. That a new load comes last after the clock is set back is only tested. They trust the library to say who is calling, and in what role.
-- They say nothing of a call that panics, or of a save that the disk refuses. That the board, the list, a load's page, a ruling's dialog, the list of ticked loads and an operator's recent marks answer at all is only tested.
-- The rules are about changes, so they don't cover rows that another release saved.
-- They end at the server's reply. The page isn't proved, and nor is the download, which the page writes.
+- **One trip can still count twice.** The proofs are about loads, and can't tell that two loads were one trip. An arrival can become a second load if it's tapped again after two minutes, or after the loader has marked the truck out again. With a signal, the page asks first and names the earlier mark.
+- **The foreman is warned only of a *pair*:** one truck's loads, one straight after the other, first marked less than an hour apart, with only the loader's mark on one and only a tipping point's on the other. There's no warning if a trip's marks are an hour or more apart, if either load has both marks, if the same end marked both, or if another load comes between them, even a wrong tap. A pair can also be two real trips.
+- **The order of a truck's loads is only partly proved.** "Latest" and "straight after" go by the times of the marks, plus an allowance in case the server's clock has been set back. That those are put together rightly is only tested, even if the clock never has been.
+- **They end at the server's reply.** They take the page's word for what its screen showed, that the foreman was warned and said yes, and how long a tap waited. The ticks, the questions, keeping and sending taps, and the download are all the page's work.
+- **They trust Stet's libraries** to keep the tables and indexes, to give later rows higher ids, and to say who is calling and in what role. That a save is whole after a crash, and that a page which lost the answer is told that it was saved, are only tested.
+- **They say nothing of a call that panics,** or of a save that the disk refuses. That a kept tap gets an answer at all is only tested, as it is for the board, the lists, a load's page and a ruling's dialog.
+- **The rules are about changes,** so they don't cover rows that another release saved.
 
 **Checked at each save, and tested:** a truck has at most one load on the road, at most one shift runs, no two trucks share a name, and only a foreman sets someone else's name.
 
-**Only tested:** everything that the page shows and sends, the truck lines and that they stay still, the list of parked trucks, that a reason can be seen, the queries column, the newest rulings, the list of shifts, haul times and the totals by truck, the names beside marks, the notice of lost taps, the board with no signal, who can read what, and accounts and the crew. That only foremen can learn an email address is tested by playing a scene with two different addresses, and comparing what everyone else is sent. It isn't proved, since the addresses are in the library's accounts and not in this app's tables.
+**Only tested:** everything that the page shows and sends, the truck lines and that they stay still, the list of parked trucks, that a reason can be seen, the lists of queries and their tonnes, the newest rulings, the list of shifts, haul times and the totals by truck, which truck and which person are named beside a load or a mark, the notice of lost taps, the board with no signal, who can read what, and accounts and the crew. That only foremen can learn an email address is tested by playing a scene with two different addresses, and comparing what everyone else is sent. It isn't proved, since the addresses are in the library's accounts and not in this app's tables.
 
 The tests include people acting at once, lost replies and crashes. src/whole_shifts.tests generates shifts with every kind of tap and ruling, kept taps of many ages, screens and lists that are behind, parking, new payloads, handovers and restarts, and compares each answer, the pairs, the board and the reports with a plain model.
 
