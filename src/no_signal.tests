@@ -14,6 +14,21 @@ import ./fleet
 
 pub fn heading(tab: BrowserTab) -> Text { copy tab.texts(css(".times"))[0] }
 
+// The device knows when it has no signal. A dead line takes each call, and never answers.
+pub type Outage = no_signal | server_down | dead_line
+
+pub fn Outage.begin(self, tab: BrowserTab) {
+  match self {
+    :no_signal => tab.set_network(:offline)
+    :server_down => scenarios.kill()
+    :dead_line => tab.set_network(:lost_request(100_000), only: "/_calls/", optional: true)
+  }
+}
+
+pub fn Outage.end(self, tab: BrowserTab) {
+  if self is :server_down { scenarios.start([]) } else { tab.set_network(:ok) }
+}
+
 test "with no signal, everyone's board says when it was last up to date" with scenarios, test_tabs {
   play(() => {
     quarry = open_quarry()
