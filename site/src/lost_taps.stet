@@ -61,7 +61,7 @@ fn words(loss: Loss) -> Text {
 
 // This names each kept tap that was refused for that reason, oldest first.
 fn refusal_words(taps: [keeping.Tap], why: Refusal) -> Text? {
-  names = taps.sorted_by(tap => tap.made_at).filter_map(tap => {
+  names = taps.sorted_by(tap => (tap.made_at, tap.truck[..])).filter_map(tap => {
     :refused(at, reason) = tap.progress else return none
     if reason != why { return none }
     "{tap.truck} ({locale.moment_date(at, :short_weekday)} {locale.moment_time(at)})"
