@@ -1,9 +1,7 @@
 # Notes
 
 ## Open questions
-- **Should settling several queries at once ask about pairs?** The ticket has it ask for only a
-  verdict and a reason, but "all that are listed" can take in both halves of one trip. Rule 11 has to
-  hold, so here it asks once more if it would count the second load of a pair, and never otherwise.
+None.
 
 ## Rules that must always hold
 
@@ -41,6 +39,8 @@
 15. A kept tap never overturns a foreman's ruling, and nor does owning up.
 16. One save of ticked queries rules on all of its loads or on none, and touches no other load.
 17. Each of those loads gets the ruling once, with the reason, however often the save is sent.
+18. With no signal, an operator whose page is open can always get back to tapping. Nobody who has
+    signed out sees the board.
 
 ## Settling several queries at once
 - On the page of all queries, a foreman can tick any of them, or all that are listed, which is the
@@ -68,6 +68,9 @@
 - The operator sees how many are waiting, and each truck's line shows its own. A tap that's going to
   be kept asks no questions, and any truck can be tapped, since the board may be behind. With no
   signal, everyone's board says when it was last up to date. None of this moves or covers a line.
+- With no signal, or while the server is down, the board comes back from any screen of an open page,
+  as it last was and with its waiting taps. Reloading needs a signal, as do the reports, the page of
+  all queries and a load's page.
 - A kept tap's time is the server's clock less how long it waited, and is never in the future.
   That's its mark's time everywhere, and the history also shows when it got through.
 - It's matched against that truck's marks in order of time, in whatever shifts, leaving out wrong

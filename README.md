@@ -19,7 +19,7 @@ A tap that can't get through is *kept* on the device, and is sent by itself when
 - The payload, and whether the truck is parked, are those when the tap gets through.
 - The wait is the device's word. A clock that's steadily wrong does no harm. One that's put forward during the wait makes the tap too early, and one that's put back makes it too late if the page has also been reopened. A slow request makes it later by as long as it takes.
 
-The page has to be open to send, and can't be opened with no signal. Taps are lost if the browser's data is cleared, and nobody else can see that they're waiting. A connection that dies with no sign takes up to 40 seconds to notice, and until then a tap may ask its usual question, and is tried for ten seconds.
+The page has to be open to send, and can't be opened or reloaded with no signal. While it's open, the board comes back from any screen. It's held in memory only, so it goes at a sign-out. Taps are lost if the browser's data is cleared, and nobody else can see that they're waiting. A connection that dies with no sign takes up to 40 seconds to notice, and until then a tap may ask its usual question, and is tried for ten seconds.
 
 ## What's proved, and what's only tested
 

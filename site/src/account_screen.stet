@@ -13,6 +13,7 @@ view AccountScreen() at "/account" in Shell {
         <h1>{@me.name}</h1>
         <p>"{@me.role.label}. {@me.role.duty}."</p>
       </hgroup>
+      <a href="/">"Go to the board"</a>
     </header>
     <form
       class="card"

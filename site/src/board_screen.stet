@@ -1,5 +1,6 @@
 // The scoreboard, which is everyone's first screen.
 import locale
+import ../../share/roles { Role }
 import ../../src/board { Board }
 import ./figures { BigFigures }
 import ./layout { Shell }
@@ -9,24 +10,33 @@ import ./truck_lines { TruckLines }
 import ./wording
 import ../../src/account
 
+// This awaits nothing, so it's drawn at once from the results that `Layout` keeps.
 view BoardScreen() at "/" in Shell {
-  live board = await Server.board.current()
-  live me = await Server.account.me()
+  live board = Server.board.current()
+  live me = Server.account.me()
 
+  if @board is some(board) and @me is some(me) {
+    <Scoreboard current={board} role={me.role}/>
+  } else if @board.failure is some(error) {
+    <main class="doorway"><h1>{error.message}</h1></main>
+  }
+}
+
+view Scoreboard(current: Board?, role: Role) {
   <main class="board">
-    if @board is some(board) {
-      <ShiftHeading board={board} is_foreman={@me.role is :foreman}/>
+    if current is some(board) {
+      <ShiftHeading board={board} is_foreman={role is :foreman}/>
       <BigFigures figures={board.figures} target={board.shift.plan.target}/>
       <div class="below">
-        <TruckLines board={board} role={@me.role}/>
+        <TruckLines board={board} role={role}/>
         <QueriesColumn
           queries={board.queries}
           rulings={board.rulings}
-          is_foreman={@me.role is :foreman}
+          is_foreman={role is :foreman}
         />
       </div>
       <signal.SpokenNotices/>
-    } else if @me.role is :foreman {
+    } else if role is :foreman {
       <FirstSteps/>
     } else {
       <p class="empty">"The board will appear here when the foreman starts the first shift."</p>

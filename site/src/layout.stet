@@ -4,12 +4,18 @@ import router
 import widgets/dialog
 import widgets/toasts
 import ../../src/account
+import ../../src/board
 import ./lost_taps { LostTaps }
 import ./sign_in { SignInAgain }
 
 // Goes around every screen, including those for visitors. It's always light, since black on white
 // is what can be read in a sunlit cab.
 pub view Layout(children: view()) {
+  // A result lasts while some view has its query, and the other views share it. So these keep the
+  // board on hand on every screen, for when there's no signal.
+  live _me = Server.account.me()
+  live _board = Server.board.current()
+
   <title>"Face to Crusher Tally"</title>
   <div class="light">
     if Server.session_ended { <SignInAgain/> }
