@@ -34,8 +34,8 @@ None.
 12. A load that starts between shifts, or on a parked truck, starts as a query, and counts only if a
     foreman settles it.
 13. An operator can own up only to their own marks.
-14. A kept tap takes effect at most once, however often it's sent, and is never dropped without its
-    maker being told.
+14. A kept tap takes effect at most once, however often it's sent. It's never called unsaved, and
+    never dropped without its maker being told.
 15. A kept tap never overturns a foreman's ruling, and nor does owning up.
 16. One save of ticked queries rules on all of its loads or on none, and touches no other load.
 17. Each of those loads gets the ruling once, with the reason, however often the save is sent.

@@ -5,6 +5,7 @@ import tab
 import ../../src/account
 import ../../src/kept_taps { KeptTap }
 import ./keeping { Tap }
+import ./signal
 import ./tapping { patience }
 
 task send_kept_taps {
@@ -44,6 +45,7 @@ fn send_waiting() {
       return
     }
 
+    signal.note_last_change(is_kept_tap: true)
     if answer.fate is :refused(why) {
       keeping.set_progress(tap.id, :refused(answer.at, why))
       continue

@@ -21,11 +21,25 @@ fn is_doubt(notice: Notice) -> Bool {
     and notice.quote.is_empty()
 }
 
-task dismiss_doubts {
-  run while @doubts_are_needless
-  restart on notices.all
+// Stet also warns the next page of a try that a closed one left unanswered, and by then another tab
+// may have sent that tap. So the device notes whether its last change was a kept tap.
+const note_key = "last change was a kept tap"
+var follows_kept_tap = Storage.get(:local, note_key) is not none
 
-  for notice in notices.all.filter(is_doubt) { notice.choose(:dismiss) }
+pub fn note_last_change(is_kept_tap: Bool) {
+  _ = Storage.set(:local, note_key, if is_kept_tap { "" } else { none })
+}
+
+task use_up_note { note_last_change(is_kept_tap: false) }
+
+task dismiss_doubts {
+  restart on notices.all, @doubts_are_needless
+
+  for notice in notices.all.filter(is_doubt) {
+    // Only its words tell that warning from one that a press wasn't carried out.
+    is_answered = @follows_kept_tap and notice.text.contains("before you left")
+    if @doubts_are_needless or is_answered { notice.choose(:dismiss) }
+  }
 }
 
 // Stet's own bar would cover a truck's line, and the board itself shows when it has no signal or a

@@ -58,6 +58,15 @@ pub fn tap(take truck: TruckLine, station: Station) {
     return await sleep(500ms)  // The button stays busy, so that a double press is one tap.
   }
 
+  try_at_once(truck, station, id, is_stored)
+  await until not try_at_once.running_for(id)
+}
+
+// If the button's handler made this call, Stet would show its error, caught or not, once the button
+// had been replaced or the screen left. It would then say that a kept tap wasn't saved.
+action try_at_once(truck: TruckLine, station: Station, id: Uuid, is_stored: Bool) {
+  skip if running for id
+
   receipt = await calls.with_timeout(patience, () => await send(truck, station, id)) catch error {
     is_refused = error.kind is :invalid | :forbidden | :not_found and error.fault is none
     if is_stored and not is_refused {
