@@ -21,13 +21,13 @@ pub fn until(hour: Int, minute: Int, second: Int = 5) {
   wait(1h * hour + 1m * minute + 1s * second - time_of_day)
 }
 
-fn with_no_signal(operator: TestClient) -> BrowserTab {
+pub fn with_no_signal(operator: TestClient) -> BrowserTab {
   tab = operator.open_tab("/")
   tab.set_network(:offline)
   tab
 }
 
-fn tap_at(tab: BrowserTab, label: Str, hour: Int, minute: Int, second: Int = 5) {
+pub fn tap_at(tab: BrowserTab, label: Str, hour: Int, minute: Int, second: Int = 5) {
   until(hour, minute, second)
   tab.click(label)
   expect tab.count(css("dialog")) == 0
@@ -43,7 +43,7 @@ fn get_through(tab: BrowserTab) {
 }
 
 fn queries(tab: BrowserTab) -> List<Text> { tab.texts(css(".queries li > div")) }
-fn notice(tab: BrowserTab) -> List<Text> { tab.texts(css(".lost-taps p")) }
+pub fn notice(tab: BrowserTab) -> List<Text> { tab.texts(css(".lost-taps p")) }
 
 test "case 1: two taps wait, and keep their times whatever the device's clock says"
     with scenarios, test_tabs {

@@ -1,0 +1,60 @@
+// Scenes in which a kept tap adds nothing, since the truck had already been marked.
+import test_tabs { css }
+import server/scenarios { becomes_true, wait }
+import ./board { big_figures }
+import ./kept_cases { notice, tap_at, until, with_no_signal }
+import ./main { play }
+import ./quarry { open_quarry }
+import ./tapping { strip }
+import ./marks
+import ./reports
+
+const t1_was_marked = "T1 (Mon 9:08 AM) was already marked. Your tap added nothing."
+
+test "an operator who was away is told of a repeat, until they dismiss it"
+    with scenarios, test_tabs {
+  set_time_limit(3m)
+  play(() => {
+    quarry = open_quarry()
+    load = quarry.load(quarry.t1)
+    until(9, 7)
+    cy = with_no_signal(quarry.cy)
+    tap_at(cy, "Mark in T1", 9, 8)
+    _ = quarry.sam.send(Server.marks.arrived(load, :stockpile))
+    is_in_another_app = each(true, false)
+    if is_in_another_app { cy.hide() } else { cy.click("Reports") }
+    wait(10s)
+    cy.set_network(:ok)
+    until(9, 15)
+    if is_in_another_app { cy.show() } else { cy.click("Board") }
+    expect notice(cy) == [t1_was_marked]
+    cy.reload()
+    expect notice(cy) == [t1_was_marked]
+
+    cy.click("Dismiss")
+    expect not cy.screen().contains("lready marked")
+    cy.reload()
+    expect notice(cy).is_empty() and cy.is_visible("Nothing to settle.")
+    report = quarry.fran.send(Server.reports.one(quarry.day))
+    expect (report.to_stockpile, report.to_crusher) == (40, 0)
+  })
+}
+
+test "a repeat is still named once a later tap has got through" with scenarios, test_tabs {
+  set_time_limit(3m)
+  play(() => {
+    quarry = open_quarry()
+    (load, _) = (quarry.load(quarry.t1), quarry.load(quarry.t2))
+    until(9, 7)
+    cy = with_no_signal(quarry.cy)
+    tap_at(cy, "Mark in T1", 9, 8)
+    _ = quarry.sam.send(Server.marks.arrived(load, :stockpile))
+    tap_at(cy, "Mark in T2", 9, 8, 35)
+    cy.set_network(:lost_request(1000), only: quarry.t2)
+    wait(30s)
+    expect strip(cy) == "1 tap waiting for a signal."
+    cy.set_network(:ok)
+    expect becomes_true(1m, () => big_figures(cy)[0] == "65t" and not strip(cy).contains("waiting"))
+    expect notice(cy) == [t1_was_marked] and cy.is_visible("Nothing to settle.")
+  })
+}
