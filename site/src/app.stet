@@ -7,7 +7,9 @@ import ./account_screen
 import ./board_screen
 import ./fleet_screen
 import ./crew_screen
+import ./keeping
 import ./load_screen
+import ./lost_taps
 import ./queries
 import ./report_screen
 import ./reports_screen
@@ -15,9 +17,17 @@ import ./reset_screens
 import ./sending
 import ./shift_screen
 import ./sign_in { SignInForm }
+import ./tapping
 
 // The page's settings, which an ordinary app leaves as they are.
 const config = site.Config {}
+
+// A tap leaves the device only by its first try, by being sent later, or by being dismissed.
+claim never uses keeping.forget except [
+  tapping.try_at_once,
+  sending.send_waiting,
+  lost_taps.dismiss,
+]
 
 // This takes a screen's place if there's no such address, or if a query that the screen awaits is
 // refused.

@@ -3,7 +3,7 @@ import calls
 import locale
 import tab
 import ../../src/account
-import ../../src/kept_taps { KeptTap }
+import ../../src/kept_taps { Answer, KeptTap }
 import ./keeping { Tap }
 import ./signal
 import ./tapping { patience }
@@ -31,6 +31,11 @@ fn is_in_reach() -> Bool {
 
 // After any failure the tap stays, since the server takes its id only once.
 fn send_waiting() {
+  // Any tap that didn't mark its truck stays on the device, for its maker to dismiss.
+  claim before keeping.forget(_) {
+    last Server.kept_taps.send returned Answer { fate: :marked, .. }
+  }
+
   var sent = 0, repeats = List<Text>()
   while keeping.waiting.max_by(tap => keeping.waited(tap)) is some(oldest) {
     tap = copy oldest
