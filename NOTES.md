@@ -89,8 +89,8 @@ None.
      or is now parked, and that touches no other load. Any other loading goes on the road, and
      makes a query of the trip before, if that's still on the road.
 - Each such query says why it's one, and is as new as its getting through.
-- The notice of lost taps names each refused tap, with its time and the reason, and keeps it until
-  it's dismissed, even through a reload.
+- The notice of lost taps names each refused tap, with its time and the reason, and then each repeat,
+  with its time, as already marked. It keeps them until it's dismissed, even through a reload.
 - The five minutes for owning up run from when a kept tap gets through. One that leaves its load a
   query can't be owned up to. Rulings and owning up need a signal.
 - A truck that's parked when a tap gets through counts as parked, even if it wasn't at the tap's time.

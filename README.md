@@ -8,7 +8,7 @@ Open http://127.0.0.1:8080 and sign in as that first foreman. Add the trucks, in
 
 ## Taps with no signal
 
-A tap that can't get through is *kept* on the device, and is sent by itself when the signal returns. The server gives it the time at which it was made, and matches it with the truck's other marks by the four rules in NOTES.md. One notice names each tap that's refused.
+A tap that can't get through is *kept* on the device, and is sent by itself when the signal returns. The server gives it the time at which it was made, and matches it with the truck's other marks by the four rules in NOTES.md. One notice names each tap that's refused or was already marked, until it's dismissed.
 
 **The match is a guess** from times alone, so it has limits:
 - A loading and the next arrival are taken for one trip if they're under an hour apart, or however far apart if the load is still on the road. If the arrival of one trip and the loading of the next were both missed, or either tap was on the wrong truck, two halves join and count as one load.
@@ -23,7 +23,7 @@ The page has to be open to send, and can't be opened or reloaded with no signal.
 
 ## What's proved, and what's only tested
 
-The proofs are about the server. Nothing that the page does is proved, and "Where the proofs stop", below, applies to every rule here. A *mark* is an operator's tap on a load, and a *ruling* is a foreman's settling or voiding it.
+The proofs are about the server, apart from one about the page's kept taps. "Where the proofs stop", below, applies to every rule here. A *mark* is an operator's tap on a load, and a *ruling* is a foreman's settling or voiding it.
 
 **Proved of every change,** and checked again at each save (src/state.stet and src/load_rules.stet):
 - A load is delivered in only three ways: a foreman settles it, a tipping point marks it while it's on the road, or a kept tap supplies the mark that it lacks and it has had no wrong tap. It's marked as arriving at most once.
@@ -48,6 +48,7 @@ The proofs are about the server. Nothing that the page does is proved, and "Wher
 - When it's first answered as marked, one of that truck's loads has gained its maker's mark for that station, timed at the server's clock less the tap's wait. That it marks *only one* load is only tested.
 - It's refused as too old just when it waited 12 hours or more. A younger one is refused for its station just when its maker doesn't work there.
 - It leaves every ruling as it was.
+- When the page sends one, it removes it from the device only if the server answered that it was marked (site/src/sending.stet). That the notice then names any other is only tested.
 - The rest of the match is only tested: which taps are repeats, which load a tap joins, when it starts a load and in what state, and that it isn't refused when there's a shift for it.
 
 **Proved of a ruling on one load** (src/rulings.stet):

@@ -161,7 +161,7 @@ test "case 3: kept loadings leave the foreman's rulings standing" with scenarios
 }
 
 test "case 4: three devices get through in any order, or all at once" with scenarios, test_tabs {
-  set_time_limit(3m)
+  set_time_limit(8m)  // The notice of a repeat takes it into Chromium.
   play(() => {
     quarry = open_quarry()
     tabs = [quarry.lou, quarry.cy, quarry.sam].map(with_no_signal)
@@ -185,7 +185,8 @@ test "case 4: three devices get through in any order, or all at once" with scena
     }
 
     if order.first() == 1 {
-      expect strip(tabs[2]) == "1 kept tap got through. Already marked: T1 at 9:09 AM."
+      expect strip(tabs[2]) == "1 kept tap got through."
+      expect notice(tabs[2]) == ["T1 (Mon 9:09 AM) was already marked. Your tap added nothing."]
     }
   })
 }

@@ -3,11 +3,14 @@ import test_tabs { css }
 import server/scenarios { becomes_true, wait }
 import ./board { big_figures }
 import ./kept_cases { notice, tap_at, until, with_no_signal }
+import ./lost_taps { is_covered }
 import ./main { play }
 import ./quarry { open_quarry }
+import ./still_lines { tops }
 import ./tapping { strip }
 import ./marks
 import ./reports
+import ./shifts
 
 const t1_was_marked = "T1 (Mon 9:08 AM) was already marked. Your tap added nothing."
 
@@ -56,5 +59,37 @@ test "a repeat is still named once a later tap has got through" with scenarios, 
     cy.set_network(:ok)
     expect becomes_true(1m, () => big_figures(cy)[0] == "65t" and not strip(cy).contains("waiting"))
     expect notice(cy) == [t1_was_marked] and cy.is_visible("Nothing to settle.")
+  })
+}
+
+test "repeats share the notice with refused taps, which neither moves nor covers a line"
+    with scenarios, test_tabs {
+  set_time_limit(3m)
+  play(() => {
+    quarry = open_quarry()
+    lou = with_no_signal(quarry.lou)
+    (width, height) = each((320, 568), (390, 800), (1280, 800))
+    lou.resize(width, height)
+    lines = tops(lou)
+    for truck in ["T2", "T1"] {
+      lou.click("Mark out {truck}")
+      wait(1s)
+    }
+
+    for truck in [quarry.t1, quarry.t2] { _ = quarry.load(truck) }
+    quarry.fran.send(Server.shifts.end(quarry.day, "", none))
+    wait(1s)
+    lou.click("Mark out T3")
+    lou.set_network(:ok)
+    expect becomes_true(1m, () => notice(lou).size == 2)
+    expect notice(lou) == [
+      "T3 (Mon 9:00 AM) wasn't marked. No shift was running then.",
+      "T2 (Mon 9:00 AM) and T1 (Mon 9:00 AM) were already marked. Your taps added nothing.",
+    ]
+
+    lou.scroll_by(css(".brand"), 0.0, -10_000.0)
+    expect tops(lou) == lines and not is_covered(lou, ".trucks li, .strip")
+    lou.click("Dismiss")
+    expect lou.stored_keys(:unsent).is_empty()
   })
 }

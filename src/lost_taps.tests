@@ -83,7 +83,7 @@ test "a tap that can't be kept, and whose answer is lost, isn't said to be unmar
   })
 }
 
-fn is_covered(tab: BrowserTab, selector: Str) -> Bool {
+pub fn is_covered(tab: BrowserTab, selector: Str) -> Bool {
   boxes = tab.bounding_boxes(css(selector))
   tab.bounding_boxes(warning).any(cover => boxes.any(box => cover.overlaps(box)))
 }

@@ -8,8 +8,8 @@ import ../../share/steps { Station }
 import ../../src/kept_taps { Refusal }
 
 // A tap is stored before its first try, in case the page is closed meanwhile. One that's refused
-// stays until its maker has dismissed it, with its time by the server's clock.
-pub type Progress = trying | waiting | refused(at: Moment, why: Refusal)
+// or is a repeat stays until its maker has dismissed it, with its time by the server's clock.
+pub type Progress = trying | waiting | refused(at: Moment, why: Refusal) | repeated(at: Moment)
 
 // `made_at` is by the device's clock, so it only tells how long the tap has waited.
 pub data Tap {

@@ -1,6 +1,6 @@
-// The one notice of the taps that were lost or refused. It names each truck and stays until it's
-// dismissed, since the operator may have tapped others and looked away by the time that the server
-// answers.
+// The one notice of the taps that were lost or refused, and of kept ones that added nothing. It names
+// each truck and stays until it's dismissed, since the operator may have tapped others and looked
+// away by the time that the server answers.
 import browser
 import calls { CallError }
 import locale
@@ -13,10 +13,14 @@ data Loss { is_uncertain: Bool, why: Text, trucks: List<Text> }
 var losses: List<Loss> = []  // newest first
 var measured_height = 0.0
 
-live refused = keeping.taps.filter(tap => tap.progress is :refused(_, _))
+// Oldest first.
+live answered = keeping.taps.filter(tap => tap.progress is :refused(_, _) | :repeated(_))
+  .sorted_by(tap => (tap.made_at, tap.truck[..]))
 
-live paragraphs =
-  Refusal.all.filter_map(why => refusal_words(@refused, why)) + @losses.map(loss => words(loss))
+// A long notice scrolls, so the repeats, which need nothing done, come last.
+live paragraphs = Refusal.all.filter_map(why => refusal_words(@answered, why))
+  + @losses.map(loss => words(loss))
+  + repeat_words(@answered)
 
 // In pixels, so that the strip can stay below the notice as the page scrolls.
 pub live height = if @paragraphs.is_empty() { 0.0 } else { @measured_height }
@@ -45,7 +49,7 @@ pub view LostTaps() {
 
 fn dismiss() {
   @losses = []
-  for id in @refused.map(tap => tap.id) { keeping.forget(id) }
+  for id in @answered.map(tap => tap.id) { keeping.forget(id) }
 }
 
 fn measure(element: HTMLElement) {
@@ -59,16 +63,29 @@ fn words(loss: Loss) -> Text {
   "{locale.list(names)} {outcome(loss.is_uncertain, names.size)}. {loss.why}"
 }
 
-// This names each kept tap that was refused for that reason, oldest first.
+// This names each kept tap that was refused for that reason.
 fn refusal_words(taps: [keeping.Tap], why: Refusal) -> Text? {
-  names = taps.sorted_by(tap => (tap.made_at, tap.truck[..])).filter_map(tap => {
+  names = taps.filter_map(tap => {
     :refused(at, reason) = tap.progress else return none
-    if reason != why { return none }
-    "{tap.truck} ({locale.moment_date(at, :short_weekday)} {locale.moment_time(at)})"
+    if reason == why { tap_name(tap, at) } else { none }
   })
 
   if names.is_empty() { return none }
   "{locale.list(names)} {outcome(false, names.size)}. {explanation(why)}"
+}
+
+// One paragraph, unless there are no repeats.
+fn repeat_words(taps: [keeping.Tap]) -> List<Text> {
+  names = taps.filter_map(tap => if tap.progress is :repeated(at) { tap_name(tap, at) } else { none })
+  match names {
+    [] => []
+    [name] => ["{name} was already marked. Your tap added nothing."]
+    else => ["{locale.list(names)} were already marked. Your taps added nothing."]
+  }
+}
+
+fn tap_name(tap: keeping.Tap, at: Moment) -> Text {
+  "{tap.truck} ({locale.moment_date(at, :short_weekday)} {locale.moment_time(at)})"
 }
 
 table explanation(why: Refusal) -> Str {

@@ -1,6 +1,5 @@
 // Sends the kept taps, oldest first, whichever screen is open.
 import calls
-import locale
 import tab
 import ../../src/account
 import ../../src/kept_taps { Answer, KeptTap }
@@ -36,7 +35,7 @@ fn send_waiting() {
     last Server.kept_taps.send returned Answer { fate: :marked, .. }
   }
 
-  var sent = 0, repeats = List<Text>()
+  var sent = 0
   while keeping.waiting.max_by(tap => keeping.waited(tap)) is some(oldest) {
     tap = copy oldest
     kept = KeptTap {
@@ -51,22 +50,16 @@ fn send_waiting() {
     }
 
     signal.note_last_change(is_kept_tap: true)
-    if answer.fate is :refused(why) {
-      keeping.set_progress(tap.id, :refused(answer.at, why))
-      continue
+    match answer.fate {
+      :marked => keeping.forget(tap.id)
+      :repeat => keeping.set_progress(tap.id, :repeated(answer.at))
+      :refused(why) => {
+        keeping.set_progress(tap.id, :refused(answer.at, why))
+        continue
+      }
     }
 
     sent += 1
-    if answer.fate is :repeat {
-      repeats.push("{tap.truck} at {locale.moment_time(answer.at)}")
-    }
-
-    tapping.tell(sent_words(sent, repeats))
-    keeping.forget(tap.id)
+    tapping.tell("{sent.with_noun("kept tap", "kept taps")} got through.")
   }
-}
-
-fn sent_words(sent: Int, repeats: [Text]) -> Text {
-  words = "{sent.with_noun("kept tap", "kept taps")} got through."
-  if repeats.is_empty() { words } else { "{words} Already marked: {locale.list(repeats)}." }
 }
