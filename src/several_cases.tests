@@ -17,12 +17,12 @@ import ./loads
 import ./marks
 import ./reports
 
-const to_crusher = "Delivered to the crusher"
-const to_void = "Void it, so that it doesn't count"
-const reason_field = "Reason, which everyone can read"
-const flat = "Loader's phone was flat"
+pub const to_crusher = "Delivered to the crusher"
+pub const to_void = "Void it, so that it doesn't count"
+pub const reason_field = "Reason, which everyone can read"
+pub const flat = "Loader's phone was flat"
 
-fn list_all(quarry: Quarry) -> BrowserTab {
+pub fn list_all(quarry: Quarry) -> BrowserTab {
   fran = quarry.fran.open_tab("/queries")
   fran.click("Tick all")
   fran.click("Settle ticked")
@@ -32,9 +32,9 @@ fn list_all(quarry: Quarry) -> BrowserTab {
 fn heading(tab: BrowserTab) -> Text { tab.texts(css("dialog h2")).join("") }
 fn listed(tab: BrowserTab) -> List<Text> { tab.texts(css(".listed > li > strong")) }
 fn faults(tab: BrowserTab) -> List<Text> { tab.texts(css(".refusal li")) }
-fn tick_count(tab: BrowserTab) -> Int { tab.count(css(".queries input:checked")) }
+pub fn tick_count(tab: BrowserTab) -> Int { tab.count(css(".queries input:checked")) }
 
-fn delivered(quarry: Quarry) -> Int? {
+pub fn delivered(quarry: Quarry) -> Int? {
   quarry.lou.send(Server.board.current())?.figures.delivered.tonnes
 }
 
@@ -280,7 +280,7 @@ test "all that are listed is the newest 200, and they stay ticked as they're pus
   })
 }
 
-fn question(tab: BrowserTab) -> Text { tab.texts(css("dialog.confirm p")).join(" ") }
+pub fn question(tab: BrowserTab) -> Text { tab.texts(css("dialog.confirm p")).join(" ") }
 
 test "ticking both of a pair asks before it counts them, but not before it voids them"
     with scenarios, test_tabs {
