@@ -59,6 +59,10 @@ None.
   both of a pair are listed, or if one is and the other is delivered. One question names all such
   pairs, and a yes counts them all. Voiding never asks. If there has come to be another such pair
   since the list was shown, nothing is saved, the foreman is told which load, and the next try asks.
+- It also asks first if a listed load has a mark that was called a wrong tap. That's the same one
+  question, with a line for each such load and who owned up, and then one for each pair. It says that
+  a wrong tap can split one trip into two queries, and it opens at its top. A no saves nothing, and
+  keeps the ticks and the reason. A ruling on a single load doesn't ask about wrong taps.
 
 ## Kept taps
 - A tap is *kept* on the device if there's no signal, if it gets no answer in ten seconds or the

@@ -1,6 +1,6 @@
 # Face to Crusher Tally
 
-A quarry's shared shift scoreboard. The loader taps a truck as it leaves the face, the crusher or the stockpile taps it as it arrives, and then the load counts. A trip with only one mark goes to the foreman as a query, to settle or void with a reason. On the page of all queries, a foreman can tick several and give them one ruling. Each shift's report sets the two tallies side by side. NOTES.md has the rules.
+A quarry's shared shift scoreboard. The loader taps a truck as it leaves the face, the crusher or the stockpile taps it as it arrives, and then the load counts. A trip with only one mark goes to the foreman as a query, to settle or void with a reason. On the page of all queries, a foreman can tick several and give them one ruling, which asks first if it would count a wrong tap or what may be one trip twice. Each shift's report sets the two tallies side by side. NOTES.md has the rules.
 
     ADMIN_NAME=Fran ADMIN_EMAIL=fran@example.com ADMIN_PASSWORD=… stet run
 
@@ -80,7 +80,7 @@ The proofs are about the server, apart from one about the page's kept taps. "Whe
 
 **Where the proofs stop:**
 - **One trip can still count twice.** The proofs are about loads, and can't tell that two loads were one trip. An arrival can become a second load if it's tapped again after two minutes, or after the loader has marked the truck out again. With a signal, the page asks first and names the earlier mark.
-- **The foreman is warned only of a *pair*:** one truck's loads, one straight after the other, first marked less than an hour apart, with only the loader's mark on one and only a tipping point's on the other. There's no warning if a trip's marks are an hour or more apart, if either load has both marks, if the same end marked both, or if another load comes between them, even a wrong tap. A pair can also be two real trips.
+- **The proved warning is only of a *pair*:** one truck's loads, one straight after the other, first marked less than an hour apart, with only the loader's mark on one and only a tipping point's on the other. There's no such warning if a trip's marks are an hour or more apart, if either load has both marks, if the same end marked both, or if another load comes between them, even a wrong tap. A pair can also be two real trips. The question about ticked loads that have a wrong tap is the page's alone, and is only tested. It names those loads, and not the other queries that a wrong tap may have split off.
 - **The order of a truck's loads is only partly proved.** "Latest" and "straight after" go by the times of the marks, plus an allowance in case the server's clock has been set back. That those are put together rightly is only tested, even if the clock never has been.
 - **They end at the server's reply.** They take the page's word for what its screen showed, that the foreman was warned and said yes, and how long a tap waited. The ticks, the questions, keeping and sending taps, and the download are all the page's work.
 - **They trust Stet's libraries** to keep the tables and indexes, to give later rows higher ids, and to say who is calling and in what role. That a save is whole after a crash, and that a page which lost the answer is told that it was saved, are only tested.
@@ -97,7 +97,7 @@ The tests include people acting at once, lost replies and crashes. src/whole_shi
 - src/ is the server. Start with load.stet, load_rules.stet and marks.stet. kept_taps.stet and matching.stet place a kept tap. access.stet says who may do what.
 - site/ is the page, which starts in site/src/app.stet. Its keeping.stet stores taps, and sending.stet sends them. ticking.stet and several_rulings.stet settle queries together. share/ has what both sides use: the roles, a load's steps and how text shows.
 - No table is private, since the whole crew may read the whole tally. Only foremen see email addresses. Any foreman can demote or disable another.
-- The tables are extra/data_table, and the dialogs, toasts and icons are Stet's too. widgets/relative_time was left out because it goes by the device's clock, and overdue times have to go by the server's. The notice of lost taps isn't a toast, because even one toast covers a truck's line on a phone. For the same reason the board takes over Stet's notices about a bad connection. Kept taps use `Storage` directly, since a sign-out erases `storage.records`, and two tabs can lose each other's changes to a `storage.slot`. Parked trucks are plain buttons and not a menu, to be one large tap in gloves. The truck lines aren't a data table because each is one line of type and one large button, in an order that never changes. The ticks are extra/data_table's `Selection`, but the queries and the ticked loads are plain lists, since each is a sentence or a history and has no columns.
+- The tables are extra/data_table, and the dialogs, toasts and icons are Stet's too. widgets/relative_time was left out because it goes by the device's clock, and overdue times have to go by the server's. The notice of lost taps isn't a toast, because even one toast covers a truck's line on a phone. For the same reason the board takes over Stet's notices about a bad connection. Kept taps use `Storage` directly, since a sign-out erases `storage.records`, and two tabs can lose each other's changes to a `storage.slot`. Parked trucks are plain buttons and not a menu, to be one large tap in gloves. The truck lines aren't a data table because each is one line of type and one large button, in an order that never changes. The ticks are extra/data_table's `Selection`, but the queries and the ticked loads are plain lists, since each is a sentence or a history and has no columns. The question about them is an `AlertDialog`, since `dialog.confirm` has no list, and a long one opens at its end.
 
 ## Putting it online
 Stet's pages are experimental.

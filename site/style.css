@@ -12,6 +12,16 @@ main.flow > form { max-width: none }
 /* Operators answer questions with gloves on. */
 .confirm-buttons button { min-height: 3rem }
 
+/* The shadow says that there are more below. The white scrolls with them, and covers it at the end. */
+.scrolling-list {
+  overflow-y: auto;
+  overflow-wrap: anywhere;
+  border-block: 1px solid var(--border);
+  background:
+    linear-gradient(#fff, #fff) bottom / 100% 1.25rem no-repeat local,
+    linear-gradient(transparent, #0004) bottom / 100% 1.25rem no-repeat scroll;
+}
+
 /* The screens that a visitor can reach. */
 .doorway { display: grid; gap: 1.5rem; width: min(24rem, 100% - 2rem); margin: 12vh auto 2rem }
 

@@ -4,6 +4,7 @@ import widgets/toasts
 import ../../src/loads { ShownLoad }
 import ../../src/rulings { Evidence, Listed, NewReason, Verdict }
 import ../../src/tally { Count }
+import ./counting_question { CountingQuestion, Doubts }
 import ./ruling { PairedLoad, VerdictAndReason }
 import ./wording
 
@@ -18,7 +19,7 @@ pub view SeveralRulingsDialog(
   live total = Count { loads: listed.size, tonnes: listed.sum(it => it.load.tonnes) }
 
   fn rule(verdict: Verdict, reason: NewReason) {
-    if verdict is not :void and not await are_separate_trips(listed) { return }
+    if verdict is not :void and not await are_all_trips(listed) { return }
     @faults = []
     seen = Map.of(listed, item => {
       despite = counted_with(item, listed).map(other => other.id)
@@ -57,7 +58,7 @@ pub view SeveralRulingsDialog(
       if listed.is_empty() {
         <p>"None of the ticked loads is still a query."</p>
       } else {
-        <ul class="listed" tabindex="0" aria-label="Ticked loads">
+        <ul class="listed scrolling-list" tabindex="0" aria-label="Ticked loads">
           for item in listed key item.load.id {
             <li>
               <strong>{wording.load_title(item.load)}</strong>
@@ -83,6 +84,7 @@ pub view SeveralRulingsDialog(
       </footer>
     </form>
   </dialog.Dialog>
+  <CountingQuestion/>
 }
 
 // The loads that may be this one's trip, and that are delivered or would be by the same save.
@@ -92,8 +94,21 @@ fn counted_with(item: Evidence, listed: [Evidence]) -> List<ShownLoad> {
 
 fn is_delivered(load: ShownLoad) -> Bool { load.latest.step.status() is :delivered }
 
-// This asks only if delivering them all would count both loads of a pair.
-fn are_separate_trips(take listed: List<Evidence>) -> Bool {
+// This asks only if delivering them all would count a wrong tap, or both loads of a pair.
+fn are_all_trips(take listed: List<Evidence>) -> Bool {
+  (wrong_taps, pairs) = (wrong_tap_lines(listed), pair_lines(listed))
+  if wrong_taps.is_empty() and pairs.is_empty() { return true }
+  await counting_question.ask(Doubts { wrong_taps, pairs })
+}
+
+fn wrong_tap_lines(listed: [Evidence]) -> List<Text> {
+  listed.filter_map(item => {
+    owning_up = try item.load.history.first_where(line => line.step is :mistapped)
+    "{wording.load_title(item.load)} has a mark that {owning_up.by} called a wrong tap."
+  })
+}
+
+fn pair_lines(listed: [Evidence]) -> List<Text> {
   var pairs = List<Text>()
   for i, item in listed {
     for other in counted_with(item, listed) {
@@ -104,12 +119,5 @@ fn are_separate_trips(take listed: List<Evidence>) -> Bool {
     }
   }
 
-  if pairs.is_empty() { return true }
-  await dialog.confirm(
-    "Were these separate trips?",
-    detail: "If not, their tonnes would count twice. {pairs.join(" ")}",
-    accept: "Yes, count them all",
-    decline: "No, go back",
-    is_destructive: true,
-  )
+  pairs
 }
