@@ -1,7 +1,7 @@
 // Scenes about inviting people to a server that can't send mail.
 import test_tabs { BrowserTab, css }
-import server/scenarios { start, wait }
-import ./account { as_foreman, sign_in_by_form }
+import server/scenarios { checkpoint, start, wait }
+import ./account { as_foreman, mailed_code, sign_in_by_form }
 import ./board { big_figures }
 import ./main { play }
 import ./quarry { open_quarry }
@@ -36,7 +36,11 @@ test "with no relay, the foreman is shown a link to pass on" with scenarios, tes
     start(no_relay)
     office = quarry.fran.open_tab("/crew")
     (first, second) = (invite_by_form(office, "Liz"), invite_by_form(office, "Liz"))
-    expect first.size == 1 and second.size == 1 and second[0].starts_with("http://")
+
+    // That's the address that a scene's tabs use, and isn't SITE_URL.
+    expect first.size == 1
+      and second.size == 1
+      and second[0].starts_with("https://page.test/reset#")
 
     liz = test_tabs.open_blank_tab(browser: "cab")
     expect not choose_password(liz, first[0]) and choose_password(liz, second[0])
@@ -49,5 +53,31 @@ test "with no relay, the foreman is shown a link to pass on" with scenarios, tes
     expect not choose_password(liz, second[0])
     expect invite_by_form(office, "Liz").is_empty()
     expect office.has_text(css("form"), "already has an account")
+  })
+}
+
+test "whatever the mail settings, an invitation's link is either mailed or shown, and it works"
+    with scenarios, test_tabs {
+  play(() => {
+    // Each changes `play`'s settings, which have a relay.
+    (changes, can_mail): (List<Text>, Bool) = each(
+      ([], true),
+      (["HOSTS=nas.lan", "STET_BEHIND_PROXY=none"], true),
+      (no_relay, false),
+      (no_relay + ["HOST=0.0.0.0"], false),
+      (["SMTP="], false),
+      (["SMTP=nonsense"], false),
+      (["MAIL_FROM="], false),
+      (["SITE_URL="], false),
+    )
+
+    start(changes)
+    (office, since) = (as_foreman().open_tab("/crew"), checkpoint())
+    shown = invite_by_form(office, "liz")
+    wait(30s)
+    expect shown.size == if can_mail { 0 } else { 1 }
+    expect since.outgoing_calls("MAIL liz@example.com").size == if can_mail { 1 } else { 0 }
+    link = shown.first() else "/reset#{mailed_code("liz", since)}"
+    expect choose_password(test_tabs.open_blank_tab(browser: "cab"), link)
   })
 }
