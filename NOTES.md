@@ -41,6 +41,8 @@ None.
 17. Each of those loads gets the ruling once, with the reason, however often the save is sent.
 18. With no signal, an operator whose page is open can always get back to tapping. Nobody who has
     signed out sees the board.
+19. Only a foreman is shown an invitation's link, and it never opens the account of someone who has
+    joined.
 
 ## Settling several queries at once
 - On the page of all queries, a foreman can tick any of them, or all that are listed, which is the
@@ -163,5 +165,9 @@ None.
   even if both ends had marked it.
 - In a report, a station's tally has every load that it tapped, even one that was later voided. A
   load goes in the hour when it was first marked, and a truck's usual haul time is the median.
+- If a mail setting is missing or wrong, an invitation's link is shown to the foreman who made it, at
+  the address by which they reached the server. It's never shown where mail can be sent, even if the
+  relay is down just then. It stays on the screen until they invite someone else or leave, or that
+  person joins or is withdrawn, and it can't be shown again.
 - Everyone has to sign in again after 30 days, even on a wall screen.
 - The page is black on white even on a device in dark mode.

@@ -65,6 +65,8 @@ The proofs are about the server, apart from one about the page's kept taps. "Whe
 - A shift starts just when none is running. The running one can always be ended, and a handover starts the next with the plan that was given. A truck can always be parked or unparked.
 - None of these touches a load, and nor does adding a truck, editing one or changing a shift's plan. That those three are accepted, and that an edit saves what was typed, is only tested.
 
+**Proved of invitations** (src/people.stet): a request for a link to pass on by hand is refused unless the mail settings were found to be unusable. The rest of what's said of those links is only tested.
+
 **Proved of the figures that the server sends:**
 - On the board, "delivered" is the newest shift's delivered loads, "on the road" is every shift's loads that are on the road, and "ahead" or "behind" is delivered less what's due. What's due is the target spread evenly by the whole minute, and is all of it once the shift has ended.
 - A shift's report counts each of its loads once, under its own state, and has the right tonnes for each tipping point.
@@ -89,13 +91,13 @@ The proofs are about the server, apart from one about the page's kept taps. "Whe
 
 **Checked at each save, and tested:** a truck has at most one load on the road, at most one shift runs, no two trucks share a name, and only a foreman sets someone else's name.
 
-**Only tested:** everything that the page shows and sends, the truck lines and that they stay still, the list of parked trucks, that a reason can be seen, the lists of queries and their tonnes, the newest rulings, the list of shifts, haul times and the totals by truck, which truck and which person are named beside a load or a mark, the notice of lost taps, the board with no signal, who can read what, and accounts and the crew. That only foremen can learn an email address is tested by playing a scene with two different addresses, and comparing what everyone else is sent. It isn't proved, since the addresses are in the library's accounts and not in this app's tables.
+**Only tested:** everything that the page shows and sends, the truck lines and that they stay still, the list of parked trucks, that a reason can be seen, the lists of queries and their tonnes, the newest rulings, the list of shifts, haul times and the totals by truck, which truck and which person are named beside a load or a mark, the notice of lost taps, the board with no signal and the way back to it, that a kept tap is never called unsaved, who can read what, and accounts, invitations and the crew. That only foremen can learn an email address is tested by playing a scene with two different addresses, and comparing what everyone else is sent. It isn't proved, since the addresses are in the library's accounts and not in this app's tables.
 
 The tests include people acting at once, lost replies and crashes. src/whole_shifts.tests generates shifts with every kind of tap and ruling, kept taps of many ages, screens and lists that are behind, parking, new payloads, handovers and restarts, and compares each answer, the pairs, the board and the reports with a plain model.
 
 ## Finding your way
 - src/ is the server. Start with load.stet, load_rules.stet and marks.stet. kept_taps.stet and matching.stet place a kept tap. access.stet says who may do what.
-- site/ is the page, which starts in site/src/app.stet. Its keeping.stet stores taps, and sending.stet sends them. ticking.stet and several_rulings.stet settle queries together. share/ has what both sides use: the roles, a load's steps and how text shows.
+- site/ is the page, which starts in site/src/app.stet. Its keeping.stet stores taps, and sending.stet sends them. ticking.stet and several_rulings.stet settle queries together, and counting_question.stet asks first. share/ has what both sides use: the roles, a load's steps and how text shows.
 - No table is private, since the whole crew may read the whole tally. Only foremen see email addresses. Any foreman can demote or disable another.
 - The tables are extra/data_table, and the dialogs, toasts and icons are Stet's too. widgets/relative_time was left out because it goes by the device's clock, and overdue times have to go by the server's. The notice of lost taps isn't a toast, because even one toast covers a truck's line on a phone. For the same reason the board takes over Stet's notices about a bad connection. Kept taps use `Storage` directly, since a sign-out erases `storage.records`, and two tabs can lose each other's changes to a `storage.slot`. Parked trucks are plain buttons and not a menu, to be one large tap in gloves. The truck lines aren't a data table because each is one line of type and one large button, in an order that never changes. The ticks are extra/data_table's `Selection`, but the queries and the ticked loads are plain lists, since each is a sentence or a history and has no columns. The question about them is an `AlertDialog`, since `dialog.confirm` has no list, and a long one opens at its end.
 
@@ -108,4 +110,12 @@ For a hosting service, run `stet release --verify --target x86_64-linux-gnu` and
 - DATA is the folder that it saves in, which has to be on a disk that lasts. After the first start, set DATA_THERE=1, so that it won't start empty if that disk is missing. Back it up with `out/backup --from FOLDER --to NEW_FOLDER`, and never with cp.
 - Every load, and the id of each tap, stays in memory for good. A server with 50,000 of them used about 100 MB.
 - ADMIN_EMAIL and ADMIN_PASSWORD add a foreman, whose name is ADMIN_NAME or else "Foreman". Use an address that's yours, since its mail can reset the password. If no foreman can sign in, a new address adds another.
-- SMTP is the mail relay's HOST:PORT, and SMTP_LOGIN is user:password@HOST if it needs a login. MAIL_FROM is the sender's address, and SITE_URL is where a mail's links lead. Nobody can be invited without mail, so if you have no relay, set SMTP=log and pass on the links from the log.
+- SMTP is the mail relay's HOST:PORT, and SMTP_LOGIN is user:password@HOST if it needs a login. MAIL_FROM is the sender's address, and SITE_URL is where a mail's links lead.
+- If you have no relay, set SMTP=log or leave it unset, and see below.
+
+### With no mail relay
+A foreman who invites someone is shown a link, to pass on by hand. So they are if a mail setting is wrong, and the log then says which. The link has the address by which the foreman reached the server, so use one that the crew can reach too. It works once, within a week. Inviting that person again replaces it, and withdrawing the invitation ends it. There's never one for someone who has joined. With SMTP=log on a server that only its own machine can reach, links are printed in the log instead.
+
+**The foreman could use the link first,** and then act under that person's name and job. The person would find only that their link doesn't work.
+
+**A forgotten password can't be reset without mail.** A foreman disables that account, and invites the person again under another email address. No mail goes to it, so it can be made up, as in lou2@quarry.lan. Their earlier marks keep their name, but taps that were still waiting on their device are never sent. If the only foreman forgets theirs, restart with a new ADMIN_EMAIL and ADMIN_PASSWORD, which adds another.

@@ -16,7 +16,10 @@ import ./reset
 // The whole crew works on the same tally, so nothing is kept apart by user.
 test "each role can use only its own exports" with scenarios {
   set_time_limit(5m)
-  access_test.run(play_in_a_shift, set_up_crew, [:shared("/*")])
+
+  // With a relay, nobody can invite by hand. no_relay.tests tries each role at that.
+  by_hand = "/_calls/people/invite_by_hand"
+  access_test.run(play_in_a_shift, set_up_crew, [:shared("/*"), :untested(by_hand)])
 }
 
 // This sends generated requests as each role, moves the clock and restarts the server. It fails if

@@ -6,9 +6,14 @@ import server/members
 import server/password_reset
 import ./mail_settings { Mailer }
 
+pub fn can_send() -> Bool {
+  _ = read_settings() catch _ { return false }
+  true
+}
+
 // Keeps someone from waiting for a mail that can't come.
 pub fn check_can_send() {
-  _ = read_settings() catch _ { fail calls.forbidden("This site can't send email yet.") }
+  if not can_send() { fail calls.forbidden("This site can't send email yet.").with_code("no_mail") }
 }
 
 fn read_settings() -> (Mailer, Href) { (mail_settings.mailer(), mail_settings.site_url()) }
@@ -16,7 +21,7 @@ fn read_settings() -> (Mailer, Href) { (mail_settings.mailer(), mail_settings.si
 // Sends the links to choose a password until the server stops.
 pub fn send_links<D: members.Database>(database: D) {
   (mailer, site_url) = read_settings() catch e {
-    logging.warn("nobody can be invited or reset a password, since mail can't be sent: {e}")
+    logging.warn("mail can't be sent, so invitations are by hand and no password can be reset: {e}")
     return
   }
 

@@ -1,11 +1,14 @@
 // Scenes about inviting people to a server that can't send mail.
+import tasks
 import test_tabs { BrowserTab, css }
-import server/scenarios { checkpoint, start, wait }
-import ./account { as_foreman, mailed_code, sign_in_by_form }
+import server/scenarios { anonymous, checkpoint, count_writes_containing, move_clock, start, wait }
+import ./account { as_foreman, mailed_code, sign_in_by_form, signed_in }
 import ./board { big_figures }
 import ./main { play }
+import ./people { invited }
 import ./quarry { open_quarry }
 import ./loads
+import ./reset
 
 // What README.md gives for a local network.
 const no_relay: List<Text> = ["SMTP=log", "HOSTS=nas.lan", "STET_BEHIND_PROXY=none"]
@@ -79,5 +82,93 @@ test "whatever the mail settings, an invitation's link is either mailed or shown
     expect since.outgoing_calls("MAIL liz@example.com").size == if can_mail { 1 } else { 0 }
     link = shown.first() else "/reset#{mailed_code("liz", since)}"
     expect choose_password(test_tabs.open_blank_tab(browser: "cab"), link)
+  })
+}
+
+fn code_for(foreman: scenarios.TestClient, login: Str) -> Text {
+  foreman.send(Server.people.invite_by_hand("Liz", "{login}@example.com", :loader))
+}
+
+fn works(code: Str) -> Bool {
+  anonymous().send(Server.reset.set_password(code, "another-password")) catch e {
+    expect e.message == "This link has been used or has expired."
+    return false
+  }
+
+  true
+}
+
+test "only a foreman gets a link, and only if there's no mail and that person hasn't joined"
+    with scenarios {
+  play(() => {
+    quarry = open_quarry()
+    quarry.fran.send(Server.people.set_disabled(invited("Di", :loader).1, true))
+    viewer = invited("Vi", :viewer).0
+    expect code_for(quarry.fran, "liz") fails e and e.kind is :forbidden
+
+    start(no_relay)
+    for member in [quarry.lou, quarry.cy, quarry.sam, viewer] {
+      expect code_for(member, "liz") fails e and e.kind is :forbidden
+    }
+
+    expect code_for(anonymous(), "liz") fails e and e.kind is :signed_out
+    for login in ["lou", "LOU", "di", "fran"] {
+      expect code_for(quarry.fran, login) fails e and e.message.contains("already has an account")
+    }
+
+    expect signed_in("lou").send(Server.account.me()) == account.Me { name: "Lou", role: :loader }
+  })
+}
+
+test "a link lasts for a week, and is neither saved nor logged" with scenarios {
+  play(() => {
+    start(no_relay)
+    since = checkpoint()
+    code = code_for(as_foreman(), "liz")
+    is_late = each(false, true)
+    move_clock(if is_late { 168h + 1m } else { 168h - 1m })
+    expect works(code) == not is_late
+    expect count_writes_containing(code) == 0 and since.places_reached(code).is_empty()
+  })
+}
+
+test "a link is shown even if its first answer is lost, and ends when it's withdrawn"
+    with scenarios, test_tabs {
+  play(() => {
+    start(no_relay)
+    office = as_foreman().open_tab("/crew")
+    office.set_network(:lost_reply(1), only: "invite_by_hand")
+    _ = invite_by_form(office, "Liz")
+    wait(30s)
+    link = copy links(office)[0]
+    is_withdrawn = each(false, true)
+    if is_withdrawn { office.click("Withdraw Liz's invitation") }
+    expect choose_password(test_tabs.open_blank_tab(browser: "cab"), link) == not is_withdrawn
+    wait(5s)
+    expect links(office).is_empty()
+  })
+}
+
+test "a link can't open the account of someone who has since joined by mail" with scenarios {
+  play(() => {
+    start(no_relay)
+    code = code_for(as_foreman(), "liz")
+    start(["SMTP={scenarios.mail_relay_address("smtp")}"])
+    _ = invited("Liz", :loader)
+    expect not works(code)
+  })
+}
+
+test "if someone joins just as they're invited again, only one of the links works" with scenarios {
+  play(() => {
+    start(no_relay)
+    fran = as_foreman()
+    first = code_for(fran, "liz")
+    simulate(only: [], () => {
+      (has_joined, second) =
+        tasks.all(() => works(first), () => some(code_for(fran, "liz")) catch _ { none })
+      expect has_joined == (second is none)
+      if second is some(code) { expect works(code) }
+    })
   })
 }

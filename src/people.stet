@@ -3,8 +3,10 @@
 //
 // Nothing here sets a password or an address, since whoever can do that can sign in as anyone, and
 // read what's private to them. People choose their own passwords, by a link that's mailed to them.
+// With no mail, the foreman passes an invitation's link on, and so could use it first.
+import calls
 import settings
-import server/backend { After, Staff, Tx }
+import server/backend { After, ShownOnce, Staff, Tx }
 import server/config
 import server/members
 import server/password_reset
@@ -64,8 +66,40 @@ data Invitation { name: UserName, email: Text, role: Role }
 Invitation is backend.Change {
   fn save(self, staff: Staff, edit db: State, edit tx: Tx) {
     member = password_reset.invite(edit tx, @email, members.as_staff(staff), database)
-    members.set_role(edit tx, member.id, @role.rank(), members.as_staff(staff), database)
-    db.names.put(member.id, @name)
+    @give_name_and_job(member.id, staff, edit db, edit tx)
+  }
+}
+
+fn Invitation.give_name_and_job(self, id: Text, staff: Staff, edit db: State, edit tx: Tx) {
+  members.set_role(edit tx, id, @role.rank(), members.as_staff(staff), database)
+  db.names.put(id, @name)
+}
+
+// For when `invite` is refused for want of mail. This returns the link's code, which has to be the
+// whole of a result to be kept off the disk.
+export mutation invite_by_hand(
+  _: Staff,
+  name: UserName,
+  email: Text,
+  role: Role,
+) -> After<ByHand, ShownOnce> {
+  claim if succeeds { account_mail.can_send() returned false }
+
+  if account_mail.can_send() {
+    fail calls.forbidden("This site sends its invitations by email.")
+  }
+
+  After(ByHand { invitation: Invitation { name, email, role } })
+}
+
+data ByHand { invitation: Invitation }
+
+ByHand is backend.Change {
+  fn save(self, staff: Staff, edit db: State, edit tx: Tx) -> ShownOnce {
+    permission = members.as_staff(staff)
+    (member, code) = password_reset.invite_by_hand(edit tx, @invitation.email, permission, database)
+    @invitation.give_name_and_job(member.id, staff, edit db, edit tx)
+    backend.show_once(code)
   }
 }
 

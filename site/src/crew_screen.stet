@@ -1,6 +1,8 @@
 // The foreman's list of accounts, and of who is at which station.
+import browser
 import widgets/dialog
 import ../../share/roles { Role }
+import ../../src/account { UserName }
 import ../../src/people { Person }
 import ./layout { Field, Shell }
 
@@ -16,7 +18,7 @@ view CrewScreen() at "/crew" in Shell {
     <ul class="list">
       for person in @everyone { <PersonRow person={person}/> }
     </ul>
-    <InvitationForm/>
+    <InvitationForm everyone={@everyone}/>
   </main>
 }
 
@@ -87,17 +89,31 @@ view AccountButton(person: Person) {
   }
 }
 
-view InvitationForm() {
+// An invitation that couldn't be mailed.
+data ByHand { name: Text, link: Text }
+
+view InvitationForm(everyone: List<Person>) {
+  var by_hand: ByHand? = none
+
+  fn invite(name: UserName, email: Text, role: Role) {
+    @by_hand = none
+    await Server.people.invite(name, email, role) catch error {
+      if error.code != "no_mail" { fail error }
+      code = await Server.people.invite_by_hand(name, email, role)
+      @by_hand = ByHand { name, link: "{window.location.origin}/reset#{code}" }
+    }
+  }
+
   <form
     class="card"
     on.submit={
-      await Server.people.invite(form)
+      await invite(form)
       form.reset()
     }
   >
     <hgroup>
       <h2>"Invite someone"</h2>
-      <p>"They're sent a link to choose their own password."</p>
+      <p>"They choose their own password by a link. If it can't be emailed, you're shown it."</p>
     </hgroup>
     <div class="field-row">
       <Field label="Their name" name="name" required autocomplete="off"/>
@@ -110,5 +126,15 @@ view InvitationForm() {
       </label>
     </div>
     <footer><button class="primary">"Invite"</button></footer>
+    <div role="status">
+      if @by_hand is some(shown) and everyone.any(it => it.is_invited and it.name == shown.name) {
+        <div class="invitation alert">
+          <p>
+            "This site can't send email, so pass this link to {shown.name} yourself. It works once, within a week, and it's shown only now."
+          </p>
+          <code>{shown.link}</code>
+        </div>
+      }
+    </div>
   </form>
 }
