@@ -13,7 +13,7 @@ pub fn can_send() -> Bool {
 
 // Keeps someone from waiting for a mail that can't come.
 pub fn check_can_send() {
-  if not can_send() { fail calls.forbidden("This site can't send email yet.").with_code("no_mail") }
+  if not can_send() { fail calls.forbidden("This site can't send email yet.") }
 }
 
 fn read_settings() -> (Mailer, Href) { (mail_settings.mailer(), mail_settings.site_url()) }

@@ -85,6 +85,23 @@ test "whatever the mail settings, an invitation's link is either mailed or shown
   })
 }
 
+test "on a phone the link is brought into sight, and no warning comes with it"
+    with scenarios, test_tabs {
+  play(() => {
+    quarry = open_quarry()
+    start(no_relay)
+    office = quarry.fran.open_tab("/crew")
+    office.resize(390, 800)
+    for name in ["Liz", "Bo"] {
+      _ = invite_by_form(office, name)
+      wait(1s)
+      link = office.bounding_box(css(".invitation code"))
+      expect link.y > 0.0 and link.y + link.height < office.bounding_box(css("nav")).y
+      expect not office.is_visible("Dismiss")
+    }
+  })
+}
+
 fn code_for(foreman: scenarios.TestClient, login: Str) -> Text {
   foreman.send(Server.people.invite_by_hand("Liz", "{login}@example.com", :loader))
 }

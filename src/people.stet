@@ -75,8 +75,10 @@ fn Invitation.give_name_and_job(self, id: Text, staff: Staff, edit db: State, ed
   db.names.put(id, @name)
 }
 
-// For when `invite` is refused for want of mail. This returns the link's code, which has to be the
-// whole of a result to be kept off the disk.
+export query can_mail(_: Staff) -> Bool { account_mail.can_send() }
+
+// For when no mail can be sent. This returns the link's code, which has to be the whole of a result
+// to be kept off the disk.
 export mutation invite_by_hand(
   _: Staff,
   name: UserName,

@@ -97,11 +97,9 @@ view InvitationForm(everyone: List<Person>) {
 
   fn invite(name: UserName, email: Text, role: Role) {
     @by_hand = none
-    await Server.people.invite(name, email, role) catch error {
-      if error.code != "no_mail" { fail error }
-      code = await Server.people.invite_by_hand(name, email, role)
-      @by_hand = ByHand { name, link: "{window.location.origin}/reset#{code}" }
-    }
+    if await Server.people.can_mail() { return await Server.people.invite(name, email, role) }
+    code = await Server.people.invite_by_hand(name, email, role)
+    @by_hand = ByHand { name, link: "{window.location.origin}/reset#{code}" }
   }
 
   <form
@@ -128,7 +126,8 @@ view InvitationForm(everyone: List<Person>) {
     <footer><button class="primary">"Invite"</button></footer>
     <div role="status">
       if @by_hand is some(shown) and everyone.any(it => it.is_invited and it.name == shown.name) {
-        <div class="invitation alert">
+        // The focus brings it onto the screen.
+        <div class="invitation alert" tabindex="-1" autofocus>
           <p>
             "This site can't send email, so pass this link to {shown.name} yourself. It works once, within a week, and it's shown only now."
           </p>
