@@ -1,6 +1,6 @@
-// The one notice of the taps that were lost or refused, and of kept ones that added nothing. It names
-// each truck and stays until it's dismissed, since the operator may have tapped others and looked
-// away by the time that the server answers.
+// The one notice of the taps that were lost or refused, and of kept ones that added nothing. It
+// names each truck and stays until it's dismissed, since the operator may have tapped others and
+// looked away by the time that the server answers.
 import browser
 import calls { CallError }
 import locale
@@ -14,7 +14,8 @@ var losses: List<Loss> = []  // newest first
 var measured_height = 0.0
 
 // Oldest first.
-live answered = keeping.taps.filter(tap => tap.progress is :refused(_, _) | :repeated(_))
+live answered = keeping.taps
+  .filter(tap => tap.progress is :refused(_, _) | :repeated(_))
   .sorted_by(tap => (tap.made_at, tap.truck[..]))
 
 // A long notice scrolls, so the repeats, which need nothing done, come last.
@@ -76,7 +77,8 @@ fn refusal_words(taps: [keeping.Tap], why: Refusal) -> Text? {
 
 // One paragraph, unless there are no repeats.
 fn repeat_words(taps: [keeping.Tap]) -> List<Text> {
-  names = taps.filter_map(tap => if tap.progress is :repeated(at) { tap_name(tap, at) } else { none })
+  names =
+    taps.filter_map(tap => if tap.progress is :repeated(at) { tap_name(tap, at) } else { none })
   match names {
     [] => []
     [name] => ["{name} was already marked. Your tap added nothing."]

@@ -31,8 +31,8 @@ fn is_in_reach() -> Bool {
 // After any failure the tap stays, since the server takes its id only once.
 fn send_waiting() {
   // Any tap that didn't mark its truck stays on the device, for its maker to dismiss.
-  claim before keeping.forget(_) {
-    last Server.kept_taps.send returned Answer { fate: :marked, .. }
+  claim before keeping.forget(id) {
+    last Server.kept_taps.send(asked) returned answer and asked.id == id and answer.fate is :marked
   }
 
   var sent = 0
