@@ -31,6 +31,22 @@ test "the board comes back with its waiting tap, and can be tapped" with scenari
   })
 }
 
+test "the board says that it's behind even if that was dismissed on another screen"
+    with scenarios, test_tabs {
+  play(() => {
+    (lou, outage) = (open_quarry().lou.open_tab("/"), each(Outage.server_down, :dead_line))
+    outage.begin(lou)
+    lou.click("Reports")
+    wait(1m)
+    lou.click("Dismiss")
+    wait(1m)
+    lou.click("Board")
+    expect heading(lou) == "No signal. Last up to date at 9:00 AM."
+    outage.end(lou)
+    expect becomes_true(45s, () => heading(lou) == "Mon Mar 1, 9:00 AM to 5:00 PM")
+  })
+}
+
 // Every address that the page has, and one that it hasn't. T3 has a query.
 fn addresses(quarry: Quarry) -> List<Text> {
   query = quarry.crush_unloaded(quarry.t3)

@@ -1,8 +1,6 @@
 // Sends the kept taps, oldest first, whichever screen is open.
 import calls
-import tab
-import ../../src/account
-import ../../src/kept_taps { Answer, KeptTap }
+import ../../src/kept_taps { KeptTap }
 import ./keeping { Tap }
 import ./signal
 import ./tapping { patience }
@@ -11,7 +9,8 @@ task send_kept_taps {
   run while keeping.has_unanswered
 
   loop {
-    if not keeping.waiting.is_empty() and await is_in_reach() { await send_waiting() }
+    // A tap that's slow on its way is timed late by as much, so none goes until the server answers.
+    if not keeping.waiting.is_empty() and await signal.is_in_reach() { await send_waiting() }
     await sleep(2s)
 
     // These are from a page that was closed during their first try.
@@ -19,13 +18,6 @@ task send_kept_taps {
       if not (0s <= keeping.waited(tap) <= patience + 2s) { keeping.set_progress(tap.id, :waiting) }
     }
   }
-}
-
-// A tap that's slow on its way is timed late by as much, so none sets out until the server answers.
-fn is_in_reach() -> Bool {
-  if not tab.online or Server.session_ended { return false }
-  _ = await Server.account.me() catch _ { return false }
-  true
 }
 
 // After any failure the tap stays, since the server takes its id only once.
