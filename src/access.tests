@@ -3,14 +3,15 @@ import server/access_test { Customer }
 import server/request_search
 import server/scenarios { Reply, TestClient, anonymous, as_user, checkpoint }
 import server/two_worlds
-import ./account { as_foreman, mailed_code }
-import ./fleet { add_truck }
+import ./helpers/crew { as_foreman, id_of, invited, mailed_code }
+import ./helpers/quarry { add_truck, day_plan }
+import ./account
 import ./main { play }
-import ./people { id_of, invited }
-import ./rulings { Listed, Version }
-import ./shifts { day_plan }
 import ./marks
+import ./people
 import ./reset
+import ./rulings { Listed, Version }
+import ./shifts
 
 // This finds each export by itself, and fails if a role can use one that isn't listed for it below.
 // The whole crew works on the same tally, so nothing is kept apart by user.

@@ -3,17 +3,12 @@
 import calls { Edit }
 import test_tabs { BrowserTab, css }
 import server/scenarios { becomes_true, wait }
-import ./account { as_foreman }
+import ./helpers/board_screen { big_figures, trips }
+import ./helpers/crew { as_foreman, invited }
+import ./helpers/quarry { day_plan, night_plan, open_quarry, ruling }
 import ./fleet { TruckDetails }
 import ./main { play }
-import ./people { invited }
-import ./quarry { open_quarry }
-import ./rulings { ruling }
 import ./shift { Plan }
-import ./shifts { day_plan, night_plan }
-
-pub fn big_figures(tab: BrowserTab) -> List<Text> { tab.texts(css(".figure")) }
-pub fn trips(tab: BrowserTab) -> List<Text> { tab.texts(css(".trip")) }
 
 test "before the first shift, the board says what to do" with scenarios, test_tabs {
   play(() => {

@@ -1,11 +1,8 @@
 import test_tabs { BrowserTab, css }
 import server/scenarios { TestClient }
-import ./account { as_foreman }
+import ./helpers/crew { as_foreman }
+import ./helpers/quarry { add_truck }
 import ./main { play }
-
-pub fn add_truck(foreman: TestClient, name: TruckName, payload: Payload) -> Text {
-  foreman.send(Server.fleet.add(TruckDetails { name, payload }))
-}
 
 fn add_by_form(tab: BrowserTab, name: Str, payload: Str) {
   tab.type("Name or number", name)

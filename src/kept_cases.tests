@@ -1,49 +1,19 @@
 // Whole stories of taps made with no signal, from the tap to the report.
 import test_tabs { BrowserTab, css }
 import server/scenarios { TestClient, becomes_true, kill, move_clock, start, wait }
-import ./account { sign_in_by_form }
-import ./board { big_figures, trips }
-import ./main { play }
-import ./no_signal { heading, waiting }
-import ./people { id_of, invited }
-import ./quarry { Quarry, open_quarry }
-import ./rulings { ruling }
-import ./shifts { night_plan }
-import ./tapping { strip }
+import ./helpers/board_screen {
+  big_figures, notice, queries, shift_times, strip, tap_at, trips, waiting,
+}
+import ./helpers/crew { id_of, invited, sign_in_by_form }
+import ./helpers/outages { get_through, with_no_signal }
+import ./helpers/quarry { Quarry, night_plan, open_quarry, ruling, until }
 import ./fleet
 import ./loads
+import ./main { play }
 import ./marks
+import ./people
 import ./reports
-
-// Waits until that time on the scene's first day.
-pub fn until(hour: Int, minute: Int, second: Int = 5) {
-  time_of_day = Duration.from_ms(Clock.now().ms() % 86_400_000)
-  wait(1h * hour + 1m * minute + 1s * second - time_of_day)
-}
-
-pub fn with_no_signal(operator: TestClient) -> BrowserTab {
-  tab = operator.open_tab("/")
-  tab.set_network(:offline)
-  tab
-}
-
-pub fn tap_at(tab: BrowserTab, label: Str, hour: Int, minute: Int, second: Int = 5) {
-  until(hour, minute, second)
-  tab.click(label)
-  expect tab.count(css("dialog")) == 0
-}
-
-fn get_through(tab: BrowserTab) {
-  tab.set_network(:ok)
-  expect becomes_true(
-    1m,
-    () => not strip(tab).contains("waiting") and not heading(tab).starts_with("No signal"),
-  )
-  wait(3s)
-}
-
-fn queries(tab: BrowserTab) -> List<Text> { tab.texts(css(".queries li > div")) }
-pub fn notice(tab: BrowserTab) -> List<Text> { tab.texts(css(".lost-taps p")) }
+import ./shifts
 
 test "case 1: two taps wait, and keep their times whatever the device's clock says"
     with scenarios, test_tabs {
@@ -59,7 +29,7 @@ test "case 1: two taps wait, and keep their times whatever the device's clock sa
     move_clock(-1h * hours_fast)
     expect strip(lou) == "2 taps waiting for a signal."
     expect waiting(lou) == ["1 waiting", "1 waiting", ""]
-    expect heading(lou) == "No signal. Last up to date at 9:00 AM."
+    expect shift_times(lou) == "No signal. Last up to date at 9:00 AM."
 
     until(9, 5)
     get_through(lou)

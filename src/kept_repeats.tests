@@ -1,13 +1,12 @@
 // Scenes in which a kept tap adds nothing, since the truck had already been marked.
 import test_tabs { css }
 import server/scenarios { becomes_true, wait }
-import ./board { big_figures }
-import ./kept_cases { notice, tap_at, until, with_no_signal }
-import ./lost_taps { is_covered }
+import ./helpers/board_screen {
+  big_figures, is_covered, notice, scroll_to_top, strip, tap_at, tops,
+}
+import ./helpers/outages { with_no_signal }
+import ./helpers/quarry { open_quarry, until }
 import ./main { play }
-import ./quarry { open_quarry }
-import ./still_lines { tops }
-import ./tapping { strip }
 import ./marks
 import ./reports
 import ./shifts
@@ -87,7 +86,7 @@ test "repeats share the notice with refused taps, which neither moves nor covers
       "T2 (Mon 9:00 AM) and T1 (Mon 9:00 AM) were already marked. Your taps added nothing.",
     ]
 
-    lou.scroll_by(css(".brand"), 0.0, -10_000.0)
+    scroll_to_top(lou)
     expect tops(lou) == lines and not is_covered(lou, ".trucks li, .strip")
     lou.click("Dismiss")
     expect lou.stored_keys(:unsent).is_empty()

@@ -1,21 +1,17 @@
 // These send kept taps straight to the server, as a device does once it has a signal.
 import tasks
 import server/scenarios { TestClient, kill, move_clock, start, wait }
-import ./main { play }
-import ./people { id_of, invited }
-import ./quarry { Quarry, open_quarry }
-import ./rulings { ruling }
-import ./shifts { night_plan }
+import ./helpers/crew { id_of, invited }
+import ./helpers/quarry { Quarry, kept_tap, night_plan, open_quarry, ruling }
 import ./board
 import ./fleet
 import ./loads
+import ./main { play }
+import ./people
 import ./reports
+import ./shifts
 
 const crusher = Station.tip(:crusher)
-
-pub fn kept_tap(truck_id: Str, station: Station, waited: Duration) -> KeptTap {
-  KeptTap { id: uuid.v4(Random.bytes(16)), truck_id, station, waited }
-}
 
 fn fate(who: TestClient, tap: KeptTap) -> Fate { who.send(Server.kept_taps.send(tap)).fate }
 

@@ -2,9 +2,9 @@
 import calls { Edit }
 import json
 import server/scenarios
-import ./fleet { TruckDetails, add_truck }
+import ./helpers/quarry { Quarry, add_truck, open_quarry }
+import ./fleet { TruckDetails }
 import ./main { play }
-import ./quarry { Quarry, open_quarry }
 import ./truck { TruckName }
 
 // The reason goes as JSON, as it would from outside the page.

@@ -1,12 +1,10 @@
 // Scenes about the notice of taps that didn't get through.
 import test_tabs { BrowserTab, css }
 import server/scenarios { becomes_true, wait }
-import ./board { big_figures }
-import ./fleet { add_truck }
+import ./helpers/board_screen { big_figures, is_covered, notice, scroll_to_top, strip, tops }
+import ./helpers/quarry { add_truck, open_quarry }
+import ./fleet
 import ./main { play }
-import ./quarry { open_quarry }
-import ./still_lines { tops }
-import ./tapping { strip }
 import ./truck { TruckName }
 
 const warning = css(".lost-taps, .toast")
@@ -57,7 +55,7 @@ test "the notice says what became of each tap, and stays until it's dismissed"
     lou.click("Reports")
     wait(20m)
     lou.click("Board")
-    expect lou.texts(css(".lost-taps p")) == [
+    expect notice(lou) == [
       "T1 (2 taps) and T2 weren't marked. This device has no room to keep a tap until there's a signal.",
       "T3 wasn't marked. T3 is parked. Ask the foreman to unpark it.",
     ]
@@ -77,18 +75,11 @@ test "a tap that can't be kept, and whose answer is lost, isn't said to be unmar
     lou.set_network(:lost_reply(1000))
     lou.click("Mark out T1")
     wait(5m)
-    expect lou.texts(css(".lost-taps p")).map(it => Text(it.cut('.').0))
+    expect notice(lou).map(it => Text(it.cut('.').0))
       == ["T1 may not have been marked", "T2 wasn't marked"]
     expect big_figures(quarry.cy.open_tab("/"))[1] == "40t"
   })
 }
-
-pub fn is_covered(tab: BrowserTab, selector: Str) -> Bool {
-  boxes = tab.bounding_boxes(css(selector))
-  tab.bounding_boxes(warning).any(cover => boxes.any(box => cover.overlaps(box)))
-}
-
-fn scroll_to_top(tab: BrowserTab) { tab.scroll_by(css(".brand"), 0.0, -10_000.0) }
 
 test "on any screen, no number of lost taps covers a line or the strip, or moves the lines"
     with scenarios, test_tabs {

@@ -2,14 +2,15 @@
 import calls { Edit }
 import tasks
 import server/scenarios { anonymous, kill, move_clock, start, wait }
-import ./fleet { TruckDetails }
-import ./main { play }
-import ./people { id_of, invited }
-import ./quarry { open_quarry }
-import ./rulings { ruling }
-import ./loads
-import ./shifts
+import ./helpers/crew { id_of, invited }
+import ./helpers/quarry { open_quarry, ruling }
 import ./board
+import ./fleet { TruckDetails }
+import ./loads
+import ./main { play }
+import ./people
+import ./rulings
+import ./shifts
 
 test "a load is delivered by the loader's mark and then a tipping point's" with scenarios {
   play(() => {

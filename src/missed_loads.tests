@@ -2,19 +2,17 @@
 import tasks
 import test_tabs { css }
 import server/scenarios { wait }
-import ./board { big_figures }
-import ./main { play }
-import ./quarry { open_quarry }
-import ./queries { rule_by_form }
-import ./still_lines { look_again, tops }
-import ./tally { Count }
-import ./tapping { strip }
+import ../share/steps
+import ./helpers/board_screen { big_figures, look_again, strip, tops }
+import ./helpers/quarry { night_plan, open_quarry }
+import ./helpers/ruling_dialogs { rule_by_form }
 import ./fleet
 import ./loads
+import ./main { play }
 import ./marks
 import ./reports
-import ./shifts { night_plan }
-import ../share/steps
+import ./shifts
+import ./tally { Count }
 
 test "for an hour after a shift, an arrival with no loading is a query on that shift"
     with scenarios, test_tabs {

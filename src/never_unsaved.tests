@@ -2,11 +2,10 @@
 // operator mustn't be told that it wasn't saved, or they'd tap again and make a spare load.
 import test_tabs { BrowserTab, css }
 import server/scenarios { becomes_true, kill, start, wait }
-import ./board { big_figures }
+import ./helpers/board_screen { big_figures, strip }
+import ./helpers/outages { Outage }
+import ./helpers/quarry { open_quarry }
 import ./main { play }
-import ./no_signal { Outage }
-import ./quarry { open_quarry }
-import ./tapping { strip }
 
 // Stet's own messages about a change all say "saved".
 fn casts_doubt(tab: BrowserTab) -> Bool {

@@ -2,12 +2,13 @@
 import tasks
 import test_tabs { BrowserTab, css }
 import server/scenarios { anonymous, checkpoint, count_writes_containing, move_clock, start, wait }
-import ./account { as_foreman, mailed_code, sign_in_by_form, signed_in }
-import ./board { big_figures }
-import ./main { play }
-import ./people { invited }
-import ./quarry { open_quarry }
+import ./helpers/board_screen { big_figures }
+import ./helpers/crew { as_foreman, invited, mailed_code, sign_in_by_form, signed_in }
+import ./helpers/quarry { open_quarry }
+import ./account
 import ./loads
+import ./main { play }
+import ./people
 import ./reset
 
 // What README.md gives for a local network.

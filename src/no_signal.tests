@@ -1,33 +1,15 @@
 // Scenes about a board that has no signal, and the taps that are kept on it.
 import test_tabs { BrowserTab, css }
 import server/scenarios { becomes_true, wait }
-import ./account { sign_in_by_form }
-import ./board { big_figures, trips }
-import ./main { play }
-import ./people { id_of, invited }
-import ./quarry { open_quarry }
-import ./shifts { night_plan }
-import ./tapping { strip }
-import ./reports
-import ./loads
+import ./helpers/board_screen { big_figures, shift_times, strip, trips, waiting }
+import ./helpers/crew { id_of, invited, sign_in_by_form }
+import ./helpers/quarry { night_plan, open_quarry }
 import ./fleet
-
-pub fn heading(tab: BrowserTab) -> Text { copy tab.texts(css(".times"))[0] }
-
-// The device knows when it has no signal. A dead line takes each call, and never answers.
-pub type Outage = no_signal | server_down | dead_line
-
-pub fn Outage.begin(self, tab: BrowserTab) {
-  match self {
-    :no_signal => tab.set_network(:offline)
-    :server_down => scenarios.kill()
-    :dead_line => tab.set_network(:lost_request(100_000), only: "/_calls/", optional: true)
-  }
-}
-
-pub fn Outage.end(self, tab: BrowserTab) {
-  if self is :server_down { scenarios.start([]) } else { tab.set_network(:ok) }
-}
+import ./loads
+import ./main { play }
+import ./people
+import ./reports
+import ./shifts
 
 test "with no signal, everyone's board says when it was last up to date" with scenarios, test_tabs {
   play(() => {
@@ -37,9 +19,9 @@ test "with no signal, everyone's board says when it was last up to date" with sc
     for tab in tabs { tab.set_network(:offline) }
     wait(5m)
     for tab in tabs {
-      expect heading(tab) == "No signal. Last up to date at 9:03 AM."
+      expect shift_times(tab) == "No signal. Last up to date at 9:03 AM."
       tab.set_network(:ok)
-      expect becomes_true(10s, () => heading(tab) == "Mon Mar 1, 9:00 AM to 5:00 PM")
+      expect becomes_true(10s, () => shift_times(tab) == "Mon Mar 1, 9:00 AM to 5:00 PM")
     }
   })
 }
@@ -49,17 +31,10 @@ test "the board says so too if it's the server that has gone" with scenarios, te
     tab = open_quarry().cy.open_tab("/")
     wait(70s)
     scenarios.kill()
-    expect becomes_true(45s, () => heading(tab) == "No signal. Last up to date at 9:01 AM.")
+    expect becomes_true(45s, () => shift_times(tab) == "No signal. Last up to date at 9:01 AM.")
     scenarios.start([])
-    expect becomes_true(30s, () => heading(tab) == "Mon Mar 1, 9:00 AM to 5:00 PM")
+    expect becomes_true(30s, () => shift_times(tab) == "Mon Mar 1, 9:00 AM to 5:00 PM")
   })
-}
-
-// What each truck's line says of its own taps.
-pub fn waiting(tab: BrowserTab) -> List<Text> {
-  tab.texts(css(".mark"))
-    .map(words => words.replace("Mark out", "").replace("Mark in", ""))
-    .map(it => Text(it.trim()))
 }
 
 test "kept taps outlast a reload, and go oldest first" with scenarios, test_tabs {

@@ -1,16 +1,16 @@
 // Scenes in which an operator says that they tapped the wrong truck.
 import test_tabs { BrowserTab, css }
 import server/scenarios { TestClient, wait }
-import ./board { big_figures }
-import ./main { play }
-import ./people { id_of, invited }
-import ./quarry { Quarry, open_quarry }
-import ./rulings { ruling }
-import ./shifts { night_plan }
-import ./tapping { strip }
+import ./helpers/board_screen { big_figures, strip }
+import ./helpers/crew { id_of, invited }
+import ./helpers/quarry { Quarry, night_plan, open_quarry, ruling }
+import ./board
 import ./fleet
 import ./loads
+import ./main { play }
 import ./marks
+import ./people
+import ./shifts
 
 // This leaves the list open, if there is one.
 fn offered(tab: BrowserTab) -> List<Text> {

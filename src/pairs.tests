@@ -2,19 +2,14 @@
 import tasks
 import test_tabs { BrowserTab, css }
 import server/scenarios { wait }
-import ./board { big_figures }
+import ./helpers/board_screen { big_figures }
+import ./helpers/crew { invited }
+import ./helpers/quarry { open_quarry, queried_pair, ruling }
+import ./helpers/ruling_dialogs { others_shown, question, rule_by_form }
+import ./board
 import ./load { Entry }
 import ./main { play }
-import ./people { invited }
-import ./queries { rule_by_form }
-import ./quarry { Quarry, open_quarry }
-import ./rulings { ruling }
 import ./marks
-
-// The title and the state of each other load that the open ruling shows.
-fn others_shown(tab: BrowserTab) -> List<Text> { tab.texts(css(".paired h3")) }
-
-fn is_asking(tab: BrowserTab) -> Bool { tab.count(css("dialog.confirm")) == 1 }
 
 test "a wrong tap and then the real arrival aren't both counted without a question"
     with scenarios, test_tabs {
@@ -32,7 +27,7 @@ test "a wrong tap and then the real arrival aren't both counted without a questi
     expect others_shown(fran) == ["T1, 40 t, Mon 9:08 AM Queried"]
     expect fran.has_text(css("dialog"), "may be one trip")
     rule_by_form(fran, "Delivered to the crusher", "Cy saw it")
-    expect not is_asking(fran) and big_figures(fran)[0] == "40t"
+    expect question(fran) is none and big_figures(fran)[0] == "40t"
 
     wait(1s)
     fran.click("Settle T1, 40 t, Mon 9:08 AM")
@@ -49,7 +44,7 @@ test "a wrong tap and then the real arrival aren't both counted without a questi
     expect quarry.steps(second) == [:tipped_unloaded(:crusher)]
     rule_by_form(fran, "Void it, so that it doesn't count", "Same trip")
     expect quarry.steps(second) == [:tipped_unloaded(:crusher), :voided("Same trip")]
-    expect not is_asking(fran) and big_figures(fran)[0] == "40t"
+    expect question(fran) is none and big_figures(fran)[0] == "40t"
   })
 }
 
@@ -75,7 +70,8 @@ test "a loader's tap that comes after the arrival pairs with it, and a yes count
     fran.click("Settle T1, 40 t, Mon 9:09 AM")
     expect others_shown(fran) == ["T1, 40 t, Mon 9:08 AM Delivered"]
     rule_by_form(fran, "Delivered to the crusher", "Driver confirms the trip")
-    expect fran.has_text(css("dialog.confirm"), "Already delivered: T1, 40 t, Mon 9:08 AM.")
+    expect question(fran)?.warning
+      == "Already delivered: T1, 40 t, Mon 9:08 AM. If this was the same trip, its 40 t would count twice."
     fran.click("Yes, count this too")
     expect big_figures(fran)[0] == "120t"
   })
@@ -98,9 +94,9 @@ test "a load that was settled on the road pairs with an arrival for an hour"
     rule_by_form(fran, "Delivered to the crusher", "Cy saw it")
     if is_in_time {
       expect shown == ["T1, 40 t, Mon 9:00 AM Delivered"]
-      expect is_asking(fran) and quarry.steps(second).size == 1
+      expect question(fran) is not none and quarry.steps(second).size == 1
     } else {
-      expect shown.is_empty() and not is_asking(fran) and quarry.steps(second).size == 2
+      expect shown.is_empty() and question(fran) is none and quarry.steps(second).size == 2
     }
   })
 }
@@ -114,14 +110,6 @@ test "a pair is less than exactly an hour apart, whichever way the clock has gon
   })
 
   expect paired == [true, true, true, false, false, false]
-}
-
-// Returns two queries on T1, the first with only Lou's mark and the second with only Cy's.
-pub fn queried_pair(quarry: Quarry) -> List<Text> {
-  first = quarry.load(quarry.t1)
-  quarry.crush(first)
-  quarry.cy.send(Server.marks.wrong_truck(first))
-  [first, quarry.crush_unloaded(quarry.t1, after: first)]
 }
 
 test "of two foremen who each settle one of a pair at once, the second is told to look again"

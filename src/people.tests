@@ -1,23 +1,10 @@
 import test_tabs { css }
 import server/scenarios { TestClient, anonymous, checkpoint }
-import ./account { as_foreman, mailed_code, signed_in }
-import ./main { play }
-import ./quarry { open_quarry }
+import ./helpers/crew { as_foreman, id_of, invited, mailed_code, signed_in }
+import ./helpers/quarry { open_quarry }
 import ./loads
+import ./main { play }
 import ./reset
-
-// Returns someone whom the foreman has invited, and their account's id.
-pub fn invited(name: Str, role: Role) -> (TestClient, Text) {
-  (foreman, since, login) = (as_foreman(), checkpoint(), name.lower_ascii())
-  foreman.send(Server.people.invite(name, "{login}@example.com", role))
-  anonymous().send(Server.reset.set_password(mailed_code(login, since), "a-password"))
-  (signed_in(login), id_of(foreman, name))
-}
-
-pub fn id_of(foreman: TestClient, name: Str) -> Text {
-  everyone = foreman.send(Server.people.list())
-  copy (everyone.first_where(it => it.name == name) else panic("not listed")).id
-}
 
 test "a foreman invites an operator, moves them to another station, and disables them"
     with scenarios, test_tabs {

@@ -2,21 +2,13 @@
 import test_tabs { BrowserTab, css }
 import server/scenarios { becomes_true, wait }
 import ../share/steps { Step }
-import ./board { big_figures }
+import ./helpers/board_screen { big_figures, queries }
+import ./helpers/crew { invited }
+import ./helpers/quarry { night_plan, open_quarry, ruling }
+import ./helpers/ruling_dialogs { rule_by_form }
 import ./main { play }
-import ./people { invited }
-import ./quarry { open_quarry }
-import ./rulings { ruling }
-import ./shifts { night_plan }
 import ./marks
-
-fn queries(tab: BrowserTab) -> List<Text> { tab.texts(css(".queries li > div")) }
-
-pub fn rule_by_form(tab: BrowserTab, choice: Str, reason: Str) {
-  tab.click(choice)
-  tab.type("Reason, which everyone can read", reason)
-  tab.click("Save ruling")
-}
+import ./shifts
 
 test "the foreman settles a query, and everyone sees the tonnes and the reason"
     with scenarios, test_tabs {

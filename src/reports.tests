@@ -2,12 +2,10 @@
 import calls { Edit }
 import test_tabs { css }
 import server/scenarios { becomes_true, wait }
-import ./account { as_foreman }
+import ./helpers/crew { as_foreman }
+import ./helpers/quarry { Quarry, day_plan, night_plan, open_quarry, ruling }
 import ./fleet { TruckDetails }
 import ./main { play }
-import ./quarry { Quarry, open_quarry }
-import ./rulings { ruling }
-import ./shifts { day_plan, night_plan }
 import ./marks
 import ./shift
 

@@ -1,29 +1,13 @@
 import calls { ExportCall }
 import tasks
 import server/scenarios
-import ./main { play }
-import ./people { invited }
-import ./quarry { Quarry, open_quarry }
-import ./shifts
+import ./helpers/crew { invited }
+import ./helpers/quarry { open_quarry, ruling }
 import ./loads
+import ./main { play }
 import ./marks
 import ./reports
-
-// The call that a foreman's page would make, if it showed the load as it is now.
-pub fn ruling(
-  quarry: Quarry,
-  load_id: Str,
-  verdict: Verdict,
-  reason: NewReason,
-  despite: List<Text> = [],
-) -> ExportCall<()> {
-  Server.rulings.rule(
-    Seen.of(Version { load_id, entries: quarry.steps(load_id).size }),
-    verdict,
-    reason,
-    despite,
-  )
-}
+import ./shifts
 
 test "everyone can read a foreman's reason, and a correction leaves it there" with scenarios {
   play(() => {

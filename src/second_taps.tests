@@ -2,12 +2,13 @@
 // happened to that truck.
 import test_tabs { css }
 import server/scenarios { wait }
-import ./board { big_figures, trips }
+import ./helpers/board_screen { big_figures, trips }
+import ./helpers/quarry { Quarry, night_plan, open_quarry, ruling }
+import ./board
 import ./main { play }
-import ./quarry { Quarry, open_quarry }
-import ./rulings { Verdict, ruling }
-import ./shifts { night_plan }
 import ./marks
+import ./rulings { Verdict }
+import ./shifts
 
 test "a second tap of an arrival asks first, if the loader has marked the truck out in between"
     with scenarios, test_tabs {

@@ -1,42 +1,27 @@
 // Whole stories of a foreman who ticks queries and settles them at once.
 import test_tabs { BrowserTab, css }
 import server/scenarios { becomes_true, kill, start, wait }
-import ./board { big_figures }
-import ./kept_cases { until }
-import ./kept_taps { kept_tap }
-import ./main { play }
-import ./people { invited }
-import ./quarry { Quarry, open_quarry }
-import ./queries { rule_by_form }
-import ./rulings { ruling }
-import ./several_rulings { flat_phone, line_counts, queried, ruling_on_several }
-import ./shifts { night_plan }
-import ./tally { Count }
-import ./board
+import ./helpers/board_screen { big_figures }
+import ./helpers/crew { invited }
+import ./helpers/quarry {
+  delivered, flat_phone, kept_tap, line_counts, night_plan, open_quarry, queried, ruling,
+  ruling_on_several, until,
+}
+import ./helpers/ruling_dialogs {
+  Question, flat, list_all, others_shown, question, reason_field, rule_by_form, tick_count,
+  to_crusher, to_void,
+}
+import ./kept_taps
 import ./loads
+import ./main { play }
 import ./marks
 import ./reports
+import ./shifts
+import ./tally { Count }
 
-pub const to_crusher = "Delivered to the crusher"
-pub const to_void = "Void it, so that it doesn't count"
-pub const reason_field = "Reason, which everyone can read"
-pub const flat = "Loader's phone was flat"
-
-pub fn list_all(quarry: Quarry) -> BrowserTab {
-  fran = quarry.fran.open_tab("/queries")
-  fran.click("Tick all")
-  fran.click("Settle ticked")
-  fran
-}
-
-fn heading(tab: BrowserTab) -> Text { tab.texts(css("dialog h2")).join("") }
+fn dialog_title(tab: BrowserTab) -> Text { tab.texts(css("dialog h2")).join("") }
 fn listed(tab: BrowserTab) -> List<Text> { tab.texts(css(".listed > li > strong")) }
 fn faults(tab: BrowserTab) -> List<Text> { tab.texts(css(".refusal li")) }
-pub fn tick_count(tab: BrowserTab) -> Int { tab.count(css(".queries input:checked")) }
-
-pub fn delivered(quarry: Quarry) -> Int? {
-  quarry.lou.send(Server.board.current())?.figures.delivered.tonnes
-}
 
 test "case 1: one press ticks all nine, and one save settles them" with scenarios, test_tabs {
   play(() => {
@@ -46,7 +31,7 @@ test "case 1: one press ticks all nine, and one save settles them" with scenario
     fran.click("See all 9 queries")
     fran.click("Tick all")
     fran.click("Settle ticked")
-    expect heading(fran) == "Settle 9 loads, 216 t"
+    expect dialog_title(fran) == "Settle 9 loads, 216 t"
     expect listed(fran) == ["9:10", "9:30", "9:50"].flat_map(time => {
       ["T1, 40 t", "T2, 25 t", "T3, 7 t"].map(truck => "{truck}, Mon {time} AM")
     })
@@ -104,7 +89,7 @@ test "case 3: each load stays in its own shift" with scenarios, test_tabs {
     until(10, 10)
     tenth = quarry.crush_unloaded(quarry.t1, after: ids[6])
     fran = list_all(quarry)
-    expect heading(fran) == "Settle 10 loads, 256 t"
+    expect dialog_title(fran) == "Settle 10 loads, 256 t"
     rule_by_form(fran, to_crusher, flat)
     night = quarry.lou.send(Server.loads.one(tenth)).shift_id
     expect [quarry.day, night].map(it => quarry.lou.send(Server.reports.one(it)).to_crusher)
@@ -145,7 +130,7 @@ test "case 5: another foreman's ruling stops the save, and the next try needs no
     fran.double_click("Save ruling")
     expect faults(fran) == ["T3, 7 t, Mon 9:10 AM: Flo voided it."]
     expect queried(quarry) == Count { loads: 8, tonnes: 209 }
-    expect heading(fran) == "Settle 8 loads, 209 t" and tick_count(fran) == 8
+    expect dialog_title(fran) == "Settle 8 loads, 209 t" and tick_count(fran) == 8
     expect fran.value(reason_field) == flat
 
     wait(1s)
@@ -208,7 +193,7 @@ test "case 8: the answer is lost, the server restarts and the save is sent again
     fran = list_all(quarry)
     fran.set_network(:lost_reply(1))
     rule_by_form(fran, to_crusher, flat)
-    expect delivered(quarry) == 216 and heading(fran) == "Settle 9 loads, 216 t"
+    expect delivered(quarry) == 216 and dialog_title(fran) == "Settle 9 loads, 216 t"
     kill()
     wait(each(0s, 2m))
     start([])
@@ -274,13 +259,11 @@ test "all that are listed is the newest 200, and they stay ticked as they're pus
     _ = quarry.crush_unloaded(quarry.t1)
     expect becomes_true(3s, () => tick_count(fran) == 199)
     fran.click("Settle ticked")
-    expect heading(fran) == "Settle 200 loads, 1,400 t"
+    expect dialog_title(fran) == "Settle 200 loads, 1,400 t"
     rule_by_form(fran, to_crusher, flat)
     expect delivered(quarry) == 1400 and queried(quarry) == Count { loads: 2, tonnes: 47 }
   })
 }
-
-pub fn question(tab: BrowserTab) -> Text { tab.texts(css("dialog.confirm p")).join(" ") }
 
 test "ticking both of a pair asks before it counts them, but not before it voids them"
     with scenarios, test_tabs {
@@ -291,11 +274,15 @@ test "ticking both of a pair asks before it counts them, but not before it voids
     _ = quarry.load(quarry.t1, after: quarry.load(quarry.t1, after: arrival))
     _ = quarry.crush_unloaded(quarry.t2)
     fran = list_all(quarry)
-    expect fran.texts(css(".paired h3"))
-      == ["T1, 40 t, Mon 9:01 AM Queried", "T1, 40 t, Mon 9:00 AM Queried"]
+    expect others_shown(fran) == ["T1, 40 t, Mon 9:01 AM Queried", "T1, 40 t, Mon 9:00 AM Queried"]
     rule_by_form(fran, to_crusher, flat)
-    expect question(fran)
-      == "If not, their tonnes would count twice. T1, 40 t, Mon 9:00 AM may be the same trip as T1, 40 t, Mon 9:01 AM, which is also ticked."
+    expect question(fran) == Question {
+      warning: "If not, their tonnes would count twice.",
+      lines: [
+        "T1, 40 t, Mon 9:00 AM may be the same trip as T1, 40 t, Mon 9:01 AM, which is also ticked.",
+      ],
+    }
+
     fran.click("No, go back")
     expect queried(quarry).loads == 3 and fran.value(reason_field) == flat
 
@@ -320,15 +307,17 @@ test "ticking one of a pair asks only if the other is delivered, even since the 
     is_other_settled = each(true, false)
     if is_other_settled { quarry.fran.send(ruling(quarry, first, :crusher, "Seen")) }
     rule_by_form(fran, to_crusher, flat)
-    expect question(fran) == "" and delivered(quarry) == 40
+    expect question(fran) is none and delivered(quarry) == 40
     if not is_other_settled { return }
 
     expect faults(fran)
       == ["T1, 40 t, Mon 9:01 AM: another load that may be the same trip would count too."]
-    expect fran.texts(css(".paired h3")) == ["T1, 40 t, Mon 9:00 AM Delivered"]
+    expect others_shown(fran) == ["T1, 40 t, Mon 9:00 AM Delivered"]
     wait(1s)
     fran.click("Save ruling")
-    expect question(fran).ends_with("as T1, 40 t, Mon 9:00 AM, which is already delivered.")
+    expect question(fran)?.lines == [
+      "T1, 40 t, Mon 9:01 AM may be the same trip as T1, 40 t, Mon 9:00 AM, which is already delivered.",
+    ]
     fran.click("Yes, count them all")
     expect delivered(quarry) == 80
   })

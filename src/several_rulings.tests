@@ -2,53 +2,17 @@
 import calls { ExportCall }
 import tasks
 import server/scenarios { kill, start }
-import ./kept_cases { until }
-import ./kept_taps { kept_tap }
-import ./main { play }
-import ./pairs { queried_pair }
-import ./people { invited }
-import ./quarry { Quarry, open_quarry }
-import ./rulings { Answer, Listed, NewReason, Verdict, ruling }
-import ./tally { Count }
+import ./helpers/crew { invited }
+import ./helpers/quarry {
+  flat_phone, kept_tap, line_counts, open_quarry, queried, queried_pair, ruling, ruling_on_several,
+}
 import ./board
 import ./fleet
+import ./kept_taps
 import ./loads
-
-// Lou marks nothing, and Cy marks all three trucks in at 9:10, 9:30 and 9:50. These are the nine
-// queries, oldest first.
-pub fn flat_phone(quarry: Quarry) -> List<Text> {
-  var ids = List<Text>()
-  for minute in [10, 30, 50] {
-    until(9, minute)
-    for truck in [quarry.t1, quarry.t2, quarry.t3] {
-      ids.push(quarry.crush_unloaded(truck, after: ids.get(ids.size - 3)))
-    }
-  }
-
-  ids
-}
-
-// The call that a foreman's page would make, if it listed these loads as they are now.
-pub fn ruling_on_several(
-  quarry: Quarry,
-  ids: [Text],
-  verdict: Verdict,
-  reason: NewReason,
-  despite: List<Text> = [],
-) -> ExportCall<Answer> {
-  var listed = Map<Text, Listed>()
-  for id in ids {
-    listed[id] = Listed { entries: quarry.steps(id).size, despite }
-  }
-
-  Server.rulings.rule_on_several(listed, verdict, reason)
-}
-
-pub fn queried(quarry: Quarry) -> Count { quarry.sam.send(Server.loads.queries()).count }
-
-pub fn line_counts(quarry: Quarry, ids: [Text]) -> List<Int> {
-  ids.map(id => quarry.steps(id).size)
-}
+import ./main { play }
+import ./rulings { Answer, Listed, NewReason, Verdict }
+import ./tally { Count }
 
 test "a save rules on just its own loads, and only once however often it's sent" with scenarios {
   play(() => {

@@ -1,13 +1,9 @@
 import tasks
 import test_tabs { css }
 import server/scenarios { TestClient, wait }
-import ./account { as_foreman }
+import ./helpers/crew { as_foreman, invited }
+import ./helpers/quarry { day_plan, night_plan }
 import ./main { play }
-import ./people { invited }
-
-// This asks for 2 tonnes a minute.
-pub const day_plan = Plan { name: "Day", target: 960, hours: 8.0, haul_minutes: 10 }
-pub const night_plan = Plan { name: "Night", target: 600, hours: 10.0, haul_minutes: 20 }
 
 fn latest_shift(foreman: TestClient) -> ShownShift {
   foreman.send(Server.shifts.latest()) else panic("no shift has been started")

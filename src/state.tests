@@ -1,9 +1,9 @@
 // These tests break each rule in `State.rules` on purpose. The mutations never do, so nothing else
 // would notice if a rule were weakened or removed.
 import ../share/steps { Step }
+import ./helpers/quarry { day_plan }
 import ./load { Entry }
 import ./shift { Ending }
-import ./shifts { day_plan }
 
 fn sample_state() -> State {
   var sample = State {}

@@ -1,16 +1,12 @@
 // Scenes that measure the trucks' lines, which mustn't move while operators are aiming at them.
 import test_tabs { BrowserTab, css }
 import server/scenarios { becomes_true, wait }
-import ./fleet { add_truck }
+import ./helpers/board_screen { is_covered, look_again, scroll_to_top, tops }
+import ./helpers/crew { invited }
+import ./helpers/quarry { add_truck, open_quarry }
 import ./main { play }
-import ./people { invited }
-import ./quarry { open_quarry }
-import ./truck { TruckName }
 import ./marks
-
-pub fn tops(tab: BrowserTab) -> List<F64> {
-  tab.bounding_boxes(css(".trucks li")).map(box => box.y)
-}
+import ./truck { TruckName }
 
 test "on a phone, the answer to a tap on a truck with a long name doesn't move the lines"
     with scenarios, test_tabs {
@@ -24,14 +20,6 @@ test "on a phone, the answer to a tap on a truck with a long name doesn't move t
     expect becomes_true(3s, () => cy.is_visible("Wrong truck?"))
     expect tops(cy) == lines
   })
-}
-
-// Lets time pass with the screen off, which is quicker, and then waits for it to catch up.
-pub fn look_again(tab: BrowserTab, after: Duration, words: Str) {
-  tab.hide()
-  wait(after)
-  tab.show()
-  expect becomes_true(5s, () => tab.has_text(css("main"), words))
 }
 
 test "on any screen, nothing that the board comes to say during a shift moves the lines"
@@ -67,12 +55,6 @@ test "on any screen, nothing that the board comes to say during a shift moves th
   })
 }
 
-// Whether any message lies over a line. One that's only for a screen reader takes no room.
-fn has_covered_line(tab: BrowserTab) -> Bool {
-  messages = tab.bounding_boxes(css("[role=status]:not(.sr-only *), [role=alert], .no-signal"))
-  tab.bounding_boxes(css(".trucks li")).any(line => messages.any(box => box.overlaps(line)))
-}
-
 test "on any screen, losing the signal and keeping taps neither moves nor covers a line"
     with scenarios, test_tabs {
   set_time_limit(5m)
@@ -91,10 +73,10 @@ test "on any screen, losing the signal and keeping taps neither moves nor covers
     lou.set_network(:lost_request(1000))
     for _ in 0..2 {
       lou.click(mark_out)
-      lou.scroll_by(css(".brand"), 0.0, -10_000.0)
+      scroll_to_top(lou)
       for pause in [6s, 10s] {
         wait(pause)
-        expect lou.bounding_boxes(css(".trucks li")) == lines and not has_covered_line(lou)
+        expect lou.bounding_boxes(css(".trucks li")) == lines and not is_covered(lou, ".trucks li")
       }
 
       lou.set_network(:offline)

@@ -1,16 +1,14 @@
 // Scenes in which operators use the board.
 import test_tabs { BrowserTab, css }
 import server/scenarios { becomes_true, wait }
-import ./board { big_figures, trips }
-import ./main { play }
-import ./people { id_of, invited }
-import ./quarry { open_quarry }
-import ./rulings { ruling }
-import ./shifts
-import ./marks
+import ./helpers/board_screen { big_figures, notice, strip, trips }
+import ./helpers/crew { id_of, invited }
+import ./helpers/quarry { open_quarry, ruling }
 import ./fleet
-
-pub fn strip(tab: BrowserTab) -> Text { copy tab.texts(css(".strip p"))[0] }
+import ./main { play }
+import ./marks
+import ./people
+import ./shifts
 
 test "the loader taps a truck out, the stockpile taps it in, and it counts"
     with scenarios, test_tabs {
@@ -88,8 +86,7 @@ test "taps that are lost to a bad signal and a full device are each reported by 
     wait(40s)
     lou.set_network(:ok)
     wait(2m)
-    expect lou.texts(css(".lost-taps p")).map(it => Text(it.cut('.').0))
-      == ["T1 and T3 weren't marked"]
+    expect notice(lou).map(it => Text(it.cut('.').0)) == ["T1 and T3 weren't marked"]
     expect big_figures(lou)[1] == "0t"
   })
 }

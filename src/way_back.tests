@@ -1,13 +1,11 @@
 // Scenes about getting back to the board, from any screen, while the server is out of reach.
 import test_tabs { BrowserTab, css }
 import server/scenarios { becomes_true, kill, start, wait }
-import ./account { sign_in_by_form }
-import ./board { big_figures, trips }
-import ./kept_cases { until }
+import ./helpers/board_screen { big_figures, shift_times, strip, trips, waiting }
+import ./helpers/crew { sign_in_by_form }
+import ./helpers/outages { Outage }
+import ./helpers/quarry { Quarry, open_quarry, until }
 import ./main { play }
-import ./no_signal { Outage, heading, waiting }
-import ./quarry { Quarry, open_quarry }
-import ./tapping { strip }
 
 test "the board comes back with its waiting tap, and can be tapped" with scenarios, test_tabs {
   play(() => {
@@ -20,7 +18,7 @@ test "the board comes back with its waiting tap, and can be tapped" with scenari
     until(9, 2)
     lou.click(back)
     expect waiting(lou) == ["1 waiting", "", ""] and strip(lou) == "1 tap waiting for a signal."
-    expect heading(lou) == "No signal. Last up to date at 9:00 AM."
+    expect shift_times(lou) == "No signal. Last up to date at 9:00 AM."
 
     lou.click("Mark out T2")
     until(9, 5)
@@ -41,9 +39,9 @@ test "the board says that it's behind even if that was dismissed on another scre
     lou.click("Dismiss")
     wait(1m)
     lou.click("Board")
-    expect heading(lou) == "No signal. Last up to date at 9:00 AM."
+    expect shift_times(lou) == "No signal. Last up to date at 9:00 AM."
     outage.end(lou)
-    expect becomes_true(45s, () => heading(lou) == "Mon Mar 1, 9:00 AM to 5:00 PM")
+    expect becomes_true(45s, () => shift_times(lou) == "Mon Mar 1, 9:00 AM to 5:00 PM")
   })
 }
 
@@ -67,7 +65,7 @@ fn go_to_board(tab: BrowserTab) {
 fn expect_way_back(quarry: Quarry, lou: BrowserTab, outage: Outage) {
   go_to_board(lou)
   expect becomes_true(3s, () => lou.count(css(".trucks li")) == 3) and big_figures(lou)[1] == "25t"
-  expect becomes_true(45s, () => heading(lou) == "No signal. Last up to date at 9:01 AM.")
+  expect becomes_true(45s, () => shift_times(lou) == "No signal. Last up to date at 9:01 AM.")
   lou.click("Mark out T1")
   expect waiting(lou) == ["1 waiting", "", ""]
   outage.end(lou)

@@ -4,18 +4,18 @@
 import calls { Edit, ExportCall }
 import server/scenarios { TestClient, kill, start, wait }
 import ../share/steps { Station, Status, Step, TipPoint }
+import ./helpers/quarry { Quarry, day_plan, kept_tap, open_quarry, ruling }
 import ./board
 import ./fleet { TruckDetails }
-import ./kept_taps { Fate, kept_tap }
+import ./kept_taps { Fate }
 import ./loads
 import ./main { play }
 import ./marks { Receipt }
-import ./quarry { Quarry, open_quarry }
 import ./reconciliation { Columns, Outcome }
 import ./reports
-import ./rulings { Listed, NewReason, Verdict, ruling }
+import ./rulings { Listed, NewReason, Verdict }
 import ./shift { Plan }
-import ./shifts { day_plan }
+import ./shifts
 import ./tally { Count, Tally }
 import ./truck { Payload, TruckName }
 

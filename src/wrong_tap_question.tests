@@ -1,19 +1,16 @@
 // Scenes in which a foreman ticks loads that have a mark which was called a wrong tap.
 import test_tabs { BrowserTab, css }
 import server/scenarios { wait }
-import ./fleet { add_truck }
-import ./kept_cases { until }
-import ./kept_taps { kept_tap }
-import ./main { play }
-import ./quarry { Quarry, open_quarry }
-import ./queries { rule_by_form }
-import ./rulings { ruling }
-import ./several_cases {
-  delivered, flat, list_all, question, reason_field, tick_count, to_crusher, to_void,
+import ./helpers/quarry {
+  Quarry, add_truck, delivered, kept_tap, open_quarry, queried, ruling, until,
 }
-import ./several_rulings { queried }
-import ./truck { TruckName }
+import ./helpers/ruling_dialogs {
+  Question, flat, list_all, question, reason_field, rule_by_form, tick_count, to_crusher, to_void,
+}
+import ./kept_taps
+import ./main { play }
 import ./marks
+import ./truck { TruckName }
 
 test "one trip that a wrong tap has made three queries isn't counted without a question"
     with scenarios, test_tabs {
@@ -27,8 +24,11 @@ test "one trip that a wrong tap has made three queries isn't counted without a q
     _ = quarry.crush_unloaded(quarry.t1, after: wrong)
     fran = list_all(quarry)
     rule_by_form(fran, to_crusher, flat)
-    expect question(fran)
-      == "If not, tonnes that were never hauled would count. A wrong tap can also split one trip into two queries. T1, 40 t, Mon 9:03 AM has a mark that Lou called a wrong tap."
+    expect question(fran) == Question {
+      warning: "If not, tonnes that were never hauled would count. A wrong tap can also split one trip into two queries.",
+      lines: ["T1, 40 t, Mon 9:03 AM has a mark that Lou called a wrong tap."],
+    }
+
     fran.click("No, go back")
     expect queried(quarry).loads == 3 and delivered(quarry) == 0
     expect tick_count(fran) == 3 and fran.value(reason_field) == flat
@@ -39,8 +39,6 @@ test "one trip that a wrong tap has made three queries isn't counted without a q
     expect queried(quarry).loads == 0 and delivered(quarry) == if is_voided { 0 } else { 120 }
   })
 }
-
-fn lines(tab: BrowserTab) -> List<Text> { tab.texts(css("dialog.confirm li")) }
 
 test "one question has a line for a wrong tap and a line for a pair" with scenarios, test_tabs {
   play(() => {
@@ -55,7 +53,7 @@ test "one question has a line for a wrong tap and a line for a pair" with scenar
     _ = quarry.crush_unloaded(quarry.t2, after: second)
     fran = list_all(quarry)
     rule_by_form(fran, to_crusher, flat)
-    expect lines(fran) == [
+    expect question(fran)?.lines == [
       "T1, 40 t, Mon 9:00 AM has a mark that Cy called a wrong tap.",
       "T2, 25 t, Mon 9:13 AM may be the same trip as T2, 25 t, Mon 9:00 AM, which is already delivered.",
     ]
@@ -132,7 +130,7 @@ test "the question names just the ticked loads that have a wrong tap, and who ow
     for title in titles { fran.click("Tick {title}") }
     fran.click("Settle ticked")
     rule_by_form(fran, "Delivered to the stockpile", flat)
-    expect lines(fran) == expected
+    expect (question(fran)?.lines else []) == expected
     if not expected.is_empty() {
       expect queried(quarry).loads == 3
       fran.click("Yes, count them all")
@@ -159,7 +157,7 @@ test "on a phone, a long question opens at its top, with its buttons in sight"
     fran.resize(width, height)
     rule_by_form(fran, to_crusher, flat)
     wait(1s)
-    expect lines(fran).size == 12
+    expect question(fran)?.lines.size == 12
     frame = fran.bounding_box(css("dialog.confirm"))
     expect frame.y >= 0.0 and frame.y + frame.height <= F64(height)
     for box in fran.bounding_boxes(css("dialog.confirm :is(h2, h2 + p, li:first-child, button)")) {
@@ -179,13 +177,13 @@ test "Escape and the browser's Back are each a no" with scenarios, test_tabs {
     for label in ["See all 2 queries", "Tick all", "Settle ticked"] { fran.click(label) }
     rule_by_form(fran, to_crusher, flat)
     fran.press("escape")
-    expect lines(fran).is_empty() and fran.value(reason_field) == flat
+    expect question(fran) is none and fran.value(reason_field) == flat
 
     wait(1s)
     fran.click("Save ruling")
-    expect lines(fran).size == 2
+    expect question(fran)?.lines.size == 2
     fran.back()
     for label in ["See all 2 queries", "Tick all", "Settle ticked"] { fran.click(label) }
-    expect lines(fran).is_empty() and queried(quarry).loads == 2
+    expect question(fran) is none and queried(quarry).loads == 2
   })
 }

@@ -1,0 +1,44 @@
+// Gives a scene its people. Each signs in as NAME@example.com, with the password "a-password".
+import test_tabs { BrowserTab }
+import server/scenarios {
+  Checkpoint, TestClient, anonymous, as_user, becomes_true, checkpoint, last_as_reply,
+}
+import ../../share/roles { Role }
+import ../account
+import ../people
+import ../reset
+
+// The settings in `play` add Fran as the first foreman.
+pub fn as_foreman() -> TestClient { signed_in("fran") }
+
+pub fn signed_in(name: Str) -> TestClient {
+  signing_in = Server.account.sign_in("{name}@example.com", "a-password")
+  as_user(name).with_login(anonymous().post_call(signing_in))
+}
+
+pub fn sign_in_by_form(tab: BrowserTab, name: Str, password: Str) {
+  tab.type("Email", "{name}@example.com")
+  tab.type("Password", password)
+  tab.click("Sign in")
+}
+
+// Returns someone whom the foreman has invited, and their account's id.
+pub fn invited(name: Str, role: Role) -> (TestClient, Text) {
+  (foreman, since, login) = (as_foreman(), checkpoint(), name.lower_ascii())
+  foreman.send(Server.people.invite(name, "{login}@example.com", role))
+  anonymous().send(Server.reset.set_password(mailed_code(login, since), "a-password"))
+  (signed_in(login), id_of(foreman, name))
+}
+
+pub fn id_of(foreman: TestClient, name: Str) -> Text {
+  everyone = foreman.send(Server.people.list())
+  copy (everyone.first_where(it => it.name == name) else panic("not listed")).id
+}
+
+// Returns the code in the newest mail to them, which starts with a link that ends in it.
+pub fn mailed_code(name: Str, since: Checkpoint) -> Text {
+  to_them: Text = "MAIL {name.lower_ascii()}@example.com"
+  expect becomes_true(20s, () => not since.outgoing_calls(to_them).is_empty())
+  line = copy last_as_reply(since.outgoing_calls(to_them)).body.lines()[0]
+  Text(line.cut('#').1 else line)
+}
