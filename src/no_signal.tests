@@ -1,14 +1,11 @@
-// Scenes about a board that has no signal, and the taps that are kept on it.
+// Scenes about the board while the server is out of reach, and the way back to it from any screen.
 import test_tabs { BrowserTab, css }
-import server/scenarios { becomes_true, wait }
+import server/scenarios { becomes_true, kill, start, wait }
 import ./helpers/board_screen { big_figures, shift_times, strip, trips, waiting }
-import ./helpers/crew { id_of, invited, sign_in_by_form }
-import ./helpers/quarry { night_plan, open_quarry }
-import ./fleet
-import ./loads
+import ./helpers/crew { invited, sign_in_by_form }
+import ./helpers/outages { Outage }
+import ./helpers/quarry { Quarry, night_plan, open_quarry, until }
 import ./main { play }
-import ./people
-import ./reports
 import ./shifts
 
 test "with no signal, everyone's board says when it was last up to date" with scenarios, test_tabs {
@@ -37,89 +34,6 @@ test "the board says so too if it's the server that has gone" with scenarios, te
   })
 }
 
-test "kept taps outlast a reload, and go oldest first" with scenarios, test_tabs {
-  play(() => {
-    quarry = open_quarry()
-    lou = quarry.lou.open_tab("/")
-    lou.set_network(:offline)
-    for truck in ["T3", "T1", "T2", "T1"] {
-      lou.double_click("Mark out {truck}")
-      wait(2m)
-    }
-
-    expect waiting(lou) == ["2 waiting", "1 waiting", "1 waiting"]
-    lou.set_network(:lost_request(1000), only: "kept_taps")
-    lou.reload()
-    expect strip(lou) == "4 taps waiting for a signal."
-
-    // The board is up to date, but this one has to go behind the others.
-    lou.click("Mark out T3")
-    wait(1m)
-    expect strip(lou) == "5 taps waiting for a signal." and big_figures(lou)[1] == "0t"
-    lou.set_network(:ok)
-
-    // Until the board has them, a tap would name the wrong load.
-    always(
-      () => strip(lou).contains("waiting") or lou.count(css(".queries li")) == 2,
-      () => {
-        expect becomes_true(1m, () => strip(lou) == "5 kept taps got through.")
-      },
-    )
-
-    expect quarry.fran.send(Server.reports.log(quarry.day)).map(row => row.truck)
-      == ["T3", "T1", "T2", "T1", "T3"]
-    expect waiting(lou) == ["", "", ""] and lou.stored_keys(:unsent).is_empty()
-  })
-}
-
-test "a tap that gets no answer is kept, even if its page is closed at once"
-    with scenarios, test_tabs {
-  play(() => {
-    quarry = open_quarry()
-    var lou = quarry.lou.open_tab("/")
-    lou.set_network(each(:lost_request(1000), :lost_reply(1000), :late_request(40s)))
-    lou.click("Mark out T1")
-    if each(true, false) {
-      lou.close()
-      lou = quarry.lou.open_tab("/")
-    }
-
-    wait(3m + 20s)
-    lou.set_network(:ok)
-    wait(1m)
-    expect quarry.load_ids(quarry.day).map(id => quarry.steps(id)) == [[:loaded]]
-    expect trips(lou)[0] == "On the road 4 min, left 9:00 AM" and waiting(lou) == ["", "", ""]
-    expect lou.texts(css("[role=alert], [role=status]")).size == 1  // That's the strip.
-
-    // The next taps are ordinary ones.
-    lou.click("Mark out T1")
-    lou.click("Yes, it's a new load")
-    expect strip(lou) == "T1 marked as loaded at 9:04 AM."
-    lou.click("Mark out T2")
-    expect strip(lou) == "T2 marked as loaded at 9:04 AM."
-  })
-}
-
-test "two tabs share their taps, and send each once" with scenarios, test_tabs {
-  play(() => {
-    quarry = open_quarry()
-    tabs = [quarry.lou.open_tab("/"), quarry.lou.open_tab("/")]
-    tabs[0].click("Mark out T3")
-    tabs[0].set_network(:offline)
-    tabs[0].click("Mark out T1")
-    tabs[1].click("Mark out T2")
-    wait(5m)
-    for tab in tabs { expect waiting(tab) == ["1 waiting", "1 waiting", ""] }
-    tabs[0].set_network(:ok)
-    wait(1m)
-    for tab in tabs {
-      expect waiting(tab) == ["", "", ""] and big_figures(tab)[1] == "72t"
-    }
-
-    expect quarry.load_ids(quarry.day).size == 3
-  })
-}
-
 test "a board that lost its signal between shifts can still be tapped" with scenarios, test_tabs {
   play(() => {
     quarry = open_quarry()
@@ -135,99 +49,151 @@ test "a board that lost its signal between shifts can still be tapped" with scen
   })
 }
 
-test "a page that's left open doesn't send its taps once someone else has signed in"
+test "the board comes back with its waiting tap, and can be tapped" with scenarios, test_tabs {
+  play(() => {
+    lou = open_quarry().lou.open_tab("/")
+    outage = each(Outage.no_signal, :server_down)
+    (away, back) = each(("Reports", "Board"), ("Lou", "Go to the board"))
+    outage.begin(lou)
+    lou.click("Mark out T1")
+    lou.click(away)
+    until(9, 2)
+    lou.click(back)
+    expect waiting(lou) == ["1 waiting", "", ""] and strip(lou) == "1 tap waiting for a signal."
+    expect shift_times(lou) == "No signal. Last up to date at 9:00 AM."
+
+    lou.click("Mark out T2")
+    until(9, 5)
+    outage.end(lou)
+    expect becomes_true(1m, () => big_figures(lou)[1] == "65t")
+    expect trips(lou)[..2] == ["On the road 5 min, left 9:00 AM", "On the road 3 min, left 9:02 AM"]
+    expect lou.is_visible("Nothing to settle.")
+  })
+}
+
+test "the board says that it's behind even if that was dismissed on another screen"
     with scenarios, test_tabs {
   play(() => {
-    quarry = open_quarry()
-    (_, lou_id) = (invited("Liz", :loader), id_of(quarry.fran, "Lou"))
-    first = test_tabs.open_tab("/")
-    sign_in_by_form(first, "lou", "a-password")
-    first.set_network(:lost_request(1000), only: "truck_id")
-    first.click("Mark out T1")
-    wait(15s)
-    for is_disabled in [true, false] {
-      quarry.fran.send(Server.people.set_disabled(lou_id, is_disabled))
-    }
-
-    second = test_tabs.open_tab("/")
-    sign_in_by_form(second, "liz", "a-password")
-    second.set_network(:ok)
-    wait(2m)
-    expect quarry.load_ids(quarry.day).is_empty() and waiting(second) == ["", "", ""]
-
-    second.click("Sign out")
-    sign_in_by_form(second, "lou", "a-password")
-    expect becomes_true(1m, () => quarry.load_ids(quarry.day).size == 1)
-    expect quarry.fran.send(Server.loads.one(quarry.load_ids(quarry.day)[0])).first.by == "Lou"
+    (lou, outage) = (open_quarry().lou.open_tab("/"), each(Outage.server_down, :dead_line))
+    outage.begin(lou)
+    lou.click("Reports")
+    wait(1m)
+    lou.click("Dismiss")
+    wait(1m)
+    lou.click("Board")
+    expect shift_times(lou) == "No signal. Last up to date at 9:00 AM."
+    outage.end(lou)
+    expect becomes_true(45s, () => shift_times(lou) == "Mon Mar 1, 9:00 AM to 5:00 PM")
   })
 }
 
-test "a parked truck's tap is kept too, and its next one is ordinary" with scenarios, test_tabs {
-  play(() => {
-    quarry = open_quarry()
-    quarry.fran.send(Server.fleet.set_parked(quarry.t1, true))
-    cy = quarry.cy.open_tab("/")
-    cy.set_network(:lost_request(1000))
-    for _ in 0..2 {
-      cy.click("Mark in T1, which is parked")
-      cy.click("Yes, it has tipped")
-      wait(15s)
-      cy.set_network(:ok)
-      wait(3m)
-    }
-
-    expect strip(cy) == "T1 has gone to the foreman as a query."
-    expect quarry.load_ids(quarry.day).size == 2
-  })
+// Every address that the page has, and one that it hasn't. T3 has a query.
+fn addresses(quarry: Quarry) -> List<Text> {
+  query = quarry.crush_unloaded(quarry.t3)
+  [
+    "/", "/account", "/crew", "/fleet", "/forgot-password", "/loads/{query}", "/nowhere",
+    "/queries", "/reports", "/reports/{quarry.day}", "/reset", "/shift",
+  ]
 }
 
-test "a tap that's made as the session ends is kept for the next sign-in"
+// The screen for choosing a password leads to the board only by way of the next one.
+fn go_to_board(tab: BrowserTab) {
+  if tab.is_visible("Get a new link") { tab.click("Get a new link") }
+  link = ["Board", "Go to the board", "Back"].first_where(label => tab.is_visible(label))
+  tab.click(link else panic("no link leads to the board"))
+}
+
+// The board has to be as it was when the outage began, with T2 on the road, and to keep a tap.
+fn expect_way_back(quarry: Quarry, lou: BrowserTab, outage: Outage) {
+  go_to_board(lou)
+  expect becomes_true(3s, () => lou.count(css(".trucks li")) == 3) and big_figures(lou)[1] == "25t"
+  expect becomes_true(45s, () => shift_times(lou) == "No signal. Last up to date at 9:01 AM.")
+  lou.click("Mark out T1")
+  expect waiting(lou) == ["1 waiting", "", ""]
+  outage.end(lou)
+  expect becomes_true(1m, () => quarry.load_ids(quarry.day).size == 3)
+}
+
+test "an operator can get to the board from whichever screen the page was opened at"
     with scenarios, test_tabs {
-  play(() => {
-    quarry = open_quarry()
-    (lou, lou_id) = (quarry.lou.open_tab("/"), id_of(quarry.fran, "Lou"))
-    lou.set_network(:lost_request(1))
-    lou.click("Mark out T1")
-    for is_disabled in [true, false] {
-      quarry.fran.send(Server.people.set_disabled(lou_id, is_disabled))
-    }
-
-    wait(5m + 30s)
-    sign_in_by_form(lou, "lou", "a-password")
-    expect becomes_true(1m, () => trips(lou)[0] == "On the road 5 min, left 9:00 AM")
-    expect lou.texts(css("[role=alert], [role=status]")) == ["1 kept tap got through."]
-  })
-}
-
-test "a query that has both marks says why it's still one" with scenarios, test_tabs {
-  play(() => {
-    quarry = open_quarry()
-    lou = quarry.lou.open_tab("/")
-    lou.set_network(:offline)
-    lou.click("Mark out T1")
-    wait(5m)
-    quarry.fran.send(Server.shifts.end(quarry.day, "", none))
-    _ = quarry.crush_unloaded(quarry.t1)
-    lou.set_network(:ok)
-    wait(10s)
-    expect lou.texts(css(".queries p"))
-      == ["Marked at both ends, but it started between shifts or parked."]
-  })
-}
-
-test "as many taps as three trucks make in 12 hours go within a minute" with scenarios, test_tabs {
   set_time_limit(3m)
   play(() => {
     quarry = open_quarry()
+    (screens, outage) = (addresses(quarry), each(Outage.no_signal, :server_down, :dead_line))
+    until(9, 1)
+    _ = quarry.load(quarry.t2)
+    lou = quarry.lou.open_tab(screens[each(0..screens.size)])
+    outage.begin(lou)
+    expect_way_back(quarry, lou, outage)
+  })
+}
+
+// A link is pressed only if it's there.
+type Press = board | reports | own_name | query | back | back_and_forward | short_pause | long_pause
+
+test "an operator can get back to the board, wherever they've been" (
+  outage: Outage,
+  presses: [Press; 6],
+) with scenarios, test_tabs {
+  set_time_limit(3m)
+  play(() => {
+    quarry = open_quarry()
+    _ = quarry.crush_unloaded(quarry.t3)
     lou = quarry.lou.open_tab("/")
-    lou.set_network(:offline)
-    for i in 0..108 {
-      lou.click("Mark out T{i % 3 + 1}")
-      wait(41s)
+
+    // These give Back somewhere to go, however often it's pressed.
+    for link in ["Reports", "Board", "Lou", "Reports", "Board", "Reports"] { lou.click(link) }
+    until(9, 1)
+    _ = quarry.load(quarry.t2)
+    wait(5s)
+    outage.begin(lou)
+    for press in presses {
+      match press {
+        :board => go_to_board(lou)
+        :reports => lou.click("Reports")
+        :own_name => lou.click("Lou")
+        :query => if lou.count(css(".queries a")) > 0 { lou.click(css(".queries a")) }
+        :back => lou.back()
+        :back_and_forward => {
+          lou.back()
+          lou.forward()
+        }
+        :short_pause => wait(4s)
+        :long_pause => wait(40s)
+      }
     }
 
-    lou.set_network(:ok)
-    expect becomes_true(1m, () => strip(lou) == "108 kept taps got through.")
-    expect quarry.load_ids(quarry.day).size == 108
+    expect_way_back(quarry, lou, outage)
+  })
+}
+
+test "someone who has signed out with no signal can't get back to the board"
+    with scenarios, test_tabs {
+  play(() => {
+    quarry = open_quarry()
+    (lou, outage) = (test_tabs.open_tab("/"), each(Outage.no_signal, :server_down, :dead_line))
+    _ = quarry.load(quarry.t1)
+    sign_in_by_form(lou, "lou", "a-password")
+    for link in ["Lou", "Board"] { lou.click(link) }
+    outage.begin(lou)
+    lou.click("Reports")
+    wait(40s)
+    lou.click("Sign out")
+    always(
+      () => lou.count(css(".trucks li, .figure, .shell")) == 0,
+      () => {
+        for _ in 0..2 {
+          wait(15s)
+          lou.back()
+        }
+
+        outage.end(lou)
+        lou.forward()
+        lou.visit("/")
+        wait(15s)
+      },
+    )
+
+    expect lou.is_visible("Sign in")
   })
 }

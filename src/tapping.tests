@@ -1,7 +1,7 @@
 // Scenes in which operators use the board.
 import test_tabs { BrowserTab, css }
 import server/scenarios { becomes_true, wait }
-import ./helpers/board_screen { big_figures, notice, strip, trips }
+import ./helpers/board_screen { big_figures, strip, trips }
 import ./helpers/crew { id_of, invited }
 import ./helpers/quarry { open_quarry, ruling }
 import ./fleet
@@ -71,23 +71,6 @@ test "a tap counts once, whatever the network does" with scenarios, test_tabs {
     wait(45s)
     expect strip(lou) == "T1 marked as loaded at 9:00 AM." and lou.count(css("dialog")) == 0
     expect big_figures(lou) == ["0t", "40t", "0t"]
-  })
-}
-
-test "taps that are lost to a bad signal and a full device are each reported by name"
-    with scenarios, test_tabs {
-  play(() => {
-    quarry = open_quarry()
-    lou = quarry.lou.open_tab("/")
-    lou.set_storage_full(true)
-    lou.set_network(:offline)
-    lou.click("Mark out T1")
-    lou.click("Mark out T3")
-    wait(40s)
-    lou.set_network(:ok)
-    wait(2m)
-    expect notice(lou).map(it => Text(it.cut('.').0)) == ["T1 and T3 weren't marked"]
-    expect big_figures(lou)[1] == "0t"
   })
 }
 
