@@ -18,7 +18,7 @@ import ./shifts
 test "each role can use only its own exports" with scenarios {
   set_time_limit(5m)
 
-  // With a relay, nobody can invite by hand. no_relay.tests tries each role at that.
+  // With a relay, nobody can invite by hand. invitations.tests tries each role at that.
   by_hand = "/_calls/people/invite_by_hand"
   access_test.run(play_in_a_shift, set_up_crew, [:shared("/*"), :untested(by_hand)])
 }

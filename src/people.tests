@@ -40,19 +40,6 @@ test "making a foreman asks first, and demoting one takes their powers away"
   })
 }
 
-test "a withdrawn invitation's link no longer works" with scenarios, test_tabs {
-  play(() => {
-    (fran, since) = (as_foreman(), checkpoint())
-    fran.send(Server.people.invite("Ann", "ann@example.com", :loader))
-    code = mailed_code("ann", since)
-    office = fran.open_tab("/crew")
-    office.click("Withdraw Ann's invitation")
-    expect office.texts(css("main li strong")) == ["Fran"]
-    expect anonymous().send(Server.reset.set_password(code, "a-password")) fails e
-      and e.message == "This link has been used or has expired."
-  })
-}
-
 test "someone's lines keep their name, whatever a foreman does to their account" with scenarios {
   play(() => {
     quarry = open_quarry()

@@ -59,6 +59,17 @@ test "the column has the newest queries from any shift, and links to the rest"
   })
 }
 
+test "the board links to the page of queries from the second one on" with scenarios, test_tabs {
+  play(() => {
+    quarry = open_quarry()
+    _ = quarry.crush_unloaded(quarry.t1)
+    fran = quarry.fran.open_tab("/")
+    expect fran.count(css("a[href='/queries']")) == 0 and fran.count(css("aside input")) == 0
+    _ = quarry.crush_unloaded(quarry.t2)
+    expect becomes_true(3s, () => fran.is_visible("See all 2 queries"))
+  })
+}
+
 test "a foreman voids a delivered load, and its page shows anyone the whole story"
     with scenarios, test_tabs {
   play(() => {

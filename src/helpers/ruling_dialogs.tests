@@ -24,6 +24,9 @@ pub fn list_all(quarry: Quarry) -> BrowserTab {
 
 pub fn tick_count(tab: BrowserTab) -> Int { tab.count(css(".queries input:checked")) }
 
+// What the foreman is told of each load that stopped a save.
+pub fn faults(tab: BrowserTab) -> List<Text> { tab.texts(css(".refusal li")) }
+
 // The title and the state of each other load that the open ruling shows.
 pub fn others_shown(tab: BrowserTab) -> List<Text> { tab.texts(css(".paired h3")) }
 

@@ -1,4 +1,4 @@
-// Scenes about inviting people to a server that can't send mail.
+// Scenes about invitations, whose links are either mailed or shown to the foreman.
 import tasks
 import test_tabs { BrowserTab, css }
 import server/scenarios { anonymous, checkpoint, count_writes_containing, move_clock, start, wait }
@@ -32,6 +32,19 @@ fn choose_password(tab: BrowserTab, link: Str) -> Bool {
   tab.type("Password", "a-password")
   tab.click("Set password")
   tab.is_visible("Your password has been set.")
+}
+
+test "a withdrawn invitation's link no longer works" with scenarios, test_tabs {
+  play(() => {
+    (fran, since) = (as_foreman(), checkpoint())
+    fran.send(Server.people.invite("Ann", "ann@example.com", :loader))
+    code = mailed_code("ann", since)
+    office = fran.open_tab("/crew")
+    office.click("Withdraw Ann's invitation")
+    expect office.texts(css("main li strong")) == ["Fran"]
+    expect anonymous().send(Server.reset.set_password(code, "a-password")) fails e
+      and e.message == "This link has been used or has expired."
+  })
 }
 
 test "with no relay, the foreman is shown a link to pass on" with scenarios, test_tabs {

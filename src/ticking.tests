@@ -1,4 +1,5 @@
-// Whole stories of a foreman who ticks queries and settles them at once.
+// Scenes in which a foreman ticks queries and settles them at once. What the server does with that
+// save is in several_rulings.tests.
 import test_tabs { BrowserTab, css }
 import server/scenarios { becomes_true, kill, start, wait }
 import ./helpers/board_screen { big_figures }
@@ -8,8 +9,7 @@ import ./helpers/quarry {
   ruling_on_several, until,
 }
 import ./helpers/ruling_dialogs {
-  Question, flat, list_all, others_shown, question, reason_field, rule_by_form, tick_count,
-  to_crusher, to_void,
+  faults, flat, list_all, reason_field, rule_by_form, tick_count, to_crusher, to_void,
 }
 import ./kept_taps
 import ./loads
@@ -21,9 +21,8 @@ import ./tally { Count }
 
 fn dialog_title(tab: BrowserTab) -> Text { tab.texts(css("dialog h2")).join("") }
 fn listed(tab: BrowserTab) -> List<Text> { tab.texts(css(".listed > li > strong")) }
-fn faults(tab: BrowserTab) -> List<Text> { tab.texts(css(".refusal li")) }
 
-test "case 1: one press ticks all nine, and one save settles them" with scenarios, test_tabs {
+test "one press ticks all nine queries, and one save settles them" with scenarios, test_tabs {
   play(() => {
     quarry = open_quarry()
     ids = flat_phone(quarry)
@@ -54,7 +53,7 @@ test "case 1: one press ticks all nine, and one save settles them" with scenario
   })
 }
 
-test "case 2: some are voided, and then others go to the stockpile" with scenarios, test_tabs {
+test "some queries are voided, and then others go to the stockpile" with scenarios, test_tabs {
   play(() => {
     quarry = open_quarry()
     _ = flat_phone(quarry)
@@ -80,7 +79,7 @@ test "case 2: some are voided, and then others go to the stockpile" with scenari
   })
 }
 
-test "case 3: each load stays in its own shift" with scenarios, test_tabs {
+test "each ticked load stays in its own shift" with scenarios, test_tabs {
   play(() => {
     quarry = open_quarry()
     ids = flat_phone(quarry)
@@ -99,7 +98,7 @@ test "case 3: each load stays in its own shift" with scenarios, test_tabs {
   })
 }
 
-test "case 4: a query that comes in later isn't ticked" with scenarios, test_tabs {
+test "a query that comes in later isn't ticked" with scenarios, test_tabs {
   play(() => {
     quarry = open_quarry()
     ids = flat_phone(quarry)
@@ -117,7 +116,7 @@ test "case 4: a query that comes in later isn't ticked" with scenarios, test_tab
   })
 }
 
-test "case 5: another foreman's ruling stops the save, and the next try needs no typing"
+test "another foreman's ruling stops the save, and the next try needs no typing"
     with scenarios, test_tabs {
   play(() => {
     quarry = open_quarry()
@@ -141,7 +140,7 @@ test "case 5: another foreman's ruling stops the save, and the next try needs no
   })
 }
 
-test "case 6: a kept loading stops the save, which names the load as it was listed"
+test "a kept loading stops the save, which names the load as it was listed"
     with scenarios, test_tabs {
   play(() => {
     quarry = open_quarry()
@@ -155,7 +154,7 @@ test "case 6: a kept loading stops the save, which names the load as it was list
   })
 }
 
-test "case 7: a save needs ticks, a reason and a foreman" with scenarios, test_tabs {
+test "a save needs ticks, a reason and a foreman" with scenarios, test_tabs {
   play(() => {
     quarry = open_quarry()
     ids = flat_phone(quarry)
@@ -185,7 +184,7 @@ test "case 7: a save needs ticks, a reason and a foreman" with scenarios, test_t
   })
 }
 
-test "case 8: the answer is lost, the server restarts and the save is sent again"
+test "the answer is lost, the server restarts and the save is sent again"
     with scenarios, test_tabs {
   play(() => {
     quarry = open_quarry()
@@ -199,17 +198,6 @@ test "case 8: the answer is lost, the server restarts and the save is sent again
     start([])
     expect becomes_true(1m, () => fran.is_visible("Settled as delivered: 9 loads, 216 t."))
     expect delivered(quarry) == 216 and line_counts(quarry, ids) == List.filled(9, 2)
-  })
-}
-
-test "the board links to the page of queries from the second one on" with scenarios, test_tabs {
-  play(() => {
-    quarry = open_quarry()
-    _ = quarry.crush_unloaded(quarry.t1)
-    fran = quarry.fran.open_tab("/")
-    expect fran.count(css("a[href='/queries']")) == 0 and fran.count(css("aside input")) == 0
-    _ = quarry.crush_unloaded(quarry.t2)
-    expect becomes_true(3s, () => fran.is_visible("See all 2 queries"))
   })
 }
 
@@ -262,64 +250,6 @@ test "all that are listed is the newest 200, and they stay ticked as they're pus
     expect dialog_title(fran) == "Settle 200 loads, 1,400 t"
     rule_by_form(fran, to_crusher, flat)
     expect delivered(quarry) == 1400 and queried(quarry) == Count { loads: 2, tonnes: 47 }
-  })
-}
-
-test "ticking both of a pair asks before it counts them, but not before it voids them"
-    with scenarios, test_tabs {
-  play(() => {
-    quarry = open_quarry()
-    arrival = quarry.crush_unloaded(quarry.t1)
-    wait(1m)
-    _ = quarry.load(quarry.t1, after: quarry.load(quarry.t1, after: arrival))
-    _ = quarry.crush_unloaded(quarry.t2)
-    fran = list_all(quarry)
-    expect others_shown(fran) == ["T1, 40 t, Mon 9:01 AM Queried", "T1, 40 t, Mon 9:00 AM Queried"]
-    rule_by_form(fran, to_crusher, flat)
-    expect question(fran) == Question {
-      warning: "If not, their tonnes would count twice.",
-      lines: [
-        "T1, 40 t, Mon 9:00 AM may be the same trip as T1, 40 t, Mon 9:01 AM, which is also ticked.",
-      ],
-    }
-
-    fran.click("No, go back")
-    expect queried(quarry).loads == 3 and fran.value(reason_field) == flat
-
-    is_voided = each(true, false)
-    rule_by_form(fran, if is_voided { to_void } else { to_crusher }, flat)
-    if not is_voided { fran.click("Yes, count them all") }
-    expect queried(quarry).loads == 0 and delivered(quarry) == if is_voided { 0 } else { 105 }
-  })
-}
-
-test "ticking one of a pair asks only if the other is delivered, even since the list was shown"
-    with scenarios, test_tabs {
-  play(() => {
-    quarry = open_quarry()
-    first = quarry.crush_unloaded(quarry.t1)
-    wait(1m)
-    second = quarry.load(quarry.t1, after: first)
-    _ = quarry.load(quarry.t1, after: second)
-    fran = quarry.fran.open_tab("/queries")
-    fran.click("Tick T1, 40 t, Mon 9:01 AM")
-    fran.click("Settle ticked")
-    is_other_settled = each(true, false)
-    if is_other_settled { quarry.fran.send(ruling(quarry, first, :crusher, "Seen")) }
-    rule_by_form(fran, to_crusher, flat)
-    expect question(fran) is none and delivered(quarry) == 40
-    if not is_other_settled { return }
-
-    expect faults(fran)
-      == ["T1, 40 t, Mon 9:01 AM: another load that may be the same trip would count too."]
-    expect others_shown(fran) == ["T1, 40 t, Mon 9:00 AM Delivered"]
-    wait(1s)
-    fran.click("Save ruling")
-    expect question(fran)?.lines == [
-      "T1, 40 t, Mon 9:01 AM may be the same trip as T1, 40 t, Mon 9:00 AM, which is already delivered.",
-    ]
-    fran.click("Yes, count them all")
-    expect delivered(quarry) == 80
   })
 }
 

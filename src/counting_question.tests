@@ -1,16 +1,76 @@
-// Scenes in which a foreman ticks loads that have a mark which was called a wrong tap.
+// Scenes about the question that's asked before one save counts ticked loads that may not all be
+// trips, because of a pair or a wrong tap. The question about a single load is in pairs.tests.
 import test_tabs { BrowserTab, css }
-import server/scenarios { wait }
+import server/scenarios { becomes_true, kill, start, wait }
 import ./helpers/quarry {
   Quarry, add_truck, delivered, kept_tap, open_quarry, queried, ruling, until,
 }
 import ./helpers/ruling_dialogs {
-  Question, flat, list_all, question, reason_field, rule_by_form, tick_count, to_crusher, to_void,
+  Question, faults, flat, list_all, others_shown, question, reason_field, rule_by_form, tick_count,
+  to_crusher, to_void,
 }
 import ./kept_taps
 import ./main { play }
 import ./marks
 import ./truck { TruckName }
+
+test "ticking both of a pair asks before it counts them, but not before it voids them"
+    with scenarios, test_tabs {
+  play(() => {
+    quarry = open_quarry()
+    arrival = quarry.crush_unloaded(quarry.t1)
+    wait(1m)
+    _ = quarry.load(quarry.t1, after: quarry.load(quarry.t1, after: arrival))
+    _ = quarry.crush_unloaded(quarry.t2)
+    fran = list_all(quarry)
+    expect others_shown(fran) == ["T1, 40 t, Mon 9:01 AM Queried", "T1, 40 t, Mon 9:00 AM Queried"]
+    rule_by_form(fran, to_crusher, flat)
+    expect question(fran) == Question {
+      warning: "If not, their tonnes would count twice.",
+      lines: [
+        "T1, 40 t, Mon 9:00 AM may be the same trip as T1, 40 t, Mon 9:01 AM, which is also ticked.",
+      ],
+    }
+
+    fran.click("No, go back")
+    expect queried(quarry).loads == 3 and fran.value(reason_field) == flat
+
+    is_voided = each(true, false)
+    rule_by_form(fran, if is_voided { to_void } else { to_crusher }, flat)
+    if not is_voided { fran.click("Yes, count them all") }
+    expect queried(quarry).loads == 0 and delivered(quarry) == if is_voided { 0 } else { 105 }
+  })
+}
+
+test "ticking one of a pair asks only if the other is delivered, even since the list was shown"
+    with scenarios, test_tabs {
+  play(() => {
+    quarry = open_quarry()
+    first = quarry.crush_unloaded(quarry.t1)
+    wait(1m)
+    second = quarry.load(quarry.t1, after: first)
+    _ = quarry.load(quarry.t1, after: second)
+    fran = quarry.fran.open_tab("/queries")
+    fran.click("Tick T1, 40 t, Mon 9:01 AM")
+    fran.click("Settle ticked")
+    is_other_settled = each(true, false)
+    if is_other_settled { quarry.fran.send(ruling(quarry, first, :crusher, "Seen")) }
+    rule_by_form(fran, to_crusher, flat)
+    expect question(fran) is none and delivered(quarry) == 40
+    if not is_other_settled { return }
+
+    expect faults(fran)
+      == ["T1, 40 t, Mon 9:01 AM: another load that may be the same trip would count too."]
+    expect others_shown(fran) == ["T1, 40 t, Mon 9:00 AM Delivered"]
+    wait(1s)
+    fran.click("Save ruling")
+    expect question(fran)?.lines == [
+      "T1, 40 t, Mon 9:01 AM may be the same trip as T1, 40 t, Mon 9:00 AM, which is already delivered.",
+    ]
+    fran.click("Yes, count them all")
+    expect delivered(quarry) == 80
+  })
+}
 
 test "one trip that a wrong tap has made three queries isn't counted without a question"
     with scenarios, test_tabs {
