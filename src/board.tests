@@ -5,7 +5,7 @@ import test_tabs { BrowserTab, css }
 import server/scenarios { becomes_true, wait }
 import ./helpers/board_screen { big_figures, trips }
 import ./helpers/crew { as_foreman, invited }
-import ./helpers/quarry { day_plan, night_plan, open_quarry, ruling }
+import ./helpers/quarry { add_truck, day_plan, night_plan, open_quarry, ruling, until }
 import ./fleet { TruckDetails }
 import ./main { play }
 import ./shift { Plan }
@@ -63,6 +63,22 @@ test "a truck's line grows bolder from its first overdue minute to twice the hau
       expect tab.attribute(css(".trucks li:first-child"), "style")
         == "font-weight: {weight}; --lateness: {lateness};"
     }
+  })
+}
+
+test "T10 comes after T3, and a truck is overdue by hours from the hundredth minute"
+    with scenarios, test_tabs {
+  play(() => {
+    quarry = open_quarry()
+    _ = add_truck(quarry.fran, "T10", 30)
+    _ = quarry.load(quarry.t1)
+    until(10, 49)
+    tab = quarry.fran.open_tab("/")
+    expect tab.texts(css(".trucks .name")) == ["T1", "T2", "T3", "T10"]
+    expect trips(tab)[0] == "Overdue by 99 min, left 9:00 AM"
+    wait(1m)
+    expect trips(tab)[0] == "Overdue by 1 h 40 min, left 9:00 AM"
+    expect big_figures(tab) == ["0t", "40t", "−220t"]
   })
 }
 

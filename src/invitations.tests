@@ -17,10 +17,10 @@ const no_relay: List<Text> = ["SMTP=log", "HOSTS=nas.lan", "STET_BEHIND_PROXY=no
 fn links(tab: BrowserTab) -> List<Text> { tab.texts(css(".invitation code")) }
 
 // Returns the links that are then on the screen.
-fn invite_by_form(office: BrowserTab, name: Str) -> List<Text> {
+fn invite_by_form(office: BrowserTab, name: Str, login: Str? = none) -> List<Text> {
   wait(1s)
   office.type("Their name", name)
-  office.type("Their email", "{name}@example.com")
+  office.type("Their email", "{login else name}@example.com")
   office.type("Their job", "loader")
   office.click("Invite")
   links(office)
@@ -70,6 +70,29 @@ test "with no relay, the foreman is shown a link to pass on" with scenarios, tes
     expect not choose_password(liz, second[0])
     expect invite_by_form(office, "Liz").is_empty()
     expect office.has_text(css("form"), "already has an account")
+  })
+}
+
+test "with no relay, someone who has forgotten their password is invited under another address"
+    with scenarios, test_tabs {
+  play(() => {
+    quarry = open_quarry()
+    start(no_relay)
+    _ = quarry.load(quarry.t1)
+    cab = test_tabs.open_tab("/forgot-password", browser: "cab")
+    cab.type("Email", "lou@example.com")
+    cab.click("Send a link")
+    expect cab.is_visible("This site can't send email yet.")
+
+    office = quarry.fran.open_tab("/crew")
+    office.click("Disable Lou")
+    expect choose_password(cab, invite_by_form(office, "Lou", login: "lou2")[0])
+    cab.click("Sign in with it")
+    sign_in_by_form(cab, "lou2", "a-password")
+    cab.click("Mark out T2")
+    expect big_figures(cab)[1] == "65t"
+    expect quarry.load_ids(quarry.day).map(id => quarry.cy.send(Server.loads.one(id)).first.by)
+      == ["Lou", "Lou"]
   })
 }
 

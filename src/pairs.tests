@@ -4,8 +4,8 @@ import test_tabs { BrowserTab, css }
 import server/scenarios { wait }
 import ./helpers/board_screen { big_figures }
 import ./helpers/crew { invited }
-import ./helpers/quarry { open_quarry, queried_pair, ruling }
-import ./helpers/ruling_dialogs { others_shown, question, rule_by_form }
+import ./helpers/quarry { delivered, open_quarry, queried_pair, ruling, until }
+import ./helpers/ruling_dialogs { Question, others_shown, question, rule_by_form, to_crusher }
 import ./board
 import ./load { Entry }
 import ./main { play }
@@ -98,6 +98,35 @@ test "a load that was settled on the road pairs with an arrival for an hour"
     } else {
       expect shown.is_empty() and question(fran) is none and quarry.steps(second).size == 2
     }
+  })
+}
+
+test "a correction asks once about the delivered loads on both sides of it"
+    with scenarios, test_tabs {
+  play(() => {
+    quarry = open_quarry()
+    first = quarry.crush_unloaded(quarry.t1)
+    quarry.fran.send(ruling(quarry, first, :crusher, "Cy saw it"))
+    until(9, 10)
+    middle = quarry.load(quarry.t1, after: first)
+    quarry.fran.send(ruling(quarry, middle, :void, "Tapped by mistake"))
+    until(9, 20)
+    last = quarry.crush_unloaded(quarry.t1, after: middle)
+    quarry.fran.send(ruling(quarry, last, :crusher, "Cy saw it"))
+
+    fran = quarry.fran.open_tab("/loads/{middle}")
+    fran.click("Settle or void")
+    rule_by_form(fran, to_crusher, "Driver confirms the trip")
+    expect question(fran) == Question {
+      warning: "Already delivered: T1, 40 t, Mon 9:00 AM and T1, 40 t, Mon 9:20 AM. If this was the same trip, its 40 t would count twice.",
+    }
+
+    fran.click("No, go back")
+    expect question(fran) is none and delivered(quarry) == 80
+    wait(1s)
+    fran.click("Save ruling")
+    fran.click("Yes, count this too")
+    expect question(fran) is none and delivered(quarry) == 120
   })
 }
 

@@ -1,5 +1,6 @@
 import test_tabs { css }
-import server/scenarios { TestClient, anonymous, checkpoint }
+import server/scenarios { TestClient, anonymous, becomes_true, checkpoint, wait }
+import ./helpers/board_screen { big_figures }
 import ./helpers/crew { as_foreman, id_of, invited, mailed_code, signed_in }
 import ./helpers/quarry { open_quarry }
 import ./loads
@@ -37,6 +38,25 @@ test "making a foreman asks first, and demoting one takes their powers away"
     expect ann.send(Server.people.list()).size == 2
     office.click("Ann: Loader")
     expect ann.send(Server.people.list()) fails e and e.kind is :forbidden
+  })
+}
+
+test "someone who is disabled loses the board, and their load can still arrive"
+    with scenarios, test_tabs {
+  play(() => {
+    quarry = open_quarry()
+    lou = quarry.lou.open_tab("/")
+    lou.click("Mark out T1")
+    lou.click("Reports")
+    quarry.fran.send(Server.people.set_disabled(id_of(quarry.fran, "Lou"), true))
+    expect becomes_true(1m, () => lou.is_visible("Your session has ended."))
+    lou.back()
+    wait(5s)
+    expect not ["T1", "40", "Delivered"].any(words => lou.screen().contains(words))
+
+    cy = quarry.cy.open_tab("/")
+    cy.click("Mark in T1")
+    expect big_figures(cy)[0] == "40t"
   })
 }
 

@@ -3,7 +3,7 @@ import calls { Edit }
 import test_tabs { css }
 import server/scenarios { becomes_true, wait }
 import ./helpers/crew { as_foreman }
-import ./helpers/quarry { Quarry, day_plan, night_plan, open_quarry, ruling }
+import ./helpers/quarry { Quarry, day_plan, night_plan, open_quarry, ruling, until }
 import ./fleet { TruckDetails }
 import ./main { play }
 import ./marks
@@ -178,5 +178,22 @@ test "the charts have only delivered tonnes, by hour and by truck" with scenario
     expect tab.attribute(css(".hours li:first-child .fill"), "style") == "width: 54%;"
     expect tab.attribute(css(".hours li:first-child .due"), "style") == "left: 100%;"
     expect tab.attribute(css(".by-truck li:last-child .fill"), "style") == "width: 31%;"
+  })
+}
+
+test "a truck's usual time is the higher of its two middle hauls" with scenarios, test_tabs {
+  play(() => {
+    quarry = open_quarry()
+    var latest: Text? = none
+    for (hour, minutes) in [(9, 6), (10, 30), (11, 8), (12, 12)] {
+      until(hour, 0)
+      load = quarry.load(quarry.t1, after: latest)
+      until(hour, minutes, 10)
+      quarry.crush(load)
+      latest = load
+    }
+
+    tab = quarry.fran.open_tab("/reports/{quarry.day}")
+    expect tab.texts(css(".by-truck li")) == ["T1 160 t 4 loads, 12 min"]
   })
 }

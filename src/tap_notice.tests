@@ -4,6 +4,7 @@ import server/scenarios { becomes_true, wait }
 import ./helpers/board_screen {
   big_figures, is_covered, notice, scroll_to_top, strip, tap_at, tops,
 }
+import ./helpers/crew { sign_in_by_form }
 import ./helpers/outages { with_no_signal }
 import ./helpers/quarry { add_truck, open_quarry, until }
 import ./fleet
@@ -157,6 +158,31 @@ test "an operator who was away is told of a repeat, until they dismiss it"
     expect notice(cy).is_empty() and cy.is_visible("Nothing to settle.")
     report = quarry.fran.send(Server.reports.one(quarry.day))
     expect (report.to_stockpile, report.to_crusher) == (40, 0)
+  })
+}
+
+test "on a shared device, the notice is shown only to whoever made the tap"
+    with scenarios, test_tabs {
+  set_time_limit(3m)
+  play(() => {
+    quarry = open_quarry()
+    load = quarry.load(quarry.t1)
+    until(9, 7)
+    cab = test_tabs.open_tab("/", browser: "cab")
+    sign_in_by_form(cab, "cy", "a-password")
+    cab.set_network(:offline)
+    tap_at(cab, "Mark in T1", 9, 8)
+    _ = quarry.sam.send(Server.marks.arrived(load, :stockpile))
+    cab.set_network(:ok)
+    expect becomes_true(1m, () => notice(cab) == [t1_was_marked])
+
+    cab.click("Sign out")
+    sign_in_by_form(cab, "sam", "a-password")
+    wait(10s)
+    expect cab.is_visible("Sam") and notice(cab).is_empty()
+    cab.click("Sign out")
+    sign_in_by_form(cab, "cy", "a-password")
+    expect notice(cab) == [t1_was_marked]
   })
 }
 
