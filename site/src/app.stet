@@ -17,14 +17,13 @@ import ./reset_screens
 import ./sending
 import ./shift_screen
 import ./sign_in { SignInForm }
-import ./tapping
 
 // The page's settings, which an ordinary app leaves as they are.
 const config = site.Config {}
 
 // A tap leaves the device only by its first try, by being sent later, or by being dismissed.
 claim never uses keeping.forget except [
-  tapping.try_at_once,
+  sending.try_at_once,
   sending.send_waiting,
   lost_taps.dismiss,
 ]

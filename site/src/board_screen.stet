@@ -6,6 +6,7 @@ import ./figures { BigFigures }
 import ./layout { Shell }
 import ./queries { QueriesColumn }
 import ./signal
+import ./stet_warnings { SpokenNotices }
 import ./truck_lines { TruckLines }
 import ./wording
 import ../../src/account
@@ -35,7 +36,7 @@ view Scoreboard(current: Board?, role: Role) {
           is_foreman={role is :foreman}
         />
       </div>
-      <signal.SpokenNotices/>
+      <SpokenNotices/>
     } else if role is :foreman {
       <FirstSteps/>
     } else {

@@ -6,6 +6,7 @@ import storage
 import uuid { Uuid }
 import ../../share/steps { Station }
 import ../../src/kept_taps { Refusal }
+import ./signal
 
 // A tap is stored before its first try, in case the page is closed meanwhile. One that's refused
 // or is a repeat stays until its maker has dismissed it, with its time by the server's clock.
@@ -29,6 +30,9 @@ pub var taps = stored_taps()
 pub live waiting = @taps.filter(tap => tap.progress is :waiting)
 pub live has_unanswered = @taps.any(tap => tap.progress is :trying | :waiting)
 live other_tabs = storage.watch(prefix, on.outside_change: @taps = stored_taps())
+
+// While this is so the board may be behind, so it can't say what to ask or forbid.
+pub live keeps_new_taps = signal.is_lost or not @waiting.is_empty()
 
 // For the taps that were made since this page opened.
 var timers = Map<Uuid, MonotonicTime>()

@@ -2,7 +2,7 @@
 import locale
 import widgets/dialog
 import ../../src/marks { OwnMark }
-import ./signal
+import ./stet_warnings
 
 // The list changes as marks run out or are followed, so picking one asks before it sends anything.
 // `on.sent` is given the truck's name.
@@ -15,7 +15,7 @@ pub view OwnUpDialog(own_marks: List<OwnMark>, on.sent: Text, on.close) {
     )
 
     if not is_sure { return }
-    signal.note_last_change(is_kept_tap: false)
+    stet_warnings.before_owning_up()
     await Server.marks.wrong_truck(mark.load_id)
     await on.sent(mark.truck)
   }

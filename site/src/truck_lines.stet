@@ -5,17 +5,19 @@ import ../../share/steps { Station }
 import ../../src/board { Board, Trip, TruckLine }
 import ../../src/loads { ShownEntry }
 import ./keeping
+import ./sending
+import ./strip { Strip }
 import ./tapping
 
 pub view TruckLines(board: Board, role: Role) {
   live station = tapping.station_of(role)
   live is_running = board.shift.ending is none
-  live can_start_load = tapping.is_keeping
+  live can_start_load = keeping.keeps_new_taps
     or if @station is some(:face) { @is_running } else { board.takes_unloaded }
 
   <section aria-label="Trucks">
     if @station is some(station) {
-      <tapping.Strip station={station} is_running={@is_running}/>
+      <Strip station={station} is_running={@is_running}/>
     }
     if board.trucks.is_empty() {
       <p class="empty">
@@ -44,13 +46,9 @@ view ParkedTrucks(trucks: List<TruckLine>, station: Station) {
   <div class="parked">
     <h2>"Has a parked truck come with a load?"</h2>
     for truck in trucks {
-      <button
-        key={tapping.unanswered_by_truck.get(truck.id) else 0}
-        aria-label="Mark in {truck.name}, which is parked"
-        on.click={await tapping.tap(truck, station)}
-      >
+      <TapButton truck={truck} station={station} aria-label="Mark in {truck.name}, which is parked">
         {truck.name}
-      </button>
+      </TapButton>
     }
   </div>
 }
@@ -76,17 +74,30 @@ view MarkButton(truck: TruckLine, station: Station, can_start_load: Bool) {
   live verb = if station is :face { "Mark out" } else { "Mark in" }
   live waiting = keeping.waiting.count(tap => tap.truck_id == truck.id)
 
-  <button
-    key={tapping.unanswered_by_truck.get(truck.id) else 0}
+  <TapButton
+    truck={truck}
+    station={station}
     class="mark"
     class.primary={@is_expected}
     aria-label="{@verb} {truck.name}"
     aria-description={if @waiting > 0 { "{@waiting} waiting" }}
     disabled={not can_start_load and (station is :face or not @is_expected)}
-    on.click={await tapping.tap(truck, station)}
   >
     <span>{@verb}</span>
     if @waiting > 0 { <small class="waiting">"{@waiting} waiting"</small> }
+  </TapButton>
+}
+
+// After a press that got no answer, Stet stops that button's next one, in case it's a second try.
+// Here it's a new trip, since the first was kept. So each such press changes the key, which
+// replaces the button.
+view TapButton(truck: TruckLine, station: Station, children: view(), ...button) {
+  <button
+    key={sending.unanswered_by_truck.get(truck.id) else 0}
+    on.click={await tapping.tap(truck, station)}
+    ...
+  >
+    children()
   </button>
 }
 
