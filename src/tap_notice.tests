@@ -14,7 +14,7 @@ import ./reports
 import ./shifts
 import ./truck { TruckName }
 
-const warning = css(".lost-taps, .toast")
+const warning = css(".tap-notice, .toast")
 const t1_was_marked = "T1 (Mon 9:08 AM) was already marked. Your tap added nothing."
 
 // A tap is only lost if the device can't keep it.
@@ -85,7 +85,7 @@ test "the notice says what became of each tap, and stays until it's dismissed"
       "T3 wasn't marked. T3 is parked. Ask the foreman to unpark it.",
     ]
 
-    lou.click(css(".lost-taps button"))
+    lou.click(css(".tap-notice button"))
     expect lou.count(warning) == 0
   })
 }

@@ -9,7 +9,7 @@ import ./fleet_screen
 import ./crew_screen
 import ./keeping
 import ./load_screen
-import ./lost_taps
+import ./tap_notice
 import ./queries
 import ./report_screen
 import ./reports_screen
@@ -25,7 +25,7 @@ const config = site.Config {}
 claim never uses keeping.forget except [
   sending.try_at_once,
   sending.send_waiting,
-  lost_taps.dismiss,
+  tap_notice.dismiss,
 ]
 
 // This takes a screen's place if there's no such address, or if a query that the screen awaits is

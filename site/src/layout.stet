@@ -5,8 +5,8 @@ import widgets/dialog
 import widgets/toasts
 import ../../src/account
 import ../../src/board
-import ./lost_taps { LostTaps }
 import ./sign_in { SignInAgain }
+import ./tap_notice { TapNotice }
 
 // Goes around every screen, including those for visitors. It's always light, since black on white
 // is what can be read in a sunlit cab.
@@ -52,7 +52,7 @@ pub view Shell(children: view()) in Layout {
       </div>
     </header>
     children()
-    <LostTaps/>
+    <TapNotice/>
     <dialog.ConfirmDialog/>
     <toasts.ToastList/>
   </div>

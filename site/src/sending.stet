@@ -7,10 +7,10 @@ import ../../src/board { TruckLine }
 import ../../src/kept_taps { KeptTap }
 import ../../src/marks { Receipt }
 import ./keeping
-import ./lost_taps
 import ./signal
 import ./stet_warnings
 import ./strip
+import ./tap_notice
 
 // A tap that has had no answer in this long is kept.
 const patience = 10s
@@ -34,7 +34,7 @@ pub action try_at_once(truck: TruckLine, station: Station, id: Uuid, is_stored: 
     }
 
     keeping.forget(id)
-    return lost_taps.report(truck.name, error)
+    return tap_notice.report_loss(truck.name, error)
   }
 
   keeping.forget(id)

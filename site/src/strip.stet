@@ -3,9 +3,9 @@ import locale
 import ../../share/steps { Station }
 import ../../src/marks { Receipt }
 import ./keeping
-import ./lost_taps
 import ./owning_up { OwnUpDialog }
 import ./signal
+import ./tap_notice
 
 var answer: Text? = none
 
@@ -32,7 +32,7 @@ pub view Strip(station: Station, is_running: Bool) {
   <div
     class="strip"
     class.answered={@answer is not none or @waiting > 0}
-    style.--notice-height="{lost_taps.height}px"
+    style.--notice-height="{tap_notice.height}px"
   >
     <p role="status">
       match (@answer, station) {

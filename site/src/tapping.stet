@@ -2,15 +2,15 @@
 // 1. ./tap_questions asks first, if the tap is an unusual one.
 // 2. ./keeping stores it on the device.
 // 3. ./sending tries it at once, or sends it later if it has to be kept.
-// 4. ./strip says how it went, and ./lost_taps names it if it was lost or refused.
+// 4. ./strip says how it went, and ./tap_notice names it if it didn't mark its truck.
 import calls
 import uuid
 import ../../share/roles { Role }
 import ../../share/steps { Station }
 import ../../src/board { TruckLine }
 import ./keeping { Tap }
-import ./lost_taps
 import ./sending
+import ./tap_notice
 import ./tap_questions
 
 pub table station_of(role: Role) -> Station? {
@@ -36,7 +36,10 @@ pub fn tap(take truck: TruckLine, station: Station) {
   })
 
   if is_kept {
-    if not is_stored { lost_taps.report(truck.name, calls.unreachable(no_room)) }
+    if not is_stored {
+      tap_notice.report_loss(truck.name, calls.unreachable(no_room))
+    }
+
     return await sleep(500ms)  // The button stays busy, so that a double press is one tap.
   }
 

@@ -10,7 +10,7 @@ pub fn big_figures(tab: BrowserTab) -> List<Text> { tab.texts(css(".figure")) }
 pub fn trips(tab: BrowserTab) -> List<Text> { tab.texts(css(".trip")) }
 pub fn strip(tab: BrowserTab) -> Text { copy tab.texts(css(".strip p"))[0] }
 pub fn queries(tab: BrowserTab) -> List<Text> { tab.texts(css(".queries li > div")) }
-pub fn notice(tab: BrowserTab) -> List<Text> { tab.texts(css(".lost-taps p")) }
+pub fn notice(tab: BrowserTab) -> List<Text> { tab.texts(css(".tap-notice p")) }
 
 // What each truck's line says of its own taps.
 pub fn waiting(tab: BrowserTab) -> List<Text> {

@@ -1,5 +1,5 @@
 /* It lies over the heading and the figures, so that it neither covers nor moves a truck's line. */
-.lost-taps {
+.tap-notice {
   position: fixed;
   inset: 3.25rem 0 auto;
   z-index: 2;
