@@ -26,7 +26,7 @@ pub fn by_hour(shift: Shift, delivered: [Load]) -> List<Hour> {
 
   var overtime = Hour { from: shift.planned_end(), tonnes: 0, due: 0, is_overtime: true }
   for load in delivered {
-    minute = minutes_between(shift.started_at, load.first().at)
+    minute = minutes_between(shift.started_at, load.earliest_mark().at)
     if minute < plan.minutes() {
       hours[minute / 60].tonnes += load.tonnes
     } else {

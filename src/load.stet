@@ -82,14 +82,14 @@ pub spec fn Load.is_timed_at(self, at: Moment) -> Bool {
   }
 }
 
-// The mark that started it, which is the first that the server had.
-pub fn Load.start(self) -> Entry { @earlier.first() else @latest }
+// The mark that started it. A kept loading that joins it later may be from before this.
+pub fn Load.first_saved_mark(self) -> Entry { @earlier.first() else @latest }
 
-// Its earliest mark. That may be a kept loading which joined it later, unless that was a wrong tap.
-pub fn Load.first(self) -> Entry {
+// This is its loading, if it has one and no wrong tap, and otherwise the mark that started it.
+pub fn Load.earliest_mark(self) -> Entry {
   claim @is_timed_at(result.at)
 
-  if @has_wrong_tap() { @start() } else { @loading() else @start() }
+  if @has_wrong_tap() { @first_saved_mark() } else { @loading() else @first_saved_mark() }
 }
 
 // The lines are in the order that they were saved.
@@ -99,7 +99,11 @@ pub fn Load.has_wrong_tap(self) -> Bool { @history().any(entry => entry.step is 
 
 // How its trip turned out. If a kept loading has joined it, that's its arrival, as for any load.
 pub fn Load.outcome(self) -> Entry {
-  if @latest.step is :joined(point) { Entry { ..@start(), step: :tipped(point) } } else { @latest }
+  if @latest.step is :joined(point) {
+    Entry { ..@first_saved_mark(), step: :tipped(point) }
+  } else {
+    @latest
+  }
 }
 
 // The loader's mark, if they made one.
@@ -140,7 +144,7 @@ pub fn Load.marks(self) -> List<Entry> {
 }
 
 // A truck's loads are in this order, and then in that of their ids.
-pub fn Load.place(self) -> Int { @first().at.ms() + @set_back_ms }
+pub fn Load.place(self) -> Int { @earliest_mark().at.ms() + @set_back_ms }
 
 pub fn Load.last_place(self) -> Int { @last_marked_at().ms() + @set_back_ms }
 
@@ -153,7 +157,7 @@ pub fn Load.last_marked_at(self) -> Moment {
 
   claim result == @lines()[0].at or any line in @lines() { line.is_arrival() and line.at == result }
 
-  started = @start().at
+  started = @first_saved_mark().at
   max(started, @arrival()?.at else started)
 }
 
@@ -167,7 +171,7 @@ pub fn Load.haul_minutes(self) -> Int? { minutes_between((try @loading()).at, (t
 // On a load that an arrival started, only the loading can have been the wrong one.
 pub fn Load.standing_arrival(self) -> Entry? {
   history = @history()
-  if @has_wrong_tap() and not @start().step.is_arrival() { return none }
+  if @has_wrong_tap() and not @first_saved_mark().step.is_arrival() { return none }
   if history is [first, second, ..] and first.step is :loaded and second.step is :settled(_, _) {
     return second
   }

@@ -59,7 +59,7 @@ pub fn shown(db: State, id: Str, load: Load) -> ShownLoad {
     tonnes: load.tonnes,
     shift_id: load.shift_id,
     shift_name: access.find_shift(db, load.shift_id).plan.name,
-    first: shown_entry(db, load.first()),
+    first: shown_entry(db, load.earliest_mark()),
     latest: shown_entry(db, load.latest),
     history: load.history().map(entry => shown_entry(db, entry)),
   }

@@ -230,7 +230,7 @@ export query own_recent(user: User, db: State, now: Now) -> List<OwnMark> {
 
   access.check_may_own_up(user.role)
   var own = List<OwnMark>()
-  for (load_id, load) in db.marked_since(now - time_to_own_up) {
+  for (load_id, load) in db.loads_to_own_up_to(now - time_to_own_up) {
     if not access.ends_in_own_mark(load, user.id) { continue }
     truck = access.find_truck(db, load.truck_id).name
     own.push(OwnMark { load_id, truck, step: load.latest.step, at: load.latest.at })

@@ -15,7 +15,7 @@ pub fn marks_near(db: State, truck_id: Str, at: Moment) -> List<Mark> {
 
   left_at = db.load_on_road(truck_id)?.1.latest.at else at
   var marks = List<Mark>()
-  for (load_id, load) in db.loads_marked_since(truck_id, min(left_at, at - longest_haul)) {
+  for (load_id, load) in db.loads_of_truck_since(truck_id, min(left_at, at - longest_haul)) {
     for line in load.marks() {
       marks.push(Mark { load_id, is_arrival: line.step.is_arrival(), at: line.at })
     }
@@ -76,5 +76,5 @@ pub fn joined(db: State, load: Load, mark: Entry) -> Load {
 
 fn began_between_shifts(db: State, load: Load) -> Bool {
   ending = access.find_shift(db, load.shift_id).ending else return false
-  load.start().step.is_arrival() and load.start().at >= ending.at
+  load.first_saved_mark().step.is_arrival() and load.first_saved_mark().at >= ending.at
 }

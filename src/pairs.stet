@@ -29,7 +29,7 @@ pub fn paired_with(db: State, id: Text) -> List<(Text, Load)> {
 }
 
 fn are_halves(one: Load, other: Load) -> Bool {
-  (at, other_at) = (one.start().at, other.start().at)
+  (at, other_at) = (one.first_saved_mark().at, other.first_saved_mark().at)
   at - other_at < widest_pair
     and other_at - at < widest_pair
     and (only_mark(one), only_mark(other)) is (some(:loading), some(:arrival))

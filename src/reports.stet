@@ -101,7 +101,7 @@ export query log(_: User, db: State, shift_id: Text) -> List<LoadRow> {
 
   db.rows_of_shift(shift_id).map(((id, load)) => LoadRow {
     id,
-    at: load.first().at,
+    at: load.earliest_mark().at,
     truck: access.find_truck(db, load.truck_id).name,
     tonnes: load.tonnes,
     status: load.status(),

@@ -100,9 +100,8 @@ pub fn State.load_on_road(self, truck_id: Str) -> (Text, Load)? {
   @loads.find(it => it.on_road, truck_id)
 }
 
-// The loads whose last line is a loading or a delivery by two marks, saved from then on. Newest
-// first.
-pub fn State.marked_since(self, since: Moment) -> List<(Text, Load)> {
+// The loads whose last line could be called a wrong tap, and was saved from then on. Newest first.
+pub fn State.loads_to_own_up_to(self, since: Moment) -> List<(Text, Load)> {
   claim every row in result {
     @loads.row(row.0) == row.1 and row.1.latest.saved_at() >= since
   }
@@ -172,7 +171,7 @@ fn State.loads_last_placed(self, truck_id: Text, from: Int, to: Int) -> List<(Te
 }
 
 // A truck's loads that have a mark from then on, apart from any before the clock was set back.
-pub fn State.loads_marked_since(self, truck_id: Str, since: Moment) -> List<(Text, Load)> {
+pub fn State.loads_of_truck_since(self, truck_id: Str, since: Moment) -> List<(Text, Load)> {
   claim every row in result { @loads.row(row.0) == row.1 and row.1.truck_id == truck_id }
 
   (_, last) = @last_marked_load(truck_id) else return []
@@ -401,7 +400,7 @@ fn State.is_at_work(self, load: Load) -> Bool {
 fn State.began_at_work(self, load: Load) -> Bool {
   ending = @shifts.get(load.shift_id)?.ending
   not load.began_parked
-    and (load.start().step is not :tipped(_) | :tipped_unloaded(_)
+    and (load.first_saved_mark().step is not :tipped(_) | :tipped_unloaded(_)
       or ending is not some(end)
-      or load.start().at < end.at)
+      or load.first_saved_mark().at < end.at)
 }
