@@ -1,5 +1,4 @@
 // A load, as it's saved: one trip by one truck, and all that has happened to it.
-import server/store
 import ../share/steps { Status, Step }
 import ./shift { minutes_between }
 import ./truck { Payload }
@@ -16,9 +15,7 @@ pub data Load {
   shift_id: Text,
   tonnes: Payload,
   began_parked: Bool = false,  // Whether its truck was parked when it was first marked.
-  // How far the server's clock had been set back behind this truck's marks. It's added to the
-  // load's times to put it in order, so that a new load is still the last.
-  set_back_ms: Size = 0,
+  set_back_ms: Size = 0,       // This keeps its truck's loads in order. See ./state/load_order.
   earlier: List<Entry> = [],
   latest: Entry,
   noted: List<Entry> = [],  // Kept marks that came after `latest`, and left the state as it was.
@@ -143,11 +140,6 @@ pub fn Load.marks(self) -> List<Entry> {
   marks
 }
 
-// A truck's loads are in this order, and then in that of their ids.
-pub fn Load.place(self) -> Int { @earliest_mark().at.ms() + @set_back_ms }
-
-pub fn Load.last_place(self) -> Int { @last_marked_at().ms() + @set_back_ms }
-
 pub fn Load.last_marked_at(self) -> Moment {
   // A load arrives only once, so these say that it's the later of its start and its arrival.
   claim result >= @lines()[0].at
@@ -215,31 +207,3 @@ pub fn Load.followed_by(self, entry: Entry) -> Load {
 }
 
 pub fn Load.noting(self, mark: Entry) -> Load { Load { ..self, noted: @noted + [mark] } }
-
-pub data LoadIndexes {
-  shift: store.Index<Text>,
-  first_marked: store.Index<(Text, Int)>,   // by truck
-  last_marked: store.Index<(Text, Int)>,    // by truck
-  trip_ended: store.Index<(Text, Moment)>,  // by truck, unless it began parked
-  on_road: store.Index<Text>,               // by truck
-  marked: store.Index<Moment>,              // if its last line could be called a wrong tap
-  queried: store.Index<Moment>,
-  ruled: store.Index<Moment>,
-}
-
-pub LoadIndexes is store.Indexes<Text, Load> {
-  fn add_keys(edit self, _id: Text, load: Load) {
-    @shift.add(load.shift_id)
-    @first_marked.add((load.truck_id, load.place()))
-    @last_marked.add((load.truck_id, load.last_place()))
-    if load.trip_end() is some(end) and not load.began_parked {
-      @trip_ended.add((load.truck_id, end.saved_at()))
-    }
-
-    // The key is unique, so the store refuses a second load on the road for one truck.
-    if load.status() is :on_road { @on_road.add_unique(load.truck_id) }
-    if load.latest.step is :loaded | :tipped(_) | :joined(_) { @marked.add(load.latest.saved_at()) }
-    if load.status() is :queried { @queried.add(load.latest.saved_at()) }
-    if load.latest.step is :settled(_, _) | :voided(_) { @ruled.add(load.latest.at) }
-  }
-}

@@ -285,7 +285,7 @@ pub fn start_load(
   mark: Entry,
 ) -> Receipt {
   Truck { payload, is_parked, .. } = access.find_truck(db, truck_id)
-  set_back_ms = set_back_for(db, truck_id, mark)
+  set_back_ms = db.set_back_for(truck_id, mark)
   if mark.step is :loaded and db.load_on_road(truck_id) is some((earlier_id, earlier)) {
     db.loads.put(earlier_id, earlier.followed_by(Entry { ..mark, step: :loaded_again }))
   }
@@ -302,13 +302,6 @@ pub fn start_load(
 
   db.loads.insert(id, load)
   receipt(db, id, mark, is_new: true)
-}
-
-// A tap that wasn't kept comes after the truck's other loads, even if the clock has been set back.
-fn set_back_for(db: State, truck_id: Str, mark: Entry) -> Size {
-  (_, last) = db.last_marked_load(truck_id) else return 0
-  if mark.got_through is not none { return last.set_back_ms }
-  max(last.set_back_ms, last.last_place() - mark.at.ms())
 }
 
 fn entry(tx: Tx, step: Step) -> Entry { Entry { step, by: tx.user_id, at: tx.now } }

@@ -4,12 +4,10 @@ import tasks
 import server/scenarios { anonymous, kill, move_clock, start, wait }
 import ./helpers/crew { id_of, invited }
 import ./helpers/quarry { open_quarry, ruling }
-import ./board
 import ./fleet { TruckDetails }
 import ./loads
 import ./main { play }
 import ./people
-import ./rulings
 import ./shifts
 
 test "a load is delivered by the loader's mark and then a tipping point's" with scenarios {
@@ -275,19 +273,5 @@ test "an arrival isn't taken for the last one because the clock has been set bac
     tap = Server.marks.arrived_unloaded(quarry.t1, load, :crusher)
     expect quarry.cy.send(tap).is_new
     expect not quarry.cy.send(tap).is_new
-  })
-}
-
-test "a truck's loads keep their order when the server's clock is set back" with scenarios {
-  play(() => {
-    quarry = open_quarry()
-    first = quarry.load(quarry.t1)
-    wait(20m)
-    second = quarry.load(quarry.t1, after: first)
-    quarry.fran.send(ruling(quarry, second, :crusher, "I saw it tip"))
-    move_clock(-30m)
-    third = quarry.crush_unloaded(quarry.t1, after: second)
-    expect quarry.cy.send(Server.board.current())?.trucks[0].latest_load == third
-    expect quarry.fran.send(Server.rulings.evidence(third)).paired.map(it => it.id) == [second]
   })
 }

@@ -43,14 +43,3 @@ test "a kept tap is a repeat for exactly two minutes" {
   for gap in [2m, -2m] { expect not is_repeat(marks, crusher, noon + gap) }
   expect not is_repeat(marks, :face, noon)
 }
-
-test "of loads whose newest marks tie, the one that was saved later is the truck's latest" {
-  var db =
-    with_queries([:tipped_unloaded(:crusher), :loaded_late(:parked), :tipped_unloaded(:crusher)])
-  expect db.latest_load("t1")?.0 == "2" and db.latest_load("t2") is none
-
-  // A load that's saved later still doesn't pass them with an older mark.
-  latest = Entry { step: :loaded_late(:later_mark), by: "ann", at: noon - 1ms }
-  db.loads.insert("3", Load { truck_id: "t1", shift_id: "day", tonnes: 40, latest })
-  expect db.latest_load("t1")?.0 == "2"
-}

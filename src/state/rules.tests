@@ -1,9 +1,7 @@
 // These tests break each rule in `State.rules` on purpose. The mutations never do, so nothing else
 // would notice if a rule were weakened or removed.
-import ../share/steps { Step }
-import ./helpers/quarry { day_plan }
-import ./load { Entry }
-import ./shift { Ending }
+import ../helpers/quarry { day_plan }
+import ../shift { Ending }
 
 fn sample_state() -> State {
   var sample = State {}

@@ -1,15 +1,13 @@
 // The rules about how a load may change, which `State.rules` applies to every one that does. `was`
-// is none for a new load, and `now` for one that's removed. The mutations don't call these, so that
-// one slip can't be in both.
-import ../share/roles { Role }
-import ../share/steps { Step }
-import ./load { Entry, Load }
+// is none for a new load, and `now` for one that's removed. They're private so that the mutations
+// can't call them, or one slip could be in both.
+part of state
 
 // The line that a change has added.
-pub fn last_line(load: Load) -> Entry { load.noted.last() else load.latest }
+fn last_line(load: Load) -> Entry { load.noted.last() else load.latest }
 
 // A change adds one line to the history, in the caller's name, and touches nothing else.
-pub fn only_adds_a_line(was: Load?, now: Load?, caller: Str, at: Moment) -> Bool {
+fn only_adds_a_line(was: Load?, now: Load?, caller: Str, at: Moment) -> Bool {
   load = now else return false
   line = last_line(load)
   if line.by != caller or line.saved_at() != at { return false }
@@ -27,7 +25,7 @@ pub fn only_adds_a_line(was: Load?, now: Load?, caller: Str, at: Moment) -> Bool
     and load.earlier == previous.earlier + [previous.latest] + previous.noted
 }
 
-pub fn is_in_order(was: Load?, now: Load?) -> Bool {
+fn is_in_order(was: Load?, now: Load?) -> Bool {
   load = now else return true
   line = last_line(load)
   is_kept = line.got_through is not none
@@ -69,7 +67,7 @@ fn is_missing_mark(load: Load, step: Step) -> Bool {
       or (step.is_arrival() and is_out and not is_in))
 }
 
-pub table is_own_station(role: Role, step: Step) -> Bool {
+table is_own_station(role: Role, step: Step) -> Bool {
   :loader                           | :loaded or :loaded_again or :loaded_late(_) or :joined(_) => true
   :crusher                          | :tipped(:crusher) or :tipped_unloaded(:crusher) => true
   :stockpile                        | :tipped(:stockpile) or :tipped_unloaded(:stockpile) => true
@@ -80,7 +78,7 @@ pub table is_own_station(role: Role, step: Step) -> Bool {
 
 // These are the harms that the rules above are there to prevent, put without them: tonnes that are
 // counted on one station's word, or a load that's written off behind the foreman's back.
-pub fn has_two_marks_or_a_foreman(was: Load?, now: Load?, role: Role) -> Bool {
+fn has_two_marks_or_a_foreman(was: Load?, now: Load?, role: Role) -> Bool {
   if role is :foreman { return now?.latest.step.reason() is not none }
   load = now else return false
   if was?.latest == load.latest { return true }  // Its state is as it was.
@@ -95,6 +93,48 @@ pub fn has_two_marks_or_a_foreman(was: Load?, now: Load?, role: Role) -> Bool {
   }
 }
 
-pub fn leaves_rulings_standing(was: Load?, now: Load?, role: Role) -> Bool {
+fn leaves_rulings_standing(was: Load?, now: Load?, role: Role) -> Bool {
   role is :foreman or was?.latest.step.reason() is none or now?.latest == was?.latest
+}
+
+// A new load weighs its truck's payload, and is in a shift that was running or had just ended.
+fn starts_with_payload_and_shift(db: State, was: Load?, now: Load?) -> Bool {
+  if was is not none { return true }
+  load = now else return false
+  truck = db.trucks.get(load.truck_id) else return false
+  shift = db.shifts.get(load.shift_id) else return false
+  if load.tonnes != truck.payload or load.began_parked != truck.is_parked { return false }
+  (at, is_kept) = (load.latest.at, load.latest.got_through is not none)
+  if is_kept and at < shift.started_at { return false }
+  ending = shift.ending else return true
+  if is_kept {
+    return at - ending.at < if load.latest.step.is_loading() { 0s } else { 1h }
+  }
+
+  db.running_shift() is none and db.latest_shift()?.0 == load.shift_id and at - ending.at < 1h
+}
+
+// This judges a new load, by its truck and its shift as they are now.
+fn starts_as_query_if_parked_or_between_shifts(db: State, was: Load?, now: Load?) -> Bool {
+  if was is not none { return true }
+  load = now else return false
+  if load.status() is :queried { return true }
+  if db.trucks.get(load.truck_id)?.is_parked != false { return false }
+  shift = db.shifts.get(load.shift_id) else return false
+  ending = shift.ending else return true
+  load.latest.got_through is not none and load.latest.at < ending.at  // It was running then.
+}
+
+// This judges a later change to a load, by what it saved of how it started.
+fn leaves_such_queries_to_a_foreman(db: State, was: Load?, now: Load?, role: Role) -> Bool {
+  load = was else return true
+  stops_being_a_query = load.status() is :queried and now?.status() != Status.queried
+  if role is :foreman or not stops_being_a_query { return true }
+
+  // Between shifts, only an arrival can start a load.
+  first = load.first_saved_mark()
+  began_between_shifts = first.step is :tipped(_) | :tipped_unloaded(_)
+    and db.shifts.get(load.shift_id)?.ending is some(ending)
+    and first.at >= ending.at
+  not load.began_parked and not began_between_shifts
 }

@@ -1,6 +1,5 @@
-// The rules overlap on purpose, so in state.tests one could be weakened while another still refused
+// The rules overlap on purpose, so in rules.tests one could be weakened while another still refused
 // the change. These try each by itself, on every step.
-import ./load { Entry }
 
 const all_steps: List<Step> = [
   :loaded, :tipped(:crusher), :tipped(:stockpile), :tipped_unloaded(:crusher),
