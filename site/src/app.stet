@@ -1,29 +1,31 @@
-// The page. Each screen is a view with an address. To add one, write it in a file of its own and
-// import that file here.
+// The page. Each screen is a view with an address, in a file that's imported here.
 import calls { CallError }
-import site
 import ./layout { Layout }
+import ./sign_in { SignInForm }
+
+// The screens.
 import ./account_screen
 import ./board_screen
-import ./fleet_screen
 import ./crew_screen
-import ./keeping
+import ./fleet_screen
 import ./load_screen
-import ./tap_notice
 import ./queries
 import ./report_screen
 import ./reports_screen
 import ./reset_screens
-import ./sending
 import ./shift_screen
-import ./sign_in { SignInForm }
 
-// The page's settings, which an ordinary app leaves as they are.
-const config = site.Config {}
+// Its task sends the kept taps, on every screen.
+import ./sending
+
+// These are only for the claim below, which has to be in this file to cover the whole page.
+import ./first_try
+import ./keeping
+import ./tap_notice
 
 // A tap leaves the device only by its first try, by being sent later, or by being dismissed.
 claim never uses keeping.forget except [
-  sending.try_at_once,
+  first_try.try_at_once,
   sending.send_waiting,
   tap_notice.dismiss,
 ]

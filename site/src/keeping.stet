@@ -24,6 +24,9 @@ pub data Tap {
 
 pub Tap is Json { is_saved = true }
 
+// A tap that has had no answer in this long is kept.
+pub const patience = 10s
+
 const prefix = "tap/"
 
 pub var taps = stored_taps()

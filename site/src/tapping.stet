@@ -1,15 +1,15 @@
 // What happens when an operator taps a truck:
 // 1. ./tap_questions asks first, if the tap is an unusual one.
 // 2. ./keeping stores it on the device.
-// 3. ./sending tries it at once, or sends it later if it has to be kept.
+// 3. ./first_try sends it at once. If it has to be kept instead, ./sending sends it later.
 // 4. ./strip says how it went, and ./tap_notice names it if it didn't mark its truck.
 import calls
 import uuid
 import ../../share/roles { Role }
 import ../../share/steps { Station }
 import ../../src/board { TruckLine }
+import ./first_try
 import ./keeping { Tap }
-import ./sending
 import ./tap_notice
 import ./tap_questions
 
@@ -43,6 +43,6 @@ pub fn tap(take truck: TruckLine, station: Station) {
     return await sleep(500ms)  // The button stays busy, so that a double press is one tap.
   }
 
-  sending.try_at_once(truck, station, id, is_stored)
-  await until not sending.try_at_once.running_for(id)
+  first_try.try_at_once(truck, station, id, is_stored)
+  await until not first_try.try_at_once.running_for(id)
 }

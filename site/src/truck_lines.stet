@@ -4,8 +4,8 @@ import ../../share/roles { Role }
 import ../../share/steps { Station }
 import ../../src/board { Board, Trip, TruckLine }
 import ../../src/loads { ShownEntry }
+import ./first_try
 import ./keeping
-import ./sending
 import ./strip { Strip }
 import ./tapping
 
@@ -93,7 +93,7 @@ view MarkButton(truck: TruckLine, station: Station, can_start_load: Bool) {
 // replaces the button.
 view TapButton(truck: TruckLine, station: Station, children: view(), ...button) {
   <button
-    key={sending.unanswered_by_truck.get(truck.id) else 0}
+    key={first_try.unanswered_by_truck.get(truck.id) else 0}
     on.click={await tapping.tap(truck, station)}
     ...
   >
