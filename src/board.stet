@@ -8,6 +8,7 @@ import ./load { Load }
 import ./load_specs { arrivals_go_to }
 import ./loads { Queries, ShownEntry, ShownLoad }
 import ./marks
+import ./new_loads
 import ./shift { Shift, minutes_between }
 import ./shifts { ShownEnding, ShownShift }
 import ./state { State }
@@ -84,7 +85,7 @@ export query current(_: User, db: State, now: Now) -> Board? {
     figures: figures(db, shift_id, shift, now),
     trucks,
     parked,
-    takes_unloaded: marks.shift_for_arrivals(db, now) is not none,
+    takes_unloaded: new_loads.shift_for_arrival_now(db, now) is not none,
     queries: loads.newest_queries(db, limit: 4),
     rulings: loads.newest_rulings(db, since: shift.started_at, limit: 3),
     as_of: now - Duration.from_ms(now.ms().floor_mod(60_000)),

@@ -8,9 +8,10 @@ import ../share/steps { Station, Step }
 import ./access
 import ./load { Entry, Load }
 import ./load_specs { is_remembered, is_unused, works_at }
-import ./marks
 import ./matching
+import ./new_loads
 import ./state { State }
+import ./tap_ids
 
 // The device makes up `id`, and sends the same one with each try.
 pub data KeptTap { id: Uuid, truck_id: Text, station: Station, waited: time.Milliseconds }
@@ -79,9 +80,9 @@ export mutation send(edit db: State, edit tx: Tx, tap: KeptTap) -> Answer {
   }
 
   at = tx.now - max(tap.waited, 0s)
-  if db.taps.has((tx.user_id, tap.id)) { return Answer { at, fate: :marked } }
+  if tap_ids.has_taken_effect(db, tx, tap.id) { return Answer { at, fate: :marked } }
   fate = place(edit db, edit tx, tap, at)
-  if fate is :marked { db.taps.insert((tx.user_id, tap.id), tx.now) }
+  if fate is :marked { tap_ids.remember(edit db, tx, tap.id) }
   Answer { at, fate }
 }
 
@@ -89,7 +90,7 @@ fn place(edit db: State, edit tx: Tx, tap: KeptTap, at: Moment) -> Fate {
   if tx.now - at >= longest_wait { return :refused(:too_old) }
   if not access.works_at(tx, tap.station) { return :refused(:other_station) }
   truck = db.trucks.get(tap.truck_id) else return :refused(:no_such_truck)
-  shift_id = shift_at(db, tap.station, at)
+  shift_id = new_loads.shift_for_kept_tap(db, tap.station, at)
   if tap.station is :face and shift_id is none { return :refused(:no_shift) }
 
   nearby = matching.marks_near(db, tap.truck_id, at)
@@ -115,14 +116,6 @@ fn place(edit db: State, edit tx: Tx, tap: KeptTap, at: Moment) -> Fate {
   }
 
   its_shift = shift_id else return :refused(:no_shift)
-  _ = marks.start_load(edit db, edit tx, tap.truck_id, its_shift, Entry { ..mark, step })
+  _ = new_loads.start(edit db, edit tx, tap.truck_id, its_shift, Entry { ..mark, step })
   :marked
-}
-
-// The shift that would have taken a new load from this station at that time.
-fn shift_at(db: State, station: Station, at: Moment) -> Text? {
-  (id, shift) = try db.last_shift_begun_by(at)
-  ending = shift.ending else return id
-  grace = if station is :face { 0s } else { marks.time_after_a_shift }
-  if at - ending.at < grace { id } else { none }
 }

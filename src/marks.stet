@@ -3,8 +3,8 @@
 // Each call names the load that the operator's screen had for that truck. That's how two people's
 // taps for one departure or arrival are told from two trips, however late either comes.
 //
-// A tap that gets no answer is kept, and sent again to ./kept_taps. It has the same `tap_id` both
-// ways, so that only one of them takes effect.
+// A tap that gets no answer is kept, and sent again to ./kept_taps. ./tap_ids says how it still
+// takes effect only once, and why `tap_id` is optional.
 import calls
 import uuid { Uuid }
 import server/backend { Now, Tx, User }
@@ -17,7 +17,9 @@ import ./load_specs {
   arrivals_go_to, has_added_line, has_started, is_remembered, is_unused, is_up_to_date, line,
   may_own_up, takes_loads, works_at,
 }
+import ./new_loads
 import ./state { State }
+import ./tap_ids
 import ./truck { Truck }
 
 // The answer to a tap. If someone had already marked it, `is_new` is false, nothing was saved, and
@@ -25,7 +27,6 @@ import ./truck { Truck }
 pub data Receipt { load_id: Text, is_new: Bool, step: Step, by: Text, at: Moment }
 
 pub const time_to_own_up = 5m
-pub const time_after_a_shift = 1h
 
 // `last_seen` is the truck's latest load on the loader's screen, if it had any.
 export mutation loaded(
@@ -84,7 +85,7 @@ export mutation loaded(
   claim if not is_added { identical(db, before) }
 
   access.check_station(tx, :loader)
-  check_unused(db, tx, tap_id)
+  tap_ids.check_unused(db, tx, tap_id)
   truck = access.find_truck(db, truck_id)
   if db.latest_load(truck_id) is some((id, latest)) and id != last_seen {
     if latest.status() is :on_road { return receipt(db, id, latest.latest, is_new: false) }
@@ -96,8 +97,10 @@ export mutation loaded(
   }
 
   (shift_id, _) = db.running_shift() else fail no_shift()
-  remember(edit db, tx, tap_id)
-  start_load(edit db, edit tx, truck_id, shift_id, entry(tx, :loaded))
+  tap_ids.remember(edit db, tx, tap_id)
+  mark = entry(tx, :loaded)
+  load_id = new_loads.start(edit db, edit tx, truck_id, shift_id, mark)
+  receipt(db, load_id, mark, is_new: true)
 }
 
 export mutation arrived(
@@ -132,13 +135,13 @@ export mutation arrived(
   }
 
   access.check_station(tx, access.operator_of(point))
-  check_unused(db, tx, tap_id)
+  tap_ids.check_unused(db, tx, tap_id)
   load = access.find_load(db, load_id)
   match load.status() {
     :on_road => {
       tipped = load.followed_by(entry(tx, :tipped(point)))
       db.loads.put(load_id, tipped)
-      remember(edit db, tx, tap_id)
+      tap_ids.remember(edit db, tx, tap_id)
       receipt(db, load_id, tipped.latest, is_new: true)
     }
     :delivered => receipt(db, load_id, load.outcome(), is_new: false)
@@ -199,16 +202,18 @@ export mutation arrived_unloaded(
   claim if not is_added { identical(db, before) }
 
   access.check_station(tx, access.operator_of(point))
-  check_unused(db, tx, tap_id)
+  tap_ids.check_unused(db, tx, tap_id)
   truck = access.find_truck(db, truck_id)
   if db.latest_load(truck_id) is some((id, latest)) {
     if latest.fresh_arrival(tx.now) is some(mark) { return receipt(db, id, mark, is_new: false) }
     if id != last_seen or latest.status() is :on_road { fail screen_is_behind(truck) }
   }
 
-  shift_id = shift_for_arrivals(db, tx.now) else fail no_shift()
-  remember(edit db, tx, tap_id)
-  start_load(edit db, edit tx, truck_id, shift_id, entry(tx, :tipped_unloaded(point)))
+  shift_id = new_loads.shift_for_arrival_now(db, tx.now) else fail no_shift()
+  tap_ids.remember(edit db, tx, tap_id)
+  mark = entry(tx, :tipped_unloaded(point))
+  load_id = new_loads.start(edit db, edit tx, truck_id, shift_id, mark)
+  receipt(db, load_id, mark, is_new: true)
 }
 
 pub data OwnMark { key load_id: Text, truck: Text, step: Step, at: Moment }
@@ -257,51 +262,6 @@ export mutation wrong_truck(edit db: State, edit tx: Tx, load_id: Text) {
   }
 
   db.loads.put(load_id, load.followed_by(entry(tx, :mistapped)))
-}
-
-fn check_unused(db: State, tx: Tx, tap_id: Uuid?) {
-  if tap_id is some(id) and db.taps.has((tx.user_id, id)) {
-    fail calls.invalid("That tap has already got through.")
-  }
-}
-
-fn remember(edit db: State, tx: Tx, tap_id: Uuid?) {
-  if tap_id is some(id) { db.taps.insert((tx.user_id, id), tx.now) }
-}
-
-// The shift that an arrival with no loading goes to. If there's none, it can't be marked.
-pub fn shift_for_arrivals(db: State, now: Moment) -> Text? {
-  if db.running_shift() is some((running, _)) { return running }
-  (id, last) = try db.latest_shift()
-  if now - (try last.ending).at < time_after_a_shift { id } else { none }
-}
-
-// A loading that goes on the road makes a query of the trip before, if that's still there.
-pub fn start_load(
-  edit db: State,
-  edit tx: Tx,
-  truck_id: Str,
-  shift_id: Str,
-  mark: Entry,
-) -> Receipt {
-  Truck { payload, is_parked, .. } = access.find_truck(db, truck_id)
-  set_back_ms = db.set_back_for(truck_id, mark)
-  if mark.step is :loaded and db.load_on_road(truck_id) is some((earlier_id, earlier)) {
-    db.loads.put(earlier_id, earlier.followed_by(Entry { ..mark, step: :loaded_again }))
-  }
-
-  id = tx.new_id()
-  load = Load {
-    truck_id,
-    shift_id,
-    tonnes: payload,
-    began_parked: is_parked,
-    set_back_ms,
-    latest: mark,
-  }
-
-  db.loads.insert(id, load)
-  receipt(db, id, mark, is_new: true)
 }
 
 fn entry(tx: Tx, step: Step) -> Entry { Entry { step, by: tx.user_id, at: tx.now } }

@@ -275,3 +275,13 @@ test "an arrival isn't taken for the last one because the clock has been set bac
     expect not quarry.cy.send(tap).is_new
   })
 }
+
+test "a tap with a signal goes to the running shift, even if the clock now says that it hasn't begun"
+    with scenarios {
+  play(() => {
+    quarry = open_quarry()
+    move_clock(-1h)
+    ids = [quarry.load(quarry.t1), quarry.crush_unloaded(quarry.t2)]
+    expect quarry.load_ids(quarry.day) == ids
+  })
+}
