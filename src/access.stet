@@ -3,25 +3,25 @@
 import calls
 import server/backend { Tx }
 import ../share/roles { Role }
-import ../share/steps { Station, TipPoint }
+import ../share/steps { Station }
 import ./load { Load }
 import ./shift { Shift }
 import ./state { State }
 import ./truck { Truck }
 
-pub table operator_of(point: TipPoint) -> Role {
-  :crusher   => :crusher
-  :stockpile => :stockpile
+pub table operator_of(station: Station) -> Role {
+  :face            => :loader
+  :tip(:crusher)   => :crusher
+  :tip(:stockpile) => :stockpile
 }
 
 pub fn works_at(tx: Tx, station: Station) -> Bool {
-  roles.with_rank(tx.role) == if station is :tip(point) { operator_of(point) } else { Role.loader }
+  roles.with_rank(tx.role) == operator_of(station)
 }
 
-pub fn check_station(tx: Tx, station: Role) {
-  role = roles.with_rank(tx.role)
-  if role == station { return }
-  operator = station.label.lower_ascii()
+pub fn check_station(tx: Tx, station: Station) {
+  if works_at(tx, station) { return }
+  (operator, role) = (operator_of(station).label.lower_ascii(), roles.with_rank(tx.role))
   fail calls.forbidden("That mark is for the {operator} operator, and your job is “{role.label}”.")
 }
 

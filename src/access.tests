@@ -3,6 +3,7 @@ import server/access_test { Customer }
 import server/request_search
 import server/scenarios { Reply, TestClient, anonymous, as_user, checkpoint }
 import server/two_worlds
+import ../share/steps { TipPoint }
 import ./helpers/crew { as_foreman, id_of, invited, mailed_code }
 import ./helpers/quarry { add_truck, day_plan }
 import ./account
@@ -149,7 +150,8 @@ fn set_up_crew(name: Str) -> Customer {
 // They make each of their marks, and each kind of ruling follows, so that the test has working
 // requests to copy.
 fn tipping_operator(name: Str, point: TipPoint, loader: TestClient) -> TestClient {
-  (foreman, (operator, _)) = (as_foreman(), invited("{point.name}-{name}", operator_of(point)))
+  (foreman, (operator, _)) =
+    (as_foreman(), invited("{point.name}-{name}", operator_of(:tip(point))))
   marked = add_truck(foreman, "{name} {Int(point)}a", 40)
   unmarked = add_truck(foreman, "{name} {Int(point)}b", 40)
   load_id = loader.send(Server.marks.loaded(marked, none)).load_id

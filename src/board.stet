@@ -9,10 +9,11 @@ import ./load_specs { arrivals_go_to }
 import ./loads { Queries, ShownEntry, ShownLoad }
 import ./marks
 import ./new_loads
-import ./shift { Shift, minutes_between }
+import ./shift { Shift }
 import ./shifts { ShownEnding, ShownShift }
 import ./state { State }
 import ./tally { Count, tonnes_of }
+import ./times { minutes_between }
 
 // `shift` is the one that's running, or else the last. `handover` is from the last one that ended.
 // A parked truck is in `trucks` too, for as long as it keeps its line.

@@ -1,9 +1,10 @@
 // A shift's delivered tonnes, by hour and by truck.
 import ./fleet
 import ./load { Load }
-import ./shift { Shift, minutes_between }
+import ./shift { Shift }
 import ./state { State }
 import ./tally { Count }
+import ./times { minutes_between }
 
 // `due` is this hour's share of the target. The planned hours are followed by one that
 // `is_overtime`, if anything was loaded after them.

@@ -1,6 +1,6 @@
 // A load, as it's saved: one trip by one truck, and all that has happened to it.
 import ../share/steps { Status, Step }
-import ./shift { minutes_between }
+import ./times { are_within, minutes_between }
 import ./truck { Payload }
 
 // One line of a load's history. Only a kept tap's has `got_through`.
@@ -195,11 +195,7 @@ pub fn Load.fresh_arrival(self, now: Moment) -> Entry? {
   }
 
   mark = try @standing_arrival()
-  if now - mark.at < shortest_round_trip and mark.at - now < shortest_round_trip {
-    mark
-  } else {
-    none
-  }
+  if are_within(shortest_round_trip, mark.at, now) { mark } else { none }
 }
 
 pub fn Load.followed_by(self, entry: Entry) -> Load {

@@ -84,7 +84,7 @@ export mutation loaded(
 
   claim if not is_added { identical(db, before) }
 
-  access.check_station(tx, :loader)
+  access.check_station(tx, :face)
   tap_ids.check_unused(db, tx, tap_id)
   truck = access.find_truck(db, truck_id)
   if db.latest_load(truck_id) is some((id, latest)) and id != last_seen {
@@ -134,7 +134,7 @@ export mutation arrived(
     identical(db, old db)
   }
 
-  access.check_station(tx, access.operator_of(point))
+  access.check_station(tx, :tip(point))
   tap_ids.check_unused(db, tx, tap_id)
   load = access.find_load(db, load_id)
   match load.status() {
@@ -201,7 +201,7 @@ export mutation arrived_unloaded(
 
   claim if not is_added { identical(db, before) }
 
-  access.check_station(tx, access.operator_of(point))
+  access.check_station(tx, :tip(point))
   tap_ids.check_unused(db, tx, tap_id)
   truck = access.find_truck(db, truck_id)
   if db.latest_load(truck_id) is some((id, latest)) {

@@ -3,6 +3,7 @@ import ./access
 import ./load { Load }
 import ./load_specs { are_a_pair, standing_marks }
 import ./state { State }
+import ./times { are_within }
 
 const widest_pair = 1h
 
@@ -29,19 +30,18 @@ pub fn paired_with(db: State, id: Text) -> List<(Text, Load)> {
 }
 
 fn are_halves(one: Load, other: Load) -> Bool {
-  (at, other_at) = (one.first_saved_mark().at, other.first_saved_mark().at)
-  at - other_at < widest_pair
-    and other_at - at < widest_pair
-    and (only_mark(one), only_mark(other)) is (some(:loading), some(:arrival))
+  are_within(widest_pair, one.first_saved_mark().at, other.first_saved_mark().at)
+    and (half_of(one), half_of(other)) is (some(:loading), some(:arrival))
       | (some(:arrival), some(:loading))
 }
 
-type Mark = loading | arrival
+// Which end's mark a load has, if it has only one.
+type Half = loading | arrival
 
 // This is none if the load has both marks, or neither. One that was called a wrong tap is no mark.
-fn only_mark(load: Load) -> Mark? {
-  claim (result == Mark.loading) == (standing_marks(load) == (true, false))
-  claim (result == Mark.arrival) == (standing_marks(load) == (false, true))
+fn half_of(load: Load) -> Half? {
+  claim (result == Half.loading) == (standing_marks(load) == (true, false))
+  claim (result == Half.arrival) == (standing_marks(load) == (false, true))
 
   marks = load.marks()
   is_out = marks.any(mark => mark.step.is_loading())

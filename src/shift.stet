@@ -1,5 +1,6 @@
 // A shift, as it's saved, and how much of its target is due.
 import server/store
+import ./times { minutes_between }
 
 pub type ShiftName = Text
   where not it.is_blank() and it.char_count() <= 30, "Enter a name of up to 30 characters."
@@ -73,16 +74,4 @@ pub proof fn waiting_never_helps(plan: Plan, sooner: Int, later: Int) {
   claim if sooner <= later {
     plan.tonnes_due_after(sooner) <= plan.tonnes_due_after(later)
   }
-}
-
-// Whole minutes, and never fewer than none, even if the server's clock has been set back.
-pub fn minutes_between(from: Moment, to: Moment) -> Int {
-  claim result >= 0
-  claim if to < from {
-    result == 0
-  } else {
-    result * 60_000 <= (to - from).ms() < (result + 1) * 60_000
-  }
-
-  max(0, (to - from) / 1m)
 }
