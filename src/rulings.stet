@@ -2,6 +2,7 @@
 import calls { Seen }
 import server/backend { Staff, Tx }
 import ../share/legible
+import ../share/pair_warnings
 import ../share/steps { Reason, Status, Step }
 import ./access
 import ./load { Entry, Load }
@@ -108,25 +109,13 @@ export mutation rule(
     message: "Something has happened to this load since you saw it. Look again before you decide.",
   )
 
-  paired = pairs.paired_with(db, load_id)
-  if verdict is not :void
-      and paired.any(((id, other)) => other.status() is :delivered and not despite.has(id)) {
+  if verdict is not :void and lacks_a_warning(db, load_id, despite, saved_with: Map()) {
     fail calls.invalid(
       "A load that may be this same trip has just been delivered. Look again before you decide."
     )
   }
 
   db.loads.put(load_id, ruled(load, tx, verdict, reason))
-}
-
-fn ruled(load: Load, tx: Tx, verdict: Verdict, reason: Reason) -> Load {
-  step: Step = match verdict {
-    :crusher => :settled(:crusher, reason)
-    :stockpile => :settled(:stockpile, reason)
-    :void => :voided(reason)
-  }
-
-  load.followed_by(Entry { step, by: tx.user_id, at: tx.now })
 }
 
 // One query of a list that a foreman was shown: how long its history was, and the loads that they
@@ -215,7 +204,7 @@ export mutation rule_on_several(
   changed = changed_since_listed(db, listed)
   if not changed.is_empty() { return :changed(changed) }
   if verdict is not :void {
-    unwarned = lacking_a_warning(db, listed)
+    unwarned = unwarned_loads(db, listed)
     if not unwarned.is_empty() { return :unwarned(unwarned) }
   }
 
@@ -254,7 +243,7 @@ fn changed_since_listed(db: State, listed: Map<Text, Listed>) -> List<Text> {
   changed
 }
 
-fn lacking_a_warning(db: State, listed: Map<Text, Listed>) -> List<Text> {
+fn unwarned_loads(db: State, listed: Map<Text, Listed>) -> List<Text> {
   claim succeeds == every id, _ in listed { db.loads.row(id) is not none }
   claim if succeeds {
     every id: Text {
@@ -263,15 +252,28 @@ fn lacking_a_warning(db: State, listed: Map<Text, Listed>) -> List<Text> {
     }
   }
 
-  var lacking = List<Text>()
+  var unwarned = List<Text>()
   for id, seen in listed {
-    // The other load of a pair counts if it's delivered already, or would be by this same save.
-    is_lacking = pairs.paired_with(db, id).any(((other_id, other)) => {
-      (other.status() is :delivered or listed.has(other_id)) and not seen.despite.has(other_id)
-    })
-
-    if is_lacking { lacking.push(id) }
+    if lacks_a_warning(db, id, seen.despite, saved_with: listed) { unwarned.push(id) }
   }
 
-  lacking
+  unwarned
+}
+
+// Whether delivering this load would count both of a pair whose other load isn't in `despite`.
+fn lacks_a_warning(db: State, id: Text, despite: [Text], saved_with: Map<Text, Listed>) -> Bool {
+  pairs.paired_with(db, id).any(((other_id, other)) => {
+    pair_warnings.other_would_count(other.status(), is_in_same_save: saved_with.has(other_id))
+      and not despite.has(other_id)
+  })
+}
+
+fn ruled(load: Load, tx: Tx, verdict: Verdict, reason: Reason) -> Load {
+  step: Step = match verdict {
+    :crusher => :settled(:crusher, reason)
+    :stockpile => :settled(:stockpile, reason)
+    :void => :voided(reason)
+  }
+
+  load.followed_by(Entry { step, by: tx.user_id, at: tx.now })
 }

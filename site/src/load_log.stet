@@ -8,7 +8,7 @@ import extra/data_table { DataTable }
 import ../../share/steps { Status }
 import ../../src/reports { LoadRow }
 import ../../src/shifts { ShownShift }
-import ./load_screen { StatusBadge }
+import ./status_badge { StatusBadge }
 
 pub view LoadLog(shift: ShownShift, loads: List<LoadRow>) {
   live columns = [

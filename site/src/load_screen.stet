@@ -1,10 +1,10 @@
 // One load and its history, from where a foreman can rule on it whatever its state.
-import ../../share/steps { Status }
 import ../../src/account
 import ../../src/loads
 import ./history { History }
 import ./layout { Shell }
 import ./ruling { RulingDialog }
+import ./status_badge { StatusBadge }
 import ./wording
 
 view LoadScreen(id: Text) at "/loads/{id}" in Shell {
@@ -31,10 +31,4 @@ view LoadScreen(id: Text) at "/loads/{id}" in Shell {
       <RulingDialog load_id={id} on.close={@is_ruling = false}/>
     }
   </main>
-}
-
-pub view StatusBadge(status: Status) {
-  <span class="badge" class.success={status is :delivered} class.warning={status is :queried}>
-    {status.label}
-  </span>
 }

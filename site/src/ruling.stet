@@ -4,9 +4,10 @@ import widgets/dialog
 import widgets/toasts
 import ../../src/loads { ShownLoad }
 import ../../src/rulings { NewReason, Verdict, Version }
+import ./counting_question
 import ./history { History }
 import ./layout { Field }
-import ./load_screen { StatusBadge }
+import ./status_badge { StatusBadge }
 import ./wording
 
 const usual_reasons = [
@@ -40,8 +41,8 @@ view RulingForm(load: ShownLoad, paired: List<ShownLoad>, on.close) {
   live decision = calls.deciding_on(Version { load_id: load.id, entries: load.history.size })
 
   fn rule(verdict: Verdict, reason: NewReason) {
-    counted = paired.filter(other => other.latest.step.status() is :delivered)
-    if verdict is not :void and not await is_another_trip(load, counted) { return }
+    counted = counting_question.counted_with(paired, saved_with: [])
+    if verdict is not :void and not await counting_question.ask_about_one(load, counted) { return }
     await Server.rulings.rule(@decision.seen, verdict, reason, counted.map(other => other.id))
     outcome = if verdict is :void { "voided" } else { "settled as delivered" }
     toasts.show("{load.truck}'s load is {outcome}.", kind: :success)
@@ -59,19 +60,6 @@ view RulingForm(load: ShownLoad, paired: List<ShownLoad>, on.close) {
       <button type="button" on.click={on.close()}>"Cancel"</button>
     </footer>
   </form>
-}
-
-// This asks only if a load that may be the same trip is already `counted`.
-fn is_another_trip(take load: ShownLoad, take counted: List<ShownLoad>) -> Bool {
-  if counted.is_empty() { return true }
-  titles = counted.map(other => wording.load_title(other)).join(" and ")
-  await dialog.confirm(
-    "Was this a separate trip?",
-    detail: "Already delivered: {titles}. If this was the same trip, its {wording.tonnes(load.tonnes)} would count twice.",
-    accept: "Yes, count this too",
-    decline: "No, go back",
-    is_destructive: true,
-  )
 }
 
 pub view PairedLoad(load: ShownLoad) {

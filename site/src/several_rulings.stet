@@ -1,10 +1,9 @@
 // The foreman's dialog for giving several queries one ruling.
 import widgets/dialog
 import widgets/toasts
-import ../../src/loads { ShownLoad }
 import ../../src/rulings { Evidence, Listed, NewReason, Verdict }
 import ../../src/tally { Count }
-import ./counting_question { CountingQuestion, Doubts }
+import ./counting_question { QuestionAboutSeveral }
 import ./ruling { PairedLoad, VerdictAndReason }
 import ./wording
 
@@ -19,10 +18,10 @@ pub view SeveralRulingsDialog(
   live total = Count { loads: listed.size, tonnes: listed.sum(it => it.load.tonnes) }
 
   fn rule(verdict: Verdict, reason: NewReason) {
-    if verdict is not :void and not await are_all_trips(listed) { return }
+    if verdict is not :void and not await counting_question.ask_about_several(listed) { return }
     @faults = []
     seen = Map.of(listed, item => {
-      despite = counted_with(item, listed).map(other => other.id)
+      despite = counting_question.counted_with(item.paired, listed).map(other => other.id)
       (item.load.id, Listed { entries: item.load.history.size, despite })
     })
 
@@ -84,40 +83,5 @@ pub view SeveralRulingsDialog(
       </footer>
     </form>
   </dialog.Dialog>
-  <CountingQuestion/>
-}
-
-// The loads that may be this one's trip, and that are delivered or would be by the same save.
-fn counted_with(item: Evidence, listed: [Evidence]) -> List<ShownLoad> {
-  item.paired.filter(other => is_delivered(other) or listed.any(it => it.load.id == other.id))
-}
-
-fn is_delivered(load: ShownLoad) -> Bool { load.latest.step.status() is :delivered }
-
-// This asks only if delivering them all would count a wrong tap, or both loads of a pair.
-fn are_all_trips(take listed: List<Evidence>) -> Bool {
-  (wrong_taps, pairs) = (wrong_tap_lines(listed), pair_lines(listed))
-  if wrong_taps.is_empty() and pairs.is_empty() { return true }
-  await counting_question.ask(Doubts { wrong_taps, pairs })
-}
-
-fn wrong_tap_lines(listed: [Evidence]) -> List<Text> {
-  listed.filter_map(item => {
-    owning_up = try item.load.history.first_where(line => line.step is :mistapped)
-    "{wording.load_title(item.load)} has a mark that {owning_up.by} called a wrong tap."
-  })
-}
-
-fn pair_lines(listed: [Evidence]) -> List<Text> {
-  var pairs = List<Text>()
-  for i, item in listed {
-    for other in counted_with(item, listed) {
-      if listed[..i].any(it => it.load.id == other.id) { continue }  // It has been named.
-      state = if is_delivered(other) { "already delivered" } else { "also ticked" }
-      (title, other_title) = (wording.load_title(item.load), wording.load_title(other))
-      pairs.push("{title} may be the same trip as {other_title}, which is {state}.")
-    }
-  }
-
-  pairs
+  <QuestionAboutSeveral/>
 }
