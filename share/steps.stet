@@ -17,8 +17,8 @@ pub table Status | label: Str {
 pub type Reason = Text
   where not it.is_blank() and it.char_count() <= 200, "Give a reason, in up to 200 characters."
 
-// What had become of a truck by the time that a kept loading got through.
-pub type Doubt = later_mark | parked
+// Why a kept loading couldn't go on the road: what had become of its truck when it got through.
+pub type Obstacle = later_mark | parked
 
 pub type Step =
   | loaded
@@ -28,8 +28,8 @@ pub type Step =
   | mistapped                  // Whoever made the last mark says that it was the wrong truck.
   | settled(TipPoint, Reason)
   | voided(Reason)
-  | loaded_late(Doubt)  // A kept loading that couldn't go on the road.
-  | joined(TipPoint)    // A kept loading, for the arrival that had been marked there.
+  | loaded_late(Obstacle)  // A kept loading that couldn't go on the road.
+  | joined(TipPoint)       // A kept loading, for the arrival that had been marked there.
 
 pub table Step.status(self) -> Status {
   :loaded                                    => :on_road

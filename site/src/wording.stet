@@ -1,6 +1,6 @@
 // How the page words the things that several screens show.
 import locale
-import ../../share/steps { Doubt }
+import ../../share/steps { Obstacle }
 import ../../src/loads { ShownEntry, ShownLoad }
 import ../../src/shifts { ShownShift }
 import ../../src/tally { Count }
@@ -37,7 +37,7 @@ pub fn query(load: ShownLoad) -> Text {
   match step {
     :loaded_again => "Loaded again at {locale.moment_time(at)}, with no arrival marked."
     :tipped_unloaded(point) => "Tipped at the {point.name}, with no loading marked."
-    :loaded_late(doubt) => "Marked out with no signal, and {doubt_words(doubt)}."
+    :loaded_late(obstacle) => "Marked out with no signal, and {obstacle_words(obstacle)}."
     else => "{by} says that it was the wrong truck."
   }
 }
@@ -49,14 +49,14 @@ pub fn entry(line: ShownEntry) -> Text {
     :tipped_unloaded(point) =>
       "{line.by} marked it arriving at the {point.name}, with no loading marked"
     :loaded_again => "{line.by} loaded the truck again, with no arrival marked"
-    :loaded_late(doubt) => "{line.by} marked it leaving the face, but {doubt_words(doubt)}"
+    :loaded_late(obstacle) => "{line.by} marked it leaving the face, but {obstacle_words(obstacle)}"
     :mistapped => "{line.by} said that it was the wrong truck"
     :settled(point, _) => "{line.by} settled it as delivered to the {point.name}"
     :voided(_) => "{line.by} voided it"
   }
 }
 
-table doubt_words(doubt: Doubt) -> Str {
+table obstacle_words(obstacle: Obstacle) -> Str {
   :later_mark => "the truck had a later mark when the tap got through"
   :parked     => "the truck was parked when the tap got through"
 }
