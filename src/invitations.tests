@@ -8,7 +8,6 @@ import ./helpers/quarry { open_quarry }
 import ./account
 import ./loads
 import ./main { play }
-import ./people
 import ./reset
 
 // What README.md gives for a local network.

@@ -89,17 +89,17 @@ view AccountButton(person: Person) {
   }
 }
 
-// An invitation that couldn't be mailed.
-data ByHand { name: Text, link: Text }
+// The link of an invitation that couldn't be mailed.
+data LinkToPass { name: Text, link: Text }
 
 view InvitationForm(everyone: List<Person>) {
-  var by_hand: ByHand? = none
+  var to_pass: LinkToPass? = none
 
   fn invite(name: UserName, email: Text, role: Role) {
-    @by_hand = none
+    @to_pass = none
     if await Server.people.can_mail() { return await Server.people.invite(name, email, role) }
     code = await Server.people.invite_by_hand(name, email, role)
-    @by_hand = ByHand { name, link: "{window.location.origin}/reset#{code}" }
+    @to_pass = LinkToPass { name, link: "{window.location.origin}/reset#{code}" }
   }
 
   <form
@@ -125,7 +125,7 @@ view InvitationForm(everyone: List<Person>) {
     </div>
     <footer><button class="primary">"Invite"</button></footer>
     <div role="status">
-      if @by_hand is some(shown) and everyone.any(it => it.is_invited and it.name == shown.name) {
+      if @to_pass is some(shown) and everyone.any(it => it.is_invited and it.name == shown.name) {
         // The focus brings it onto the screen.
         <div class="invitation alert" tabindex="-1" autofocus>
           <p>

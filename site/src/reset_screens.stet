@@ -29,7 +29,7 @@ view ForgotPassword() at "/forgot-password" in Layout {
   </main>
 }
 
-// The mailed link is /reset#CODE. Opening a second one in the same tab changes only the code.
+// A link is /reset#CODE. Opening a second one in the same tab changes only the code.
 view ChoosePassword() at "/reset" in Layout {
   var is_set = false
 
