@@ -129,11 +129,11 @@ spec fn is_as_listed(db: State, id: Text, seen: Listed) -> Bool {
   db.loads.row(id) is some(load) and load.status() is :queried and load.lines().size == seen.entries
 }
 
-spec fn has_each_warning(db: State, listed: Map<Text, Listed>, id: Text, seen: Listed) -> Bool {
+spec fn has_each_warning(db: State, listed: Map<Text, Listed>, id: Text, despite: [Text]) -> Bool {
   every other: Text {
     if are_a_pair(db, id, other)
         and (listed.has(other) or db.loads.row(other)?.status() == Status.delivered) {
-      seen.despite.has(other)
+      despite.has(other)
     }
   }
 }
@@ -155,7 +155,7 @@ export mutation rule_on_several(
   claim is_saved
     == (not listed.is_empty() and every id, seen in listed {
       is_as_listed(before, id, seen)
-        and (verdict is :void or has_each_warning(before, listed, id, seen))
+        and (verdict is :void or has_each_warning(before, listed, id, seen.despite))
     })
 
   // All of its loads gain the one ruling, or none does, and nothing else changes.
@@ -248,12 +248,19 @@ fn unwarned_loads(db: State, listed: Map<Text, Listed>) -> List<Text> {
   claim if succeeds {
     every id: Text {
       result.has(id)
-        == (listed.get(id) is some(seen) and not has_each_warning(db, listed, id, seen))
+        == (listed.get(id) is some(seen) and not has_each_warning(db, listed, id, seen.despite))
     }
   }
 
   var unwarned = List<Text>()
   for id, seen in listed {
+    invariant every other: Text {
+      unwarned.has(other)
+        == (listed.get(other) is some(it)
+          and not _rest.has(other)
+          and not has_each_warning(db, listed, other, it.despite))
+    }
+
     if lacks_a_warning(db, id, seen.despite, saved_with: listed) { unwarned.push(id) }
   }
 
@@ -262,6 +269,9 @@ fn unwarned_loads(db: State, listed: Map<Text, Listed>) -> List<Text> {
 
 // Whether delivering this load would count both of a pair whose other load isn't in `despite`.
 fn lacks_a_warning(db: State, id: Text, despite: [Text], saved_with: Map<Text, Listed>) -> Bool {
+  claim succeeds == (db.loads.row(id) is not none)
+  claim if succeeds { result == not has_each_warning(db, saved_with, id, despite) }
+
   pairs.paired_with(db, id).any(((other_id, other)) => {
     pair_warnings.other_would_count(other.status(), is_in_same_save: saved_with.has(other_id))
       and not despite.has(other_id)
