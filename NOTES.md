@@ -129,8 +129,8 @@ A *repeat* adds nothing, and its maker is told so. A wrong tap doesn't make anot
 
 ### The board
 - Trucks are in the order of their names, so that none moves under a thumb, and no message moves or
-  covers a line. Lines move only when the foreman adds, parks, unparks or renames a truck, or a
-  parked one leaves.
+  covers a line. During a shift they move only when the foreman adds, parks, unparks or renames a
+  truck, or a parked one leaves.
 - A truck's loads are in the order of their first marks. Its line shows the one that's on the road,
   or else the one with its newest mark. At a tie, the load that was saved later comes later.
 - A truck is overdue once it has been on the road for more whole minutes than its shift's haul time.

@@ -1,7 +1,7 @@
 // Scenes that read the board back. In `open_quarry`, T1 carries 40 tonnes, T2 25 and T3 7, the
 // target is 2 tonnes a minute, and a truck is overdue after 10 minutes.
 import calls { Edit }
-import test_tabs { BrowserTab, css }
+import test_tabs { css }
 import server/scenarios { becomes_true, wait }
 import ./helpers/board_screen { big_figures, trips }
 import ./helpers/crew { as_foreman, invited }

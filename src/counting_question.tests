@@ -1,7 +1,7 @@
 // Scenes about the question that's asked before one save counts ticked loads that may not all be
 // trips, because of a pair or a wrong tap. The question about a single load is in pairs.tests.
-import test_tabs { BrowserTab, css }
-import server/scenarios { becomes_true, kill, start, wait }
+import test_tabs { css }
+import server/scenarios { wait }
 import ./helpers/quarry {
   Quarry, add_truck, delivered, kept_tap, open_quarry, queried, ruling, until,
 }

@@ -1,5 +1,5 @@
 import test_tabs { BrowserTab, css }
-import server/scenarios { TestClient }
+import server/scenarios
 import ./helpers/crew { as_foreman }
 import ./helpers/quarry { add_truck }
 import ./main { play }

@@ -1,7 +1,7 @@
 // Scenes about how a device keeps its taps and sends them later, and what it says meanwhile. What
 // the server makes of them is in kept_taps.tests.
 import test_tabs { BrowserTab, css }
-import server/scenarios { TestClient, becomes_true, kill, move_clock, start, wait }
+import server/scenarios { becomes_true, kill, move_clock, start, wait }
 import ./helpers/board_screen { big_figures, notice, shift_times, strip, tap_at, trips, waiting }
 import ./helpers/crew { id_of, invited, sign_in_by_form }
 import ./helpers/outages { Outage, get_through, with_no_signal }

@@ -3,7 +3,7 @@
 // the device does with one is in keeping.tests.
 import tasks
 import test_tabs { BrowserTab, css }
-import server/scenarios { TestClient, becomes_true, kill, move_clock, start, wait }
+import server/scenarios { TestClient, kill, move_clock, start, wait }
 import ./helpers/board_screen { big_figures, notice, queries, strip, tap_at, trips }
 import ./helpers/crew { id_of, invited }
 import ./helpers/outages { get_through, with_no_signal }

@@ -5,7 +5,7 @@ import server/scenarios { wait }
 import ../share/steps
 import ./helpers/board_screen { big_figures, look_again, strip, tops }
 import ./helpers/quarry { night_plan, open_quarry }
-import ./helpers/ruling_dialogs { rule_by_form }
+import ./helpers/ruling_dialogs { rule_by_form, to_crusher }
 import ./fleet
 import ./loads
 import ./main { play }
@@ -37,7 +37,7 @@ test "for an hour after a shift, an arrival with no loading is a query on that s
 
     fran = quarry.fran.open_tab("/")
     fran.click("Settle T1, 40 t, Mon 10:05 AM")
-    rule_by_form(fran, "Delivered to the crusher", "Cy saw it")
+    rule_by_form(fran, to_crusher, "Cy saw it")
     total = quarry.cy.send(Server.reports.one(quarry.day)).reconciliation.total
     expect (total.counted.tonnes, total.tips.tonnes, total.loader.tonnes) == (40, 40, 0)
 

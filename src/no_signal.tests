@@ -1,6 +1,6 @@
 // Scenes about the board while the server is out of reach, and the way back to it from any screen.
 import test_tabs { BrowserTab, css }
-import server/scenarios { becomes_true, kill, start, wait }
+import server/scenarios { becomes_true, wait }
 import ./helpers/board_screen { big_figures, shift_times, strip, trips, waiting }
 import ./helpers/crew { invited, sign_in_by_form }
 import ./helpers/outages { Outage }

@@ -1,11 +1,13 @@
 // Scenes in which two of a truck's loads may be one trip.
 import tasks
-import test_tabs { BrowserTab, css }
+import test_tabs { css }
 import server/scenarios { wait }
 import ./helpers/board_screen { big_figures }
 import ./helpers/crew { invited }
 import ./helpers/quarry { delivered, open_quarry, queried_pair, ruling, until }
-import ./helpers/ruling_dialogs { Question, others_shown, question, rule_by_form, to_crusher }
+import ./helpers/ruling_dialogs {
+  Question, others_shown, question, rule_by_form, to_crusher, to_void,
+}
 import ./board
 import ./load { Entry }
 import ./main { play }
@@ -26,7 +28,7 @@ test "a wrong tap and then the real arrival aren't both counted without a questi
     fran.click("Settle T1, 40 t, Mon 9:00 AM")
     expect others_shown(fran) == ["T1, 40 t, Mon 9:08 AM Queried"]
     expect fran.has_text(css("dialog"), "may be one trip")
-    rule_by_form(fran, "Delivered to the crusher", "Cy saw it")
+    rule_by_form(fran, to_crusher, "Cy saw it")
     expect question(fran) is none and big_figures(fran)[0] == "40t"
 
     wait(1s)
@@ -39,10 +41,10 @@ test "a wrong tap and then the real arrival aren't both counted without a questi
       "Mon Mar 1, 9:08 AM Fran settled it as delivered to the crusher Cy saw it",
     ]
 
-    rule_by_form(fran, "Delivered to the crusher", "Cy saw it")
+    rule_by_form(fran, to_crusher, "Cy saw it")
     fran.click(css("dialog.confirm button", text: "No, go back"))
     expect quarry.steps(second) == [:tipped_unloaded(:crusher)]
-    rule_by_form(fran, "Void it, so that it doesn't count", "Same trip")
+    rule_by_form(fran, to_void, "Same trip")
     expect quarry.steps(second) == [:tipped_unloaded(:crusher), :voided("Same trip")]
     expect question(fran) is none and big_figures(fran)[0] == "40t"
   })
@@ -64,12 +66,12 @@ test "a loader's tap that comes after the arrival pairs with it, and a yes count
     fran = quarry.fran.open_tab("/")
     expect big_figures(fran)[0] == "40t" and fran.count(css(".queries li")) == 2
     fran.click("Settle T1, 40 t, Mon 9:08 AM")
-    rule_by_form(fran, "Delivered to the crusher", "Cy saw it")
+    rule_by_form(fran, to_crusher, "Cy saw it")
     expect big_figures(fran)[0] == "80t"
     wait(1s)
     fran.click("Settle T1, 40 t, Mon 9:09 AM")
     expect others_shown(fran) == ["T1, 40 t, Mon 9:08 AM Delivered"]
-    rule_by_form(fran, "Delivered to the crusher", "Driver confirms the trip")
+    rule_by_form(fran, to_crusher, "Driver confirms the trip")
     expect question(fran)?.warning
       == "Already delivered: T1, 40 t, Mon 9:08 AM. If this was the same trip, its 40 t would count twice."
     fran.click("Yes, count this too")
@@ -91,7 +93,7 @@ test "a load that was settled on the road pairs with an arrival for an hour"
     fran = quarry.fran.open_tab("/loads/{second}")
     fran.click("Settle or void")
     shown = others_shown(fran)
-    rule_by_form(fran, "Delivered to the crusher", "Cy saw it")
+    rule_by_form(fran, to_crusher, "Cy saw it")
     if is_in_time {
       expect shown == ["T1, 40 t, Mon 9:00 AM Delivered"]
       expect question(fran) is not none and quarry.steps(second).size == 1
@@ -163,7 +165,7 @@ test "a ruling that's on its way as the other load is settled is stopped, and th
     gus = invited("Gus", :foreman).0.open_tab("/loads/{pair[1]}")
     gus.click("Settle or void")
     gus.set_network(:late_request(2s))
-    rule_by_form(gus, "Delivered to the crusher", "Cy saw it")
+    rule_by_form(gus, to_crusher, "Cy saw it")
     quarry.fran.send(ruling(quarry, pair[0], :crusher, "Seen"))
     wait(5s)
     expect gus.has_text(css("dialog"), "may be this same trip") and quarry.steps(pair[1]).size == 1

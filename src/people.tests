@@ -1,5 +1,5 @@
 import test_tabs { css }
-import server/scenarios { TestClient, anonymous, becomes_true, checkpoint, wait }
+import server/scenarios { anonymous, becomes_true, checkpoint, wait }
 import ./helpers/board_screen { big_figures }
 import ./helpers/crew { as_foreman, id_of, invited, mailed_code, signed_in }
 import ./helpers/quarry { open_quarry }

@@ -1,11 +1,11 @@
 // Scenes about the queries column, and the foreman's dialog.
-import test_tabs { BrowserTab, css }
+import test_tabs { css }
 import server/scenarios { becomes_true, wait }
 import ../share/steps { Step }
 import ./helpers/board_screen { big_figures, queries }
 import ./helpers/crew { invited }
 import ./helpers/quarry { night_plan, open_quarry, ruling }
-import ./helpers/ruling_dialogs { rule_by_form }
+import ./helpers/ruling_dialogs { rule_by_form, to_crusher, to_void }
 import ./main { play }
 import ./marks
 import ./shifts
@@ -80,7 +80,7 @@ test "a foreman voids a delivered load, and its page shows anyone the whole stor
     (fran, cy) = (quarry.fran.open_tab("/loads/{load}"), quarry.cy.open_tab("/loads/{load}"))
     expect cy.texts(css("main .badge")) == ["Delivered"] and cy.count(css("main button")) == 0
     fran.click("Settle or void")
-    rule_by_form(fran, "Void it, so that it doesn't count", "All clay")
+    rule_by_form(fran, to_void, "All clay")
     expect becomes_true(3s, () => cy.texts(css("main .badge")) == ["Voided"])
     expect cy.texts(css(".history li")) == [
       "Mon Mar 1, 9:00 AM Lou marked it leaving the face",
@@ -103,7 +103,7 @@ test "a foreman whose dialog is open while another rules is stopped, and shown w
     gus.click("Settle or void")
     quarry.fran.send(ruling(quarry, load, :crusher, "I saw it"))
     wait(3s)
-    rule_by_form(gus, "Void it, so that it doesn't count", "Never came")
+    rule_by_form(gus, to_void, "Never came")
     expect gus.has_text(css("dialog"), "has changed since")
       and gus.has_text(css("dialog"), "I saw it")
     expect quarry.steps(load) == [:loaded, :settled(:crusher, "I saw it")]
@@ -120,7 +120,7 @@ test "the foreman's dialog stays open while newer queries push its load out of t
     fran.click("Settle T1, 40 t, Mon 9:00 AM")
     for _ in 0..4 { latest = quarry.load(quarry.t1, after: latest) }
     wait(3s)
-    rule_by_form(fran, "Delivered to the crusher", "Cy saw it")
+    rule_by_form(fran, to_crusher, "Cy saw it")
     expect quarry.steps(first).last() == Step.settled(:crusher, "Cy saw it")
   })
 }
@@ -134,7 +134,7 @@ test "the handover screen reminds the foreman of what's still queried" with scen
     expect becomes_true(3s, () => fran.has_text(css(".alert"), "Still queried: 1 load, 25 t."))
     fran.click("Settle them")
     fran.click("Settle T2, 25 t, Mon 9:00 AM")
-    rule_by_form(fran, "Void it, so that it doesn't count", "Tapped twice")
+    rule_by_form(fran, to_void, "Tapped twice")
     expect fran.is_visible("Nothing to settle.")
   })
 }

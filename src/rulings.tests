@@ -1,4 +1,4 @@
-import calls { ExportCall }
+import calls
 import tasks
 import server/scenarios
 import ./helpers/crew { invited }

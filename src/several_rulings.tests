@@ -1,5 +1,5 @@
 // What the server does with one ruling on several queries.
-import calls { ExportCall }
+import calls
 import tasks
 import server/scenarios { kill, start }
 import ./helpers/crew { invited }
@@ -11,7 +11,7 @@ import ./fleet
 import ./kept_taps
 import ./loads
 import ./main { play }
-import ./rulings { Answer, Listed, NewReason, Verdict }
+import ./rulings { Listed, Verdict }
 import ./tally { Count }
 
 test "a save rules on just its own loads, and only once however often it's sent" with scenarios {

@@ -1,5 +1,5 @@
 // Scenes that measure the trucks' lines, which mustn't move while operators are aiming at them.
-import test_tabs { BrowserTab, css }
+import test_tabs { css }
 import server/scenarios { becomes_true, wait }
 import ./helpers/board_screen { is_covered, look_again, scroll_to_top, tops }
 import ./helpers/crew { invited }

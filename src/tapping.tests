@@ -1,5 +1,5 @@
 // Scenes in which operators use the board.
-import test_tabs { BrowserTab, css }
+import test_tabs { css }
 import server/scenarios { becomes_true, wait }
 import ./helpers/board_screen { big_figures, strip, trips }
 import ./helpers/crew { id_of, invited }
